@@ -1,0 +1,28 @@
+// The routes for the shop's coatings.
+import error
+import json { Json }
+import server/http { Created, Request, Response, Staff }
+import server/verbs { Verbs }
+import ./state { database, Coating, Description, Name }
+
+pub fn add_routes(edit router: http.Router<Text>) { router.write("POST /coatings", create) }
+
+data NewCoating is Json { name: Name, description: Description = "" }
+data CoatingResponse is Json { id: Text, name: Text, description: Text }
+
+fn response_for(id: Str, coating: Coating) -> CoatingResponse {
+  CoatingResponse { id, name: coating.name, description: coating.description }
+}
+
+fn create(caller: Staff<Text>, request: Request, new: NewCoating) -> Response {
+  database.write(request, caller, (state, tx) => {
+    id = tx.new_id()
+    coating = Coating { name: new.name, description: new.description }
+    if state.coatings.has_conflict(id, coating) {
+      fail error.conflict("Another coating has that name.", code: "taken")
+    }
+
+    state.coatings.insert(id, coating)
+    Created(response_for(id, coating)).respond()
+  })
+}

@@ -1,0 +1,38 @@
+// The stored data, and the rules that every change to it has to keep.
+import unicode
+import server/saved_state { Tx }
+import server/store
+
+pub type Name = Text where not it.is_blank() and it.size <= 200, "must have 1 to 200 bytes"
+pub type Description = Text where it.size <= 4_000, "must have at most 4,000 bytes"
+
+// A product in the catalog. Buyers see both fields once it has a published claim.
+pub data Coating { name: Name, description: Description }
+
+pub data CoatingIndexes { name: store.Index<Text> }
+
+pub CoatingIndexes is store.Indexes<Text, Coating> {
+  fn add_keys(edit self, _id: Text, coating: Coating) {
+    @name.add_unique(unicode.name_key(coating.name))
+  }
+}
+
+pub type State {
+  pub coatings: store.Table<Text, Coating, store.InMemory, CoatingIndexes> = store.Table(),
+}
+
+pub State is store.Tables
+
+pub const database = saved_state.Database<State>.new()
+
+pub State is saved_state.Stored {
+  keeps_members = true
+
+  fn rules(before: State, after: State, edit tx: Tx) {
+    // A new table won't compile until it's listed here.
+    State { coatings } = after
+
+    // The description gives the conditions of measurement, so an edit would change its claims.
+    tx.guard_rule("a coating never changes", coatings.all_old_rows(before.coatings, _ => false))
+  }
+}
