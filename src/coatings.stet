@@ -3,6 +3,7 @@ import error
 import json { Json }
 import server/http { Created, Request, Response, Staff }
 import server/verbs { Verbs }
+import ./access
 import ./state { database, Coating, Description, Name }
 
 pub fn add_routes(edit router: http.Router<Text>) { router.write("POST /coatings", create) }
@@ -15,6 +16,7 @@ fn response_for(id: Str, coating: Coating) -> CoatingResponse {
 }
 
 fn create(caller: Staff<Text>, request: Request, new: NewCoating) -> Response {
+  access.permit(caller, :add_coating)
   database.write(request, caller, (state, tx) => {
     id = tx.new_id()
     coating = Coating { name: new.name, description: new.description }

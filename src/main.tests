@@ -1,24 +1,48 @@
 // These tests run the real server on a simulated network, disk and clock.
-import server/scenarios { TestClient, anonymous, as_user, kill, start }
-
-const admin_settings: List<Text> = ["ADMIN_NAME=root", "ADMIN_PASSWORD=root password"]
+import server/scenarios { anonymous, kill, start }
+import ./shop { admin_settings, hire, log_in, person }
 
 fn with_server(scenario: fn()) { scenarios.run(main, settings: admin_settings, scenario) }
 
-fn log_in(name: Str) -> TestClient {
-  as_user(name)
-    .with_login(anonymous().post("/login", "name={name}&password={name}+password", :form))
+test "only an admin adds and disables staff" with scenarios {
+  with_server(() => {
+    root = log_in("root")
+    eve = hire(root, "eve", "engineer")
+    expect eve.post("/staff", person("mal", "admin")).status() == 403
+    expect root.post("/staff", person("eve", "manager")).status() == 409
+
+    staff = eve.get("/staff")
+    expect staff.text_at("staff.1.role") == "engineer"
+    (root_id, eve_id) = (staff.text_at("staff.0.id"), staff.text_at("staff.1.id"))
+    expect eve.delete("/staff/{root_id}").status() == 403
+    expect root.delete("/staff/{root_id}").status() == 409
+    expect root.delete("/staff/nobody").status() == 404
+    expect root.delete("/staff/{eve_id}").status() == 204
+    expect eve.get("/staff").status() == 401
+  })
+}
+
+test "staff can replace the password that the admin chose" with scenarios {
+  with_server(() => {
+    eve = hire(log_in("root"), "eve", "engineer")
+    change = `{"old_password":"eve password","password":"only eve knows"}`
+    expect eve.post("/password", change).status() == 200
+    expect anonymous().post("/login", "name=eve&password=eve+password", :form).status() == 401
+    expect anonymous().post("/login", "name=eve&password=only+eve+knows", :form).status() == 200
+  })
 }
 
 test "a coating's name is taken once, even across a crash" with scenarios {
   with_server(() => {
     root = log_in("root")
+    eve = hire(root, "eve", "engineer")
     expect anonymous().post("/coatings", `{"name":"VIS"}`).status() == 401
-    expect root.post("/coatings", `{"name":" "}`).status() == 400
-    expect root.post("/coatings", `{"name":"VIS"}`).status() == 201
+    expect root.post("/coatings", `{"name":"VIS"}`).status() == 403
+    expect eve.post("/coatings", `{"name":" "}`).status() == 400
+    expect eve.post("/coatings", `{"name":"VIS"}`).status() == 201
 
     kill()
     start([])
-    expect root.post("/coatings", `{"name":"vis"}`).status() == 409
+    expect eve.post("/coatings", `{"name":"vis"}`).status() == 409
   })
 }

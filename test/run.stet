@@ -34,8 +34,14 @@ fn log_in(name: Str) -> web.Client {
   api
 }
 
+fn hire(name: Str, role: Str) -> web.Client {
+  person = json.object().put("name", name).put("password", "a long password").put("role", role)
+  _ = log_in("root").post_json<Saved>("/staff", person.finish())
+  log_in(name)
+}
+
 fn main() {
   server = start()
-  _ = log_in("root").post_json<Saved>("/coatings", `{"name":"VIS"}`)
+  _ = hire("eve", "engineer").post_json<Saved>("/coatings", `{"name":"VIS"}`)
   if exec.stop(server, :term, 10s) is not :exited(0) { panic("the server didn't stop cleanly") }
 }
