@@ -1,6 +1,9 @@
 // Who may do what. Handlers ask here, and don't test the caller's role themselves.
+// Private rows can only be opened here too.
 import error
 import server/http { Staff }
+import server/private_rows { Private, Reader }
+import ./state { Run, State }
 
 // A role's code is what server/members stores. The codes don't rank the roles: `may` decides.
 pub table Role | code: Int {
@@ -12,10 +15,11 @@ pub table Role | code: Int {
 pub fn role_with_code(code: Int) -> Role? { Role.all.first_where(role => role.code == code) }
 
 // All staff may read everything about the coatings, so reading isn't listed.
-pub type Action = add_coating | manage_staff
+pub type Action = add_coating | manage_runs | manage_staff
 
 table may(role: Role, action: Action) -> Bool {
   :engineer or :manager | :add_coating  => true
+  :engineer             | :manage_runs  => true
   :admin                | :manage_staff => true
   _                     | _             => false
 }
@@ -25,3 +29,19 @@ pub fn permit(caller: Staff<Text>, action: Action) {
     fail error.forbidden("Your role may not do that.", code: "not_allowed")
   }
 }
+
+// The owner of every private row.
+const shop = "shop"
+
+pub fn for_staff<T>(take row: T) -> Private<T> { Private(shop, row) }
+
+// One of the staff, who may open private rows.
+pub check Viewer { reader: Reader }
+
+pub fn viewer_for(_caller: Staff<Text>) -> Viewer { Viewer { reader: private_rows.read_as(shop) } }
+
+pub fn Viewer.open<T>(self, stored: Private<T>) -> read T {
+  stored.read(@reader) else panic("every private row belongs to the shop")
+}
+
+pub fn Viewer.run(self, state: State, id: Str) -> Run { @open(error.found(state.runs.get(id))) }

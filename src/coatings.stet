@@ -4,15 +4,27 @@ import json { Json }
 import server/http { Created, Request, Response, Staff }
 import server/verbs { Verbs }
 import ./access
+import ./paging { Page, Wanted }
 import ./state { database, Coating, Description, Name }
 
-pub fn add_routes(edit router: http.Router<Text>) { router.write("POST /coatings", create) }
+pub fn add_routes(edit router: http.Router<Text>) {
+  router.read("GET /coatings", list)
+  router.write("POST /coatings", create)
+}
 
 data NewCoating is Json { name: Name, description: Description = "" }
 data CoatingResponse is Json { id: Text, name: Text, description: Text }
 
 fn response_for(id: Str, coating: Coating) -> CoatingResponse {
   CoatingResponse { id, name: coating.name, description: coating.description }
+}
+
+fn list(_: Staff<Text>, request: Request, wanted: Wanted) -> Page<CoatingResponse> {
+  database.read(request, state => {
+    Page.of(
+      state.coatings.all().page(wanted.from, wanted.limit, (id, row) => response_for(id, row))
+    )
+  })
 }
 
 fn create(caller: Staff<Text>, request: Request, new: NewCoating) -> Response {

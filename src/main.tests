@@ -1,6 +1,6 @@
 // These tests run the real server on a simulated network, disk and clock.
 import server/scenarios { anonymous, kill, start }
-import ./shop { admin_settings, hire, log_in, person }
+import ./shop as shops { admin_settings, created_id, hire, log_in, open_shop, person, run_json }
 
 fn with_server(scenario: fn()) { scenarios.run(main, settings: admin_settings, scenario) }
 
@@ -44,5 +44,32 @@ test "a coating's name is taken once, even across a crash" with scenarios {
     kill()
     start([])
     expect eve.post("/coatings", `{"name":"vis"}`).status() == 409
+  })
+}
+
+test "an engineer loads a run, which staff can read and buyers can't" with scenarios {
+  with_server(() => {
+    shop = open_shop()
+    id = created_id(shop.load("700:0.3 632.8:-0.002 400:0.25"))
+    run = shop.manager.get("/runs/{id}")
+    expect run.json_at("points.1") == `{"nm":632.800,"percent":-0.002000}`
+    expect shop.manager.get("/coatings").text_at("items.0.id") == shop.coating
+
+    runs = "/coatings/{shop.coating}/runs"
+    expect shop.manager.get(runs).int_at("items.0.point_count") == 3
+    expect shop.manager.post(runs, run_json("400:1")).status() == 403
+    expect anonymous().get(runs).status() == 401 and anonymous().get("/runs/{id}").status() == 401
+    expect shop.engineer.post("/coatings/none/runs", run_json("400:1")).status() == 404
+  })
+}
+
+test "a run with a bad point is refused whole, and nothing is rounded" with scenarios {
+  with_server(() => {
+    shop = open_shop()
+    for points in ["", "400:1 400:2", "0:1", "100001:1", "400:111", "400:0.5000001", "400.0001:1"] {
+      expect shop.load(points).status() == 400
+    }
+
+    expect shop.engineer.get("/coatings/{shop.coating}/runs").int_at("items.size") == 0
   })
 }

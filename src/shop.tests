@@ -1,6 +1,6 @@
 // What the scenes share: a server, and a shop with its staff.
 import json
-import server/scenarios { TestClient, anonymous, as_user }
+import server/scenarios { Reply, TestClient, anonymous, as_user }
 
 pub const admin_settings: List<Text> = ["ADMIN_NAME=root", "ADMIN_PASSWORD=root password"]
 
@@ -16,4 +16,30 @@ pub fn person(name: Str, role: Str) -> Text {
 pub fn hire(admin: TestClient, name: Str, role: Str) -> TestClient {
   expect admin.post("/staff", person(name, role)).status() == 201
   log_in(name)
+}
+
+pub fn created_id(reply: Reply) -> Text {
+  expect reply.status() == 201
+  reply.text_at("id")
+}
+
+// A shop with one coating.
+pub data Shop { admin: TestClient, engineer: TestClient, manager: TestClient, coating: Text }
+
+pub fn open_shop(name: Str = "acme") -> Shop {
+  admin = log_in("root")
+  engineer = hire(admin, "{name}-eve", "engineer")
+  manager = hire(admin, "{name}-max", "manager")
+  coating = created_id(engineer.post("/coatings", json.object().put("name", "{name} VIS").finish()))
+  Shop { admin, engineer, manager, coating }
+}
+
+// Writes a run whose points are given as in "400:0.2 410:0.3".
+pub fn run_json(points: Str, quantity: Str = "reflectance") -> Text {
+  items = points.words().map(word => `{"nm":` + word.replace(":", `,"percent":`) + "}")
+  `{"batch":"lot-7731","quantity":"` + quantity + `","points":[` + items.join(",") + "]}"
+}
+
+pub fn Shop.load(self, points: Str, quantity: Str = "reflectance") -> Reply {
+  @engineer.post("/coatings/{@coating}/runs", run_json(points, quantity))
 }

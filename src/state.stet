@@ -1,7 +1,10 @@
 // The stored data, and the rules that every change to it has to keep.
+import json { Json }
 import unicode
+import server/private_rows { Private }
 import server/saved_state { Tx }
 import server/store
+import ./spectrum { Curve, Quantity }
 
 pub type Name = Text where not it.is_blank() and it.size <= 200, "must have 1 to 200 bytes"
 pub type Description = Text where it.size <= 4_000, "must have at most 4,000 bytes"
@@ -17,8 +20,28 @@ pub CoatingIndexes is store.Indexes<Text, Coating> {
   }
 }
 
+// Who did something, by their id, and when.
+pub data Stamp is Json { by: Text, at: Moment }
+
+pub fn Stamp.of(tx: Tx) -> Stamp { Stamp { by: tx.user_id, at: tx.now } }
+
+// One quantity of one coating. A claim answers to the runs of its own series.
+pub data Series { coating: Text, quantity: Quantity }
+
+// One measured curve of one production batch.
+pub data Run { series: Series, batch: Name, curve: Frozen<Curve>, loaded: Stamp }
+
+pub data RunIndexes { coating: store.Index<Text> }
+
+pub RunIndexes is store.Indexes<Text, Private<Run>> {
+  fn add_keys(edit self, _id: Text, stored: Private<Run>) {
+    @coating.add(stored.read_for_index(@coating).series.coating)
+  }
+}
+
 pub type State {
   pub coatings: store.Table<Text, Coating, store.InMemory, CoatingIndexes> = store.Table(),
+  pub runs: store.Table<Text, Private<Run>, store.InMemory, RunIndexes> = store.Table(),
 }
 
 pub State is store.Tables
@@ -30,9 +53,10 @@ pub State is saved_state.Stored {
 
   fn rules(before: State, after: State, edit tx: Tx) {
     // A new table won't compile until it's listed here.
-    State { coatings } = after
+    State { coatings, runs } = after
 
     // The description gives the conditions of measurement, so an edit would change its claims.
     tx.guard_rule("a coating never changes", coatings.all_old_rows(before.coatings, _ => false))
+    tx.guard_rule("a run is never edited or removed", runs.all_old_rows(before.runs, _ => false))
   }
 }

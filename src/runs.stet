@@ -1,0 +1,77 @@
+// The routes for production runs, which only staff see.
+import error
+import json { Json }
+import server/http { Created, Request, Response, Staff }
+import server/verbs { Verbs }
+import ./access
+import ./paging { Page, Wanted }
+import ./spectrum { Curve, Point, Quantity, Wavelength }
+import ./state { database, Name, Run, Series, Stamp }
+
+pub fn add_routes(edit router: http.Router<Text>) {
+  router.read("GET /coatings/:id/runs", list)
+  router.read("GET /runs/:id", show)
+  router.with(http.Options { max_body: 1 << 20 }, group => {
+    group.write("POST /coatings/:id/runs", load)
+  })
+}
+
+data RunResponse is Json {
+  id: Text,
+  coating: Text,
+  quantity: Quantity,
+  batch: Text,
+  loaded: Stamp,
+  from_nm: Wavelength,
+  to_nm: Wavelength,
+  point_count: Int,
+  points: List<Point>? = none,  // Only a request for one run gets these.
+}
+
+fn response_for(id: Str, run: Run) -> RunResponse {
+  RunResponse {
+    id,
+    coating: run.series.coating,
+    quantity: run.series.quantity,
+    batch: run.batch,
+    loaded: run.loaded,
+    from_nm: run.curve.shortest(),
+    to_nm: run.curve.longest(),
+    point_count: run.curve.points.size,
+  }
+}
+
+fn list(caller: Staff<Text>, request: Request, id: Str, wanted: Wanted) -> Page<RunResponse> {
+  database.read(request, state => {
+    viewer = access.viewer_for(caller)
+    _ = error.found(state.coatings.get(id))
+    rows = state.runs.all_with_key(it => it.coating, id)
+    Page.of(rows.page(wanted.from, wanted.limit, (run_id, stored) => {
+      response_for(run_id, viewer.open(stored))
+    }))
+  })
+}
+
+fn show(caller: Staff<Text>, request: Request, id: Str) -> RunResponse {
+  database.read(request, state => {
+    run = access.viewer_for(caller).run(state, id)
+    RunResponse { ..response_for(id, run), points: run.curve.points }
+  })
+}
+
+type Scan = List<Point> where 1 <= it.size <= 10_000, "must have 1 to 10,000 points"
+data NewRun is Json { batch: Name, quantity: Quantity, points: Scan }
+
+fn load(caller: Staff<Text>, request: Request, id: Str, new: NewRun) -> Response {
+  access.permit(caller, :manage_runs)
+  scan = Curve.from_scan(new.points)
+  curve = Frozen.of(error.check_field("points", scan, "must not repeat a wavelength"))
+  database.write(request, caller, (state, tx) => {
+    _ = error.found(state.coatings.get(id))
+    run_id = tx.new_id()
+    series = Series { coating: id, quantity: new.quantity }
+    run = Run { series, batch: new.batch, curve, loaded: Stamp.of(tx) }
+    state.runs.insert(run_id, access.for_staff(run))
+    Created(response_for(run_id, run)).respond()
+  })
+}

@@ -1,0 +1,44 @@
+// What an instrument measures. All numbers are exact decimals, so a tie with a limit is a tie.
+import json { Json }
+
+pub type Quantity = reflectance | transmittance
+
+pub const longest_nm = 100_000
+
+pub type Nanometers = Decimal(3)
+pub type Wavelength = Nanometers where 0 < it <= 100_000
+
+pub type Percent = Decimal(6)
+
+// Noise takes real readings a little past 0% and 100%, and nobody should have to edit those.
+pub type Reading = Percent where -10 <= it <= 110
+
+pub data Point is Json { nm: Wavelength, percent: Reading }
+
+// One run's points, from the shortest wavelength to the longest.
+pub data Curve { points: List<Point> }
+  where points.size >= 1 and every i in 1..points.size { points[i - 1].nm < points[i].nm }
+
+// Instruments scan in either direction, so the points may come in any order. Returns none if there
+// are no points, or two have the same wavelength.
+pub fn Curve.from_scan(scan: [Point]) -> Curve? {
+  claim if result is some(curve) { is_permutation(curve.points, scan) }
+
+  points = scan.sorted_by(point => point.nm.units)
+  if points.is_empty() { return none }
+  for i in 1..points.size {
+    if points[i - 1].nm == points[i].nm { return none }
+  }
+
+  Curve { points }
+}
+
+pub fn Curve.shortest(self) -> Wavelength { @points[0].nm }
+pub fn Curve.longest(self) -> Wavelength { @points[@points.size - 1].nm }
+
+test "a scan is put in order, and needs distinct wavelengths" {
+  (blue, red) = (Point { nm: 450, percent: 0.2 }, Point { nm: 632.8, percent: -0.01 })
+  expect Curve.from_scan([red, blue]) == Curve { points: [blue, red] }
+  expect Curve.from_scan([red, blue, Point { ..red, percent: 1 }]) is none
+  expect Curve.from_scan([]) is none
+}
