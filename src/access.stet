@@ -3,6 +3,7 @@
 import error
 import server/http { Staff }
 import server/private_rows { Private, Reader }
+import server/saved_state { Tx }
 import ./state { Run, State }
 
 // A role's code is what server/members stores. The codes don't rank the roles: `may` decides.
@@ -24,8 +25,12 @@ table may(role: Role, action: Action) -> Bool {
   _                     | _             => false
 }
 
+pub fn is_allowed(role_code: Int, action: Action) -> Bool {
+  role_with_code(role_code) is some(role) and may(role, action)
+}
+
 pub fn permit(caller: Staff<Text>, action: Action) {
-  if not (role_with_code(caller.role) is some(role) and may(role, action)) {
+  if not is_allowed(caller.role, action) {
     fail error.forbidden("Your role may not do that.", code: "not_allowed")
   }
 }
@@ -39,6 +44,14 @@ pub fn for_staff<T>(take row: T) -> Private<T> { Private(shop, row) }
 pub check Viewer { reader: Reader }
 
 pub fn viewer_for(_caller: Staff<Text>) -> Viewer { Viewer { reader: private_rows.read_as(shop) } }
+
+// Returns none unless the change is made by one of the staff.
+pub fn viewer_in(tx: Tx) -> Viewer? {
+  claim if result is not none { tx.role >= 1 }
+
+  _ = try role_with_code(tx.role)
+  Viewer { reader: private_rows.read_as(shop) }
+}
 
 pub fn Viewer.open<T>(self, stored: Private<T>) -> read T {
   stored.read(@reader) else panic("every private row belongs to the shop")

@@ -17,7 +17,7 @@ import ./runs
 import ./state { database }
 
 // A private row can only be opened for a signed-in member of the staff.
-claim never uses private_rows.read_as except [access.viewer_for]
+claim never uses private_rows.read_as except [access.viewer_for, access.viewer_in]
 
 fn add_routes(edit router: http.Router<Text>) {
   accounts.add_routes(edit router)

@@ -73,3 +73,26 @@ test "a run with a bad point is refused whole, and nothing is rounded" with scen
     expect shop.engineer.get("/coatings/{shop.coating}/runs").int_at("items.size") == 0
   })
 }
+
+test "excluding a run needs a reason, which stays on the record" with scenarios {
+  with_server(() => {
+    shop = open_shop()
+    id = created_id(shop.load("400:0.2"))
+    for body in ["\{}", `{"reason":""}`, `{"reason":" \t\u00a0"}`] {
+      expect shop.engineer.post("/runs/{id}/exclude", body).status() == 400
+    }
+
+    expect shop.manager.post("/runs/{id}/exclude", `{"reason":"ugly"}`).status() == 403
+    expect shop.accept(id).status() == 409
+    expect shop.exclude(id).text_at("status") == "excluded"
+    expect shop.exclude(id).status() == 409
+    expect shop.accept(id).text_at("status") == "accepted"
+
+    kill()
+    start([])
+    run = shop.manager.get("/runs/{id}")
+    expect run.text_at("decisions.0.reason") == "dust on the witness"
+    expect run.text_at("decisions.0.made.by") == run.text_at("loaded.by")
+    expect run.int_at("decisions.size") == 2
+  })
+}

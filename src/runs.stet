@@ -6,11 +6,13 @@ import server/verbs { Verbs }
 import ./access
 import ./paging { Page, Wanted }
 import ./spectrum { Curve, Point, Quantity, Wavelength }
-import ./state { database, Name, Run, Series, Stamp }
+import ./state { database, Decision, Name, Reason, Run, RunStatus, Series, Stamp }
 
 pub fn add_routes(edit router: http.Router<Text>) {
   router.read("GET /coatings/:id/runs", list)
   router.read("GET /runs/:id", show)
+  router.write("POST /runs/:id/exclude", exclude)
+  router.write("POST /runs/:id/accept", accept)
   router.with(http.Options { max_body: 1 << 20 }, group => {
     group.write("POST /coatings/:id/runs", load)
   })
@@ -22,6 +24,8 @@ data RunResponse is Json {
   quantity: Quantity,
   batch: Text,
   loaded: Stamp,
+  status: RunStatus,
+  decisions: List<Decision>,
   from_nm: Wavelength,
   to_nm: Wavelength,
   point_count: Int,
@@ -35,6 +39,8 @@ fn response_for(id: Str, run: Run) -> RunResponse {
     quantity: run.series.quantity,
     batch: run.batch,
     loaded: run.loaded,
+    status: run.status(),
+    decisions: run.decisions,
     from_nm: run.curve.shortest(),
     to_nm: run.curve.longest(),
     point_count: run.curve.points.size,
@@ -73,5 +79,30 @@ fn load(caller: Staff<Text>, request: Request, id: Str, new: NewRun) -> Response
     run = Run { series, batch: new.batch, curve, loaded: Stamp.of(tx) }
     state.runs.insert(run_id, access.for_staff(run))
     Created(response_for(run_id, run)).respond()
+  })
+}
+
+data Why is Json { reason: Reason }
+
+fn exclude(caller: Staff<Text>, request: Request, id: Str, why: Why) -> Response {
+  decide(caller, request, id, :excluded, why)
+}
+
+// Takes back an exclusion, which stays on the record.
+fn accept(caller: Staff<Text>, request: Request, id: Str, why: Why) -> Response {
+  decide(caller, request, id, :accepted, why)
+}
+
+fn decide(caller: Staff<Text>, request: Request, id: Str, status: RunStatus, why: Why) -> Response {
+  access.permit(caller, :manage_runs)
+  database.write(request, caller, (state, tx) => {
+    var run = access.viewer_for(caller).run(state, id)
+    if run.status() == status {
+      fail error.conflict("The run is already {status}.", code: "unchanged")
+    }
+
+    run.decisions.push(Decision { status, reason: why.reason, made: Stamp.of(tx) })
+    state.runs.put(id, access.for_staff(run))
+    http.json_of(200, response_for(id, run))
   })
 }

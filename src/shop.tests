@@ -43,3 +43,11 @@ pub fn run_json(points: Str, quantity: Str = "reflectance") -> Text {
 pub fn Shop.load(self, points: Str, quantity: Str = "reflectance") -> Reply {
   @engineer.post("/coatings/{@coating}/runs", run_json(points, quantity))
 }
+
+pub fn Shop.exclude(self, run: Str) -> Reply {
+  @engineer.post("/runs/{run}/exclude", `{"reason":"dust on the witness"}`)
+}
+
+pub fn Shop.accept(self, run: Str) -> Reply {
+  @engineer.post("/runs/{run}/accept", `{"reason":"the witness was clean"}`)
+}

@@ -1,12 +1,17 @@
-// The stored data, and the rules that every change to it has to keep.
+// The stored data. invariants.stet has the rules that every change to it has to keep.
 import json { Json }
 import unicode
 import server/private_rows { Private }
 import server/saved_state { Tx }
 import server/store
+import ./invariants
 import ./spectrum { Curve, Quantity }
 
 pub type Name = Text where not it.is_blank() and it.size <= 200, "must have 1 to 200 bytes"
+
+pub type Reason = Text
+  where not unicode.trim(it).is_empty() and it.size <= 2_000, "must say why, in at most 2,000 bytes"
+
 pub type Description = Text where it.size <= 4_000, "must have at most 4,000 bytes"
 
 // A product in the catalog. Buyers see both fields once it has a published claim.
@@ -28,14 +33,36 @@ pub fn Stamp.of(tx: Tx) -> Stamp { Stamp { by: tx.user_id, at: tx.now } }
 // One quantity of one coating. A claim answers to the runs of its own series.
 pub data Series { coating: Text, quantity: Quantity }
 
-// One measured curve of one production batch.
-pub data Run { series: Series, batch: Name, curve: Frozen<Curve>, loaded: Stamp }
+pub fn Series.key(self) -> (Text, Text) { (@coating, @quantity.name) }
 
-pub data RunIndexes { coating: store.Index<Text> }
+pub type RunStatus = accepted | excluded
+pub data Decision is Json { status: RunStatus, reason: Reason, made: Stamp }
+
+// One measured curve of one production batch.
+pub data Run {
+  series: Series,
+  batch: Name,
+  curve: Frozen<Curve>,
+  loaded: Stamp,
+  decisions: List<Decision> = [],
+}
+
+// The status isn't stored by itself, so there's no way to exclude a run without a reason.
+pub fn Run.status(self) -> RunStatus {
+  claim if result is :excluded {
+    @decisions.last() is some(last) and last.status is :excluded and last.reason.size > 0
+  }
+
+  @decisions.last()?.status else :accepted
+}
+
+pub data RunIndexes { coating: store.Index<Text>, accepted: store.Index<(Text, Text)> }
 
 pub RunIndexes is store.Indexes<Text, Private<Run>> {
   fn add_keys(edit self, _id: Text, stored: Private<Run>) {
-    @coating.add(stored.read_for_index(@coating).series.coating)
+    run = stored.read_for_index(@coating)
+    @coating.add(run.series.coating)
+    if run.status() is :accepted { @accepted.add(run.series.key()) }
   }
 }
 
@@ -51,12 +78,5 @@ pub const database = saved_state.Database<State>.new()
 pub State is saved_state.Stored {
   keeps_members = true
 
-  fn rules(before: State, after: State, edit tx: Tx) {
-    // A new table won't compile until it's listed here.
-    State { coatings, runs } = after
-
-    // The description gives the conditions of measurement, so an edit would change its claims.
-    tx.guard_rule("a coating never changes", coatings.all_old_rows(before.coatings, _ => false))
-    tx.guard_rule("a run is never edited or removed", runs.all_old_rows(before.runs, _ => false))
-  }
+  fn rules(before: State, after: State, edit tx: Tx) { invariants.enforce(before, after, edit tx) }
 }

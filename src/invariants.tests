@@ -1,0 +1,66 @@
+// These tests break each rule in `enforce` on purpose. The routes never do, so nothing else
+// would notice if a rule were weakened or removed.
+import server/private_rows { Private }
+import server/saved_state
+import ./access { for_staff, Role }
+import ./spectrum { Curve }
+import ./state { Coating, Decision, Series, Stamp }
+
+const series = Series { coating: "vis", quantity: :reflectance }
+const stamp = Stamp { by: "eve", at: Moment.epoch() }
+
+fn flat_run(percent: spectrum.Reading) -> Run {
+  points = [spectrum.Point { nm: 400, percent }, spectrum.Point { nm: 410, percent }]
+  Run { series, batch: "b", curve: Frozen.of(Curve { points }), loaded: stamp }
+}
+
+// A coating with one run.
+fn shop() -> State {
+  var state = State {}
+  state.coatings.insert("vis", Coating { name: "VIS", description: "" })
+  state.runs.insert("r1", for_staff(flat_run(0.2)))
+  state
+}
+
+// Returns the first rule that this edit breaks, or "" if there's none.
+fn broken_rule(before: State, role: Role, make_edit: fn(edit State)) -> Text {
+  var after = copy before, tx = saved_state.fake_tx("eve", Moment.epoch(), role.code)
+  make_edit(edit after)
+  saved_state.run_rules(before, after, edit tx)
+  tx.broken_rule.map(e => "{e.text()}") else ""
+}
+
+test "a coating never changes" {
+  rule = "a coating never changes"
+  expect broken_rule(shop(), :engineer, state => state.coatings.remove("vis")) == rule
+}
+
+test "only an engineer changes runs" {
+  run = for_staff(flat_run(0.1))
+  expect broken_rule(shop(), :engineer, state => state.runs.insert("r2", run)) == ""
+  expect broken_rule(shop(), each(Role.manager, Role.admin), state => state.runs.insert("r2", run))
+    == "only an engineer changes runs"
+}
+
+fn with_decisions(decisions: [Decision]) -> Private<Run> {
+  for_staff(Run { ..flat_run(0.2), decisions })
+}
+
+test "a run only ever gains a decision, in its maker's name" {
+  rule = "a run only ever gains a decision"
+  dusty = Decision { status: :excluded, reason: "dust", made: stamp }
+  forged = Decision { ..dusty, made: Stamp { ..stamp, by: "max" } }
+  expect broken_rule(shop(), :engineer, state => state.runs.put("r1", with_decisions([dusty])))
+    == ""
+  expect broken_rule(shop(), :engineer, state => state.runs.remove("r1")) == rule
+  for run in [for_staff(Run { ..flat_run(0.1), decisions: [dusty] }), with_decisions([forged])] {
+    expect broken_rule(shop(), :engineer, state => state.runs.put("r1", run)) == rule
+  }
+
+  var excluded = shop()
+  excluded.runs.put("r1", with_decisions([dusty]))
+  reworded = with_decisions([Decision { ..dusty, reason: "drift" }, dusty])
+  for run in [with_decisions([]), reworded] {
+    expect broken_rule(excluded, :engineer, state => state.runs.put("r1", run)) == rule
+  }
+}
