@@ -13,6 +13,22 @@ pub type Percent = Decimal(6)
 // Noise takes real readings a little past 0% and 100%, and nobody should have to edit those.
 pub type Reading = Percent where -10 <= it <= 110
 
+pub type Level = Percent where 0 <= it <= 100
+
+pub type Edge = Int where 0 <= it <= longest_nm
+
+// A range of wavelengths, including both ends. Those are whole nanometers, as in a catalog.
+pub data Band is Json { from_nm: Edge, to_nm: Edge } where from_nm < to_nm
+
+pub fn Band.width(self) -> Int { @to_nm - @from_nm }
+
+pub fn Band.has(self, nm: Wavelength) -> Bool { @from_nm * 1000 <= nm.units <= @to_nm * 1000 }
+
+// Whether any of the band lies strictly between these wavelengths.
+pub fn Band.overlaps(self, shorter: Wavelength, longer: Wavelength) -> Bool {
+  shorter.units < @to_nm * 1000 and @from_nm * 1000 < longer.units
+}
+
 pub data Point is Json { nm: Wavelength, percent: Reading }
 
 // One run's points, from the shortest wavelength to the longest.

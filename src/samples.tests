@@ -1,0 +1,21 @@
+// Short ways to write the values that tests need.
+import ./spectrum { Band, Curve, Edge, Nanometers, Percent, Point, Reading, Wavelength }
+import ./support { Terms }
+
+// At most 0.5%, with a margin of 0.1 and points up to 10 nm apart.
+pub const usual_terms = Terms { limit: :at_most(0.5), margin: 0.1, max_spacing_nm: 10 }
+
+pub fn band(from_nm: Edge, to_nm: Edge) -> Band { Band { from_nm, to_nm } }
+
+// Reads points that are written as in "400:0.2 410:0.3".
+pub fn curve(points: Str) -> Frozen<Curve> {
+  scan = points.words().map(word => {
+    (nm, percent) = word.cut(':')
+    Point {
+      nm: Nanometers.read(nm) else panic("that isn't a wavelength"),
+      percent: Percent.read(percent else "") else panic("that isn't a reading"),
+    }
+  })
+
+  Frozen.of(Curve.from_scan(scan) else panic("that isn't a curve"))
+}

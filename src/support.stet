@@ -1,0 +1,167 @@
+// What it means for measured curves to support a limit over a band.
+import json { Json }
+import ./spectrum { Curve, Edge, Band, Level, Percent, Point, Reading, Wavelength }
+
+// In JSON, this is {"at_most": 0.5} or {"at_least": 99}.
+pub type Limit = at_most(Level) | at_least(Level)
+pub Limit is Json
+
+// A reading has to clear the limit by `margin` percentage points, and neighboring points of a run
+// may be up to `max_spacing_nm` apart.
+pub data Terms { limit: Limit, margin: Level, max_spacing_nm: Wavelength }
+
+// The definitions that the proofs use. Wavelengths are compared in thousandths of a nanometer.
+
+pub spec fn clears(terms: Terms, point: Point) -> Bool {
+  match terms.limit {
+    :at_most(level) => point.percent.units + terms.margin.units <= level.units
+    :at_least(level) => point.percent.units - terms.margin.units >= level.units
+  }
+}
+
+// A point spoils a band if it fails inside it. So does a stretch between neighboring points that
+// reaches into the band, if it's too wide or either end fails, since nobody knows where in that
+// stretch the curve crosses the limit.
+pub spec fn spoils(points: [Point], at: Int, terms: Terms, from_nm: Int, to_nm: Int) -> Bool {
+  if not (0 <= at < points.size) { return false }
+  point = points[at]
+  if from_nm * 1000 <= point.nm.units <= to_nm * 1000 and not clears(terms, point) { return true }
+  if at == 0 { return false }
+  previous = points[at - 1]
+  is_too_wide = point.nm.units - previous.nm.units > terms.max_spacing_nm.units
+  previous.nm.units < to_nm * 1000
+    and from_nm * 1000 < point.nm.units
+    and (is_too_wide or not clears(terms, previous) or not clears(terms, point))
+}
+
+pub spec fn agrees(curve: Curve, terms: Terms, from_nm: Int, to_nm: Int) -> Bool {
+  every at in 0..curve.points.size { not spoils(curve.points, at, terms, from_nm, to_nm) }
+}
+
+// Whether the curve runs across the whole nanometer that starts at `nm`.
+pub spec fn spans(curve: Curve, nm: Int) -> Bool {
+  curve.points[0].nm.units <= nm * 1000
+    and (nm + 1) * 1000 <= curve.points[curve.points.size - 1].nm.units
+}
+
+// No curve spoils the band, and every part of it was measured.
+pub spec fn is_supported(curves: [Frozen<Curve>], terms: Terms, from_nm: Int, to_nm: Int) -> Bool {
+  (every curve in curves { agrees(curve.value, terms, from_nm, to_nm) })
+    and every nm in from_nm..to_nm {
+      any curve in curves { spans(curve.value, nm) }
+    }
+}
+
+// The buyer's side of it: in a supported band, no measured point is on the wrong side of the limit.
+pub proof fn every_point_keeps_the_limit(
+  curves: [Frozen<Curve>],
+  terms: Terms,
+  band: Band,
+  run: Size,
+  at: Size,
+) {
+  require is_supported(curves, terms, band.from_nm, band.to_nm)
+  require run < curves.size and at < curves[run].points.size
+  require band.from_nm * 1000 <= curves[run].points[at].nm.units <= band.to_nm * 1000
+  claim if terms.limit is :at_most(level) { curves[run].points[at].percent <= level }
+  claim if terms.limit is :at_least(level) { curves[run].points[at].percent >= level }
+}
+
+// Nor does the band overlap a stretch that's wider than the allowed spacing and that nobody
+// measured.
+pub proof fn no_wide_gap_is_crossed(
+  curves: [Frozen<Curve>],
+  terms: Terms,
+  band: Band,
+  gap_from: Wavelength,
+  gap_to: Wavelength,
+) {
+  require is_supported(curves, terms, band.from_nm, band.to_nm)
+  require gap_from < gap_to
+  require gap_from.units < band.to_nm * 1000 and band.from_nm * 1000 < gap_to.units
+  require every curve in curves {
+    every point in curve.points { point.nm <= gap_from or gap_to <= point.nm }
+  }
+
+  claim gap_to - gap_from <= terms.max_spacing_nm
+
+  spec inside = max(gap_from.units, band.from_nm * 1000)
+  prove any curve in curves { spans(curve.value, inside / 1000) }
+  prove every curve in curves {
+    if spans(curve.value, inside / 1000) { gap_to - gap_from <= terms.max_spacing_nm }
+  } by {
+    if spans(curve.value, inside / 1000) {
+      spec at = first_after(curve.points, inside)
+      prove not spoils(curve.points, at, terms, band.from_nm, band.to_nm)
+    }
+  }
+}
+
+// The position of the point that ends the stretch in which this wavelength lies.
+spec fn first_after(points: [Point], units: Int) -> Int {
+  claim if points.size > 0 and points[0].nm.units <= units < points[points.size - 1].nm.units {
+    1 <= result < points.size and points[result - 1].nm.units <= units < points[result].nm.units
+  }
+
+  if points.size < 2 { return 0 }
+  if points[points.size - 2].nm.units <= units { return points.size - 1 }
+  first_after(points[..points.size - 1], units)
+}
+
+// How far a reading is inside the limit, which is negative if it's outside.
+pub fn Limit.headroom(self, reading: Reading) -> Percent {
+  match self {
+    :at_most(level) => level - reading
+    :at_least(level) => reading - level
+  }
+}
+
+pub fn Terms.accepts(self, point: Point) -> Bool {
+  claim result == clears(self, point)
+
+  @limit.headroom(point.percent) >= @margin
+}
+
+pub fn Terms.is_gap(self, previous: Point, point: Point) -> Bool {
+  point.nm - previous.nm > @max_spacing_nm
+}
+
+pub data Gap is Json { from_nm: Wavelength, to_nm: Wavelength }
+
+// What a curve has against a band.
+pub type Objection = breaks_limit(Point) | inside_margin(Point) | gap(Gap)
+pub Objection is Json
+
+// Returns the curve's worst failing point, or else its first gap, or none if it agrees.
+pub fn objection(curve: Curve, terms: Terms, band: Band) -> Objection? {
+  claim (result is none) == agrees(curve, terms, band.from_nm, band.to_nm)
+
+  points = curve.points
+  var worst: Point? = none, gap: Gap? = none
+  for at, point in points {
+    invariant (worst is none and gap is none)
+      == every done in 0..at { not spoils(points, done, terms, band.from_nm, band.to_nm) }
+
+    if band.has(point.nm) { worst = worse_failure(terms, worst, point) }
+    if at == 0 { continue }
+    previous = points[at - 1]
+    if not band.overlaps(previous.nm, point.nm) { continue }
+    worst = worse_failure(terms, worse_failure(terms, worst, previous), point)
+    if gap is none and terms.is_gap(previous, point) {
+      gap = Gap { from_nm: previous.nm, to_nm: point.nm }
+    }
+  }
+
+  point = worst else return :gap(try gap)
+  if terms.limit.headroom(point.percent) < 0 { :breaks_limit(point) } else { :inside_margin(point) }
+}
+
+fn worse_failure(terms: Terms, worst: Point?, point: Point) -> Point? {
+  if terms.accepts(point) { return worst }
+  other = worst else return point
+  if terms.limit.headroom(point.percent) < terms.limit.headroom(other.percent) {
+    point
+  } else {
+    other
+  }
+}
