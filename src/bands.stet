@@ -1,0 +1,128 @@
+// Finds the widest bands that a series' curves support.
+import ./cells { Cells }
+import ./spectrum { Band, Curve, Wavelength }
+import ./support { agrees, is_supported, spans, spoils, Terms }
+
+// The accepted curves of one series.
+pub type Evidence { pub readonly curves: List<Frozen<Curve>>, measured: Cells }
+  claim every nm: Int {
+    @measured.has(nm) == any curve in @curves { spans(curve.value, nm) }
+  }
+
+pub fn Evidence.of(take curves: List<Frozen<Curve>>) -> Evidence {
+  claim result.curves == old curves
+
+  var measured = Cells()
+  for done, curve in curves {
+    invariant every nm: Int {
+      measured.has(nm) == any i in 0..done { spans(curves[i].value, nm) }
+    }
+
+    measured.add(round_up(curve.shortest()), round_down(curve.longest()))
+  }
+
+  Evidence { curves, measured }
+}
+
+fn round_down(nm: Wavelength) -> Int { nm.units / 1000 }
+fn round_up(nm: Wavelength) -> Int { (nm.units + 999) / 1000 }
+
+// Returns every supported band that can't be widened, with the widest first.
+pub fn Evidence.widest_bands(self, terms: Terms) -> List<Band> {
+  claim every band in result { is_supported(@curves, terms, band.from_nm, band.to_nm) }
+  claim every other: Band {
+    if is_supported(@curves, terms, other.from_nm, other.to_nm) {
+      any band in result { band.from_nm <= other.from_nm and other.to_nm <= band.to_nm }
+    }
+  }
+
+  claim every band in result {
+    not is_supported(@curves, terms, band.from_nm - 1, band.to_nm)
+      and not is_supported(@curves, terms, band.from_nm, band.to_nm + 1)
+  }
+
+  var cells = copy @measured
+  remove_spoiled(edit cells, @curves, terms)
+  proof bands_are_their_cells(@curves, terms, cells)
+  cells.bands().sorted_by(band => -band.width())
+}
+
+fn remove_spoiled(edit cells: Cells, curves: [Frozen<Curve>], terms: Terms) {
+  claim every nm: Int {
+    cells.has(nm)
+      == ((old cells).has(nm) and every curve in curves { agrees(curve.value, terms, nm, nm + 1) })
+  }
+
+  for done, curve in curves {
+    invariant every nm: Int {
+      cells.has(nm)
+        == ((old cells).has(nm)
+          and every i in 0..done { agrees(curves[i].value, terms, nm, nm + 1) })
+    }
+
+    remove_spoiled_by(edit cells, curve.value, terms)
+  }
+}
+
+fn remove_spoiled_by(edit cells: Cells, curve: Curve, terms: Terms) {
+  claim every nm: Int {
+    cells.has(nm) == ((old cells).has(nm) and agrees(curve, terms, nm, nm + 1))
+  }
+
+  points = curve.points
+  for at, point in points {
+    invariant every nm: Int {
+      cells.has(nm)
+        == ((old cells).has(nm)
+          and every done in 0..at { not spoils(points, done, terms, nm, nm + 1) })
+    }
+
+    // A point at a whole nanometer lies in the cells on both sides of it.
+    is_good = terms.accepts(point)
+    if not is_good {
+      cells.remove(round_up(point.nm) - 1, round_down(point.nm) + 1)
+    }
+
+    if at == 0 { continue }
+    previous = points[at - 1]
+    if not is_good or not terms.accepts(previous) or terms.is_gap(previous, point) {
+      cells.remove(round_down(previous.nm), round_up(point.nm))
+    }
+  }
+}
+
+// A curve agrees with a band exactly if it agrees with each of its cells.
+proof fn agrees_by_cells(curve: Curve, terms: Terms, from: Int, to: Int) {
+  require from < to
+  claim agrees(curve, terms, from, to) == every nm in from..to { agrees(curve, terms, nm, nm + 1) }
+
+  points = curve.points
+  prove every at in 0..points.size {
+    if spoils(points, at, terms, from, to) {
+      any nm in from..to { not agrees(curve, terms, nm, nm + 1) }
+    }
+  } by {
+    nm = max(from, min(to - 1, (points[at].nm.units - 1) / 1000))
+    prove if spoils(points, at, terms, from, to) { spoils(points, at, terms, nm, nm + 1) }
+  }
+}
+
+proof fn bands_are_their_cells(curves: [Frozen<Curve>], terms: Terms, cells: Cells) {
+  require every nm: Int { cells.has(nm) == is_supported(curves, terms, nm, nm + 1) }
+  claim every from: Int {
+    every to: Int {
+      if from < to {
+        is_supported(curves, terms, from, to) == every nm in from..to { cells.has(nm) }
+      }
+    }
+  } by {
+    if from < to {
+      prove every curve in curves {
+        agrees(curve.value, terms, from, to)
+          == every nm in from..to { agrees(curve.value, terms, nm, nm + 1) }
+      } by {
+        agrees_by_cells(curve.value, terms, from, to)
+      }
+    }
+  }
+}

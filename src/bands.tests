@@ -1,0 +1,35 @@
+import ./samples { band, curve, usual_terms }
+
+fn widest(runs: [Str]) -> List<Band> {
+  Evidence.of(runs.map(run => curve(run))).widest_bands(usual_terms)
+}
+
+test "a failing point splits a band, and the widest part comes first" {
+  expect widest(["400:0.1 410:0.1 420:0.9 430:0.1 440:0.4 450:0.1"])
+    == [band(430, 450), band(400, 410)]
+}
+
+test "every run has its say, whatever its grid" {
+  runs = ["400:0.1 410:0.1 420:0.1 430:0.1", "399.5:0.9 404.5:0.1 414.5:0.1 424.5:0.1 434.5:0.45"]
+  expect widest(runs) == [band(405, 424)]
+}
+
+test "one run's gap isn't filled by another run" {
+  expect widest(["400:0 410:0 420:0 430:0 440:0", "400:0 410:0 430:0 440:0"])
+    == [band(400, 410), band(430, 440)]
+}
+
+test "runs of different ranges add up only where they meet" {
+  expect widest(["400:0 410:0", "410:0 420:0", "500:0 510:0"]) == [band(400, 420), band(500, 510)]
+  expect widest(["400:0 410:0 420:0", "410:9"]) == [band(400, 409), band(411, 420)]
+}
+
+test "no runs, one point or less than a nanometer gives no band" {
+  expect widest([]).is_empty() and widest(["400:0"]).is_empty()
+  expect widest(["400.1:0 401.9:0"]).is_empty()
+}
+
+test "a band can reach the ends of the spectrum" {
+  expect widest(["0.001:0 2:0", "99990:0 100000:0"]) == [band(99_990, 100_000), band(1, 2)]
+  expect widest(["0.001:9", "100000:9"]).is_empty()
+}
