@@ -4,7 +4,8 @@ import error
 import server/http { Staff }
 import server/private_rows { Private, Reader }
 import server/saved_state { Tx }
-import ./state { Run, State }
+import ./bands { Evidence }
+import ./state { Run, Series, State }
 
 // A role's code is what server/members stores. The codes don't rank the roles: `may` decides.
 pub table Role | code: Int {
@@ -58,3 +59,8 @@ pub fn Viewer.open<T>(self, stored: Private<T>) -> read T {
 }
 
 pub fn Viewer.run(self, state: State, id: Str) -> Run { @open(error.found(state.runs.get(id))) }
+
+pub fn Viewer.evidence(self, state: State, series: Series) -> Evidence {
+  rows = state.runs.all_with_key(it => it.accepted, series.key()).values()
+  Evidence.of(rows.map(stored => @open(stored).curve))
+}

@@ -13,6 +13,7 @@ import server/saved_state
 import ./access { Role }
 import ./accounts
 import ./coatings
+import ./proposals
 import ./runs
 import ./state { database }
 
@@ -23,6 +24,7 @@ fn add_routes(edit router: http.Router<Text>) {
   accounts.add_routes(edit router)
   coatings.add_routes(edit router)
   runs.add_routes(edit router)
+  proposals.add_routes(edit router)
   router.health("/healthz", () => true)
 }
 

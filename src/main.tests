@@ -1,5 +1,7 @@
 // These tests run the real server on a simulated network, disk and clock.
+import json
 import server/scenarios { anonymous, kill, start }
+import ./samples { band }
 import ./shop as shops { admin_settings, created_id, hire, log_in, open_shop, person, run_json }
 
 fn with_server(scenario: fn()) { scenarios.run(main, settings: admin_settings, scenario) }
@@ -94,5 +96,31 @@ test "excluding a run needs a reason, which stays on the record" with scenarios 
     expect run.text_at("decisions.0.reason") == "dust on the witness"
     expect run.text_at("decisions.0.made.by") == run.text_at("loaded.by")
     expect run.int_at("decisions.size") == 2
+  })
+}
+
+test "each proposed limit gets its widest bands, from its own series' accepted runs"
+    with scenarios {
+  with_server(() => {
+    shop = open_shop()
+    _ = open_shop("other").load("410:50")
+    _ = shop.load("400:99.5 410:99.2 420:98", "transmittance")
+    _ = shop.load("400:0.8 410:0.3 420:0.1 430:0.2 440:0.6")
+    dusty = created_id(shop.load("400:0.1 410:0.1 420:0.1 430:5 440:0.1"))
+    expect shop.bands().json_at("limits.0.bands") == json.encode([band(410, 420)])
+
+    _ = shop.exclude(dusty)
+    found = shop.bands("at_most=0.5&at_most=1&at_most=0.1")
+    expect found.int_at("accepted_runs") == 1
+    expect found.json_at("limits.0.limit") == `{"at_most":0.500000}`
+    expect found.json_at("limits.0.bands") == json.encode([band(410, 430)])
+    expect found.json_at("limits.1.bands") == json.encode([band(400, 440)])
+    expect found.json_at("limits.2.bands") == "[]"
+    expect shop.bands("at_least=99", "transmittance").json_at("limits.0.bands")
+      == json.encode([band(400, 410)])
+
+    for limits in ["", "at_most=101", "at_most=1&".repeat(21)] {
+      expect shop.bands(limits).status() == 400
+    }
   })
 }

@@ -51,3 +51,9 @@ pub fn Shop.exclude(self, run: Str) -> Reply {
 pub fn Shop.accept(self, run: Str) -> Reply {
   @engineer.post("/runs/{run}/accept", `{"reason":"the witness was clean"}`)
 }
+
+// Asks for the bands of these limits, with a margin of 0.1 and a spacing of 10 nm.
+pub fn Shop.bands(self, limits: Str = "at_most=0.5", quantity: Str = "reflectance") -> Reply {
+  query = "quantity={quantity}&{limits}&margin=0.1&max_spacing_nm=10"
+  @engineer.get("/coatings/{@coating}/bands?{query}")
+}
