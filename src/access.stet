@@ -5,6 +5,7 @@ import server/http { Staff }
 import server/private_rows { Private, Reader }
 import server/saved_state { Tx }
 import ./bands { Evidence }
+import ./promises { Promise }
 import ./state { Run, Series, State }
 
 // A role's code is what server/members stores. The codes don't rank the roles: `may` decides.
@@ -17,13 +18,13 @@ pub table Role | code: Int {
 pub fn role_with_code(code: Int) -> Role? { Role.all.first_where(role => role.code == code) }
 
 // All staff may read everything about the coatings, so reading isn't listed.
-pub type Action = add_coating | manage_runs | manage_staff
+pub type Action = add_coating | manage_runs | draft | manage_staff
 
 table may(role: Role, action: Action) -> Bool {
-  :engineer or :manager | :add_coating  => true
-  :engineer             | :manage_runs  => true
-  :admin                | :manage_staff => true
-  _                     | _             => false
+  :engineer or :manager | :add_coating or :draft => true
+  :engineer             | :manage_runs           => true
+  :admin                | :manage_staff          => true
+  _                     | _                      => false
 }
 
 pub fn is_allowed(role_code: Int, action: Action) -> Bool {
@@ -59,6 +60,10 @@ pub fn Viewer.open<T>(self, stored: Private<T>) -> read T {
 }
 
 pub fn Viewer.run(self, state: State, id: Str) -> Run { @open(error.found(state.runs.get(id))) }
+
+pub fn Viewer.promise(self, state: State, id: Str) -> Promise {
+  @open(error.found(state.promises.get(id)))
+}
 
 pub fn Viewer.evidence(self, state: State, series: Series) -> Evidence {
   rows = state.runs.all_with_key(it => it.accepted, series.key()).values()

@@ -1,7 +1,7 @@
 // Finds the widest bands that a series' curves support.
 import ./cells { Cells }
 import ./spectrum { Band, Curve, Wavelength }
-import ./support { agrees, is_supported, spans, spoils, Terms }
+import ./support { agrees, is_supported, objection, spans, spoils, Terms }
 
 // The accepted curves of one series.
 pub type Evidence { pub readonly curves: List<Frozen<Curve>>, measured: Cells }
@@ -26,6 +26,20 @@ pub fn Evidence.of(take curves: List<Frozen<Curve>>) -> Evidence {
 
 fn round_down(nm: Wavelength) -> Int { nm.units / 1000 }
 fn round_up(nm: Wavelength) -> Int { (nm.units + 999) / 1000 }
+
+pub fn Evidence.is_measured(self, band: Band) -> Bool {
+  claim result == every nm in band.from_nm..band.to_nm {
+    any curve in @curves { spans(curve.value, nm) }
+  }
+
+  every nm in band.from_nm..band.to_nm { @measured.has(nm) }
+}
+
+pub fn Evidence.supports(self, terms: Terms, band: Band) -> Bool {
+  claim result == is_supported(@curves, terms, band.from_nm, band.to_nm)
+
+  @is_measured(band) and @curves.all(curve => objection(curve.value, terms, band) is none)
+}
 
 // Returns every supported band that can't be widened, with the widest first.
 pub fn Evidence.widest_bands(self, terms: Terms) -> List<Band> {

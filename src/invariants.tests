@@ -3,7 +3,10 @@
 import server/private_rows { Private }
 import server/saved_state
 import ./access { for_staff, Role }
+import ./promises { Event, Status }
+import ./samples { band, usual_terms }
 import ./spectrum { Curve }
+import ./support { Terms }
 import ./state { Coating, Decision, Series, Stamp }
 
 const series = Series { coating: "vis", quantity: :reflectance }
@@ -63,4 +66,46 @@ test "a run only ever gains a decision, in its maker's name" {
   for run in [with_decisions([]), reworded] {
     expect broken_rule(excluded, :engineer, state => state.runs.put("r1", run)) == rule
   }
+}
+
+fn draft_to(to_nm: spectrum.Edge) -> Promise {
+  Promise.draft(series, usual_terms, band(400, to_nm), stamp)
+}
+
+fn shop_with(promise: Promise) -> State {
+  var state = shop()
+  state.promises.insert("c1", for_staff(promise))
+  state
+}
+
+fn rule_against(before: State, role: Role, promise: Promise) -> Text {
+  broken_rule(before, role, state => state.promises.put("c1", for_staff(promise)))
+}
+
+fn moved_to(take promise: Promise, status: Status) -> Promise {
+  Promise { ..promise, status, history: promise.history + [Event { status, made: stamp }] }
+}
+
+test "only an engineer or a manager changes claims" {
+  expect rule_against(shop(), each(Role.engineer, Role.manager), draft_to(410)) == ""
+  expect rule_against(shop(), :admin, draft_to(410))
+    == "only an engineer or a manager changes claims"
+}
+
+test "a claim starts as a draft, and then only takes recorded steps" {
+  rule = "a claim starts as a draft, and then only takes recorded steps"
+  (draft, withdrawn) = (draft_to(410), moved_to(draft_to(410), :withdrawn))
+  expect rule_against(shop_with(draft), :manager, withdrawn) == ""
+  expect rule_against(shop(), :manager, withdrawn) == rule
+  expect rule_against(shop_with(draft), :manager, draft_to(405)) == rule
+  expect rule_against(shop_with(draft), :manager, Promise { ..draft, status: :withdrawn }) == rule
+  expect rule_against(shop_with(withdrawn), :manager, moved_to(withdrawn, :draft)) == rule
+  expect broken_rule(shop_with(draft), :manager, state => state.promises.remove("c1")) == rule
+}
+
+test "a claim is live only if the accepted runs support it" {
+  rule = "a claim is live only if the accepted runs support it"
+  strict = Promise { ..draft_to(410), terms: Terms { ..usual_terms, margin: 0.31 } }
+  expect rule_against(shop(), :engineer, draft_to(411)) == rule
+  expect rule_against(shop(), :engineer, strict) == rule
 }

@@ -12,6 +12,7 @@ import server/private_rows
 import server/saved_state
 import ./access { Role }
 import ./accounts
+import ./claims
 import ./coatings
 import ./proposals
 import ./runs
@@ -25,6 +26,7 @@ fn add_routes(edit router: http.Router<Text>) {
   coatings.add_routes(edit router)
   runs.add_routes(edit router)
   proposals.add_routes(edit router)
+  claims.add_routes(edit router)
   router.health("/healthz", () => true)
 }
 

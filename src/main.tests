@@ -124,3 +124,21 @@ test "each proposed limit gets its widest bands, from its own series' accepted r
     }
   })
 }
+
+test "a draft gets the widest band, or any supported one that's asked for" with scenarios {
+  with_server(() => {
+    shop = open_shop()
+    expect shop.draft().text_at("error") == "unsupported"
+    _ = shop.load("400:0.1 410:0.1 420:0.9 430:0.1 440:0.1 450:0.1")
+    expect shop.draft().json_at("band") == json.encode(band(430, 450))
+    expect shop.draft(band(400, 411)).text_at("error") == "unsupported"
+    expect shop.draft(band(430, 451)).text_at("error") == "unsupported"
+    id = created_id(shop.draft(band(402, 410)))
+
+    expect shop.engineer.post("/claims/{id}/withdraw", "").text_at("status") == "withdrawn"
+    expect shop.engineer.post("/claims/{id}/withdraw", "").status() == 409
+    expect shop.manager.get("/claims?coating={shop.coating}").int_at("items.size") == 2
+    expect shop.manager.get("/claims?status=draft").int_at("items.size") == 1
+    expect shop.manager.get("/claims?coating=other").int_at("items.size") == 0
+  })
+}

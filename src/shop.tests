@@ -1,6 +1,7 @@
 // What the scenes share: a server, and a shop with its staff.
 import json
 import server/scenarios { Reply, TestClient, anonymous, as_user }
+import ./spectrum { Band }
 
 pub const admin_settings: List<Text> = ["ADMIN_NAME=root", "ADMIN_PASSWORD=root password"]
 
@@ -57,3 +58,11 @@ pub fn Shop.bands(self, limits: Str = "at_most=0.5", quantity: Str = "reflectanc
   query = "quantity={quantity}&{limits}&margin=0.1&max_spacing_nm=10"
   @engineer.get("/coatings/{@coating}/bands?{query}")
 }
+
+// Drafts a claim of at most 0.5% reflectance, with a margin of 0.1 and a spacing of 10 nm.
+pub fn Shop.draft(self, band: Band? = none) -> Reply {
+  terms = `{"quantity":"reflectance","limit":{"at_most":0.5},"margin":0.1,"max_spacing_nm":10`
+  @engineer.post("/coatings/{@coating}/claims", terms + `,"band":` + json.encode(band) + "}")
+}
+
+pub fn Shop.status_of(self, id: Str) -> Text { @manager.get("/claims/{id}").text_at("status") }

@@ -5,6 +5,7 @@ import server/private_rows { Private }
 import server/saved_state { Tx }
 import server/store
 import ./invariants
+import ./promises { Promise }
 import ./spectrum { Curve, Quantity }
 
 pub type Name = Text where not it.is_blank() and it.size <= 200, "must have 1 to 200 bytes"
@@ -66,9 +67,19 @@ pub RunIndexes is store.Indexes<Text, Private<Run>> {
   }
 }
 
+pub data PromiseIndexes { live: store.Index<(Text, Text)> }
+
+pub PromiseIndexes is store.Indexes<Text, Private<Promise>> {
+  fn add_keys(edit self, _id: Text, stored: Private<Promise>) {
+    promise = stored.read_for_index(@live)
+    if promise.status.is_live { @live.add(promise.series.key()) }
+  }
+}
+
 pub type State {
   pub coatings: store.Table<Text, Coating, store.InMemory, CoatingIndexes> = store.Table(),
   pub runs: store.Table<Text, Private<Run>, store.InMemory, RunIndexes> = store.Table(),
+  pub promises: store.Table<Text, Private<Promise>, store.InMemory, PromiseIndexes> = store.Table(),
 }
 
 pub State is store.Tables
