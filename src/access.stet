@@ -69,3 +69,8 @@ pub fn Viewer.evidence(self, state: State, series: Series) -> Evidence {
   rows = state.runs.all_with_key(it => it.accepted, series.key()).values()
   Evidence.of(rows.map(stored => @open(stored).curve))
 }
+
+pub fn Viewer.live_promises(self, state: State, series: Series) -> List<(Text, Promise)> {
+  rows = state.promises.all_with_key(it => it.live, series.key()).to_list()
+  rows.map(((id, stored)) => (id, @open(stored)))
+}

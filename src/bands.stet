@@ -1,6 +1,6 @@
 // Finds the widest bands that a series' curves support.
 import ./cells { Cells }
-import ./spectrum { Band, Curve, Wavelength }
+import ./spectrum { Band, Curve, longest_nm, Wavelength }
 import ./support { agrees, is_supported, objection, spans, spoils, Terms }
 
 // The accepted curves of one series.
@@ -57,8 +57,40 @@ pub fn Evidence.widest_bands(self, terms: Terms) -> List<Band> {
 
   var cells = copy @measured
   remove_spoiled(edit cells, @curves, terms)
-  proof bands_are_their_cells(@curves, terms, cells)
+  proof bands_are_their_cells(@curves, terms)
   cells.bands().sorted_by(band => -band.width())
+}
+
+// Returns the widest supported part of `band`, which is all of it if it's still supported. Of the
+// curves, it reads only `added`, so the others have to be known to agree with the band.
+pub fn Evidence.widest_within(self, terms: Terms, band: Band, added: [Frozen<Curve>]) -> Band? {
+  spec is_rest_known = (every curve in added { @curves.has(curve) }) and every curve in @curves {
+    added.has(curve) or agrees(curve.value, terms, band.from_nm, band.to_nm)
+  }
+
+  claim if result is some(part) { band.from_nm <= part.from_nm and part.to_nm <= band.to_nm }
+  claim if is_rest_known and result is some(part) {
+    is_supported(@curves, terms, part.from_nm, part.to_nm)
+  }
+
+  claim if is_rest_known {
+    every other: Band {
+      if band.contains(other) and is_supported(@curves, terms, other.from_nm, other.to_nm) {
+        result is some(part) and other.to_nm - other.from_nm <= part.to_nm - part.from_nm
+      }
+    }
+  }
+
+  claim if is_rest_known {
+    (result == band) == is_supported(@curves, terms, band.from_nm, band.to_nm)
+  }
+
+  var cells = copy @measured
+  cells.remove(0, band.from_nm)
+  cells.remove(band.to_nm, longest_nm)
+  remove_spoiled(edit cells, added, terms)
+  proof bands_are_their_cells(@curves, terms)
+  cells.bands().min_by(part => -part.width())
 }
 
 fn remove_spoiled(edit cells: Cells, curves: [Frozen<Curve>], terms: Terms) {
@@ -121,12 +153,12 @@ proof fn agrees_by_cells(curve: Curve, terms: Terms, from: Int, to: Int) {
   }
 }
 
-proof fn bands_are_their_cells(curves: [Frozen<Curve>], terms: Terms, cells: Cells) {
-  require every nm: Int { cells.has(nm) == is_supported(curves, terms, nm, nm + 1) }
+proof fn bands_are_their_cells(curves: [Frozen<Curve>], terms: Terms) {
   claim every from: Int {
     every to: Int {
       if from < to {
-        is_supported(curves, terms, from, to) == every nm in from..to { cells.has(nm) }
+        is_supported(curves, terms, from, to)
+          == every nm in from..to { is_supported(curves, terms, nm, nm + 1) }
       }
     }
   } by {

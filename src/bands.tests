@@ -33,3 +33,16 @@ test "a band can reach the ends of the spectrum" {
   expect widest(["0.001:0 2:0", "99990:0 100000:0"]) == [band(99_990, 100_000), band(1, 2)]
   expect widest(["0.001:9", "100000:9"]).is_empty()
 }
+
+fn left_of(claimed: Band, added: Str) -> Band? {
+  new = curve(added)
+  Evidence.of([curve("390:0 400:0 410:0 420:0 430:0 440:0 450:0"), new])
+    .widest_within(usual_terms, claimed, [new])
+}
+
+test "what's left of a band is its widest part, and of equal parts the bluer" {
+  expect left_of(band(400, 440), "420:0") == band(400, 440)
+  expect left_of(band(400, 440), "410:9") == band(411, 440)
+  expect left_of(band(400, 440), "420:9") == band(400, 419)
+  expect left_of(band(400, 440), "400:9 440:9") is none
+}

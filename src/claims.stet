@@ -27,6 +27,7 @@ data ClaimResponse is Json {
   max_spacing_nm: Wavelength,
   status: Status,
   history: List<Event>,
+  replaces: Text?,
 }
 
 fn response_for(id: Str, promise: Promise) -> ClaimResponse {
@@ -40,6 +41,7 @@ fn response_for(id: Str, promise: Promise) -> ClaimResponse {
     max_spacing_nm: promise.terms.max_spacing_nm,
     status: promise.status,
     history: promise.history,
+    replaces: promise.replaces,
   }
 }
 

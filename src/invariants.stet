@@ -1,9 +1,10 @@
 // The rules that every change to the stored data has to keep, whichever route makes it. A change
 // that breaks one saves nothing.
 import server/saved_state { Tx }
-import ./access
+import ./access { Viewer }
 import ./promises { may_become, Promise }
 import ./state { Run, Stamp, State }
+import ./support { objection }
 
 pub fn enforce(before: State, after: State, edit tx: Tx) {
   // A new table won't compile until it's listed here.
@@ -40,13 +41,66 @@ pub fn enforce(before: State, after: State, edit tx: Tx) {
 
   tx.guard_rule("a claim starts as a draft, and then only takes recorded steps", in_order)
 
-  claims_supported = promises.all_changes(before.promises, (_, _, new_row) => {
+  // These two keep every live claim supported, whether it's the claim or a run that changes.
+  claims_supported = promises.all_changes(before.promises, (id, _, new_row) => {
     promise = viewer.open(new_row else return true)
     not promise.status.is_live
+      or was_covered(viewer, before, id, promise)
+      or was_covered(viewer, before, promise.replaces else id, promise)
       or viewer.evidence(after, promise.series).supports(promise.terms, promise.band)
   })
 
   tx.guard_rule("a claim is live only if the accepted runs support it", claims_supported)
+
+  runs_reviewed = runs.all_changes(before.runs, (_, _, new_row) => {
+    is_reviewed(viewer, after, viewer.open(new_row else return true))
+  })
+
+  tx.guard_rule("a run leaves no claim live that it undermines", runs_reviewed)
+
+  // These quotas keep a change short enough for other writers to wait for.
+  few_runs = runs.all_changes(before.runs, (_, _, new_row) => {
+    runs.count_by(it => it.accepted, viewer.open(new_row else return true).series.key()) <= 1_000
+  })
+
+  tx.guard_rule(
+    "a series has few enough runs",
+    few_runs,
+    message: "A coating may have 1,000 accepted runs of each quantity.",
+  )
+
+  few_claims = promises.all_changes(before.promises, (_, _, new_row) => {
+    promises.count_by(it => it.live, viewer.open(new_row else return true).series.key()) <= 100
+  })
+
+  tx.guard_rule(
+    "a series has few enough claims",
+    few_claims,
+    message: "A coating may have 100 draft or published claims of each quantity.",
+  )
+}
+
+// Whether the claim with this id was live before the change, and promised at least as much. The
+// runs that didn't change then needn't be read again.
+fn was_covered(viewer: Viewer, before: State, id: Str, promise: Promise) -> Bool {
+  stored = before.promises.get(id) else return false
+  was = viewer.open(stored)
+  was.status.is_live
+    and was.series == promise.series
+    and was.terms == promise.terms
+    and was.band.contains(promise.band)
+}
+
+fn is_reviewed(viewer: Viewer, state: State, run: Run) -> Bool {
+  live = viewer.live_promises(state, run.series)
+  match run.status() {
+    :accepted =>
+      live.all(((_, promise)) => objection(run.curve.value, promise.terms, promise.band) is none)
+    :excluded => {
+      evidence = viewer.evidence(state, run.series)
+      live.all(((_, promise)) => evidence.is_measured(promise.band))
+    }
+  }
 }
 
 fn gained_a_decision(was: Run, now: Run, stamp: Stamp) -> Bool {

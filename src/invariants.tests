@@ -109,3 +109,35 @@ test "a claim is live only if the accepted runs support it" {
   expect rule_against(shop(), :engineer, draft_to(411)) == rule
   expect rule_against(shop(), :engineer, strict) == rule
 }
+
+test "a replacement can't borrow support for more than its original had" {
+  wider = for_staff(Promise { ..draft_to(411), replaces: "c1" })
+  expect broken_rule(shop_with(draft_to(410)), :engineer, state => state.promises.put("c2", wider))
+    == "a claim is live only if the accepted runs support it"
+}
+
+test "a run leaves no claim live that it undermines" {
+  (rule, before) = ("a run leaves no claim live that it undermines", shop_with(draft_to(410)))
+  excluded = with_decisions([Decision { status: :excluded, reason: "dust", made: stamp }])
+  expect broken_rule(before, :engineer, state => state.runs.put("r2", for_staff(flat_run(0.4))))
+    == ""
+  expect broken_rule(before, :engineer, state => state.runs.put("r2", for_staff(flat_run(0.41))))
+    == rule
+  expect broken_rule(before, :engineer, state => state.runs.put("r1", excluded)) == rule
+}
+
+fn add_runs(edit state: State, count: Int) {
+  for i in 0..count { state.runs.insert("{i}", for_staff(flat_run(0.2))) }
+}
+
+fn add_drafts(edit state: State, count: Int) {
+  for i in 0..count { state.promises.insert("{i}", for_staff(draft_to(410))) }
+}
+
+test "a series has at most 1,000 accepted runs and 100 live claims" {
+  expect broken_rule(shop(), :engineer, state => add_runs(edit state, 999)) == ""
+  expect broken_rule(shop(), :engineer, state => add_runs(edit state, 1_000))
+    .contains("1,000 accepted")
+  expect broken_rule(shop(), :engineer, state => add_drafts(edit state, 100)) == ""
+  expect broken_rule(shop(), :engineer, state => add_drafts(edit state, 101)).contains("100 draft")
+}

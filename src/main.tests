@@ -142,3 +142,44 @@ test "a draft gets the widest band, or any supported one that's asked for" with 
     expect shop.manager.get("/claims?coating=other").int_at("items.size") == 0
   })
 }
+
+const good_run = "400:0.1 410:0.1 420:0.1 430:0.1 440:0.1 450:0.1"
+const bad_run = "400:0.1 410:0.7 420:0.1 430:0.1 440:0.1 450:0.1"  // It leaves 420 to 450 nm.
+
+test "a contradicting run outdates a draft, and a narrower one replaces it" with scenarios {
+  with_server(() => {
+    shop = open_shop()
+    _ = shop.load(good_run)
+    (whole, red, blue) = (
+      created_id(shop.draft()),
+      created_id(shop.draft(band(420, 440))),
+      created_id(shop.draft(band(400, 415))),
+    )
+    bad = created_id(shop.load(bad_run))
+    expect shop.status_of(red) == "draft" and shop.status_of(blue) == "outdated"
+    expect not shop.manager.get("/claims/{blue}").contains("replacement")
+
+    outdated = shop.manager.get("/claims/{whole}")
+    expect outdated.text_at("status") == "outdated"
+    expect outdated.text_at("history.1.cause.contradicted_by.run") == bad
+    expect outdated.json_at("history.1.cause.contradicted_by.objection")
+      == `{"breaks_limit":{"nm":410.000,"percent":0.700000}}`
+
+    replacement = shop.manager.get("/claims/{outdated.text_at("history.1.replacement")}")
+    expect replacement.text_at("status") == "draft" and replacement.text_at("replaces") == whole
+    expect replacement.json_at("band") == json.encode(band(420, 450))
+  })
+}
+
+test "excluding the only run that measured part of a band narrows it too" with scenarios {
+  with_server(() => {
+    shop = open_shop()
+    _ = shop.load("400:0.1 410:0.1 420:0.1")
+    long = created_id(shop.load(good_run))
+    id = created_id(shop.draft())
+    _ = shop.exclude(long)
+    expect shop.manager.get("/claims/{id}").text_at("history.1.cause.unmeasured_without") == long
+    expect shop.manager.get("/claims?status=draft").json_at("items.0.band")
+      == json.encode(band(400, 420))
+  })
+}

@@ -5,6 +5,7 @@ import server/http { Created, Request, Response, Staff }
 import server/verbs { Verbs }
 import ./access
 import ./paging { Page, Wanted }
+import ./review
 import ./spectrum { Curve, Point, Quantity, Wavelength }
 import ./state { database, Decision, Name, Reason, Run, RunStatus, Series, Stamp }
 
@@ -77,7 +78,7 @@ fn load(caller: Staff<Text>, request: Request, id: Str, new: NewRun) -> Response
     run_id = tx.new_id()
     series = Series { coating: id, quantity: new.quantity }
     run = Run { series, batch: new.batch, curve, loaded: Stamp.of(tx) }
-    state.runs.insert(run_id, access.for_staff(run))
+    review.save_run(edit state, edit tx, access.viewer_for(caller), run_id, run)
     Created(response_for(run_id, run)).respond()
   })
 }
@@ -96,13 +97,14 @@ fn accept(caller: Staff<Text>, request: Request, id: Str, why: Why) -> Response 
 fn decide(caller: Staff<Text>, request: Request, id: Str, status: RunStatus, why: Why) -> Response {
   access.permit(caller, :manage_runs)
   database.write(request, caller, (state, tx) => {
-    var run = access.viewer_for(caller).run(state, id)
+    viewer = access.viewer_for(caller)
+    var run = viewer.run(state, id)
     if run.status() == status {
       fail error.conflict("The run is already {status}.", code: "unchanged")
     }
 
     run.decisions.push(Decision { status, reason: why.reason, made: Stamp.of(tx) })
-    state.runs.put(id, access.for_staff(run))
+    review.save_run(edit state, edit tx, viewer, id, run)
     http.json_of(200, response_for(id, run))
   })
 }

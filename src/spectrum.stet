@@ -24,6 +24,10 @@ pub fn Band.width(self) -> Int { @to_nm - @from_nm }
 
 pub fn Band.has(self, nm: Wavelength) -> Bool { @from_nm * 1000 <= nm.units <= @to_nm * 1000 }
 
+pub fn Band.contains(self, other: Band) -> Bool {
+  @from_nm <= other.from_nm and other.to_nm <= @to_nm
+}
+
 // Whether any of the band lies strictly between these wavelengths.
 pub fn Band.overlaps(self, shorter: Wavelength, longer: Wavelength) -> Bool {
   shorter.units < @to_nm * 1000 and @from_nm * 1000 < longer.units
