@@ -108,6 +108,12 @@ spec fn first_after(points: [Point], units: Int) -> Int {
   first_after(points[..points.size - 1], units)
 }
 
+pub fn Limit.level(self) -> Level {
+  match self {
+    :at_most(level) | :at_least(level) => level
+  }
+}
+
 // How far a reading is inside the limit, which is negative if it's outside.
 pub fn Limit.headroom(self, reading: Reading) -> Percent {
   match self {
