@@ -18,11 +18,12 @@ pub table Role | code: Int {
 pub fn role_with_code(code: Int) -> Role? { Role.all.first_where(role => role.code == code) }
 
 // All staff may read everything about the coatings, so reading isn't listed.
-pub type Action = add_coating | manage_runs | draft | manage_staff
+pub type Action = add_coating | manage_runs | draft | publish | manage_staff
 
 table may(role: Role, action: Action) -> Bool {
   :engineer or :manager | :add_coating or :draft => true
   :engineer             | :manage_runs           => true
+  :manager              | :publish               => true
   :admin                | :manage_staff          => true
   _                     | _                      => false
 }

@@ -4,8 +4,9 @@ import json { Json }
 import server/http { Created, Request, Response, Staff }
 import server/verbs { Verbs }
 import ./access
+import ./outline { Step }
 import ./paging { Page, PageSize }
-import ./promises { Event, may_become, Promise, Status }
+import ./promises { Event, may_become, needs_manager, Promise, Status }
 import ./spectrum { Band, Level, Quantity, Wavelength }
 import ./state { database, Series, Stamp }
 import ./support { Limit, Terms }
@@ -14,6 +15,7 @@ pub fn add_routes(edit router: http.Router<Text>) {
   router.read("GET /claims", list)
   router.read("GET /claims/:id", show)
   router.write("POST /coatings/:id/claims", draft)
+  router.write("POST /claims/:id/publish", publish)
   router.write("POST /claims/:id/withdraw", withdraw)
 }
 
@@ -28,6 +30,7 @@ data ClaimResponse is Json {
   status: Status,
   history: List<Event>,
   replaces: Text?,
+  curve: List<Step>,
 }
 
 fn response_for(id: Str, promise: Promise) -> ClaimResponse {
@@ -42,6 +45,7 @@ fn response_for(id: Str, promise: Promise) -> ClaimResponse {
     status: promise.status,
     history: promise.history,
     replaces: promise.replaces,
+    curve: promise.curve,
   }
 }
 
@@ -67,8 +71,18 @@ fn list(caller: Staff<Text>, request: Request, filter: Filter) -> Page<ClaimResp
   })
 }
 
+// A draft comes with the curve that publishing it now would draw.
 fn show(caller: Staff<Text>, request: Request, id: Str) -> ClaimResponse {
-  database.read(request, state => response_for(id, access.viewer_for(caller).promise(state, id)))
+  database.read(request, state => {
+    viewer = access.viewer_for(caller)
+    var promise = viewer.promise(state, id)
+    if promise.status is :draft {
+      curves = viewer.evidence(state, promise.series).curves
+      promise.curve = outline.draw(curves, promise.terms, promise.band)
+    }
+
+    response_for(id, promise)
+  })
 }
 
 data NewClaim is Json {
@@ -108,11 +122,28 @@ fn check_step(promise: Promise, to: Status) {
   }
 }
 
+// A suspended claim can be published again, once the runs support it again.
+fn publish(caller: Staff<Text>, request: Request, id: Str) -> Response {
+  access.permit(caller, :publish)
+  database.write(request, caller, (state, tx) => {
+    viewer = access.viewer_for(caller)
+    var promise = viewer.promise(state, id)
+    check_step(promise, :published)
+    evidence = viewer.evidence(state, promise.series)
+    if not evidence.supports(promise.terms, promise.band) { fail unsupported() }
+    promise.curve = outline.draw(evidence.curves, promise.terms, promise.band)
+    promise.record(Event { status: :published, made: Stamp.of(tx) })
+    state.promises.put(id, access.for_staff(promise))
+    http.json_of(200, response_for(id, promise))
+  })
+}
+
 fn withdraw(caller: Staff<Text>, request: Request, id: Str) -> Response {
   access.permit(caller, :draft)
   database.write(request, caller, (state, tx) => {
     var promise = access.viewer_for(caller).promise(state, id)
     check_step(promise, :withdrawn)
+    if needs_manager(promise.status, :withdrawn) { access.permit(caller, :publish) }
     promise.record(Event { status: :withdrawn, made: Stamp.of(tx) })
     state.promises.put(id, access.for_staff(promise))
     http.json_of(200, response_for(id, promise))

@@ -2,7 +2,7 @@
 // that breaks one saves nothing.
 import server/saved_state { Tx }
 import ./access { Viewer }
-import ./promises { may_become, Promise }
+import ./promises { may_become, needs_manager, Promise }
 import ./state { Run, Stamp, State }
 import ./support { objection }
 
@@ -40,6 +40,14 @@ pub fn enforce(before: State, after: State, edit tx: Tx) {
   )
 
   tx.guard_rule("a claim starts as a draft, and then only takes recorded steps", in_order)
+
+  by_manager = promises.all_changes(before.promises, (_, old_row, new_row) => {
+    was = viewer.open(old_row else return true).status
+    now = viewer.open(new_row else return true).status
+    not needs_manager(was, now) or access.is_allowed(tx.role, :publish)
+  })
+
+  tx.guard_rule("only a manager publishes a claim or withdraws a published one", by_manager)
 
   // These two keep every live claim supported, whether it's the claim or a run that changes.
   claims_supported = promises.all_changes(before.promises, (id, _, new_row) => {
@@ -108,8 +116,11 @@ fn gained_a_decision(was: Run, now: Run, stamp: Stamp) -> Bool {
   last.made == stamp and now == Run { ..was, decisions: was.decisions + [last] }
 }
 
+// The simplified curve isn't compared, since it follows the runs.
 fn took_a_step(was: Promise, now: Promise) -> Bool {
+  redrawn = Promise { ..was, curve: now.curve }
+  if now == redrawn { return true }
   last = now.history.last() else return false
   may_become(was.status, last.status)
-    and now == Promise { ..was, status: last.status, history: was.history + [last] }
+    and now == Promise { ..redrawn, status: last.status, history: was.history + [last] }
 }

@@ -141,3 +141,26 @@ test "a series has at most 1,000 accepted runs and 100 live claims" {
   expect broken_rule(shop(), :engineer, state => add_drafts(edit state, 100)) == ""
   expect broken_rule(shop(), :engineer, state => add_drafts(edit state, 101)).contains("100 draft")
 }
+
+test "only a manager publishes a claim or withdraws a published one" {
+  rule = "only a manager publishes a claim or withdraws a published one"
+  published = moved_to(draft_to(410), :published)
+  suspended = moved_to(published, :suspended)
+  expect rule_against(shop_with(published), :engineer, suspended) == ""
+  steps = [
+    (draft_to(410), published),
+    (suspended, moved_to(suspended, :published)),
+    (published, moved_to(published, :withdrawn)),
+  ]
+
+  for (was, now) in steps {
+    expect rule_against(shop_with(was), :manager, now) == ""
+    expect rule_against(shop_with(was), :engineer, now) == rule
+  }
+}
+
+test "a suspended claim can't come back without support" {
+  suspended = moved_to(moved_to(draft_to(420), :published), :suspended)
+  expect rule_against(shop_with(suspended), :manager, moved_to(suspended, :published))
+    == "a claim is live only if the accepted runs support it"
+}

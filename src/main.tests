@@ -183,3 +183,61 @@ test "excluding the only run that measured part of a band narrows it too" with s
       == json.encode(band(400, 420))
   })
 }
+
+test "only a manager publishes, with the curve that the draft showed" with scenarios {
+  with_server(() => {
+    shop = open_shop()
+    _ = shop.load(good_run)
+    id = created_id(shop.draft())
+    preview = shop.manager.get("/claims/{id}").json_at("curve")
+    for other in [shop.engineer, shop.admin] {
+      expect other.post("/claims/{id}/publish", "").status() == 403
+    }
+
+    published = shop.publish(id)
+    expect published.json_at("curve") == preview
+    expect published.json_at("curve.0") == `{"band":{"from_nm":400,"to_nm":405},"percent":0.200000}`
+    expect shop.publish(id).text_at("error") == "wrong_status"
+
+    expect shop.engineer.post("/claims/{id}/withdraw", "").status() == 403
+    expect shop.manager.post("/claims/{id}/withdraw", "").text_at("status") == "withdrawn"
+    expect shop.publish(id).text_at("error") == "wrong_status"
+  })
+}
+
+test "a run that's worse but within the terms moves the curve, and the claim stands"
+    with scenarios {
+  with_server(() => {
+    shop = open_shop()
+    _ = shop.load(good_run)
+    id = shop.advertise()
+    _ = shop.load("400:0.4 405:0.1 410:0.1")
+    _ = shop.load("800:50 900:50")
+    _ = shop.load("410:99", "transmittance")
+    standing = shop.manager.get("/claims/{id}")
+    expect standing.text_at("status") == "published"
+    expect standing.json_at("curve.0.percent") == "0.500000"
+    expect standing.json_at("curve.1.percent") == "0.200000"
+  })
+}
+
+test "a suspended claim returns only when the runs support it and a manager says so"
+    with scenarios {
+  with_server(() => {
+    shop = open_shop()
+    _ = shop.load(good_run)
+    id = shop.advertise()
+    bad = created_id(shop.load(bad_run))
+    expect shop.status_of(id) == "suspended"
+    expect shop.publish(id).text_at("error") == "unsupported"
+    drafts = shop.manager.get("/claims?status=draft")
+    expect drafts.int_at("items.size") == 1 and drafts.text_at("items.0.replaces") == id
+
+    _ = shop.exclude(bad)
+    expect shop.status_of(id) == "suspended"
+    expect shop.publish(id).text_at("status") == "published"
+    _ = shop.accept(bad)
+    expect shop.status_of(id) == "suspended"
+    expect shop.publish(drafts.text_at("items.0.id")).json_at("band") == json.encode(band(420, 450))
+  })
+}

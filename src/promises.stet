@@ -1,5 +1,6 @@
 // A catalog's claim and its life. The code calls it a promise, since `claim` is a keyword.
 import json { Json }
+import ./outline { Step }
 import ./spectrum { Band }
 import ./state { Series, Stamp }
 import ./support { Objection, Terms }
@@ -7,13 +8,23 @@ import ./support { Objection, Terms }
 // A live promise is one that the accepted runs have to support.
 pub table Status | is_live: Bool {
   draft          | true
+  published      | true
   outdated       | false  // A draft that lost its support.
+  suspended      | false  // A published promise that lost its support.
   withdrawn      | false
 }
 
 pub table may_become(from: Status, to: Status) -> Bool {
-  :draft | :outdated or :withdrawn => true
-  _      | _                       => false
+  :draft     | :published or :outdated or :withdrawn => true
+  :published | :suspended or :withdrawn              => true
+  :suspended | :published or :withdrawn              => true
+  _          | _                                     => false
+}
+
+pub table needs_manager(from: Status, to: Status) -> Bool {
+  :draft or :suspended     | :published => true
+  :published or :suspended | :withdrawn => true
+  _                        | _          => false
 }
 
 pub data Contradiction is Json { run: Text, objection: Objection }
@@ -37,6 +48,7 @@ pub data Promise {
   status: Status,
   history: List<Event>,
   replaces: Text? = none,
+  curve: List<Step> = [],  // This is drawn when the promise is published.
 }
 
 pub fn Promise.draft(series: Series, terms: Terms, band: Band, made: Stamp) -> Promise {

@@ -66,3 +66,12 @@ pub fn Shop.draft(self, band: Band? = none) -> Reply {
 }
 
 pub fn Shop.status_of(self, id: Str) -> Text { @manager.get("/claims/{id}").text_at("status") }
+
+pub fn Shop.publish(self, id: Str) -> Reply { @manager.post("/claims/{id}/publish", "") }
+
+// Drafts and publishes a claim, and returns its id.
+pub fn Shop.advertise(self, band: Band? = none) -> Text {
+  id = created_id(@draft(band))
+  expect @publish(id).status() == 200
+  id
+}
