@@ -5,6 +5,7 @@ import server/http { Staff }
 import server/private_rows { Private, Reader }
 import server/saved_state { Tx }
 import ./bands { Evidence }
+import ./listings { Listing }
 import ./promises { Promise }
 import ./state { Run, Series, State }
 
@@ -74,4 +75,10 @@ pub fn Viewer.evidence(self, state: State, series: Series) -> Evidence {
 pub fn Viewer.live_promises(self, state: State, series: Series) -> List<(Text, Promise)> {
   rows = state.promises.all_with_key(it => it.live, series.key()).to_list()
   rows.map(((id, stored)) => (id, @open(stored)))
+}
+
+// What anyone may see of a claim, which is nothing unless it's published.
+pub fn listing(stored: Private<Promise>) -> Listing? {
+  promise = try stored.read(private_rows.read_as(shop))
+  promise.listing()
 }

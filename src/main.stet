@@ -12,14 +12,16 @@ import server/private_rows
 import server/saved_state
 import ./access { Role }
 import ./accounts
+import ./catalog
 import ./claims
 import ./coatings
 import ./proposals
 import ./runs
 import ./state { database }
 
-// A private row can only be opened for a signed-in member of the staff.
-claim never uses private_rows.read_as except [access.viewer_for, access.viewer_in]
+// A private row can only be opened for a signed-in member of the staff, apart from the listing of
+// a published claim.
+claim never uses private_rows.read_as except [access.viewer_for, access.viewer_in, access.listing]
 
 fn add_routes(edit router: http.Router<Text>) {
   accounts.add_routes(edit router)
@@ -27,6 +29,7 @@ fn add_routes(edit router: http.Router<Text>) {
   runs.add_routes(edit router)
   proposals.add_routes(edit router)
   claims.add_routes(edit router)
+  catalog.add_routes(edit router)
   router.health("/healthz", () => true)
 }
 

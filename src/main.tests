@@ -241,3 +241,58 @@ test "a suspended claim returns only when the runs support it and a manager says
     expect shop.publish(drafts.text_at("items.0.id")).json_at("band") == json.encode(band(420, 450))
   })
 }
+
+fn count_found(query: Str) -> Int { anonymous().get("/catalog?{query}").int_at("items.size") }
+
+test "a buyer finds the published claims that meet their need" with scenarios {
+  with_server(() => {
+    shop = open_shop()
+    _ = shop.load(good_run)
+    draft = created_id(shop.draft())
+    expect count_found("") == 0 and anonymous().get("/catalog/{draft}").status() == 404
+
+    _ = shop.publish(draft)
+    expect count_found("quantity=reflectance&from_nm=400&to_nm=450&at_most=0.5") == 1
+    expect count_found("quantity=reflectance&from_nm=441.6&to_nm=441.6&at_most=1") == 1
+    expect count_found("quantity=reflectance&at_most=0.499999") == 0
+    expect count_found("quantity=transmittance&at_most=0.5") == 0
+    expect count_found("from_nm=399.999") == 0 and count_found("to_nm=450.001") == 0
+    for query in [
+      "at_most=1", "quantity=reflectance&at_most=1&at_least=0", "from_nm=440&to_nm=410",
+    ] {
+      expect anonymous().get("/catalog?{query}").status() == 400
+    }
+
+    _ = shop.load(bad_run)
+    expect count_found("") == 0 and anonymous().get("/catalog/{draft}").status() == 404
+  })
+}
+
+test "a buyer sees the promise and its curve, and nothing else" with scenarios {
+  with_server(() => {
+    shop = open_shop()
+    _ = shop.load("400:0.123456 401:0.07")
+    id = shop.advertise()
+    expect anonymous().get("/catalog/{id}").body
+      == `{"id":"`
+        + id
+        + `","coating":{"id":"`
+        + shop.coating
+        + `","name":"acme VIS","description":""},"quantity":"reflectance",`
+        + `"limit":{"at_most":0.500000},"band":{"from_nm":400,"to_nm":401},`
+        + `"curve":[{"band":{"from_nm":400,"to_nm":401},"percent":0.250000}]}`
+  })
+}
+
+test "the catalog comes in pages" with scenarios {
+  with_server(() => {
+    shop = open_shop()
+    _ = shop.load(good_run)
+    ids = [band(400, 410), band(420, 430), band(400, 450)].map(each => shop.advertise(each))
+    first = anonymous().get("/catalog?from_nm=405&limit=1")
+    second = anonymous().get("/catalog?from_nm=405&limit=1&from={first.text_at("next")}")
+    expect Set.of([first.text_at("items.0.id"), second.text_at("items.0.id")])
+      == Set.of([ids[0], ids[2]])
+    expect second.json_at("next") == "null"
+  })
+}

@@ -1,5 +1,6 @@
 // A catalog's claim and its life. The code calls it a promise, since `claim` is a keyword.
 import json { Json }
+import ./listings { Listing }
 import ./outline { Step }
 import ./spectrum { Band }
 import ./state { Series, Stamp }
@@ -60,4 +61,13 @@ pub fn Promise.record(edit self, take event: Event) {
 
   @status = event.status
   @history.push(event)
+}
+
+pub fn Promise.listing(self) -> Listing? {
+  claim (result is not none) == (@status is :published)
+  claim if result is some(listing) { listing.limit == @terms.limit and listing.band == @band }
+
+  if @status is not :published { return none }
+  Series { coating, quantity } = @series
+  Listing { coating, quantity, limit: @terms.limit, band: @band, curve: @curve }
 }

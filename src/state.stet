@@ -67,12 +67,13 @@ pub RunIndexes is store.Indexes<Text, Private<Run>> {
   }
 }
 
-pub data PromiseIndexes { live: store.Index<(Text, Text)> }
+pub data PromiseIndexes { live: store.Index<(Text, Text)>, published: store.Index<Text> }
 
 pub PromiseIndexes is store.Indexes<Text, Private<Promise>> {
   fn add_keys(edit self, _id: Text, stored: Private<Promise>) {
     promise = stored.read_for_index(@live)
     if promise.status.is_live { @live.add(promise.series.key()) }
+    if promise.status is :published { @published.add(promise.series.coating) }
   }
 }
 
