@@ -3,6 +3,7 @@ import json
 import server/scenarios { anonymous, kill, start }
 import ./samples { band }
 import ./shop as shops { admin_settings, created_id, hire, log_in, open_shop, person, run_json }
+import ./story
 
 fn with_server(scenario: fn()) { scenarios.run(main, settings: admin_settings, scenario) }
 
@@ -295,4 +296,9 @@ test "the catalog comes in pages" with scenarios {
       == Set.of([ids[0], ids[2]])
     expect second.json_at("next") == "null"
   })
+}
+
+test "any history of runs and claims matches the model" (seed: u32) with scenarios {
+  set_time_limit(120s)
+  with_server(() => story.play(open_shop(), seed, steps: 25))
 }

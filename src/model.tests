@@ -1,0 +1,46 @@
+// A slow, plain model of which bands the runs support. It calls nothing of the server's.
+// Wavelengths are in half nanometers, and readings in hundredths of a percent.
+
+pub data Sample { half_nm: Int, value: Int }
+pub data Batch { id: Text, samples: List<Sample>, is_accepted: Bool = true }
+
+// With `is_upper`, readings may be at most `limit`, and otherwise they have to be at least that.
+pub data Rule { is_upper: Bool, limit: Int, margin: Int, spacing_nm: Int }
+
+pub fn Rule.passes(self, value: Int) -> Bool {
+  if @is_upper { value + @margin <= @limit } else { value - @margin >= @limit }
+}
+
+// Looks at every quarter nanometer, which reaches each sample and the stretch between any two.
+pub fn holds(batches: [Batch], rule: Rule, from_nm: Int, to_nm: Int) -> Bool {
+  accepted = batches.filter(batch => batch.is_accepted)
+  for quarter in (4 * from_nm)..=(4 * to_nm) {
+    for batch in accepted {
+      below = batch.samples.last_where(sample => 2 * sample.half_nm <= quarter) else continue
+      above = batch.samples.first_where(sample => 2 * sample.half_nm >= quarter) else continue
+      if not rule.passes(below.value) or not rule.passes(above.value) { return false }
+      if above.half_nm - below.half_nm > 2 * rule.spacing_nm { return false }
+    }
+  }
+
+  // One batch has to run across the whole of each nanometer.
+  every nm in from_nm..to_nm {
+    accepted.any(batch => {
+      batch.samples.any(sample => sample.half_nm <= 2 * nm)
+        and batch.samples.any(sample => sample.half_nm >= 2 * nm + 2)
+    })
+  }
+}
+
+// The bands between these wavelengths that hold and can't be widened, with the widest first.
+pub fn widest(batches: [Batch], rule: Rule, low_nm: Int, high_nm: Int) -> List<(Int, Int)> {
+  var found = List<(Int, Int)>(), from = low_nm
+  while from < high_nm {
+    var to = from
+    while to < high_nm and holds(batches, rule, from, to + 1) { to += 1 }
+    if to > from { found.push((from, to)) }
+    from = max(to, from + 1)
+  }
+
+  found.sorted_by(band => band.0 - band.1)
+}
