@@ -1,8 +1,14 @@
 // These tests run the real server on a simulated network, disk and clock.
 import json
+import tasks
+import server/access_test { Customer }
+import server/request_search
 import server/scenarios { anonymous, kill, start }
+import server/two_worlds
 import ./samples { band }
-import ./shop as shops { admin_settings, created_id, hire, log_in, open_shop, person, run_json }
+import ./shop as shops {
+  admin_settings, created_id, hire, log_in, open_shop, person, run_json, Shop,
+}
 import ./story
 
 fn with_server(scenario: fn()) { scenarios.run(main, settings: admin_settings, scenario) }
@@ -301,4 +307,114 @@ test "the catalog comes in pages" with scenarios {
 test "any history of runs and claims matches the model" (seed: u32) with scenarios {
   set_time_limit(120s)
   with_server(() => story.play(open_shop(), seed, steps: 25))
+}
+
+// `simulate` runs this many times, with the server's tasks in other orders.
+test "a claim that's published as a contradicting run arrives doesn't reach buyers" with scenarios {
+  with_server(() => {
+    shop = open_shop()
+    _ = shop.load(good_run)
+    id = created_id(shop.draft())
+    statuses = simulate(only: [], () => tasks.map_index(4, i => match i {
+      0 => shop.publish(id).status()
+      1 => shop.draft().status()
+      else => shop.load(bad_run).status()
+    }))
+
+    expect statuses[1..] == [201, 201, 201]
+    expect (statuses[0], shop.status_of(id)) is (200, "suspended") | (409, "outdated")
+    expect count_found("") == 0
+    drafts = shop.manager.get("/claims?status=draft")
+    expect drafts.int_at("items.size") == 2
+    for i in 0..2 {
+      expect drafts.json_at("items.{i}.band") == json.encode(band(420, 450))
+    }
+  })
+}
+
+// This runs with a crash, a power loss, a full disk or a failed sync at each write in turn.
+test "whatever fails, a run, its suspension and its replacement are saved together, once"
+    with scenarios {
+  with_server(() => {
+    shop = open_shop()
+    _ = shop.load(good_run)
+    id = shop.advertise()
+    keyed = Shop { ..shop, engineer: shop.engineer.with_header("idempotency-key", "k") }
+    reply = simulate(() => keyed.load(bad_run))
+
+    runs = "/coatings/{shop.coating}/runs"
+    saved = shop.manager.get(runs).int_at("items.size") - 1
+    if reply.end is :status(201) { expect saved == 1 }
+    expect shop.status_of(id) == if saved == 1 { "suspended" } else { "published" }
+    expect shop.manager.get("/claims?status=draft").int_at("items.size") == saved
+
+    expect keyed.load(bad_run).status() == 201
+    expect shop.manager.get(runs).int_at("items.size") == 2
+    expect shop.manager.get("/claims").int_at("items.size") == 2 and count_found("") == 0
+  })
+}
+
+// Takes a coating through every status of a run and of a claim. The next two tests find each route
+// by themselves, and start from these requests.
+fn set_up_shop(name: Str) -> Customer {
+  shop = open_shop(name)
+  _ = shop.load(good_run)
+  _ = shop.bands()
+  _ = shop.advertise()
+  _ = shop.advertise(band(430, 450))
+  _ = shop.draft()
+  bad = created_id(shop.load(bad_run))
+  _ = (shop.exclude(bad), shop.accept(bad), shop.exclude(bad))
+  _ = shop.manager.post("/claims/{created_id(shop.draft())}/withdraw", "")
+
+  _ = shop.load("400:99.5 410:99.6", "transmittance")
+  clear = `{"quantity":"transmittance","limit":{"at_least":99},"margin":0,"max_spacing_nm":10}`
+  _ = shop.publish(created_id(shop.manager.post("/coatings/{shop.coating}/claims", clear)))
+
+  spare_id = created_id(shop.admin.post("/staff", person("{name}-sam", "engineer")))
+  change =
+    json.object().put("old_password", "{name}-sam password").put("password", "a new password")
+  _ = log_in("{name}-sam").post("/password", change.finish())
+  _ = shop.admin.delete("/staff/{spare_id}")
+  Customer {
+    people: [shop.engineer, shop.manager, shop.admin],
+    refused: [
+      (shop.engineer, "POST /claims/:id/publish"),
+      (shop.engineer, "POST DELETE /staff/*"),
+      (shop.manager, "POST DELETE /staff/*"),
+      (shop.manager, "POST /runs/*"),
+      (shop.manager, "POST /coatings/:id/runs"),
+      (shop.admin, "POST /* except /staff /login /logout /password"),
+    ],
+  }
+}
+
+// The staff share all of the data, so this tests their roles, and that a buyer sees only the
+// catalog.
+test "each route refuses those who may not use it" with scenarios {
+  set_time_limit(5m)
+  access_test.run(with_server, set_up_shop, [
+    :shared("/*"),
+    :shared_reply("GET /catalog"),
+    :shared_reply("GET /catalog/:id"),
+  ])
+}
+
+test "no sequence of requests breaks a rule or gets a 500" (seed: request_search.Seed)
+    with scenarios {
+  request_search.run(with_server, seed, set_up_shop)
+}
+
+// This runs in two worlds, and fails if a buyer is sent anything different by any route.
+test "a buyer can't tell apart runs that give the same claim and curve" with scenarios {
+  two_worlds.run(with_server, worlds => {
+    shop = open_shop()
+    _ = worlds.secretly_either(
+      owner: shop.engineer,
+      outsiders: [anonymous()],
+      () => shop.load("400:0.11 410:0.12 420:0.13 430:0.9"),
+      () => shop.load("395:0.15 402.5:0.149 411:0.101 420:0.14"),
+    )
+    _ = shop.advertise(band(400, 420))
+  })
 }
