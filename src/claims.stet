@@ -13,10 +13,14 @@ import ./support { Limit, Terms }
 
 pub fn add_routes(edit router: http.Router<Text>) {
   router.read("GET /claims", list)
-  router.read("GET /claims/:id", show)
-  router.write("POST /coatings/:id/claims", draft)
-  router.write("POST /claims/:id/publish", publish)
   router.write("POST /claims/:id/withdraw", withdraw)
+
+  // These may read every point of a series.
+  router.with(http.Options { cpu: 2s }, group => {
+    group.read("GET /claims/:id", show)
+    group.write("POST /coatings/:id/claims", draft)
+    group.write("POST /claims/:id/publish", publish)
+  })
 }
 
 data ClaimResponse is Json {

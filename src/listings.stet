@@ -3,7 +3,7 @@ import ./outline { Step }
 import ./spectrum { Band, Quantity, Reading, Wavelength }
 import ./support { Limit }
 
-// It has no runs, margins, people or times.
+// This has nothing about runs, margins or people.
 pub data Listing { coating: Text, quantity: Quantity, limit: Limit, band: Band, curve: List<Step> }
 
 // Whatever is left out matches anything.

@@ -9,7 +9,8 @@ import ./state { database, Series }
 import ./support { Limit, Terms }
 
 pub fn add_routes(edit router: http.Router<Text>) {
-  router.read("GET /coatings/:id/bands", find_bands)
+  // Twenty limits on the largest series take most of a second.
+  router.with(http.Options { cpu: 10s }, group => group.read("GET /coatings/:id/bands", find_bands))
 }
 
 const max_limits = 20

@@ -1,0 +1,116 @@
+// Tries the built server, for what a simulation can't show: real sockets, files and speed.
+// It starts in an empty folder, with the program's path in PROGRAM and its address in URL.
+import exec
+import json { Json }
+import settings
+import web
+
+data Session is Json { token: Text }
+data Saved is Json { id: Text }
+data Listed is Json { items: List<Saved> }
+
+// Starts the server, and waits until it says that it's ready.
+fn start() -> exec.Child {
+  program = settings.program("PROGRAM") else panic("PROGRAM isn't set")
+  options = exec.Start {
+    output: :pipe,
+    error: :inherit,
+    overrides: exec.any_environment(),
+    settings: [
+      exec.EnvVar { name: "ADMIN_NAME", value: "root" },
+      exec.EnvVar { name: "ADMIN_PASSWORD", value: "a long password" },
+    ],
+  }
+
+  :started(server) = exec.start(program, options) else panic("the server didn't start")
+  if Exec.stream(server, :output)?.next() is none { panic("the server didn't start") }
+  server
+}
+
+fn log_in(name: Str) -> web.Client {
+  url = settings.url("URL") else panic("URL isn't set")
+  var api = web.Client { site: web.site(url) }
+  login = json.object().put("name", name).put("password", "a long password").finish()
+  api.auth = web.bearer_from_secret(api.post_json<Session>("/login", login).token, url)
+  api
+}
+
+fn hire(name: Str, role: Str) -> web.Client {
+  person = json.object().put("name", name).put("password", "a long password").put("role", role)
+  _ = log_in("root").post_json<Saved>("/staff", person.finish())
+  log_in(name)
+}
+
+// These are the server's limits.
+const max_points = 10_000
+const max_claims = 100
+
+// A wavy run from 10 to 100,000 nm that stays under 0.4%, apart from 9% at `spike_nm`.
+fn run_json(spike_nm: Int = 0) -> Text {
+  points = List.filled_by(max_points, i => {
+    nm = 100_000 - 10 * i
+    percent = if nm == spike_nm { "9" } else { "0.{(i * 7_919 % 400_000).zero_pad(6)}" }
+    "\{\"nm\":{nm},\"percent\":{percent}}"
+  })
+
+  `{"batch":"lot","quantity":"reflectance","points":[` + points.join(",") + "]}"
+}
+
+fn timed<T: Owned, E>(what: Literal, work: fn() -> T fails E) -> T fails E {
+  began = Clock.monotonic()
+  answer = work()
+  Console.print("{what}: {Clock.monotonic() - began}")
+  answer
+}
+
+fn count(api: web.Client, path: Url) -> Int { api.get_json<Listed>(path).items.size }
+
+// Loads this many runs of the largest size, of which the last suspends a full set of claims.
+pub fn run(run_count: Int) {
+  var server = start()
+  (engineer, manager) = (hire("eve", "engineer"), hire("max", "manager"))
+  coating = engineer.post_json<Saved>("/coatings", `{"name":"Broadband"}`).id
+  good = run_json()
+  timed(
+    "loading the runs",
+    () => for _ in 1..run_count {
+      _ = engineer.post_json<Saved>("/coatings/{coating}/runs", good)
+    },
+  )
+
+  // Readings keep crossing these limits, which is the most work for a search.
+  limits = List.filled_by(20, i => "at_most=0.{20 + i}").join("&")
+  query = "quantity=reflectance&margin=0.1&max_spacing_nm=10&{limits}"
+  bands = Url.inside("/", "/coatings/{coating}/bands?{query}") else panic("that's a path")
+  _ = timed("finding bands", () => engineer.get_json<json.RawJson>(bands))
+
+  terms = `{"quantity":"reflectance","limit":{"at_most":0.5},"margin":0.1,"max_spacing_nm":10}`
+  timed(
+    "drafting and publishing the claims",
+    () => for _ in 0..max_claims {
+      id = engineer.post_json<Saved>("/coatings/{coating}/claims", terms).id
+      _ = manager.post_json<Saved>("/claims/{id}/publish", "\{}")
+    },
+  )
+
+  if count(manager, "/catalog?limit=200") != max_claims { panic("a claim isn't in the catalog") }
+  spiked = run_json(spike_nm: 500)
+  bad = timed(
+    "suspending them",
+    () => engineer.post_json<Saved>("/coatings/{coating}/runs", spiked),
+  )
+  _ = timed(
+    "excluding a run",
+    () => engineer.post_json<Saved>("/runs/{bad.id}/exclude", `{"reason":"dust"}`),
+  )
+
+  // All of that is really on the disk.
+  _ = exec.stop(server, :kill, 0s)
+  server = start()
+  if count(manager, "/catalog") != 0 { panic("a contradicted claim is in the catalog") }
+  if count(manager, "/claims?status=draft&limit=200") != max_claims {
+    panic("a replacement is lost")
+  }
+
+  if exec.stop(server, :term, 10s) is not :exited(0) { panic("the server didn't stop cleanly") }
+}
