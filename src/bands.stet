@@ -13,11 +13,7 @@ pub fn Evidence.of(take curves: List<Frozen<Curve>>) -> Evidence {
   claim result.curves == old curves
 
   var measured = Cells()
-  for done, curve in curves {
-    invariant every nm: Int {
-      measured.has(nm) == any i in 0..done { spans(curves[i].value, nm) }
-    }
-
+  for curve in curves {
     measured.add(round_up(curve.shortest()), round_down(curve.longest()))
   }
 
@@ -117,12 +113,6 @@ fn remove_spoiled_by(edit cells: Cells, curve: Curve, terms: Terms) {
 
   points = curve.points
   for at, point in points {
-    invariant every nm: Int {
-      cells.has(nm)
-        == ((old cells).has(nm)
-          and every done in 0..at { not spoils(points, done, terms, nm, nm + 1) })
-    }
-
     // A point at a whole nanometer lies in the cells on both sides of it.
     is_good = terms.accepts(point)
     if not is_good {

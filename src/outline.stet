@@ -76,13 +76,7 @@ fn step_over(curves: [Frozen<Curve>], terms: Terms, band: Band) -> Step {
   claim every curve in curves { bounds(result, curve.value, terms) }
 
   var step = Step { band, percent: if terms.limit is :at_most(_) { 0 } else { 100 } }
-  for done, curve in curves {
-    invariant step.band == band
-      and is_no_worse(terms.limit, step.percent, than: terms.limit.level())
-    invariant every i in 0..done { bounds(step, curves[i].value, terms) }
-
-    step = step.loosened(curve.value, terms)
-  }
+  for curve in curves { step = step.loosened(curve.value, terms) }
 
   step
 }

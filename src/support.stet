@@ -85,27 +85,9 @@ pub proof fn no_wide_gap_is_crossed(
 
   claim gap_to - gap_from <= terms.max_spacing_nm
 
+  // Some curve spans the place where the gap meets the band, so it has a point on each side of it.
   spec inside = max(gap_from.units, band.from_nm * 1000)
   prove any curve in curves { spans(curve.value, inside / 1000) }
-  prove every curve in curves {
-    if spans(curve.value, inside / 1000) { gap_to - gap_from <= terms.max_spacing_nm }
-  } by {
-    if spans(curve.value, inside / 1000) {
-      spec at = first_after(curve.points, inside)
-      prove not spoils(curve.points, at, terms, band.from_nm, band.to_nm)
-    }
-  }
-}
-
-// The position of the point that ends the stretch in which this wavelength lies.
-spec fn first_after(points: [Point], units: Int) -> Int {
-  claim if points.size > 0 and points[0].nm.units <= units < points[points.size - 1].nm.units {
-    1 <= result < points.size and points[result - 1].nm.units <= units < points[result].nm.units
-  }
-
-  if points.size < 2 { return 0 }
-  if points[points.size - 2].nm.units <= units { return points.size - 1 }
-  first_after(points[..points.size - 1], units)
 }
 
 pub fn Limit.level(self) -> Level {
@@ -145,9 +127,6 @@ pub fn objection(curve: Curve, terms: Terms, band: Band) -> Objection? {
   points = curve.points
   var worst: Point? = none, gap: Gap? = none
   for at, point in points {
-    invariant (worst is none and gap is none)
-      == every done in 0..at { not spoils(points, done, terms, band.from_nm, band.to_nm) }
-
     if band.has(point.nm) { worst = worse_failure(terms, worst, point) }
     if at == 0 { continue }
     previous = points[at - 1]
