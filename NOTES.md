@@ -21,3 +21,27 @@
 5. No run is excluded without a recorded reason, and no run or reason is ever changed or lost.
 6. Buyers never see private run data.
 7. A simplified curve never looks better than an accepted run.
+
+## Other rules
+- A run is accepted as it's loaded. Its points may come in any order, but can't repeat a wavelength.
+- Numbers are exact, and one with too many places is refused, not rounded. A wavelength is above 0
+  and at most 100,000 nm, with 3 places. A percent has 6, and a reading may be -10 to 110, for noise.
+- A reading or a spacing that's exactly at its bound passes.
+- A band's ends are whole nanometers, and it's at least 1 nm wide.
+- A band stops at a run's last passing point, and doesn't reach toward the failing one beside it.
+- Runs over different ranges join into one band only if they meet at a whole nanometer or overlap it.
+- Of two equally wide bands, the one at shorter wavelengths is chosen.
+- A draft that loses its support becomes `outdated`, and gets a replacement as a published claim does.
+- Excluding a run also suspends a claim, if no other run measured part of its band.
+- A replacement has the same limit, margin and spacing, over the widest part that's left. There's
+  none if nothing is left. Publishing it leaves the old claim suspended until a manager withdraws it.
+- Excluding the contradicting run doesn't lift a suspension. A manager has to publish again.
+- A simplified curve is up to 12 flat steps. Each is the worst reading plus the margin, rounded
+  outward to 0.05 points but not past the limit. It only tightens if the claim is published again.
+- A buyer's need has to be met by one claim. A claim that isn't published gets 404 from the catalog.
+- A coating has one set of measuring conditions, such as angle and substrate, which go in its
+  description. Its name is unique, and neither can be edited. Buyers see both once it has a published
+  claim.
+- A run has at most 10,000 points. Each quantity of a coating has at most 1,000 accepted runs, and
+  100 draft or published claims. Past those, a write gets 409. A search for bands takes 20 limits.
+- An admin can read everything, but can't change runs or claims, or disable their own account.
