@@ -39,6 +39,7 @@
 - A simplified curve is up to 12 flat steps. Each is the worst reading plus the margin, rounded
   outward to 0.05 points but not past the limit. It only tightens if the claim is published again.
 - A buyer's need has to be met by one claim. A claim that isn't published gets 404 from the catalog.
+- A search with only `from_nm`, or only `to_nm`, asks for that one wavelength.
 - A coating has one set of measuring conditions, such as angle and substrate, which go in its
   description. Its name is unique, and neither can be edited. Buyers see both once it has a published
   claim.

@@ -54,6 +54,17 @@ data Search is http.Query {
 }
 
 fn Search.need(self) -> Need {
+  claim fails
+    == ((@at_most is not none and @at_least is not none)
+      or ((@at_most is not none or @at_least is not none) and @quantity is none)
+      or (@from_nm is some(shortest) and @to_nm is some(longest) and shortest > longest))
+  claim if succeeds {
+    (result.quantity, result.from_nm, result.to_nm) == (@quantity, @from_nm, @to_nm)
+      and (result.limit is none) == (@at_most is none and @at_least is none)
+      and (if @at_most is some(level) { result.limit == Limit.at_most(level) })
+      and (if @at_least is some(level) { result.limit == Limit.at_least(level) })
+  }
+
   limit: Limit? = match (@at_most, @at_least) {
     (none, none) => none
     (some(level), none) => :at_most(level)

@@ -65,7 +65,17 @@ pub fn Promise.record(edit self, take event: Event) {
 
 pub fn Promise.listing(self) -> Listing? {
   claim (result is not none) == (@status is :published)
-  claim if result is some(listing) { listing.limit == @terms.limit and listing.band == @band }
+
+  // This names every field, so a listing can't gain one that depends on anything private.
+  claim if result is some(listing) {
+    listing == Listing {
+      coating: @series.coating,
+      quantity: @series.quantity,
+      limit: @terms.limit,
+      band: @band,
+      curve: @curve,
+    }
+  }
 
   if @status is not :published { return none }
   Series { coating, quantity } = @series

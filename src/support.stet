@@ -12,6 +12,13 @@ pub data Terms { limit: Limit, margin: Level, max_spacing_nm: Wavelength }
 
 // The definitions that the proofs use. Wavelengths are compared in thousandths of a nanometer.
 
+pub spec fn Limit.allows(self, reading: Reading) -> Bool {
+  match self {
+    :at_most(level) => reading <= level
+    :at_least(level) => reading >= level
+  }
+}
+
 pub spec fn clears(terms: Terms, point: Point) -> Bool {
   match terms.limit {
     :at_most(level) => point.percent.units + terms.margin.units <= level.units
