@@ -11,33 +11,113 @@ const resolution: Percent = 0.05
 // Across `band`, the coating is at most or at least `percent`, as its limit is.
 pub data Step is Json { band: Band, percent: Level }
 
-spec fn is_no_worse(limit: Limit, percent: Percent, than: Percent) -> Bool {
+// The definitions that the proofs use. Heights are in millionths of a percent. They don't use the
+// constants above, so that a change to those is noticed.
+
+pub spec fn is_no_worse(limit: Limit, height: Int, than: Int) -> Bool {
   match limit {
-    :at_most(_) => percent <= than
-    :at_least(_) => percent >= than
+    :at_most(_) => height <= than
+    :at_least(_) => height >= than
   }
 }
 
-// The step is no better than any point that clears the limit, which in a supported band is all of
-// them.
-spec fn bounds(step: Step, curve: Curve, terms: Terms) -> Bool {
-  every point in curve.points {
-    if step.band.has(point.nm) and clears(terms, point) {
-      is_no_worse(terms.limit, point.percent, than: step.percent)
+// A step answers to the points in its band, and to the outer neighbor of an edge that falls between
+// two points.
+pub spec fn bears_on(points: [Point], at: Int, band: Band) -> Bool {
+  if not (0 <= at < points.size) { return false }
+  (nm, from, to) = (points[at].nm.units, band.from_nm * 1000, band.to_nm * 1000)
+  from <= nm <= to
+    or (at + 1 < points.size and nm < from < points[at + 1].nm.units)
+    or (at > 0 and points[at - 1].nm.units < to < nm)
+}
+
+// The reading plus the margin, rounded outward to 0.05 points but not past the limit.
+pub spec fn height_for(terms: Terms, point: Point) -> Int {
+  (reading, margin) = (point.percent.units, terms.margin.units)
+  match terms.limit {
+    :at_most(level) => min((reading + margin).ceil_div(50_000) * 50_000, level.units)
+    :at_least(level) => max((reading - margin).floor_div(50_000) * 50_000, level.units)
+  }
+}
+
+// The step is at least as far out as each of the curve's points calls for.
+pub spec fn bounds(step: Step, curve: Curve, terms: Terms) -> Bool {
+  every at in 0..curve.points.size {
+    if bears_on(curve.points, at, step.band) {
+      is_no_worse(terms.limit, height_for(terms, curve.points[at]), than: step.percent.units)
     }
   }
 }
 
+// One of the curve's points calls for just this height.
+pub spec fn is_set_by(step: Step, curve: Curve, terms: Terms) -> Bool {
+  any at in 0..curve.points.size {
+    bears_on(curve.points, at, step.band)
+      and step.percent.units == height_for(terms, curve.points[at])
+  }
+}
+
+// The step is at the good end of the scale, so it can't be any tighter.
+pub spec fn is_ideal(step: Step, terms: Terms) -> Bool {
+  step.percent.units == if terms.limit is :at_most(_) { 0 } else { 100_000_000 }
+}
+
+// The step is the limit itself, or a multiple of 0.05 points that's inside it.
+pub spec fn is_rounded(step: Step, terms: Terms) -> Bool {
+  (height, level) = (step.percent.units, terms.limit.level().units)
+  height == level or (height % 50_000 == 0 and is_no_worse(terms.limit, height, than: level))
+}
+
+// The steps cover the band. Each is a twelfth of it, rounded up, and the last has what's left.
+pub spec fn divides(steps: [Step], band: Band) -> Bool {
+  1 <= steps.size <= 12
+    and steps[0].band.from_nm == band.from_nm
+    and steps[steps.size - 1].band.to_nm == band.to_nm
+    and (every i in 1..steps.size { steps[i - 1].band.to_nm == steps[i].band.from_nm })
+    and every step in steps {
+      step.band.to_nm
+        == min(step.band.from_nm + (band.to_nm - band.from_nm).ceil_div(12), band.to_nm)
+    }
+}
+
+// The buyer's side of it: a step never looks better than a point, which clears it by the margin.
+pub proof fn a_step_keeps_the_margin(step: Step, curve: Curve, terms: Terms, at: Size) {
+  require bounds(step, curve, terms) and at < curve.points.size
+  require step.band.from_nm * 1000 <= curve.points[at].nm.units <= step.band.to_nm * 1000
+  require clears(terms, curve.points[at])
+  claim if terms.limit is :at_most(_) { curve.points[at].percent + terms.margin <= step.percent }
+  claim if terms.limit is :at_least(_) { curve.points[at].percent - terms.margin >= step.percent }
+}
+
+// The shop's side of it: rounding gives away less than 0.05 points.
+pub proof fn a_step_is_close_to_a_point(step: Step, curve: Curve, terms: Terms) {
+  require is_set_by(step, curve, terms)
+  claim any point in curve.points {
+    match terms.limit {
+      :at_most(_) => step.percent < point.percent + terms.margin + 0.05
+      :at_least(_) => step.percent > point.percent - terms.margin - 0.05
+    }
+  }
+}
+
+// The step has moved outward as far as the curve calls for, and no further.
+pub spec fn is_loosened(was: Step, now: Step, curve: Curve, terms: Terms) -> Bool {
+  now.band == was.band
+    and is_no_worse(terms.limit, was.percent.units, than: now.percent.units)
+    and bounds(now, curve, terms)
+    and (now == was or (is_rounded(now, terms) and is_set_by(now, curve, terms)))
+}
+
+// These claims leave just one answer, which depends on the runs only by their worst rounded points.
 pub fn draw(curves: [Frozen<Curve>], terms: Terms, band: Band) -> List<Step> {
-  claim 1 <= result.size <= 12
-  claim result[0].band.from_nm == band.from_nm and result[result.size - 1].band.to_nm == band.to_nm
-  claim every i in 1..result.size { result[i - 1].band.to_nm == result[i].band.from_nm }
+  claim divides(result, band)
+  claim every step in result { is_rounded(step, terms) }
   claim every step in result {
-    is_no_worse(terms.limit, step.percent, than: terms.limit.level())
+    every curve in curves { bounds(step, curve.value, terms) }
   }
 
   claim every step in result {
-    every curve in curves { bounds(step, curve.value, terms) }
+    is_ideal(step, terms) or any curve in curves { is_set_by(step, curve.value, terms) }
   }
 
   divide(band).map(part => step_over(curves, terms, part))
@@ -46,15 +126,7 @@ pub fn draw(curves: [Frozen<Curve>], terms: Terms, band: Band) -> List<Step> {
 // Moves steps outward as far as another curve needs.
 pub fn loosen(steps: [Step], curve: Curve, terms: Terms) -> List<Step> {
   claim result.size == steps.size
-  claim every i, step in result {
-    step.band == steps[i].band
-      and bounds(step, curve, terms)
-      and is_no_worse(terms.limit, steps[i].percent, than: step.percent)
-  }
-
-  claim every i, step in result {
-    step == steps[i] or is_no_worse(terms.limit, step.percent, than: terms.limit.level())
-  }
+  claim every i, step in result { is_loosened(steps[i], step, curve, terms) }
 
   steps.map(step => step.loosened(curve, terms))
 }
@@ -63,6 +135,9 @@ fn divide(band: Band) -> List<Band> {
   claim 1 <= result.size <= max_steps
   claim result[0].from_nm == band.from_nm and result[result.size - 1].to_nm == band.to_nm
   claim every i in 1..result.size { result[i - 1].to_nm == result[i].from_nm }
+  claim every part in result {
+    part.to_nm == min(part.from_nm + band.width().ceil_div(max_steps), band.to_nm)
+  }
 
   width = band.width().ceil_div(max_steps)
   List.filled_by(band.width().ceil_div(width), i => Band {
@@ -72,8 +147,9 @@ fn divide(band: Band) -> List<Band> {
 }
 
 fn step_over(curves: [Frozen<Curve>], terms: Terms, band: Band) -> Step {
-  claim result.band == band and is_no_worse(terms.limit, result.percent, than: terms.limit.level())
+  claim result.band == band and is_rounded(result, terms)
   claim every curve in curves { bounds(result, curve.value, terms) }
+  claim is_ideal(result, terms) or any curve in curves { is_set_by(result, curve.value, terms) }
 
   var step = Step { band, percent: if terms.limit is :at_most(_) { 0 } else { 100 } }
   for curve in curves { step = step.loosened(curve.value, terms) }
@@ -82,9 +158,7 @@ fn step_over(curves: [Frozen<Curve>], terms: Terms, band: Band) -> Step {
 }
 
 fn Step.loosened(self, curve: Curve, terms: Terms) -> Step {
-  claim result.band == @band and is_no_worse(terms.limit, @percent, than: result.percent)
-  claim result == self or is_no_worse(terms.limit, result.percent, than: terms.limit.level())
-  claim bounds(result, curve, terms)
+  claim is_loosened(self, result, curve, terms)
 
   worst = points_around(curve, @band).min_by(point => terms.limit.headroom(point.percent).units)
     else return self
@@ -106,8 +180,14 @@ fn Step.loosened(self, curve: Curve, terms: Terms) -> Step {
 // The points in the band. If an edge falls between two points, this has the outer one too, so that
 // a step that's narrower than the run's spacing still answers to the run.
 fn points_around(curve: Curve, band: Band) -> [Point] {
-  claim every point in curve.points {
-    if band.has(point.nm) { result.has(point) }
+  claim every at, point in curve.points {
+    if bears_on(curve.points, at, band) { result.has(point) }
+  }
+
+  claim every point in result {
+    any at in 0..curve.points.size {
+      curve.points[at] == point and bears_on(curve.points, at, band)
+    }
   }
 
   points = curve.points

@@ -31,3 +31,8 @@ test "another run moves only the steps that it's worse than" {
   expect heights(loosen(steps, curve("400:0 402:0 403:0.32").value, usual_terms))
     == [0.2, 0.2, 0.45]
 }
+
+test "readings that round alike give the same steps, wherever they were measured" {
+  runs = each([curve("400:0.100001 402:0.15")], [curve("399.5:0.12 400.7:0.03 402.3:0.149")])
+  expect heights(draw(runs, usual_terms, band(400, 402))) == [0.25, 0.25]
+}
