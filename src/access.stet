@@ -8,6 +8,7 @@ import ./bands { Evidence }
 import ./listings { Listing }
 import ./promises { Promise }
 import ./state { Run, Series, State }
+import ./stored { accepted_curve, are_accepted, promise_at }
 
 // A role's code is what server/members stores. The codes don't rank the roles: `may` decides.
 pub table Role | code: Int {
@@ -44,6 +45,11 @@ const shop = "shop"
 
 pub fn for_staff<T>(take row: T) -> Private<T> { Private(shop, row) }
 
+// What a private row holds. Only proofs can call this.
+pub spec fn contents<T: Copy + Owned>(stored: Private<T>) -> T? {
+  stored.read(private_rows.read_as(stored.owner))
+}
+
 // One of the staff, who may open private rows.
 pub check Viewer { reader: Reader }
 
@@ -68,11 +74,39 @@ pub fn Viewer.promise(self, state: State, id: Str) -> Promise {
 }
 
 pub fn Viewer.evidence(self, state: State, series: Series) -> Evidence {
-  rows = state.runs.all_with_key(it => it.accepted, series.key()).values()
-  Evidence.of(rows.map(stored => @open(stored).curve))
+  claim are_accepted(result.curves, state.runs, series)
+
+  rows = state.runs.all_with_key(it => it.accepted, series.key()).to_list()
+  curves = rows.map(((_, stored)) => @open(stored).curve)
+  prove every i, (id, _) in rows { accepted_curve(state.runs, series, id) == curves[i] }
+  prove every id: Text {
+    if accepted_curve(state.runs, series, id) is not none {
+      any row in rows { row.0 == id }
+    }
+  }
+
+  Evidence.of(curves)
 }
 
 pub fn Viewer.live_promises(self, state: State, series: Series) -> List<(Text, Promise)> {
+  claim every (id, promise) in result {
+    promise_at(state.promises, id) == promise
+      and promise.status.is_live
+      and promise.series == series
+  }
+
+  claim every id: Text {
+    if promise_at(state.promises, id) is some(promise)
+        and promise.status.is_live
+        and promise.series == series {
+      result.has((id, promise))
+    }
+  }
+
+  claim every i in 0..result.size {
+    every j in 0..i { result[i].0 != result[j].0 }
+  }
+
   rows = state.promises.all_with_key(it => it.live, series.key()).to_list()
   rows.map(((id, stored)) => (id, @open(stored)))
 }

@@ -77,10 +77,13 @@ pub PromiseIndexes is store.Indexes<Text, Private<Promise>> {
   }
 }
 
+pub type Runs = store.Table<Text, Private<Run>, store.InMemory, RunIndexes>
+pub type Promises = store.Table<Text, Private<Promise>, store.InMemory, PromiseIndexes>
+
 pub type State {
   pub coatings: store.Table<Text, Coating, store.InMemory, CoatingIndexes> = store.Table(),
-  pub runs: store.Table<Text, Private<Run>, store.InMemory, RunIndexes> = store.Table(),
-  pub promises: store.Table<Text, Private<Promise>, store.InMemory, PromiseIndexes> = store.Table(),
+  pub runs: Runs = store.Table(),
+  pub promises: Promises = store.Table(),
 }
 
 pub State is store.Tables
