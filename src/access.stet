@@ -7,8 +7,10 @@ import server/saved_state { Tx }
 import ./bands { Evidence }
 import ./listings { Listing }
 import ./promises { Promise }
+import ./spectrum { Band }
 import ./state { Run, Series, State }
-import ./stored { accepted_curve, are_accepted, promise_at }
+import ./stored { accepted_curve, are_accepted, promise_at, support_carries_over, supports }
+import ./support { is_supported, Terms }
 
 // A role's code is what server/members stores. The codes don't rank the roles: `may` decides.
 pub table Role | code: Int {
@@ -75,6 +77,12 @@ pub fn Viewer.promise(self, state: State, id: Str) -> Promise {
 
 pub fn Viewer.evidence(self, state: State, series: Series) -> Evidence {
   claim are_accepted(result.curves, state.runs, series)
+  claim every terms: Terms {
+    every band: Band {
+      supports(state.runs, series, terms, band)
+        == is_supported(result.curves, terms, band.from_nm, band.to_nm)
+    }
+  }
 
   rows = state.runs.all_with_key(it => it.accepted, series.key()).to_list()
   curves = rows.map(((_, stored)) => @open(stored).curve)
@@ -85,6 +93,7 @@ pub fn Viewer.evidence(self, state: State, series: Series) -> Evidence {
     }
   }
 
+  proof support_carries_over(curves, state.runs, series)
   Evidence.of(curves)
 }
 

@@ -1,36 +1,87 @@
 // Saves a run, and in the same change deals with every claim that loses its support.
 import server/saved_state { Tx }
 import ./access { Viewer }
+import ./bands { Evidence }
 import ./outline
 import ./promises { Cause, Contradiction, Event, Promise }
 import ./spectrum { Band, Curve }
-import ./state { Run, Stamp, State }
-import ./support { objection }
+import ./state { Run, Runs, Series, Stamp, State }
+import ./stored {
+  accepted_curve, are_accepted, is_sound, is_valid, promise_at, run_at, support_carries_over,
+}
+import ./support { agrees, objection }
 
 pub fn save_run(edit state: State, edit tx: Tx, viewer: Viewer, run_id: Str, run: Run) {
+  proved require if run_at(state.runs, run_id) is some(was) { was.series == run.series }
+  claim if is_valid(old state) { is_valid(state) }
+
   state.runs.put(run_id, access.for_staff(run))
+  spec saved = state
+  proof saving_a_run(old state.runs, state.runs, run_id, run)
   evidence = viewer.evidence(state, run.series)
+  live = viewer.live_promises(state, run.series)
+  for done, (id, was) in live {
+    invariant identical(state.runs, saved.runs)
+    invariant every i in done..live.size { promise_at(state.promises, live[i].0) == live[i].1 }
+    invariant if is_valid(old state) {
+      every other: Text {
+        if promise_at(state.promises, other) is some(promise) {
+          is_sound(promise, saved.runs) or any i in done..live.size { live[i].0 == other }
+        }
+      }
+    }
+
+    review_claim(edit state, edit tx, id, was, evidence, run_id, run)
+  }
+}
+
+fn review_claim(
+  edit state: State,
+  edit tx: Tx,
+  id: Str,
+  was: Promise,
+  evidence: Evidence,
+  run_id: Str,
+  run: Run,
+) {
+  proved require promise_at(state.promises, id) == was and was.status.is_live
+  proved require run_at(state.runs, run_id) == run and run.series == was.series
+  proved require are_accepted(evidence.curves, state.runs, was.series)
+  claim identical(state.runs, old state.runs)
+  claim every other: Text {
+    if other != id and promise_at(old state.promises, other) is some(promise) {
+      promise_at(state.promises, other) == promise
+    }
+  }
+
+  claim if is_sound_but_for(run_id, was, state.runs) {
+    every other: Text {
+      if promise_at(state.promises, other) is some(promise) {
+        is_sound(promise, state.runs)
+          or (other != id and promise_at(old state.promises, other) == promise)
+      }
+    }
+  }
 
   // The other runs already agree with every live claim, so only this one has to be read.
   added: List<Frozen<Curve>> = if run.status() is :accepted { [run.curve] } else { [] }
-  for (id, was) in viewer.live_promises(state, run.series) {
-    var promise = copy was
-    left = evidence.widest_within(was.terms, was.band, added)
-    if left == was.band {
-      for curve in added {
-        promise.curve = outline.loosen(promise.curve, curve.value, was.terms)
-      }
-    } else {
-      promise.record(Event {
-        status: if was.status is :published { :suspended } else { :outdated },
-        made: Stamp.of(tx),
-        cause: cause_of_loss(was, run_id, run),
-        replacement: draft_replacement(edit state, edit tx, id, was, left),
-      })
+  proof support_carries_over(evidence.curves, state.runs, was.series)
+  var promise = copy was
+  left = evidence.widest_within(was.terms, was.band, added)
+  if left == was.band {
+    for curve in added {
+      promise.curve = outline.loosen(promise.curve, curve.value, was.terms)
     }
-
-    if promise != was { state.promises.put(id, access.for_staff(promise)) }
+  } else {
+    promise.record(Event {
+      status: if was.status is :published { :suspended } else { :outdated },
+      made: Stamp.of(tx),
+      cause: cause_of_loss(was, run_id, run),
+      replacement: draft_replacement(edit state, edit tx, id, was, left),
+    })
   }
+
+  if promise != was { state.promises.put(id, access.for_staff(promise)) }
 }
 
 // Returns the new draft's id, or none if nothing is left of the band.
@@ -46,4 +97,35 @@ fn cause_of_loss(promise: Promise, run_id: Str, run: Run) -> Cause {
   found = objection(run.curve.value, promise.terms, promise.band)
     else panic("a claim that was supported can only lose that to the new run")
   :contradicted_by(Contradiction { run: run_id, objection: found })
+}
+
+// What's still known of a live claim when one run has just changed.
+spec fn is_sound_but_for(run_id: Text, promise: Promise, runs: Runs) -> Bool {
+  every id: Text {
+    if id != run_id and accepted_curve(runs, promise.series, id) is some(curve) {
+      agrees(curve.value, promise.terms, promise.band.from_nm, promise.band.to_nm)
+    }
+  }
+}
+
+proof fn saving_a_run(before: Runs, after: Runs, run_id: Text, run: Run) {
+  require after.differs_only_at(before, run_id) and run_at(after, run_id) == run
+  require if run_at(before, run_id) is some(was) { was.series == run.series }
+  claim every promise: Promise {
+    if is_sound(promise, before) {
+      if promise.status.is_live and promise.series == run.series {
+        is_sound_but_for(run_id, promise, after)
+      } else {
+        is_sound(promise, after)
+      }
+    }
+  }
+
+  prove every series: Series {
+    every id: Text {
+      if id != run_id or series != run.series {
+        accepted_curve(after, series, id) == accepted_curve(before, series, id)
+      }
+    }
+  }
 }

@@ -76,6 +76,7 @@ fn load(caller: Staff<Text>, request: Request, id: Str, new: NewRun) -> Response
   database.write(request, caller, (state, tx) => {
     _ = error.found(state.coatings.get(id))
     run_id = tx.new_id()
+    if state.runs.has(run_id) { panic("a new id is never in use") }
     series = Series { coating: id, quantity: new.quantity }
     run = Run { series, batch: new.batch, curve, loaded: Stamp.of(tx) }
     review.save_run(edit state, edit tx, access.viewer_for(caller), run_id, run)

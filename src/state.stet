@@ -7,6 +7,7 @@ import server/store
 import ./invariants
 import ./promises { Promise }
 import ./spectrum { Curve, Quantity }
+import ./stored { is_valid }
 
 pub type Name = Text where not it.is_blank() and it.size <= 200, "must have 1 to 200 bytes"
 
@@ -93,5 +94,13 @@ pub const database = saved_state.Database<State>.new()
 pub State is saved_state.Stored {
   keeps_members = true
 
-  fn rules(before: State, after: State, edit tx: Tx) { invariants.enforce(before, after, edit tx) }
+  fn rules(before: State, after: State, edit tx: Tx) {
+    // These never run. They're proved of every route, but not of tests that break a rule on
+    // purpose.
+    if not tx.skips_proof {
+      proved require if is_valid(before) { is_valid(after) }
+    }
+
+    invariants.enforce(before, after, edit tx)
+  }
 }

@@ -28,3 +28,47 @@ pub spec fn are_accepted(curves: [Frozen<Curve>], runs: Runs, series: Series) ->
       any id: Text { accepted_curve(runs, series, id) == curve }
     }
 }
+
+pub spec fn is_measured(runs: Runs, series: Series, nm: Int) -> Bool {
+  any id: Text {
+    accepted_curve(runs, series, id) is some(curve) and spans(curve.value, nm)
+  }
+}
+
+// No accepted run of the series spoils the band, and every part of it was measured.
+pub spec fn supports(runs: Runs, series: Series, terms: Terms, band: Band) -> Bool {
+  (every id: Text {
+    if accepted_curve(runs, series, id) is some(curve) {
+      agrees(curve.value, terms, band.from_nm, band.to_nm)
+    }
+  }) and every nm in band.from_nm..band.to_nm { is_measured(runs, series, nm) }
+}
+
+// So what's proved of a list of curves holds of the stored runs.
+pub proof fn support_carries_over(curves: [Frozen<Curve>], runs: Runs, series: Series) {
+  require are_accepted(curves, runs, series)
+  claim every terms: Terms {
+    every band: Band {
+      supports(runs, series, terms, band) == is_supported(curves, terms, band.from_nm, band.to_nm)
+    }
+  }
+
+  prove every nm: Int {
+    is_measured(runs, series, nm) == any curve in curves { spans(curve.value, nm) }
+  }
+}
+
+pub spec fn is_sound(promise: Promise, runs: Runs) -> Bool {
+  if promise.status is :draft | :published {
+    supports(runs, promise.series, promise.terms, promise.band)
+  }
+}
+
+// `State.rules` proves that every change keeps this true.
+pub spec fn is_valid(state: State) -> Bool {
+  every id: Text {
+    if promise_at(state.promises, id) is some(promise) { is_sound(promise, state.runs) }
+  }
+}
+
+pub proof fn a_new_shop_is_valid() { claim is_valid(State {}) }
