@@ -7,13 +7,15 @@ import ./promises { Cause, Contradiction, Event, Promise }
 import ./spectrum { Band, Curve }
 import ./state { Run, Runs, Series, Stamp, State }
 import ./stored {
-  accepted_curve, are_accepted, is_sound, is_valid, promise_at, run_at, support_carries_over,
+  accepted_curve, are_accepted, curve_follows_runs, curves_follow_runs, is_sound, is_well_drawn,
+  stands_up_to, is_valid, promise_at, run_at, support_carries_over,
 }
 import ./support { agrees, objection }
 
 pub fn save_run(edit state: State, edit tx: Tx, viewer: Viewer, run_id: Str, run: Run) {
   proved require if run_at(state.runs, run_id) is some(was) { was.series == run.series }
   claim if is_valid(old state) { is_valid(state) }
+  claim curves_follow_runs(old state, state)
 
   state.runs.put(run_id, access.for_staff(run))
   spec saved = state
@@ -23,6 +25,7 @@ pub fn save_run(edit state: State, edit tx: Tx, viewer: Viewer, run_id: Str, run
   for done, (id, was) in live {
     invariant identical(state.runs, saved.runs)
     invariant every i in done..live.size { promise_at(state.promises, live[i].0) == live[i].1 }
+    invariant curves_follow_runs(saved, state)
     invariant if is_valid(old state) {
       every other: Text {
         if promise_at(state.promises, other) is some(promise) {
@@ -54,6 +57,16 @@ fn review_claim(
     }
   }
 
+  claim every other: Text {
+    if promise_at(state.promises, other) is some(promise) {
+      if other == id {
+        curve_follows_runs(was, promise, state.runs)
+      } else {
+        promise.status is :draft or promise_at(old state.promises, other) == promise
+      }
+    }
+  }
+
   claim if is_sound_but_for(run_id, was, state.runs) {
     every other: Text {
       if promise_at(state.promises, other) is some(promise) {
@@ -69,9 +82,13 @@ fn review_claim(
   var promise = copy was
   left = evidence.widest_within(was.terms, was.band, added)
   if left == was.band {
-    for curve in added {
-      promise.curve = outline.loosen(promise.curve, curve.value, was.terms)
+    if run.status() is :accepted {
+      promise.curve = outline.loosen(was.curve, run.curve.value, was.terms)
+      prove accepted_curve(state.runs, was.series, run_id) == run.curve
     }
+
+    prove curve_follows_runs(was, promise, state.runs)
+    prove if is_sound_but_for(run_id, was, state.runs) { is_sound(promise, state.runs) }
   } else {
     promise.record(Event {
       status: if was.status is :published { :suspended } else { :outdated },
@@ -101,9 +118,9 @@ fn cause_of_loss(promise: Promise, run_id: Str, run: Run) -> Cause {
 
 // What's still known of a live claim when one run has just changed.
 spec fn is_sound_but_for(run_id: Text, promise: Promise, runs: Runs) -> Bool {
-  every id: Text {
+  (if promise.status is :published { is_well_drawn(promise) }) and every id: Text {
     if id != run_id and accepted_curve(runs, promise.series, id) is some(curve) {
-      agrees(curve.value, promise.terms, promise.band.from_nm, promise.band.to_nm)
+      stands_up_to(promise, curve.value)
     }
   }
 }

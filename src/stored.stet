@@ -1,6 +1,7 @@
 // What's true of the stored runs and claims. This has only definitions and lemmas for the proofs.
 // They look at every row, and use none of the indexes or the lookups that the routes use.
 import ./access
+import ./outline { bounds, divides, is_ideal, is_no_worse, is_rounded, is_set_by, Step }
 import ./promises { Promise }
 import ./spectrum { Band, Curve }
 import ./state { Promises, Run, Runs, Series, State }
@@ -58,10 +59,29 @@ pub proof fn support_carries_over(curves: [Frozen<Curve>], runs: Runs, series: S
   }
 }
 
+// The claim's curve covers its band in rounded steps.
+pub spec fn is_well_drawn(promise: Promise) -> Bool {
+  divides(promise.curve, promise.band)
+    and every step in promise.curve { is_rounded(step, promise.terms) }
+}
+
+// The run doesn't contradict the claim, and isn't worse than the curve that buyers see.
+pub spec fn stands_up_to(promise: Promise, curve: Curve) -> Bool {
+  agrees(curve, promise.terms, promise.band.from_nm, promise.band.to_nm)
+    and if promise.status is :published {
+      every step in promise.curve { bounds(step, curve, promise.terms) }
+    }
+}
+
 pub spec fn is_sound(promise: Promise, runs: Runs) -> Bool {
-  if promise.status is :draft | :published {
-    supports(runs, promise.series, promise.terms, promise.band)
-  }
+  if promise.status is not (:draft | :published) { return true }
+  supports(runs, promise.series, promise.terms, promise.band)
+    and (if promise.status is :published { is_well_drawn(promise) })
+    and every id: Text {
+      if accepted_curve(runs, promise.series, id) is some(curve) {
+        stands_up_to(promise, curve.value)
+      }
+    }
 }
 
 // `State.rules` proves that every change keeps this true.
@@ -72,3 +92,33 @@ pub spec fn is_valid(state: State) -> Bool {
 }
 
 pub proof fn a_new_shop_is_valid() { claim is_valid(State {}) }
+
+// An accepted run calls for just this height.
+pub spec fn is_called_for(step: Step, promise: Promise, runs: Runs) -> Bool {
+  any id: Text {
+    accepted_curve(runs, promise.series, id) is some(curve)
+      and is_set_by(step, curve.value, promise.terms)
+  }
+}
+
+// A curve is as tight as it can be when it's published. After that, a step only moves outward, and
+// only as far as an accepted run calls for.
+pub spec fn curve_follows_runs(was: Promise?, now: Promise, runs: Runs) -> Bool {
+  if now.status is not :published { return true }
+  if was is some(earlier) and earlier.status is :published {
+    now.curve.size == earlier.curve.size and every i, step in now.curve {
+      is_no_worse(now.terms.limit, earlier.curve[i].percent.units, than: step.percent.units)
+        and (step == earlier.curve[i] or is_called_for(step, now, runs))
+    }
+  } else {
+    every step in now.curve { is_ideal(step, now.terms) or is_called_for(step, now, runs) }
+  }
+}
+
+pub spec fn curves_follow_runs(before: State, after: State) -> Bool {
+  every id: Text {
+    if promise_at(after.promises, id) is some(now) {
+      curve_follows_runs(promise_at(before.promises, id), now, after.runs)
+    }
+  }
+}
