@@ -3,7 +3,7 @@
 // gives the shape of the worst case without giving any run's points.
 import json { Json }
 import ./spectrum { Band, Curve, Level, Percent, Point, Reading }
-import ./support { clears, Limit, Terms }
+import ./support { bears_on, clears, Limit, Terms }
 
 const max_steps = 12
 const resolution: Percent = 0.05
@@ -19,16 +19,6 @@ pub spec fn is_no_worse(limit: Limit, height: Int, than: Int) -> Bool {
     :at_most(_) => height <= than
     :at_least(_) => height >= than
   }
-}
-
-// A step answers to the points in its band, and to the outer neighbor of an edge that falls between
-// two points.
-pub spec fn bears_on(points: [Point], at: Int, band: Band) -> Bool {
-  if not (0 <= at < points.size) { return false }
-  (nm, from, to) = (points[at].nm.units, band.from_nm * 1000, band.to_nm * 1000)
-  from <= nm <= to
-    or (at + 1 < points.size and nm < from < points[at + 1].nm.units)
-    or (at > 0 and points[at - 1].nm.units < to < nm)
 }
 
 // The reading plus the margin, rounded outward to 0.05 points but not past the limit.

@@ -26,6 +26,16 @@ pub spec fn clears(terms: Terms, point: Point) -> Bool {
   }
 }
 
+// A band answers to the points in it, and to the outer neighbor of an edge that falls between
+// two points.
+pub spec fn bears_on(points: [Point], at: Int, band: Band) -> Bool {
+  if not (0 <= at < points.size) { return false }
+  (nm, from, to) = (points[at].nm.units, band.from_nm * 1000, band.to_nm * 1000)
+  from <= nm <= to
+    or (at + 1 < points.size and nm < from < points[at + 1].nm.units)
+    or (at > 0 and points[at - 1].nm.units < to < nm)
+}
+
 // A point spoils a band if it fails inside it. So does a stretch between neighboring points that
 // reaches into the band, if it's too wide or either end fails, since nobody knows where in that
 // stretch the curve crosses the limit.
@@ -127,13 +137,70 @@ pub data Gap is Json { from_nm: Wavelength, to_nm: Wavelength }
 pub type Objection = breaks_limit(Point) | inside_margin(Point) | gap(Gap)
 pub Objection is Json
 
+spec fn is_worst(point: Point, curve: Curve, limit: Limit, band: Band) -> Bool {
+  points = curve.points
+  (any at in 0..points.size { bears_on(points, at, band) and points[at] == point })
+    and every at in 0..points.size {
+      if bears_on(points, at, band) {
+        match limit {
+          :at_most(_) => points[at].percent <= point.percent
+          :at_least(_) => points[at].percent >= point.percent
+        }
+      }
+    }
+}
+
+// Staff decide from an objection whether to exclude a run, so it has to be true of that run.
+pub spec fn Objection.is_true_of(self, curve: Curve, terms: Terms, band: Band) -> Bool {
+  match self {
+    :breaks_limit(point) =>
+      is_worst(point, curve, terms.limit, band) and not terms.limit.allows(point.percent)
+    :inside_margin(point) => is_worst(point, curve, terms.limit, band)
+      and terms.limit.allows(point.percent)
+      and not clears(terms, point)
+    :gap(gap) => gap.to_nm - gap.from_nm > terms.max_spacing_nm
+      and gap.from_nm.units < band.to_nm * 1000
+      and band.from_nm * 1000 < gap.to_nm.units
+      and (every at in 0..curve.points.size {
+        if bears_on(curve.points, at, band) { clears(terms, curve.points[at]) }
+      })
+      and any at in 1..curve.points.size {
+        curve.points[at - 1].nm == gap.from_nm and curve.points[at].nm == gap.to_nm
+      }
+  }
+}
+
 // Returns the curve's worst failing point, or else its first gap, or none if it agrees.
 pub fn objection(curve: Curve, terms: Terms, band: Band) -> Objection? {
   claim (result is none) == agrees(curve, terms, band.from_nm, band.to_nm)
+  claim if result is some(found) { found.is_true_of(curve, terms, band) }
 
   points = curve.points
   var worst: Point? = none, gap: Gap? = none
   for at, point in points {
+    invariant if worst is some(found) {
+      not clears(terms, found)
+        and any i in 0..at { bears_on(points, i, band) and points[i] == found }
+    }
+
+    // A point below the band isn't known to bear on it until the next one is read.
+    invariant every i in 0..at {
+      if bears_on(points, i, band)
+          and (i + 1 < at or band.from_nm * 1000 <= points[i].nm.units)
+          and not clears(terms, points[i]) {
+        worst is some(found)
+          and terms.limit.headroom(found.percent) <= terms.limit.headroom(points[i].percent)
+      }
+    }
+
+    invariant if gap is some(found) {
+      found.to_nm - found.from_nm > terms.max_spacing_nm
+        and band.overlaps(found.from_nm, found.to_nm)
+        and any i in 1..at {
+          points[i - 1].nm == found.from_nm and points[i].nm == found.to_nm
+        }
+    }
+
     if band.has(point.nm) { worst = worse_failure(terms, worst, point) }
     if at == 0 { continue }
     previous = points[at - 1]
