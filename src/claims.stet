@@ -8,7 +8,10 @@ import ./outline { Step }
 import ./paging { Page, PageSize }
 import ./promises { Event, may_become, needs_manager, Promise, Status }
 import ./spectrum { Band, Level, Quantity, Wavelength }
-import ./state { database, Series, Stamp }
+import ./state { database, Series, Stamp, State }
+import ./stored {
+  curve_follows_runs, curves_follow_runs, is_sound, is_valid, losses_are_dealt_with, promise_at,
+}
 import ./support { Limit, Terms }
 
 pub fn add_routes(edit router: http.Router<Text>) {
@@ -126,6 +129,17 @@ fn check_step(promise: Promise, to: Status) {
   }
 }
 
+// Saves a claim that someone has published or withdrawn.
+fn put(edit state: State, id: Str, take promise: Promise) {
+  proved require promise.status is :published | :withdrawn
+  proved require is_sound(promise, state.runs)
+  proved require curve_follows_runs(promise_at(state.promises, id), promise, state.runs)
+  claim if is_valid(old state) { is_valid(state) and losses_are_dealt_with(old state, state) }
+  claim curves_follow_runs(old state, state)
+
+  state.promises.put(id, access.for_staff(promise))
+}
+
 // A suspended claim can be published again, once the runs support it again.
 fn publish(caller: Staff<Text>, request: Request, id: Str) -> Response {
   access.permit(caller, :publish)
@@ -137,7 +151,7 @@ fn publish(caller: Staff<Text>, request: Request, id: Str) -> Response {
     if not evidence.supports(promise.terms, promise.band) { fail unsupported() }
     promise.curve = outline.draw(evidence.curves, promise.terms, promise.band)
     promise.record(Event { status: :published, made: Stamp.of(tx) })
-    state.promises.put(id, access.for_staff(promise))
+    put(edit state, id, promise)
     http.json_of(200, response_for(id, promise))
   })
 }
@@ -149,7 +163,7 @@ fn withdraw(caller: Staff<Text>, request: Request, id: Str) -> Response {
     check_step(promise, :withdrawn)
     if needs_manager(promise.status, :withdrawn) { access.permit(caller, :publish) }
     promise.record(Event { status: :withdrawn, made: Stamp.of(tx) })
-    state.promises.put(id, access.for_staff(promise))
+    put(edit state, id, promise)
     http.json_of(200, response_for(id, promise))
   })
 }

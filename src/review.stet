@@ -7,15 +7,20 @@ import ./promises { Cause, Contradiction, Event, Promise }
 import ./spectrum { Band, Curve }
 import ./state { Run, Runs, Series, Stamp, State }
 import ./stored {
-  accepted_curve, are_accepted, curve_follows_runs, curves_follow_runs, is_sound, is_well_drawn,
-  stands_up_to, is_valid, promise_at, run_at, support_carries_over,
+  accepted_curve, are_accepted, curve_follows_runs, curves_follow_runs, is_dealt_with, is_measured,
+  is_sound, is_valid, is_well_drawn, is_what_is_left, losses_are_dealt_with, promise_at, run_at,
+  stands_up_to, support_carries_over, supports,
 }
-import ./support { agrees, objection }
+import ./support { objection, spans }
 
 pub fn save_run(edit state: State, edit tx: Tx, viewer: Viewer, run_id: Str, run: Run) {
-  proved require if run_at(state.runs, run_id) is some(was) { was.series == run.series }
+  proved require if run_at(state.runs, run_id) is some(was) {
+    was.series == run.series and was.curve == run.curve
+  }
+
   claim if is_valid(old state) { is_valid(state) }
   claim curves_follow_runs(old state, state)
+  claim if is_valid(old state) { losses_are_dealt_with(old state, state) }
 
   state.runs.put(run_id, access.for_staff(run))
   spec saved = state
@@ -25,6 +30,18 @@ pub fn save_run(edit state: State, edit tx: Tx, viewer: Viewer, run_id: Str, run
   for done, (id, was) in live {
     invariant identical(state.runs, saved.runs)
     invariant every i in done..live.size { promise_at(state.promises, live[i].0) == live[i].1 }
+    invariant every other: Text {
+      if promise_at(saved.promises, other) is some(promise) {
+        promise_at(state.promises, other) is not none
+          and (promise_at(state.promises, other) == promise
+            or any i in 0..done { live[i].0 == other })
+      }
+    }
+
+    invariant if is_valid(old state) {
+      every i in 0..done { is_dealt_with(live[i].0, live[i].1, saved, state) }
+    }
+
     invariant curves_follow_runs(saved, state)
     invariant if is_valid(old state) {
       every other: Text {
@@ -38,6 +55,8 @@ pub fn save_run(edit state: State, edit tx: Tx, viewer: Viewer, run_id: Str, run
   }
 }
 
+// Moves a live claim's curve for the run that was just saved, or else ends the claim and drafts its
+// replacement. No other claim is touched.
 fn review_claim(
   edit state: State,
   edit tx: Tx,
@@ -67,6 +86,8 @@ fn review_claim(
     }
   }
 
+  claim promise_at(state.promises, id) is not none
+  claim if is_sound_but_for(run_id, was, state.runs) { is_dealt_with(id, was, old state, state) }
   claim if is_sound_but_for(run_id, was, state.runs) {
     every other: Text {
       if promise_at(state.promises, other) is some(promise) {
@@ -81,6 +102,11 @@ fn review_claim(
   proof support_carries_over(evidence.curves, state.runs, was.series)
   var promise = copy was
   left = evidence.widest_within(was.terms, was.band, added)
+  prove if is_sound_but_for(run_id, was, state.runs) {
+    is_what_is_left(left, was, state.runs)
+      and (left == was.band) == supports(state.runs, was.series, was.terms, was.band)
+  }
+
   if left == was.band {
     if run.status() is :accepted {
       promise.curve = outline.loosen(was.curve, run.curve.value, was.terms)
@@ -118,16 +144,24 @@ fn cause_of_loss(promise: Promise, run_id: Str, run: Run) -> Cause {
 
 // What's still known of a live claim when one run has just changed.
 spec fn is_sound_but_for(run_id: Text, promise: Promise, runs: Runs) -> Bool {
-  (if promise.status is :published { is_well_drawn(promise) }) and every id: Text {
-    if id != run_id and accepted_curve(runs, promise.series, id) is some(curve) {
-      stands_up_to(promise, curve.value)
+  (if promise.status is :published { is_well_drawn(promise) })
+    and (every id: Text {
+      if id != run_id and accepted_curve(runs, promise.series, id) is some(curve) {
+        stands_up_to(promise, curve.value)
+      }
+    })
+    and every nm in promise.band.from_nm..promise.band.to_nm {
+      is_measured(runs, promise.series, nm)
+        or run_at(runs, run_id) is some(run) and spans(run.curve.value, nm)
     }
-  }
 }
 
 proof fn saving_a_run(before: Runs, after: Runs, run_id: Text, run: Run) {
   require after.differs_only_at(before, run_id) and run_at(after, run_id) == run
-  require if run_at(before, run_id) is some(was) { was.series == run.series }
+  require if run_at(before, run_id) is some(was) {
+    was.series == run.series and was.curve == run.curve
+  }
+
   claim every promise: Promise {
     if is_sound(promise, before) {
       if promise.status.is_live and promise.series == run.series {

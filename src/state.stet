@@ -7,7 +7,7 @@ import server/store
 import ./invariants
 import ./promises { Promise }
 import ./spectrum { Curve, Quantity }
-import ./stored { curves_follow_runs, is_valid }
+import ./stored { curves_follow_runs, is_valid, losses_are_dealt_with }
 
 pub type Name = Text where not it.is_blank() and it.size <= 200, "must have 1 to 200 bytes"
 
@@ -100,6 +100,7 @@ pub State is saved_state.Stored {
     if not tx.skips_proof {
       proved require if is_valid(before) { is_valid(after) }
       proved require curves_follow_runs(before, after)
+      proved require if is_valid(before) { losses_are_dealt_with(before, after) }
     }
 
     invariants.enforce(before, after, edit tx)

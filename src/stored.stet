@@ -2,7 +2,7 @@
 // They look at every row, and use none of the indexes or the lookups that the routes use.
 import ./access
 import ./outline { bounds, divides, is_ideal, is_no_worse, is_rounded, is_set_by, Step }
-import ./promises { Promise }
+import ./promises { Cause, Promise, Status }
 import ./spectrum { Band, Curve }
 import ./state { Promises, Run, Runs, Series, State }
 import ./support { agrees, is_supported, spans, Terms }
@@ -119,6 +119,67 @@ pub spec fn curves_follow_runs(before: State, after: State) -> Bool {
   every id: Text {
     if promise_at(after.promises, id) is some(now) {
       curve_follows_runs(promise_at(before.promises, id), now, after.runs)
+    }
+  }
+}
+
+pub spec fn is_cause(cause: Cause, promise: Promise, runs: Runs) -> Bool {
+  match cause {
+    :contradicted_by(found) => accepted_curve(runs, promise.series, found.run) is some(curve)
+      and found.objection.is_true_of(curve.value, promise.terms, promise.band)
+    :unmeasured_without(run_id) => run_at(runs, run_id) is some(run)
+      and run.series == promise.series
+      and any nm in promise.band.from_nm..promise.band.to_nm {
+        spans(run.curve.value, nm) and not is_measured(runs, promise.series, nm)
+      }
+  }
+}
+
+// `left` is a widest supported part of the claim's band, or none if no part is supported.
+pub spec fn is_what_is_left(left: Band?, promise: Promise, runs: Runs) -> Bool {
+  (if left is some(part) {
+    lies_in(part, promise.band) and supports(runs, promise.series, promise.terms, part)
+  })
+    and every other: Band {
+      if lies_in(other, promise.band) and supports(runs, promise.series, promise.terms, other) {
+        left is some(part) and other.to_nm - other.from_nm <= part.to_nm - part.from_nm
+      }
+    }
+}
+
+spec fn lies_in(part: Band, band: Band) -> Bool {
+  band.from_nm <= part.from_nm and part.to_nm <= band.to_nm
+}
+
+// `was` is the claim with this id, as it stood while it was a draft or published. It's suspended or
+// outdated exactly if it has lost its support, and then it has its cause and its replacement.
+pub spec fn is_dealt_with(id: Text, was: Promise, before: State, after: State) -> Bool {
+  now = promise_at(after.promises, id) else return false
+  if supports(after.runs, was.series, was.terms, was.band) {
+    return now.status is not (:suspended | :outdated)
+  }
+
+  event = now.history.last() else return false
+  now.status == (if was.status is :published { Status.suspended } else { Status.outdated })
+    and event.status == now.status
+    and event.cause is some(cause)
+    and is_cause(cause, was, after.runs)
+    and match event.replacement {
+      none => is_what_is_left(none, was, after.runs)
+      some(new_id) => promise_at(before.promises, new_id) is none
+        and promise_at(after.promises, new_id) is some(draft)
+        and draft.status is :draft
+        and draft.replaces == id
+        and draft.series == was.series
+        and draft.terms == was.terms
+        and is_what_is_left(draft.band, was, after.runs)
+    }
+}
+
+pub spec fn losses_are_dealt_with(before: State, after: State) -> Bool {
+  every id: Text {
+    if promise_at(before.promises, id) is some(was) and was.status is :draft | :published {
+      is_dealt_with(id, was, before, after)
     }
   }
 }
