@@ -6,12 +6,15 @@ import ./promises { may_become, needs_manager, Promise }
 import ./state { Run, Stamp, State }
 import ./support { objection }
 
-pub fn enforce(before: State, after: State, edit tx: Tx) {
+// This is inline so that each `proved require` is proved of the routes, and not of any two states.
+pub inline fn enforce(before: State, after: State, edit tx: Tx) {
   // A new table won't compile until it's listed here.
   State { coatings, runs, promises } = after
 
   // The description gives the conditions of measurement, so an edit would change its claims.
-  tx.guard_rule("a coating never changes", coatings.all_old_rows(before.coatings, _ => false))
+  coatings_kept = coatings.all_old_rows(before.coatings, _ => false)
+  keeps_coatings = tx.keeps_rule("a coating never changes", coatings_kept)
+  proved require keeps_coatings
 
   by_engineer = runs.all_changes(before.runs, (_, _, _) => access.is_allowed(tx.role, :manage_runs))
   tx.guard_rule("only an engineer changes runs", by_engineer)
@@ -28,7 +31,8 @@ pub fn enforce(before: State, after: State, edit tx: Tx) {
     (some(was), some(now)) => gained_a_decision(viewer.open(was), viewer.open(now), Stamp.of(tx))
   })
 
-  tx.guard_rule("a run only ever gains a decision", runs_kept)
+  keeps_runs = tx.keeps_rule("a run only ever gains a decision", runs_kept)
+  proved require keeps_runs
 
   in_order = promises.all_changes(
     before.promises,
