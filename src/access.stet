@@ -122,6 +122,5 @@ pub fn Viewer.live_promises(self, state: State, series: Series) -> List<(Text, P
 
 // What anyone may see of a claim, which is nothing unless it's published.
 pub fn listing(stored: Private<Promise>) -> Listing? {
-  promise = try stored.read(private_rows.read_as(shop))
-  promise.listing()
+  Viewer { reader: private_rows.read_as(shop) }.open(stored).listing()
 }

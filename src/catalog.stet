@@ -2,14 +2,16 @@
 import error
 import json { Json }
 import server/http { Anyone, Request }
-import server/private_rows
+import server/private_rows { Private }
 import server/verbs { Verbs }
 import ./access
 import ./listings { Listing, Need }
-import ./outline { Step }
+import ./outline { is_no_worse, Step }
 import ./paging { Page, PageSize }
+import ./promises { Promise }
 import ./spectrum { Band, Level, Quantity, Wavelength }
-import ./state { database, State }
+import ./state { database, Run, State }
+import ./stored { accepted_curve, is_valid, promise_at, run_at }
 import ./support { Limit }
 
 pub fn add_routes(edit router: http.Router<Text>) {
@@ -20,9 +22,9 @@ pub fn add_routes(edit router: http.Router<Text>) {
   router.read("GET /catalog/:id", show)
 }
 
-data Product is Json { id: Text, name: Text, description: Text }
+pub data Product is Json { id: Text, name: Text, description: Text }
 
-data Entry is Json {
+pub data Entry is Json {
   id: Text,
   coating: Product,
   quantity: Quantity,
@@ -83,21 +85,103 @@ fn Search.need(self) -> Need {
   Need { quantity: @quantity, from_nm: @from_nm, to_nm: @to_nm, limit }
 }
 
+// The handlers only pass on their inputs, so that the claims below cover all that buyers are sent.
+
 fn search(_: Anyone, request: Request, query: Search) -> Page<Entry> {
   need = query.need()
-  database.read(request, state => {
-    rows = state.promises.all_by(it => it.published)
-    Page.of(rows.page(query.from, query.limit, (id, stored) => {
-      listing = try access.listing(stored)
-      if listing.meets(need) { some(entry_for(state, id, listing)) } else { none }
-    }))
-  })
+  database.read(request, state => find(state, need, query.from, query.limit))
+}
+
+fn show(_: Anyone, request: Request, id: Str) -> Entry {
+  database.read(request, state => look_up(state, id))
+}
+
+fn find(state: State, need: Need, cursor: Str, limit: PageSize) -> Page<Entry> {
+  claim every entry in result.items { entry.answers(need, state) }
+
+  found = find_listings(state, need, cursor, limit)
+  Page {
+    items: found.items.map(((id, listing)) => entry_for(state, id, listing)),
+    next: found.next,
+  }
+}
+
+fn find_listings(state: State, need: Need, cursor: Str, limit: PageSize) -> Page<(Text, Listing)> {
+  claim every (id, listing) in result.items {
+    promise_at(state.promises, id)?.listing() == listing and listing.satisfies(need)
+  }
+
+  rows = state.promises.all_by(it => it.published)
+  Page.of(rows.page(cursor, limit, (id, stored) => (copy id, try matching_listing(stored, need))))
+}
+
+fn matching_listing(stored: Private<Promise>, need: Need) -> Listing? {
+  spec listed = access.contents(stored)?.listing()
+  claim result == if listed is some(each) and each.satisfies(need) { listed } else { none }
+
+  listing = try access.listing(stored)
+  if listing.meets(need) { some(listing) } else { none }
+}
+
+// So a search has every published claim to choose from. A proof can't follow them through pages.
+pub fn has_every_published_claim(state: State) -> ProofOnly<Bool> {
+  claim result
+
+  ids = state.promises.all_by(it => it.published).keys()
+  proof_only(
+    every id: Text {
+      if promise_at(state.promises, id)?.status is some(:published) { ids.has(id) }
+    }
+  )
 }
 
 // A claim that isn't published gets 404, as if it didn't exist.
-fn show(_: Anyone, request: Request, id: Str) -> Entry {
-  database.read(request, state => {
-    stored = error.found(state.promises.get(id))
-    entry_for(state, id, error.found(access.listing(stored)))
-  })
+fn look_up(state: State, id: Str) -> Entry {
+  claim succeeds == (promise_at(state.promises, id)?.status is some(:published))
+  claim if succeeds { result.id == id and result.answers(Need {}, state) }
+
+  stored = error.found(state.promises.get(id))
+  entry_for(state, id, error.found(access.listing(stored)))
+}
+
+// The entry is the listing of a published claim that satisfies the need, with its coating's name
+// and description.
+spec fn Entry.answers(self, need: Need, state: State) -> Bool {
+  promise_at(state.promises, @id)?.listing() is some(listing)
+    and listing.satisfies(need)
+    and @coating.id == listing.coating
+    and @quantity == listing.quantity
+    and @limit == listing.limit
+    and @band == listing.band
+    and @curve == listing.curve
+    and state.coatings.row(listing.coating) is some(coating)
+    and @coating.name == coating.name
+    and @coating.description == coating.description
+}
+
+// The buyer's side of it: take any entry that's sent, and any point that an accepted run measured
+// in its band. The point keeps the limit, and the curve has a step there that's no better than it.
+pub proof fn no_run_belies_an_entry(
+  state: State,
+  need: Need,
+  entry: Entry,
+  run_id: Text,
+  run: Run,
+  at: Size,
+) {
+  require is_valid(state) and entry.answers(need, state)
+  require run_at(state.runs, run_id) == run and run.status() is :accepted
+  require run.series.coating == entry.coating.id and run.series.quantity == entry.quantity
+  require at < run.curve.points.size and entry.band.has(run.curve.points[at].nm)
+
+  spec point = run.curve.points[at]
+  claim entry.limit.allows(point.percent)
+  claim any step in entry.curve { step.band.has(point.nm) }
+  claim every step in entry.curve {
+    if step.band.has(point.nm) {
+      is_no_worse(entry.limit, point.percent.units, than: step.percent.units)
+    }
+  }
+
+  prove accepted_curve(state.runs, run.series, run_id) == run.curve
 }

@@ -5,7 +5,7 @@ import ./outline { bounds, divides, is_ideal, is_no_worse, is_rounded, is_set_by
 import ./promises { Cause, Promise, Status }
 import ./spectrum { Band, Curve }
 import ./state { Promises, Run, Runs, Series, State }
-import ./support { agrees, is_supported, spans, Terms }
+import ./support { agrees, clears, Gap, is_supported, no_wide_gap_is_crossed, spans, Terms }
 
 pub spec fn run_at(runs: Runs, id: Text) -> Run? { access.contents(try runs.row(id)) }
 
@@ -92,6 +92,56 @@ pub spec fn is_valid(state: State) -> Bool {
 }
 
 pub proof fn a_new_shop_is_valid() { claim is_valid(State {}) }
+
+// What that means for a draft or published claim, without the definition of support. Each point in
+// its band clears the limit by the margin.
+pub proof fn a_live_claim_holds(state: State, id: Text, promise: Promise) {
+  require is_valid(state) and promise_at(state.promises, id) == promise
+  require promise.status is :draft | :published
+  claim every run_id: Text {
+    if accepted_curve(state.runs, promise.series, run_id) is some(curve) {
+      every point in curve.points {
+        if promise.band.has(point.nm) { clears(promise.terms, point) }
+      }
+    }
+  }
+}
+
+// And any stretch of its band that no accepted run measured is within the spacing.
+pub proof fn a_live_claim_crosses_no_wide_gap(state: State, id: Text, promise: Promise, gap: Gap) {
+  require is_valid(state) and promise_at(state.promises, id) == promise
+  require promise.status is :draft | :published
+  require gap.from_nm < gap.to_nm and promise.band.overlaps(gap.from_nm, gap.to_nm)
+  require every run_id: Text {
+    if accepted_curve(state.runs, promise.series, run_id) is some(curve) {
+      every point in curve.points { point.nm <= gap.from_nm or gap.to_nm <= point.nm }
+    }
+  }
+
+  claim gap.to_nm - gap.from_nm <= promise.terms.max_spacing_nm
+
+  // Some run spans the nanometer where the gap meets the band.
+  spec nm = max(gap.from_nm.units / 1000, promise.band.from_nm)
+  prove is_measured(state.runs, promise.series, nm)
+  prove every run_id: Text {
+    if accepted_curve(state.runs, promise.series, run_id) is some(curve)
+        and spans(curve.value, nm) {
+      gap.to_nm - gap.from_nm <= promise.terms.max_spacing_nm
+    }
+  } by {
+    if accepted_curve(state.runs, promise.series, run_id) is some(curve)
+        and spans(curve.value, nm) {
+      prove agrees(curve.value, promise.terms, nm, nm + 1)
+      no_wide_gap_is_crossed(
+        [curve],
+        promise.terms,
+        Band { from_nm: nm, to_nm: nm + 1 },
+        gap.from_nm,
+        gap.to_nm,
+      )
+    }
+  }
+}
 
 // An accepted run calls for just this height.
 pub spec fn is_called_for(step: Step, promise: Promise, runs: Runs) -> Bool {
