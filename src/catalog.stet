@@ -96,7 +96,7 @@ fn show(_: Anyone, request: Request, id: Str) -> Entry {
   database.read(request, state => look_up(state, id))
 }
 
-fn find(state: State, need: Need, cursor: Str, limit: PageSize) -> Page<Entry> {
+pub fn find(state: State, need: Need, cursor: Str, limit: PageSize) -> Page<Entry> {
   claim every entry in result.items { entry.answers(need, state) }
 
   found = find_listings(state, need, cursor, limit)
@@ -136,7 +136,7 @@ pub fn has_every_published_claim(state: State) -> ProofOnly<Bool> {
 }
 
 // A claim that isn't published gets 404, as if it didn't exist.
-fn look_up(state: State, id: Str) -> Entry {
+pub fn look_up(state: State, id: Str) -> Entry {
   claim succeeds == (promise_at(state.promises, id)?.status is some(:published))
   claim if succeeds { result.id == id and result.answers(Need {}, state) }
 

@@ -15,6 +15,7 @@ import ./accounts
 import ./catalog
 import ./claims
 import ./coatings
+import ./privacy
 import ./proposals
 import ./runs
 import ./state { database }
