@@ -3,7 +3,7 @@ import json
 import tasks
 import server/access_test { Customer }
 import server/request_search
-import server/scenarios { anonymous, kill, start }
+import server/scenarios { Reply, anonymous, kill, start }
 import server/two_worlds
 import ./samples { band }
 import ./shop as shops {
@@ -416,5 +416,99 @@ test "a buyer can't tell apart runs that give the same claim and curve" with sce
       () => shop.load("395:0.15 402.5:0.149 411:0.101 420:0.14"),
     )
     _ = shop.advertise(band(400, 420))
+  })
+}
+
+// Each secret is a choice of two things that the staff might do to a shop with `good_run`.
+type Secret =
+  | batch_name
+  | reason
+  | number_of_runs
+  | excluded_run
+  | unclaimed_quantity
+  | unlisted_coating
+  | draft
+  | withdrawn_claim
+  | outdated_draft
+  | suspended_claim
+
+fn Shop.do_secretly(self, secret: Secret, is_first: Bool) -> Reply {
+  // The second world only does this, unless the secret has two forms.
+  reply = @load(good_run, batch: if secret is :batch_name and is_first { "scrap" } else { "lot" })
+  match secret {
+    :reason => _ = @exclude(created_id(reply), if is_first { "dust" } else { "the lamp drifted" })
+    :batch_name => {}
+    _ if not is_first => {}
+    :number_of_runs => for _ in 0..20 { _ = created_id(@load("400:0.02 410:0.05 420:0.1")) }
+    :excluded_run => _ = @exclude(created_id(@load("400:9 420:9")))
+    :unclaimed_quantity => _ = created_id(@load("400:99.5 410:99.6", "transmittance"))
+    :unlisted_coating => _ = created_id(@engineer.post("/coatings", `{"name":"prototype"}`))
+    :draft => _ = created_id(@draft())
+    :withdrawn_claim => _ = @withdraw(@advertise(band(400, 440)))
+    :outdated_draft | :suspended_claim => {
+      id = if secret is :outdated_draft { created_id(@draft()) } else { @advertise() }
+      _ = @exclude(created_id(@load(bad_run)))
+      expect @status_of(id) == if secret is :outdated_draft { "outdated" } else { "suspended" }
+    }
+  }
+
+  reply
+}
+
+// These have ids, cursors and counts that could give a secret away.
+const searches: List<Text> = [
+  "/catalog?limit=1", "/catalog?limit=2", "/catalog?from_nm=405&limit=1",
+]
+
+test "a buyer can't tell what else the staff have loaded, excluded or drafted" with scenarios {
+  set_time_limit(5m)
+  secret = each(Secret.all)
+  two_worlds.run(with_server, worlds => {
+    shop = open_shop()
+    _ = shop.load(good_run + " 460:0.1")
+    _ = shop.advertise(band(450, 460))
+    _ = worlds.secretly_either(
+      owner: shop.engineer,
+      outsiders: [anonymous()],
+      () => shop.do_secretly(secret, is_first: true),
+      () => shop.do_secretly(secret, is_first: false),
+    )
+    _ = shop.advertise(band(400, 420))
+    worlds.also_get(searches)
+  })
+}
+
+test "a buyer can't tell apart margins and spacings that give the same claim and curve"
+    with scenarios {
+  two_worlds.run(with_server, worlds => {
+    shop = open_shop()
+    _ = shop.load(good_run)
+    _ = shop.advertise(band(400, 410))
+    draft = worlds.secretly_either(
+      owner: shop.engineer,
+      outsiders: [anonymous()],
+      () => shop.draft(margin: 0.1, spacing_nm: 10),
+      () => shop.draft(margin: 0.06, spacing_nm: 25),
+    )
+    expect shop.publish(created_id(draft)).status() == 200
+    worlds.also_get(searches)
+  })
+}
+
+test "a buyer can't tell why a claim has left the catalog" with scenarios {
+  set_time_limit(5m)
+  contradiction = each(bad_run, "410:0.45", "400:0.1 420:0.1")  // the limit, the margin and a gap
+  two_worlds.run(with_server, worlds => {
+    shop = open_shop()
+    _ = shop.load(good_run)
+    (id, _) = (shop.advertise(), shop.advertise(band(430, 450)))
+    _ = worlds.secretly_either(
+      owner: shop.engineer,
+      outsiders: [anonymous()],
+      () => shop.load(contradiction),
+      () => shop.withdraw(id),
+    )
+    expect count_found("") == 1
+    worlds.also_get(searches + ["/catalog/{id}"])
   })
 }

@@ -1,7 +1,7 @@
 // What the scenes share: a server, and a shop with its staff.
 import json
 import server/scenarios { Reply, TestClient, anonymous, as_user }
-import ./spectrum { Band }
+import ./spectrum { Band, Level }
 
 pub const admin_settings: List<Text> = ["ADMIN_NAME=root", "ADMIN_PASSWORD=root password"]
 
@@ -36,17 +36,22 @@ pub fn open_shop(name: Str = "acme") -> Shop {
 }
 
 // Writes a run whose points are given as in "400:0.2 410:0.3".
-pub fn run_json(points: Str, quantity: Str = "reflectance") -> Text {
+pub fn run_json(points: Str, quantity: Str = "reflectance", batch: Str = "lot-7731") -> Text {
   items = points.words().map(word => `{"nm":` + word.replace(":", `,"percent":`) + "}")
-  `{"batch":"lot-7731","quantity":"` + quantity + `","points":[` + items.join(",") + "]}"
+  `{"batch":"` + batch + `","quantity":"` + quantity + `","points":[` + items.join(",") + "]}"
 }
 
-pub fn Shop.load(self, points: Str, quantity: Str = "reflectance") -> Reply {
-  @engineer.post("/coatings/{@coating}/runs", run_json(points, quantity))
+pub fn Shop.load(
+  self,
+  points: Str,
+  quantity: Str = "reflectance",
+  batch: Str = "lot-7731",
+) -> Reply {
+  @engineer.post("/coatings/{@coating}/runs", run_json(points, quantity, batch))
 }
 
-pub fn Shop.exclude(self, run: Str) -> Reply {
-  @engineer.post("/runs/{run}/exclude", `{"reason":"dust on the witness"}`)
+pub fn Shop.exclude(self, run: Str, reason: Str = "dust on the witness") -> Reply {
+  @engineer.post("/runs/{run}/exclude", json.object().put("reason", reason).finish())
 }
 
 pub fn Shop.accept(self, run: Str) -> Reply {
@@ -59,11 +64,14 @@ pub fn Shop.bands(self, limits: Str = "at_most=0.5", quantity: Str = "reflectanc
   @engineer.get("/coatings/{@coating}/bands?{query}")
 }
 
-// Drafts a claim of at most 0.5% reflectance, with a margin of 0.1 and a spacing of 10 nm.
-pub fn Shop.draft(self, band: Band? = none) -> Reply {
-  terms = `{"quantity":"reflectance","limit":{"at_most":0.5},"margin":0.1,"max_spacing_nm":10`
+// Drafts a claim of at most 0.5% reflectance.
+pub fn Shop.draft(self, band: Band? = none, margin: Level = 0.1, spacing_nm: Int = 10) -> Reply {
+  terms = `{"quantity":"reflectance","limit":{"at_most":0.5},`
+    + "\"margin\":{margin},\"max_spacing_nm\":{spacing_nm}"
   @engineer.post("/coatings/{@coating}/claims", terms + `,"band":` + json.encode(band) + "}")
 }
+
+pub fn Shop.withdraw(self, id: Str) -> Reply { @manager.post("/claims/{id}/withdraw", "") }
 
 pub fn Shop.status_of(self, id: Str) -> Text { @manager.get("/claims/{id}").text_at("status") }
 
