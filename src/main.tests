@@ -306,7 +306,7 @@ test "the catalog comes in pages" with scenarios {
 
 test "any history of runs and claims matches the model" (seed: u32) with scenarios {
   set_time_limit(120s)
-  with_server(() => story.play(open_shop(), seed, steps: 25))
+  with_server(() => story.play(open_shop(), seed, steps: 50))
 }
 
 // `simulate` runs this many times, with the server's tasks in other orders.

@@ -1,5 +1,5 @@
-// A slow, plain model of which bands the runs support. It calls nothing of the server's.
-// Wavelengths are in half nanometers, and readings in hundredths of a percent.
+// A slow, plain model of which bands the runs support, and of their curves. It calls nothing of the
+// server's. Wavelengths are in half nanometers, and readings in hundredths of a percent.
 
 pub data Sample { half_nm: Int, value: Int }
 pub data Batch { id: Text, samples: List<Sample>, is_accepted: Bool = true }
@@ -43,4 +43,45 @@ pub fn widest(batches: [Batch], rule: Rule, low_nm: Int, high_nm: Int) -> List<(
   }
 
   found.sorted_by(band => band.0 - band.1)
+}
+
+// One flat step of a simplified curve.
+pub data Stair { from_nm: Int, to_nm: Int, height: Int }
+
+pub fn Rule.worse(self, one: Int, other: Int) -> Int {
+  if @is_upper { max(one, other) } else { min(one, other) }
+}
+
+// The tightest curve for a band that holds. Each step starts at the good end of the scale, and
+// moves out 0.05 points at a time until every sample around it passes, or it reaches the limit.
+pub fn stairs(batches: [Batch], rule: Rule, from_nm: Int, to_nm: Int) -> List<Stair> {
+  var width = 1, found = List<Stair>()
+  while 12 * width < to_nm - from_nm { width += 1 }
+  var from = from_nm
+  while from < to_nm {
+    to = min(from + width, to_nm)
+    values = values_around(batches, from, to)
+    var height = if rule.is_upper { 0 } else { 10_000 }
+    while not values.all(value => Rule { ..rule, limit: height }.passes(value)) {
+      height = if rule.is_upper { min(height + 5, rule.limit) } else { max(height - 5, rule.limit) }
+    }
+
+    found.push(Stair { from_nm: from, to_nm: to, height })
+    from = to
+  }
+
+  found
+}
+
+fn values_around(batches: [Batch], from_nm: Int, to_nm: Int) -> List<Int> {
+  var values = List<Int>()
+  for batch in batches.filter(batch => batch.is_accepted) {
+    for half_nm in (2 * from_nm)..=(2 * to_nm) {
+      below = batch.samples.last_where(sample => sample.half_nm <= half_nm) else continue
+      above = batch.samples.first_where(sample => sample.half_nm >= half_nm) else continue
+      values.extend([below.value, above.value])
+    }
+  }
+
+  values
 }
