@@ -358,6 +358,13 @@ test "whatever fails, a run, its suspension and its replacement are saved togeth
 // by themselves, and start from these requests.
 fn set_up_shop(name: Str) -> Customer {
   shop = open_shop(name)
+
+  // This run is exactly at the limit, so the request still works when a test turns the limit
+  // around.
+  _ = shop.load("500:50 510:50", "transmittance")
+  half = `{"quantity":"transmittance","limit":{"at_most":50},"margin":0,"max_spacing_nm":10}`
+  _ = created_id(shop.engineer.post("/coatings/{shop.coating}/claims", half))
+
   _ = shop.load(good_run)
   _ = shop.bands()
   _ = shop.advertise()
