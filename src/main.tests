@@ -249,6 +249,23 @@ test "a suspended claim returns only when the runs support it and a manager says
   })
 }
 
+test "a curve tightens only when its claim is published again" with scenarios {
+  with_server(() => {
+    shop = open_shop()
+    _ = shop.load(good_run)
+    id = shop.advertise()
+    _ = shop.exclude(created_id(shop.load("400:0.4 405:0.1")))
+    expect anonymous().get("/catalog/{id}").json_at("curve.0.percent") == "0.500000"
+
+    _ = shop.exclude(created_id(shop.load(bad_run)))
+    _ = shop.load("450:0.3")  // A suspended claim's curve doesn't follow this.
+    _ = shop.publish(id)
+    entry = anonymous().get("/catalog/{id}")
+    expect entry.json_at("curve.0.percent") == "0.200000"
+    expect entry.json_at("curve.9.percent") == "0.400000"
+  })
+}
+
 fn count_found(query: Str) -> Int { anonymous().get("/catalog?{query}").int_at("items.size") }
 
 test "a buyer finds the published claims that meet their need" with scenarios {

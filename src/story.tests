@@ -137,6 +137,11 @@ fn Story.publish(edit self) {
   (batches, (from, to)) = (@series[chosen.series].batches, chosen.band)
   may_publish = (chosen.status == "draft" or chosen.status == "suspended")
     and holds(batches, chosen.rule, from, to)
+  if chosen.status == "draft" {
+    preview = json.parse(@shop.manager.get("/claims/{chosen.id}").body)
+    expect curve_in(preview.root()) == stairs(batches, chosen.rule, from, to)
+  }
+
   expect @shop.publish(chosen.id).status() == if may_publish { 200 } else { 409 }
   if may_publish {
     chosen.status = "published"
@@ -202,20 +207,23 @@ fn hundredths(value: json.Node) -> Int {
   (value.float() * 100).round().to_int() else panic("that isn't a percent")
 }
 
-// Checks what the staff's replies and the buyers' have in common.
-fn Story.check_claim(self, expected: Expected, sent: json.Node) {
-  (rule, band) = (expected.rule, sent.at("band"))
-  expect sent.at("quantity").text() == @series[expected.series].quantity
-  expect hundredths(sent.at("limit").at(side(rule.is_upper))) == rule.limit
-  expect (band.at("from_nm").int(), band.at("to_nm").int()) == expected.band
-
+fn curve_in(sent: json.Node) -> List<Stair> {
   var curve = List<Stair>()
   for step in sent.at("curve").items() {
     (from_nm, to_nm) = (step.at("band").at("from_nm").int(), step.at("band").at("to_nm").int())
     curve.push(Stair { from_nm, to_nm, height: hundredths(step.at("percent")) })
   }
 
-  expect curve == expected.curve
+  curve
+}
+
+// Checks what the staff's replies and the buyers' have in common.
+fn Story.check_claim(self, expected: Expected, sent: json.Node) {
+  (rule, band) = (expected.rule, sent.at("band"))
+  expect sent.at("quantity").text() == @series[expected.series].quantity
+  expect hundredths(sent.at("limit").at(side(rule.is_upper))) == rule.limit
+  expect (band.at("from_nm").int(), band.at("to_nm").int()) == expected.band
+  expect curve_in(sent) == expected.curve
 }
 
 fn Story.compare(self) {
