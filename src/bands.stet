@@ -51,6 +51,10 @@ pub fn Evidence.widest_bands(self, terms: Terms) -> List<Band> {
       and not is_supported(@curves, terms, band.from_nm, band.to_nm + 1)
   }
 
+  claim every band in result {
+    band.to_nm - band.from_nm <= result[0].to_nm - result[0].from_nm
+  }
+
   var cells = copy @measured
   remove_spoiled(edit cells, @curves, terms)
   proof bands_are_their_cells(@curves, terms)
