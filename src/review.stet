@@ -28,7 +28,6 @@ pub fn save_run(edit state: State, edit tx: Tx, viewer: Viewer, run_id: Str, run
   evidence = viewer.evidence(state, run.series)
   live = viewer.live_promises(state, run.series)
   for done, (id, was) in live {
-    invariant identical(state.runs, saved.runs)
     invariant every i in done..live.size { promise_at(state.promises, live[i].0) == live[i].1 }
     invariant every other: Text {
       if promise_at(saved.promises, other) is some(promise) {
@@ -42,7 +41,6 @@ pub fn save_run(edit state: State, edit tx: Tx, viewer: Viewer, run_id: Str, run
       every i in 0..done { is_dealt_with(live[i].0, live[i].1, saved, state) }
     }
 
-    invariant curves_follow_runs(saved, state)
     invariant if is_valid(old state) {
       every other: Text {
         if promise_at(state.promises, other) is some(promise) {

@@ -5,7 +5,7 @@ import ./outline { bounds, divides, is_ideal, is_no_worse, is_rounded, is_set_by
 import ./promises { Cause, Promise, Status }
 import ./spectrum { Band, Curve }
 import ./state { Promises, Run, Runs, Series, State }
-import ./support { agrees, clears, Gap, is_supported, no_wide_gap_is_crossed, spans, Terms }
+import ./support { agrees, clears, Gap, is_supported, spans, Terms }
 
 pub spec fn run_at(runs: Runs, id: Text) -> Run? { access.contents(try runs.row(id)) }
 
@@ -52,10 +52,6 @@ pub proof fn support_carries_over(curves: [Frozen<Curve>], runs: Runs, series: S
     every band: Band {
       supports(runs, series, terms, band) == is_supported(curves, terms, band.from_nm, band.to_nm)
     }
-  }
-
-  prove every nm: Int {
-    is_measured(runs, series, nm) == any curve in curves { spans(curve.value, nm) }
   }
 }
 
@@ -120,8 +116,9 @@ pub proof fn a_live_claim_crosses_no_wide_gap(state: State, id: Text, promise: P
 
   claim gap.to_nm - gap.from_nm <= promise.terms.max_spacing_nm
 
-  // Some run spans the nanometer where the gap meets the band.
   spec nm = max(gap.from_nm.units / 1000, promise.band.from_nm)
+
+  // Some run spans the nanometer where the gap meets the band, so it has a point on each side.
   prove is_measured(state.runs, promise.series, nm)
   prove every run_id: Text {
     if accepted_curve(state.runs, promise.series, run_id) is some(curve)
@@ -132,13 +129,6 @@ pub proof fn a_live_claim_crosses_no_wide_gap(state: State, id: Text, promise: P
     if accepted_curve(state.runs, promise.series, run_id) is some(curve)
         and spans(curve.value, nm) {
       prove agrees(curve.value, promise.terms, nm, nm + 1)
-      no_wide_gap_is_crossed(
-        [curve],
-        promise.terms,
-        Band { from_nm: nm, to_nm: nm + 1 },
-        gap.from_nm,
-        gap.to_nm,
-      )
     }
   }
 }

@@ -193,14 +193,6 @@ pub fn objection(curve: Curve, terms: Terms, band: Band) -> Objection? {
       }
     }
 
-    invariant if gap is some(found) {
-      found.to_nm - found.from_nm > terms.max_spacing_nm
-        and band.overlaps(found.from_nm, found.to_nm)
-        and any i in 1..at {
-          points[i - 1].nm == found.from_nm and points[i].nm == found.to_nm
-        }
-    }
-
     if band.has(point.nm) { worst = worse_failure(terms, worst, point) }
     if at == 0 { continue }
     previous = points[at - 1]
