@@ -17,7 +17,8 @@
 2. A band never crosses an unmeasured gap wider than the allowed spacing.
 3. The bands that I'm offered are the widest that my limit can cover.
 4. Once a contradicting run is saved, no buyer finds the claim, and a narrower replacement is
-   drafted if any of its band is left. Only a product manager publishes.
+   drafted if any of its band is left. A claim is only suspended when it has lost its support, and
+   its cause is recorded. Only a product manager publishes.
 5. No run is excluded without a recorded reason, and no run or reason is ever changed or lost.
 6. Buyers never see private run data.
 7. A simplified curve never looks better than an accepted run.
