@@ -106,6 +106,23 @@ test "excluding a run needs a reason, which stays on the record" with scenarios 
   })
 }
 
+test "a reason or a name has to have something that can be seen" with scenarios {
+  with_server(() => {
+    shop = open_shop()
+    (kept, dropped) = (created_id(shop.load("400:0.2")), created_id(shop.load("400:9")))
+    expect shop.exclude(dropped, "\u{200b}灰尘").status() == 200
+
+    // These are JSON's escapes, for a zero-width space, a byte order mark, a soft hyphen and so on.
+    for unseen in [`\u200b`, `\ufeff`, `\u00ad`, `\u0000`, `\u3164`, `\u2800`, ` \u200e\n`] {
+      why = `{"reason":"` + unseen + `"}`
+      expect shop.engineer.post("/runs/{kept}/exclude", why).status() == 400
+      expect shop.engineer.post("/runs/{dropped}/accept", why).status() == 400
+      expect shop.engineer.post("/coatings", `{"name":"` + unseen + `"}`).status() == 400
+      expect shop.load("400:0.2", batch: unseen).status() == 400
+    }
+  })
+}
+
 test "each proposed limit gets its widest bands, from its own series' accepted runs"
     with scenarios {
   with_server(() => {
