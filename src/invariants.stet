@@ -5,6 +5,7 @@ import ./access { Viewer }
 import ./promises { may_become, needs_manager, Promise }
 import ./state { Run, Stamp, State }
 import ./support { objection }
+import ./visible { is_visible }
 
 // This is inline so that each `proved require` is proved of the routes, and not of any two states.
 pub inline fn enforce(before: State, after: State, edit tx: Tx) {
@@ -15,6 +16,13 @@ pub inline fn enforce(before: State, after: State, edit tx: Tx) {
   coatings_kept = coatings.all_old_rows(before.coatings, _ => false)
   keeps_coatings = tx.keeps_rule("a coating never changes", coatings_kept)
   proved require keeps_coatings
+
+  coatings_named = coatings.all_changes(before.coatings, (_, _, new_row) => {
+    is_visible((new_row else return true).name)
+  })
+
+  names_coatings = tx.keeps_rule("a new coating's name can be seen", coatings_named)
+  proved require names_coatings
 
   by_engineer = runs.all_changes(before.runs, (_, _, _) => access.is_allowed(tx.role, :manage_runs))
   tx.guard_rule("only an engineer changes runs", by_engineer)
@@ -33,6 +41,16 @@ pub inline fn enforce(before: State, after: State, edit tx: Tx) {
 
   keeps_runs = tx.keeps_rule("a run only ever gains a decision", runs_kept)
   proved require keeps_runs
+
+  // Only what the change adds is tested, so that an older row can't block a decision on its run.
+  runs_legible = runs.all_changes(before.runs, (_, old_row, new_row) => {
+    run = viewer.open(new_row else return true)
+    (old_row is not none or is_visible(run.batch))
+      and (run.decisions.last().map(last => is_visible(last.reason)) else true)
+  })
+
+  keeps_runs_legible = tx.keeps_rule("a new batch name or reason can be seen", runs_legible)
+  proved require keeps_runs_legible
 
   in_order = promises.all_changes(
     before.promises,

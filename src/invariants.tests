@@ -68,6 +68,27 @@ test "a run only ever gains a decision, in its maker's name" {
   }
 }
 
+test "a new name or reason can be seen" {
+  unseen = "\u{ad}"
+  coating = Coating { name: unseen, description: "" }
+  expect broken_rule(shop(), :engineer, state => state.coatings.insert("nir", coating))
+    == "a new coating's name can be seen"
+
+  rule = "a new batch name or reason can be seen"
+  unnamed = Run { ..flat_run(0.2), batch: unseen }
+  silent = Decision { status: each(:excluded, :accepted), reason: unseen, made: stamp }
+  expect broken_rule(shop(), :engineer, state => state.runs.put("r2", for_staff(unnamed))) == rule
+  expect broken_rule(shop(), :engineer, state => state.runs.put("r1", with_decisions([silent])))
+    == rule
+
+  // A run that was saved before this rule can still be decided on.
+  var older = shop()
+  older.runs.put("r1", for_staff(Run { ..unnamed, decisions: [silent] }))
+  explained =
+    for_staff(Run { ..unnamed, decisions: [silent, Decision { ..silent, reason: "dust" }] })
+  expect broken_rule(older, :engineer, state => state.runs.put("r1", explained)) == ""
+}
+
 fn draft_to(to_nm: spectrum.Edge) -> Promise {
   Promise.draft(series, usual_terms, band(400, to_nm), stamp)
 }
