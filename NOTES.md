@@ -25,6 +25,8 @@
 
 ## Other rules
 - A run is accepted as it's loaded. Its points may come in any order, but can't repeat a wavelength.
+- A reason, a batch's name or a coating's name needs a visible character. Spaces, control characters
+  and zero-width ones don't count.
 - Numbers are exact, and one with too many places is refused, not rounded. A wavelength is above 0
   and at most 100,000 nm, with 3 places. A percent has 6, and a reading may be -10 to 110, for noise.
 - A reading or a spacing that's exactly at its bound passes.

@@ -5,14 +5,14 @@ import server/http { Created, Request, Response, Staff }
 import server/verbs { Verbs }
 import ./access
 import ./paging { Page, Wanted }
-import ./state { database, Coating, Description, Name }
+import ./state { database, Coating, Description, NewName }
 
 pub fn add_routes(edit router: http.Router<Text>) {
   router.read("GET /coatings", list)
   router.write("POST /coatings", create)
 }
 
-data NewCoating is Json { name: Name, description: Description = "" }
+data NewCoating is Json { name: NewName, description: Description = "" }
 data CoatingResponse is Json { id: Text, name: Text, description: Text }
 
 fn response_for(id: Str, coating: Coating) -> CoatingResponse {

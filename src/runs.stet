@@ -7,7 +7,7 @@ import ./access
 import ./paging { Page, Wanted }
 import ./review
 import ./spectrum { Curve, Point, Quantity, Wavelength }
-import ./state { database, Decision, Name, Reason, Run, RunStatus, Series, Stamp }
+import ./state { database, Decision, NewName, NewReason, Run, RunStatus, Series, Stamp }
 
 pub fn add_routes(edit router: http.Router<Text>) {
   router.read("GET /coatings/:id/runs", list)
@@ -67,7 +67,7 @@ fn show(caller: Staff<Text>, request: Request, id: Str) -> RunResponse {
 }
 
 type Scan = List<Point> where 1 <= it.size <= 10_000, "must have 1 to 10,000 points"
-data NewRun is Json { batch: Name, quantity: Quantity, points: Scan }
+data NewRun is Json { batch: NewName, quantity: Quantity, points: Scan }
 
 fn load(caller: Staff<Text>, request: Request, id: Str, new: NewRun) -> Response {
   access.permit(caller, :manage_runs)
@@ -84,7 +84,7 @@ fn load(caller: Staff<Text>, request: Request, id: Str, new: NewRun) -> Response
   })
 }
 
-data Why is Json { reason: Reason }
+data Why is Json { reason: NewReason }
 
 fn exclude(caller: Staff<Text>, request: Request, id: Str, why: Why) -> Response {
   decide(caller, request, id, :excluded, why)

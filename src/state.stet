@@ -8,11 +8,16 @@ import ./invariants
 import ./promises { Promise }
 import ./spectrum { Curve, Quantity }
 import ./stored { curves_follow_runs, is_valid, losses_are_dealt_with }
+import ./visible { is_visible }
 
 pub type Name = Text where not it.is_blank() and it.size <= 200, "must have 1 to 200 bytes"
 
 pub type Reason = Text
   where not unicode.trim(it).is_empty() and it.size <= 2_000, "must say why, in at most 2,000 bytes"
+
+// Requests use these. The stored types stay wider, so that rows from earlier versions can be read.
+pub type NewName = Name where is_visible(it), "must have a visible character"
+pub type NewReason = Reason where is_visible(it), "must say why"
 
 pub type Description = Text where it.size <= 4_000, "must have at most 4,000 bytes"
 
