@@ -553,3 +553,15 @@ test "a buyer can't tell why a claim has left the catalog" with scenarios {
     worlds.also_get(searches + ["/catalog/{id}"])
   })
 }
+
+// A run's id starts with the time that it was loaded.
+test "a replacement's id doesn't tell a buyer when the run behind it was loaded" with scenarios {
+  with_server(() => {
+    shop = open_shop()
+    _ = shop.load(good_run)
+    suspended = shop.advertise()
+    run = created_id(shop.load(bad_run))
+    _ = shop.publish(shop.manager.get("/claims/{suspended}").text_at("history.2.replacement"))
+    expect not anonymous().get("/catalog").text_at("items.0.id").starts_with(run.first_bytes(10))
+  })
+}
