@@ -7,3 +7,5 @@ limits src/main.stet
   // `including` lets an operator link a subfolder to another disk, which they name in MORE_DATA.
   may edit ($DATA or data) including $MORE_DATA
   nobody may use saved_state.Tx.skip_proof
+  // These ids show when they were made, so a claim mustn't get one.
+  only src/coatings, src/runs may use saved_state.Tx.new_id

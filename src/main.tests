@@ -3,7 +3,7 @@ import json
 import tasks
 import server/access_test { Customer }
 import server/request_search
-import server/scenarios { Reply, anonymous, kill, start }
+import server/scenarios { Reply, anonymous, kill, start, wait }
 import server/two_worlds
 import ./samples { band }
 import ./shop as shops {
@@ -564,4 +564,43 @@ test "a replacement's id doesn't tell a buyer when the run behind it was loaded"
     _ = shop.publish(shop.manager.get("/claims/{suspended}").text_at("history.2.replacement"))
     expect not anonymous().get("/catalog").text_at("items.0.id").starts_with(run.first_bytes(10))
   })
+}
+
+// Each of these leaves one draft, in a shop with `good_run` and a published claim.
+type Origin = drafted | loaded | accepted_again | excluded
+
+test "a buyer can't tell when a claim was drafted, or when the run behind it changed"
+    with scenarios {
+  set_time_limit(5m)
+  origin = each(Origin.all)
+  two_worlds.run(with_server, worlds => {
+    shop = open_shop()
+    _ = shop.load("400:0.1 410:0.1 420:0.1")
+    (good, bad) = (created_id(shop.load(good_run)), created_id(shop.load(bad_run)))
+    _ = shop.exclude(bad)
+    _ = shop.advertise()
+    _ = worlds.secretly_either(
+      owner: shop.engineer,
+      outsiders: [anonymous()],
+      () => shop.cause_draft(origin, good, bad, hour: 1),
+      () => shop.cause_draft(origin, good, bad, hour: 2),
+    )
+    draft = shop.manager.get("/claims?status=draft").text_at("items.0.id")
+    expect shop.publish(draft).status() == 200
+    worlds.also_get(searches)
+  })
+}
+
+// Takes three hours, whichever of them it acts at.
+fn Shop.cause_draft(self, origin: Origin, good: Str, bad: Str, hour: Int) -> Reply {
+  wait(1h * hour)
+  reply = match origin {
+    :drafted => @draft()
+    :loaded => @load(bad_run)
+    :accepted_again => @accept(bad)
+    :excluded => @exclude(good)
+  }
+
+  wait(1h * (3 - hour))
+  reply
 }
