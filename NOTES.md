@@ -41,6 +41,7 @@
 - Excluding the contradicting run doesn't lift a suspension. A manager has to publish again.
 - A simplified curve is up to 12 flat steps. Each is the worst reading plus the margin, rounded
   outward to 0.05 points but not past the limit. It only tightens if the claim is published again.
+- Staff's lists go from oldest to newest. The catalog goes by coating, in no set order within one.
 - A buyer's need has to be met by one claim. A claim that isn't published gets 404 from the catalog.
 - A search with only `from_nm`, or only `to_nm`, asks for that one wavelength.
 - A coating has one set of measuring conditions, such as angle and substrate, which go in its

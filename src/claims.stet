@@ -6,7 +6,7 @@ import server/verbs { Verbs }
 import ./access
 import ./outline { Step }
 import ./paging { Page, PageSize }
-import ./promises { Event, may_become, needs_manager, Promise, Status }
+import ./promises { Event, may_become, needs_manager, Promise, random_promise_id, Status }
 import ./spectrum { Band, Level, Quantity, Wavelength }
 import ./state { database, Series, Stamp, State }
 import ./stored {
@@ -71,7 +71,8 @@ fn Filter.admits(self, promise: Promise) -> Bool {
 fn list(caller: Staff<Text>, request: Request, filter: Filter) -> Page<ClaimResponse> {
   database.read(request, state => {
     viewer = access.viewer_for(caller)
-    Page.of(state.promises.all().page(filter.from, filter.limit, (id, stored) => {
+    oldest_first = state.promises.all_by(it => it.drafted)
+    Page.of(oldest_first.page(filter.from, filter.limit, (id, stored) => {
       promise = viewer.open(stored)
       if filter.admits(promise) { some(response_for(id, promise)) } else { none }
     }))
@@ -116,7 +117,7 @@ fn draft(caller: Staff<Text>, request: Request, id: Str, new: NewClaim) -> Respo
       some(chosen) => if evidence.supports(terms, chosen) { chosen } else { fail unsupported() }
     }
 
-    claim_id = tx.new_id()
+    claim_id = random_promise_id()
     promise = Promise.draft(series, terms, band, Stamp.of(tx))
     state.promises.insert(claim_id, access.for_staff(promise))
     Created(response_for(claim_id, promise)).respond()

@@ -167,6 +167,25 @@ test "a draft gets the widest band, or any supported one that's asked for" with 
   })
 }
 
+test "staff list claims from the oldest, in pages" with scenarios {
+  with_server(() => {
+    shop = open_shop()
+    _ = shop.load(good_run)
+    ids = List.filled_by(8, _ => {
+      wait(1ms)
+      created_id(shop.draft())
+    })
+
+    _ = shop.publish(ids[0])
+    var cursor = ""
+    for i, id in ids {
+      page = shop.manager.get("/claims?limit=1&from={cursor}")
+      expect page.text_at("items.0.id") == id
+      if i < ids.size - 1 { cursor = page.text_at("next") }
+    }
+  })
+}
+
 const good_run = "400:0.1 410:0.1 420:0.1 430:0.1 440:0.1 450:0.1"
 const bad_run = "400:0.1 410:0.7 420:0.1 430:0.1 440:0.1 450:0.1"  // It leaves 420 to 450 nm.
 

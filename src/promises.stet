@@ -1,4 +1,5 @@
 // A catalog's claim and its life. The code calls it a promise, since `claim` is a keyword.
+import codec
 import json { Json }
 import ./listings { Listing }
 import ./outline { Step }
@@ -51,6 +52,9 @@ pub data Promise {
   replaces: Text? = none,
   curve: List<Step> = [],  // This is drawn when the promise is published.
 }
+
+// Buyers see this id, so it's random. One that showed the time would show when a run was loaded.
+pub fn random_promise_id() -> Text { codec.hex(Random.bytes(16)) }
 
 pub fn Promise.draft(series: Series, terms: Terms, band: Band, made: Stamp) -> Promise {
   Promise { series, terms, band, status: :draft, history: [Event { status: :draft, made }] }

@@ -3,7 +3,7 @@ import server/saved_state { Tx }
 import ./access { Viewer }
 import ./bands { Evidence }
 import ./outline
-import ./promises { Cause, Contradiction, Event, Promise }
+import ./promises { Cause, Contradiction, Event, Promise, random_promise_id }
 import ./spectrum { Band, Curve }
 import ./state { Run, Runs, Series, Stamp, State }
 import ./stored {
@@ -13,7 +13,7 @@ import ./stored {
 }
 import ./support { objection, spans }
 
-pub fn save_run(edit state: State, edit tx: Tx, viewer: Viewer, run_id: Str, run: Run) {
+pub fn save_run(edit state: State, tx: Tx, viewer: Viewer, run_id: Str, run: Run) {
   proved require if run_at(state.runs, run_id) is some(was) {
     was.series == run.series and was.curve == run.curve
   }
@@ -49,7 +49,7 @@ pub fn save_run(edit state: State, edit tx: Tx, viewer: Viewer, run_id: Str, run
       }
     }
 
-    review_claim(edit state, edit tx, id, was, evidence, run_id, run)
+    review_claim(edit state, tx, id, was, evidence, run_id, run)
   }
 }
 
@@ -57,7 +57,7 @@ pub fn save_run(edit state: State, edit tx: Tx, viewer: Viewer, run_id: Str, run
 // replacement. No other claim is touched.
 fn review_claim(
   edit state: State,
-  edit tx: Tx,
+  tx: Tx,
   id: Str,
   was: Promise,
   evidence: Evidence,
@@ -118,7 +118,7 @@ fn review_claim(
       status: if was.status is :published { :suspended } else { :outdated },
       made: Stamp.of(tx),
       cause: cause_of_loss(was, run_id, run),
-      replacement: draft_replacement(edit state, edit tx, id, was, left),
+      replacement: draft_replacement(edit state, tx, id, was, left),
     })
   }
 
@@ -126,9 +126,9 @@ fn review_claim(
 }
 
 // Returns the new draft's id, or none if nothing is left of the band.
-fn draft_replacement(edit state: State, edit tx: Tx, id: Str, was: Promise, left: Band?) -> Text? {
+fn draft_replacement(edit state: State, tx: Tx, id: Str, was: Promise, left: Band?) -> Text? {
   draft = Promise.draft(was.series, was.terms, try left, Stamp.of(tx))
-  new_id = tx.new_id()
+  new_id = random_promise_id()
   state.promises.insert(new_id, access.for_staff(Promise { ..draft, replaces: id }))
   new_id
 }

@@ -79,7 +79,7 @@ fn load(caller: Staff<Text>, request: Request, id: Str, new: NewRun) -> Response
     if state.runs.has(run_id) { panic("a new id is never in use") }
     series = Series { coating: id, quantity: new.quantity }
     run = Run { series, batch: new.batch, curve, loaded: Stamp.of(tx) }
-    review.save_run(edit state, edit tx, access.viewer_for(caller), run_id, run)
+    review.save_run(edit state, tx, access.viewer_for(caller), run_id, run)
     Created(response_for(run_id, run)).respond()
   })
 }
@@ -105,7 +105,7 @@ fn decide(caller: Staff<Text>, request: Request, id: Str, status: RunStatus, why
     }
 
     run.decisions.push(Decision { status, reason: why.reason, made: Stamp.of(tx) })
-    review.save_run(edit state, edit tx, viewer, id, run)
+    review.save_run(edit state, tx, viewer, id, run)
     http.json_of(200, response_for(id, run))
   })
 }

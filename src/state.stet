@@ -73,11 +73,16 @@ pub RunIndexes is store.Indexes<Text, Private<Run>> {
   }
 }
 
-pub data PromiseIndexes { live: store.Index<(Text, Text)>, published: store.Index<Text> }
+pub data PromiseIndexes {
+  live: store.Index<(Text, Text)>,
+  published: store.Index<Text>,
+  drafted: store.Index<Moment>,
+}
 
 pub PromiseIndexes is store.Indexes<Text, Private<Promise>> {
   fn add_keys(edit self, _id: Text, stored: Private<Promise>) {
     promise = stored.read_for_index(@live)
+    @drafted.add(promise.history[0].made.at)
     if promise.status.is_live { @live.add(promise.series.key()) }
     if promise.status is :published { @published.add(promise.series.coating) }
   }
