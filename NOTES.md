@@ -4,18 +4,29 @@
 1. **Whose gap is a gap?** Each accepted run has to keep the allowed spacing between its own first
    and last wavelengths, so another batch can't fill its hole, and a sparse spot check suspends a
    claim even if it passes. Beyond its own ends a run says nothing, and another run has to have
-   measured that part of the band. The owner may want every run to span the whole band instead.
+   measured that part of the band. Nor is a band carried from one run's end to another's start, even
+   within the spacing: 400 to 700 nm and 705 to 1,105 nm give two bands at a spacing of 10 nm. So do
+   runs that meet at 632.8 nm, since some one run has to span each whole nanometer. The owner may
+   want all runs' points pooled, which gives wider bands, or every run to span the whole band.
 2. **Does a run that only eats into the margin contradict a claim?** Here it does, as the safer
    reading. The suspension says whether the limit or just the margin was broken.
 3. **Is the simplified curve a promise?** Here it's a bound on the accepted runs, but only the limit
    is promised. A run that keeps the limit and margin but leaves the curve moves the curve outward,
-   with no suspension, and searches ignore the curve.
+   with no suspension, and searches ignore the curve. No manager approves that move, it shows
+   buyers the new run's worst reading plus the margin to 0.05 points, and it stays if the run is
+   then excluded. The owner may count that as private run data.
+4. **What should happen at 1,000 accepted runs?** Here the next run gets 409 even if it contradicts
+   a published claim, and the claim stays in the catalog. The only way to make room is to exclude a
+   run. The owner may want a higher limit, or a way to retire old runs.
+5. **Should a search refuse a word that it doesn't know?** Here it's ignored, so a buyer who sends
+   `atmost=0.1`, or `from=900&to=1000` without `_nm`, gets claims that don't meet that need. Each
+   shows its real limit and band. Refusing would also turn away links with tracking parameters.
 
 ## Rules that must always hold
 1. A claim that I can read or publish holds, with its margin, at every measured point in its band,
    for all accepted runs.
 2. A band never crosses an unmeasured gap wider than the allowed spacing.
-3. The bands that I'm offered are the widest that my limit can cover.
+3. The bands that I'm offered are the widest that my limit can cover, with gaps as in question 1.
 4. Once a contradicting run is saved, no buyer finds the claim, and a narrower replacement is
    drafted if any of its band is left. A claim is only suspended when it has lost its support, and
    its cause is recorded. Only a product manager publishes.
