@@ -28,6 +28,7 @@ pub fn save_run(edit state: State, tx: Tx, viewer: Viewer, run_id: Str, run: Run
   evidence = viewer.evidence(state, run.series)
   live = viewer.live_promises(state, run.series)
   for done, (id, was) in live {
+    // The claims that are still to be reviewed are as they were fetched.
     invariant every i in done..live.size { promise_at(state.promises, live[i].0) == live[i].1 }
     invariant every other: Text {
       if promise_at(saved.promises, other) is some(promise) {
