@@ -5,10 +5,12 @@ import server/access_test { Customer }
 import server/request_search
 import server/scenarios { Reply, anonymous, kill, start, wait }
 import server/two_worlds
+import ./outline { Step }
 import ./samples { band }
 import ./shop as shops {
   admin_settings, created_id, hire, log_in, open_shop, person, run_json, Shop,
 }
+import ./spectrum { Band, Level, Wavelength }
 import ./story
 
 fn with_server(scenario: fn()) { scenarios.run(main, settings: admin_settings, scenario) }
@@ -299,6 +301,107 @@ test "a curve tightens only when its claim is published again" with scenarios {
     entry = anonymous().get("/catalog/{id}")
     expect entry.json_at("curve.0.percent") == "0.200000"
     expect entry.json_at("curve.9.percent") == "0.400000"
+  })
+}
+
+// A run that reads 0.2 every 2 nm.
+fn flat(from_nm: Int, to_nm: Int) -> Text {
+  List.filled_by((to_nm - from_nm) / 2 + 1, i => "{from_nm + 2 * i}:0.2").join(" ")
+}
+
+// Publishes 400 to 700 nm from a flat run, and returns the claim's id.
+fn Shop.usual_start(self) -> Text {
+  _ = created_id(@load(flat(400, 700)))
+  id = @advertise(band(400, 700))
+  expect @heights(id) == List.filled(12, Level(0.3))
+  id
+}
+
+fn Shop.heights(self, id: Str) -> List<Level> {
+  curve = json.parse(@manager.get("/claims/{id}").body).at("curve").decode<List<Step>>()
+  curve.map(step => step.percent)
+}
+
+fn Shop.offered(self, spacing_nm: Wavelength = 10) -> List<Band> {
+  json.decode<List<Band>>(@bands(spacing_nm: spacing_nm).json_at("limits.0.bands"))
+}
+
+// Checks that a published claim was suspended and replaced, and returns the cause as JSON.
+fn Shop.cause_of_narrowing(self, id: Str, to: Band) -> Text {
+  suspended = @manager.get("/claims/{id}")
+  expect suspended.text_at("status") == "suspended"
+  replacement = @manager.get("/claims/{suspended.text_at("history.2.replacement")}")
+  expect replacement.json_at("band") == json.encode(to)
+  suspended.json_at("history.2.cause")
+}
+
+test "a spot check that passes leaves a claim standing, and moves only the steps that it's in"
+    with scenarios {
+  with_server(() => {
+    shop = open_shop()
+    id = shop.usual_start()
+    _ = created_id(shop.load("450:0.1 550:0.31 650:0.1"))
+    expect shop.status_of(id) == "published"
+    expect shop.manager.get("/claims").int_at("items.size") == 1
+    expect shop.heights(id) == [0.3, 0.3, 0.3, 0.3, 0.3, 0.45, 0.45, 0.3, 0.3, 0.3, 0.3, 0.3]
+  })
+}
+
+test "a failing point that's far from its neighbor counts only at its own wavelength"
+    with scenarios {
+  with_server(() => {
+    shop = open_shop()
+    id = shop.usual_start()
+    before = shop.manager.get("/claims/{id}").body
+    _ = created_id(shop.load("550:0.2 1064:4"))
+    expect shop.manager.get("/claims/{id}").body == before
+
+    _ = created_id(shop.load("450:0.2 650:0.7"))
+    expect shop.cause_of_narrowing(id, to: band(400, 649))
+      .contains(`{"breaks_limit":{"nm":650.000,"percent":0.700000}}`)
+  })
+}
+
+test "a failing point that's close to its neighbor counts all the way to it" with scenarios {
+  with_server(() => {
+    shop = open_shop()
+    id = shop.usual_start()
+    _ = created_id(shop.load("696:0.2 704:0.9"))
+    expect shop.cause_of_narrowing(id, to: band(400, 696))
+      .contains(`{"breaks_limit":{"nm":704.000,"percent":0.900000}}`)
+  })
+}
+
+test "runs whose ends are close join, and the steps between them are at the limit" with scenarios {
+  with_server(() => {
+    shop = open_shop()
+    _ = (shop.load(flat(400, 700)), shop.load(flat(705, 1_105)))
+    expect shop.offered(spacing_nm: 5) == [band(400, 1_105)]
+    expect shop.offered(spacing_nm: 4.999) == [band(705, 1_105), band(400, 700)]
+    id = created_id(shop.draft(band(700, 705), spacing_nm: 5))
+    expect shop.heights(id) == [0.3, 0.5, 0.5, 0.5, 0.3]
+  })
+}
+
+test "sparse runs fill each other's holes" with scenarios {
+  with_server(() => {
+    shop = open_shop()
+    _ = (shop.load("400:0.2 420:0.2 440:0.2"), shop.load("410:0.2 430:0.2"))
+    expect shop.offered() == [band(400, 440)]
+  })
+}
+
+test "excluding a run suspends a claim only if the others together leave a gap" with scenarios {
+  with_server(() => {
+    shop = open_shop()
+    _ = shop.load("630:0.2 632.8:0.2")
+    (red, whole) =
+      (created_id(shop.load("632.8:0.2 636:0.2")), created_id(shop.load("630:0.2 636:0.2")))
+    id = shop.advertise(band(630, 636))
+    expect shop.exclude(whole).status() == 200 and shop.status_of(id) == "published"
+    expect shop.exclude(red).status() == 200
+    expect shop.cause_of_narrowing(id, to: band(630, 632))
+      == json.object().put("unmeasured_without", red).finish()
   })
 }
 

@@ -1,7 +1,7 @@
 // What the scenes share: a server, and a shop with its staff.
 import json
 import server/scenarios { Reply, TestClient, anonymous, as_user }
-import ./spectrum { Band, Level }
+import ./spectrum { Band, Level, Wavelength }
 
 pub const admin_settings: List<Text> = ["ADMIN_NAME=root", "ADMIN_PASSWORD=root password"]
 
@@ -58,9 +58,14 @@ pub fn Shop.accept(self, run: Str) -> Reply {
   @engineer.post("/runs/{run}/accept", `{"reason":"the witness was clean"}`)
 }
 
-// Asks for the bands of these limits, with a margin of 0.1 and a spacing of 10 nm.
-pub fn Shop.bands(self, limits: Str = "at_most=0.5", quantity: Str = "reflectance") -> Reply {
-  query = "quantity={quantity}&{limits}&margin=0.1&max_spacing_nm=10"
+// Asks for the bands of these limits, with a margin of 0.1.
+pub fn Shop.bands(
+  self,
+  limits: Str = "at_most=0.5",
+  quantity: Str = "reflectance",
+  spacing_nm: Wavelength = 10,
+) -> Reply {
+  query = "quantity={quantity}&{limits}&margin=0.1&max_spacing_nm={spacing_nm}"
   @engineer.get("/coatings/{@coating}/bands?{query}")
 }
 
