@@ -1,7 +1,10 @@
 // Finds the widest bands that a series' curves support.
 import ./cells { Cells }
 import ./spectrum { Band, Curve, longest_nm, Wavelength }
-import ./support { agrees, is_supported, objection, spans, spoils, Terms }
+import ./support {
+  a_passing_run_keeps_a_band, agrees, are_added_passing, is_supported, objection, spans, spoils,
+  Terms,
+}
 
 // The accepted curves of one series.
 pub type Evidence { pub readonly curves: List<Frozen<Curve>>, measured: Cells }
@@ -59,6 +62,16 @@ pub fn Evidence.widest_bands(self, terms: Terms) -> List<Band> {
   remove_spoiled(edit cells, @curves, terms)
   proof bands_are_their_cells(@curves, terms)
   cells.bands().sorted_by(band => -band.width())
+}
+
+// So runs whose points all pass narrow no offered band.
+pub proof fn a_passing_run_narrows_no_offer(before: Evidence, after: Evidence, terms: Terms) {
+  require are_added_passing(before.curves, after.curves, terms)
+  claim every band in before.widest_bands(terms) {
+    any wider in after.widest_bands(terms) { wider.contains(band) }
+  } by {
+    a_passing_run_keeps_a_band(before.curves, after.curves, terms, band)
+  }
 }
 
 // Returns the widest supported part of `band`, which is all of it if it's still supported. Of the

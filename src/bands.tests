@@ -1,4 +1,7 @@
+import random
+import ./model { Batch, Rule, Sample }
 import ./samples { band, curve, usual_terms }
+import ./spectrum { Nanometers }
 
 fn widest(runs: [Str]) -> List<Band> {
   Evidence.of(runs.map(run => curve(run))).widest_bands(usual_terms)
@@ -32,6 +35,31 @@ test "no runs, one point or less than a nanometer gives no band" {
 test "a band can reach the ends of the spectrum" {
   expect widest(["0.001:0 2:0", "99990:0 100000:0"]) == [band(99_990, 100_000), band(1, 2)]
   expect widest(["0.001:9", "100000:9"]).is_empty()
+}
+
+// Anything from one dense run to many spot checks, between 400 and 430 nm.
+test "any runs give the model's bands" (seed: u32) {
+  var rng = random.new(seed)
+  (run_count, longest_stride) = (1 + rng.below(12), 2 + rng.below(40))
+  batches = List.filled_by(run_count, _ => {
+    var samples = List<Sample>(), half_nm = 800 + rng.below(longest_stride)
+    while half_nm <= 860 {
+      samples.push(Sample { half_nm, value: if rng.below(10) == 0 { 41 } else { 40 } })
+      half_nm += 1 + rng.below(longest_stride)
+    }
+
+    Batch { id: "", samples }
+  })
+
+  curves = batches.map(batch => {
+    points = batch.samples.map(it => "{it.half_nm / 2}.{it.half_nm % 2 * 5}:0.{it.value}")
+    curve(points.join(" "))
+  })
+
+  rule = Rule { is_upper: true, limit: 50, margin: 10, spacing_nm: 1 + rng.below(6) }
+  terms = Terms { ..usual_terms, max_spacing_nm: Nanometers(rule.spacing_nm) }
+  expect Evidence.of(curves).widest_bands(terms)
+    == model.widest(batches, rule, 400, 430).map(((from, to)) => band(from, to))
 }
 
 fn left_of(claimed: Band, added: Str) -> Band? {

@@ -11,25 +11,41 @@ pub fn Rule.passes(self, value: Int) -> Bool {
   if @is_upper { value + @margin <= @limit } else { value - @margin >= @limit }
 }
 
-// Looks at every quarter nanometer, which reaches each sample and the stretch between any two.
-pub fn holds(batches: [Batch], rule: Rule, from_nm: Int, to_nm: Int) -> Bool {
-  accepted = batches.filter(batch => batch.is_accepted)
-  for quarter in (4 * from_nm)..=(4 * to_nm) {
-    for batch in accepted {
-      below = batch.samples.last_where(sample => 2 * sample.half_nm <= quarter) else continue
-      above = batch.samples.first_where(sample => 2 * sample.half_nm >= quarter) else continue
-      if not rule.passes(below.value) or not rule.passes(above.value) { return false }
-      if above.half_nm - below.half_nm > 2 * rule.spacing_nm { return false }
+fn Rule.are_close(self, below: Sample, above: Sample) -> Bool {
+  above.half_nm - below.half_nm <= 2 * @spacing_nm
+}
+
+// The readings that a band or a step answers to: those in it, and any two close neighbors of one
+// batch whose stretch reaches into it.
+fn values_around(batches: [Batch], rule: Rule, from_nm: Int, to_nm: Int) -> List<Int> {
+  var values = List<Int>()
+  for batch in batches.filter(batch => batch.is_accepted) {
+    for i, sample in batch.samples {
+      if 2 * from_nm <= sample.half_nm <= 2 * to_nm { values.push(sample.value) }
+      next = batch.samples.get(i + 1) else continue
+      if rule.are_close(sample, next)
+          and sample.half_nm < 2 * to_nm
+          and 2 * from_nm < next.half_nm {
+        values.extend([sample.value, next.value])
+      }
     }
   }
 
-  // One batch has to run across the whole of each nanometer.
-  every nm in from_nm..to_nm {
-    accepted.any(batch => {
-      batch.samples.any(sample => sample.half_nm <= 2 * nm)
-        and batch.samples.any(sample => sample.half_nm >= 2 * nm + 2)
-    })
-  }
+  values
+}
+
+// All of those readings pass, and each half nanometer lies between two close samples that pass.
+pub fn holds(batches: [Batch], rule: Rule, from_nm: Int, to_nm: Int) -> Bool {
+  passing = batches
+    .filter(batch => batch.is_accepted)
+    .flat_map(batch => batch.samples.filter(sample => rule.passes(sample.value)))
+  values_around(batches, rule, from_nm, to_nm).all(value => rule.passes(value))
+    and every half_nm in (2 * from_nm)..(2 * to_nm) {
+      passing.any(
+        below => below.half_nm <= half_nm
+          and passing.any(above => half_nm < above.half_nm and rule.are_close(below, above))
+      )
+    }
 }
 
 // The bands between these wavelengths that hold and can't be widened, with the widest first.
@@ -54,14 +70,15 @@ pub fn Rule.worse(self, one: Int, other: Int) -> Int {
 
 // The tightest curve for a band that holds. Each step starts at the good end of the scale, and
 // moves out 0.05 points at a time until every sample around it passes, or it reaches the limit.
+// With no samples around it, it's at the limit.
 pub fn stairs(batches: [Batch], rule: Rule, from_nm: Int, to_nm: Int) -> List<Stair> {
   var width = 1, found = List<Stair>()
   while 12 * width < to_nm - from_nm { width += 1 }
   var from = from_nm
   while from < to_nm {
     to = min(from + width, to_nm)
-    values = values_around(batches, from, to)
-    var height = if rule.is_upper { 0 } else { 10_000 }
+    values = values_around(batches, rule, from, to)
+    var height = if values.is_empty() { rule.limit } else if rule.is_upper { 0 } else { 10_000 }
     while not values.all(value => Rule { ..rule, limit: height }.passes(value)) {
       height = if rule.is_upper { min(height + 5, rule.limit) } else { max(height - 5, rule.limit) }
     }
@@ -71,17 +88,4 @@ pub fn stairs(batches: [Batch], rule: Rule, from_nm: Int, to_nm: Int) -> List<St
   }
 
   found
-}
-
-fn values_around(batches: [Batch], from_nm: Int, to_nm: Int) -> List<Int> {
-  var values = List<Int>()
-  for batch in batches.filter(batch => batch.is_accepted) {
-    for half_nm in (2 * from_nm)..=(2 * to_nm) {
-      below = batch.samples.last_where(sample => sample.half_nm <= half_nm) else continue
-      above = batch.samples.first_where(sample => sample.half_nm >= half_nm) else continue
-      values.extend([below.value, above.value])
-    }
-  }
-
-  values
 }

@@ -11,7 +11,7 @@ import ./stored {
   is_sound, is_valid, is_well_drawn, is_what_is_left, losses_are_dealt_with, promise_at, run_at,
   stands_up_to, support_carries_over, supports,
 }
-import ./support { objection, spans }
+import ./support { clears, objection, spans }
 
 pub fn save_run(edit state: State, tx: Tx, viewer: Viewer, run_id: Str, run: Run) {
   proved require if run_at(state.runs, run_id) is some(was) {
@@ -21,6 +21,17 @@ pub fn save_run(edit state: State, tx: Tx, viewer: Viewer, run_id: Str, run: Run
   claim if is_valid(old state) { is_valid(state) }
   claim curves_follow_runs(old state, state)
   claim if is_valid(old state) { losses_are_dealt_with(old state, state) }
+
+  // The shop's side of it: a run whose points all pass ends no claim.
+  claim if is_valid(old state) and run.status() is :accepted {
+    every id: Text {
+      if promise_at(old state.promises, id) is some(was)
+          and was.status.is_live
+          and every point in run.curve.points { clears(was.terms, point) } {
+        promise_at(state.promises, id) is some(now) and now.status is not (:suspended | :outdated)
+      }
+    }
+  }
 
   state.runs.put(run_id, access.for_staff(run))
   spec saved = state

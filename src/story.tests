@@ -59,15 +59,17 @@ fn band_in(reply: Reply, path: Str) -> (Int, Int) {
   (reply.int_at("{path}.from_nm"), reply.int_at("{path}.to_nm"))
 }
 
-// Most readings pass every rule, so that bands are wide enough to be narrowed several times.
+// Most readings pass every rule, so that bands are wide enough to be narrowed several times. Half
+// of the runs are too sparse to support much by themselves.
 fn Story.load(edit self, at: Int) {
   var samples = List<Sample>(), half_nm = 2 * low_nm + @rng.below(12)
   end = half_nm + @rng.below(2 * high_nm - half_nm + 1)
   last = if @rng.below(3) == 0 { end } else { 2 * high_nm }
+  longest_stride = if @rng.below(2) == 0 { 5 } else { 14 }
   while half_nm <= last {
     value = if @rng.below(8) == 0 { 5 * @rng.below(21) } else { 40 + @rng.below(21) }
     samples.push(Sample { half_nm, value })
-    half_nm += 1 + @rng.below(5)
+    half_nm += 1 + @rng.below(longest_stride)
   }
 
   points = samples.map(sample => "{nanometers(sample.half_nm)}:{percent(sample.value)}")

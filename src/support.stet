@@ -107,6 +107,29 @@ pub proof fn no_wide_gap_is_crossed(
   prove any curve in curves { spans(curve.value, inside / 1000) }
 }
 
+// The shop's side of it: a run whose points all pass takes no band away.
+pub proof fn a_passing_run_keeps_a_band(
+  curves: [Frozen<Curve>],
+  more: [Frozen<Curve>],
+  terms: Terms,
+  band: Band,
+) {
+  require is_supported(curves, terms, band.from_nm, band.to_nm)
+  require are_added_passing(curves, more, terms)
+  claim is_supported(more, terms, band.from_nm, band.to_nm)
+}
+
+// `more` has these curves, and any others in it have only passing points.
+pub spec fn are_added_passing(
+  curves: [Frozen<Curve>],
+  more: [Frozen<Curve>],
+  terms: Terms,
+) -> Bool {
+  (every curve in curves { more.has(curve) }) and every curve in more {
+    curves.has(curve) or every point in curve.points { clears(terms, point) }
+  }
+}
+
 pub fn Limit.level(self) -> Level {
   match self {
     :at_most(level) | :at_least(level) => level
