@@ -55,6 +55,27 @@ pub spec fn agrees(curve: Curve, terms: Terms, from_nm: Int, to_nm: Int) -> Bool
   every at in 0..curve.points.size { not spoils(curve.points, at, terms, from_nm, to_nm) }
 }
 
+pub spec fn passes_at(points: [Point], terms: Terms, units: Int) -> Bool {
+  any point in points { point.nm.units == units and clears(terms, point) }
+}
+
+pub spec fn any_passes_at(curves: [Frozen<Curve>], terms: Terms, units: Int) -> Bool {
+  any curve in curves { passes_at(curve.points, terms, units) }
+}
+
+// The thousandth of a nanometer that starts at `units` lies between two close passing points, from
+// one curve or from two.
+pub spec fn is_measured(curves: [Frozen<Curve>], terms: Terms, units: Int) -> Bool {
+  any below: Int {
+    any above: Int {
+      below <= units < above
+        and above - below <= terms.max_spacing_nm.units
+        and any_passes_at(curves, terms, below)
+        and any_passes_at(curves, terms, above)
+    }
+  }
+}
+
 // Whether the curve runs across the whole nanometer that starts at `nm`.
 pub spec fn spans(curve: Curve, nm: Int) -> Bool {
   curve.points[0].nm.units <= nm * 1000
