@@ -94,7 +94,7 @@ pub fn Viewer.evidence(self, state: State, series: Series) -> Evidence {
   }
 
   proof support_carries_over(curves, state.runs, series)
-  Evidence.of(curves)
+  Evidence { curves }
 }
 
 pub fn Viewer.live_promises(self, state: State, series: Series) -> List<(Text, Promise)> {

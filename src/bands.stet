@@ -1,43 +1,30 @@
 // Finds the widest bands that a series' curves support.
 import ./cells { Cells }
-import ./spectrum { Band, Curve, longest_nm, Wavelength }
+import ./gaps
+import ./spectrum { Band, Curve, longest_nm }
 import ./support {
-  a_passing_run_keeps_a_band, agrees, are_added_passing, is_supported, objection, spans, spoils,
-  Terms,
+  a_passing_run_keeps_a_band, agrees, are_added_passing, is_measured, is_supported, objection,
+  spoils, Terms,
 }
 
 // The accepted curves of one series.
-pub type Evidence { pub readonly curves: List<Frozen<Curve>>, measured: Cells }
-  claim every nm: Int {
-    @measured.has(nm) == any curve in @curves { spans(curve.value, nm) }
+pub data Evidence { curves: List<Frozen<Curve>> }
+
+fn round_down(units: Int) -> Int { units / 1000 }
+fn round_up(units: Int) -> Int { (units + 999) / 1000 }
+
+pub fn Evidence.measures(self, terms: Terms, band: Band) -> Bool {
+  claim result == every units in (band.from_nm * 1000)..(band.to_nm * 1000) {
+    is_measured(@curves, terms, units)
   }
 
-pub fn Evidence.of(take curves: List<Frozen<Curve>>) -> Evidence {
-  claim result.curves == old curves
-
-  var measured = Cells()
-  for curve in curves {
-    measured.add(round_up(curve.shortest()), round_down(curve.longest()))
-  }
-
-  Evidence { curves, measured }
-}
-
-fn round_down(nm: Wavelength) -> Int { nm.units / 1000 }
-fn round_up(nm: Wavelength) -> Int { (nm.units + 999) / 1000 }
-
-pub fn Evidence.is_measured(self, band: Band) -> Bool {
-  claim result == every nm in band.from_nm..band.to_nm {
-    any curve in @curves { spans(curve.value, nm) }
-  }
-
-  every nm in band.from_nm..band.to_nm { @measured.has(nm) }
+  gaps.find(@curves, terms, band).is_empty()
 }
 
 pub fn Evidence.supports(self, terms: Terms, band: Band) -> Bool {
   claim result == is_supported(@curves, terms, band.from_nm, band.to_nm)
 
-  @is_measured(band) and @curves.all(curve => objection(curve.value, terms, band) is none)
+  @measures(terms, band) and @curves.all(curve => objection(curve.value, terms, band) is none)
 }
 
 // Returns every supported band that can't be widened, with the widest first.
@@ -58,7 +45,7 @@ pub fn Evidence.widest_bands(self, terms: Terms) -> List<Band> {
     band.to_nm - band.from_nm <= result[0].to_nm - result[0].from_nm
   }
 
-  var cells = copy @measured
+  var cells = @measured_cells(terms, Band { from_nm: 0, to_nm: longest_nm })
   remove_spoiled(edit cells, @curves, terms)
   proof bands_are_their_cells(@curves, terms)
   cells.bands().sorted_by(band => -band.width())
@@ -74,36 +61,59 @@ pub proof fn a_passing_run_narrows_no_offer(before: Evidence, after: Evidence, t
   }
 }
 
-// Returns the widest supported part of `band`, which is all of it if it's still supported. Of the
-// curves, it reads only `added`, so the others have to be known to agree with the band.
-pub fn Evidence.widest_within(self, terms: Terms, band: Band, added: [Frozen<Curve>]) -> Band? {
-  spec is_rest_known = (every curve in added { @curves.has(curve) }) and every curve in @curves {
-    added.has(curve) or agrees(curve.value, terms, band.from_nm, band.to_nm)
-  }
-
-  claim if result is some(part) { band.from_nm <= part.from_nm and part.to_nm <= band.to_nm }
-  claim if is_rest_known and result is some(part) {
-    is_supported(@curves, terms, part.from_nm, part.to_nm)
-  }
-
-  claim if is_rest_known {
-    every other: Band {
-      if band.contains(other) and is_supported(@curves, terms, other.from_nm, other.to_nm) {
-        result is some(part) and other.to_nm - other.from_nm <= part.to_nm - part.from_nm
+// `left` is a widest supported part of the band, or none if no part is supported.
+pub spec fn is_widest_part(left: Band?, curves: [Frozen<Curve>], terms: Terms, band: Band) -> Bool {
+  (if left is some(part) {
+    band.contains(part) and is_supported(curves, terms, part.from_nm, part.to_nm)
+  })
+    and every other: Band {
+      if band.contains(other) and is_supported(curves, terms, other.from_nm, other.to_nm) {
+        left is some(part) and other.to_nm - other.from_nm <= part.to_nm - part.from_nm
       }
+    }
+}
+
+// Returns the widest part of the band that's measured, which may be all of it.
+pub fn Evidence.widest_measured(self, terms: Terms, band: Band) -> Band? {
+  claim if every curve in @curves { agrees(curve.value, terms, band.from_nm, band.to_nm) } {
+    is_widest_part(result, @curves, terms, band)
+  }
+
+  widest(@measured_cells(terms, band))
+}
+
+// Returns the widest part of the band that the curve agrees with, which may be all of it.
+pub fn widest_agreed(curve: Curve, terms: Terms, band: Band) -> Band? {
+  claim if result is some(part) {
+    band.contains(part) and agrees(curve, terms, part.from_nm, part.to_nm)
+  }
+
+  claim every other: Band {
+    if band.contains(other) and agrees(curve, terms, other.from_nm, other.to_nm) {
+      result is some(part) and other.to_nm - other.from_nm <= part.to_nm - part.from_nm
     }
   }
 
-  claim if is_rest_known {
-    (result == band) == is_supported(@curves, terms, band.from_nm, band.to_nm)
+  var cells = Cells.of(band)
+  remove_spoiled_by(edit cells, curve, terms)
+  widest(cells)
+}
+
+fn widest(cells: Cells) -> Band? { cells.bands().min_by(part => -part.width()) }
+
+fn Evidence.measured_cells(self, terms: Terms, band: Band) -> Cells {
+  claim every nm: Int {
+    result.has(nm)
+      == (band.from_nm <= nm < band.to_nm
+        and every units in (nm * 1000)..((nm + 1) * 1000) { is_measured(@curves, terms, units) })
   }
 
-  var cells = copy @measured
-  cells.remove(0, band.from_nm)
-  cells.remove(band.to_nm, longest_nm)
-  remove_spoiled(edit cells, added, terms)
-  proof bands_are_their_cells(@curves, terms)
-  cells.bands().min_by(part => -part.width())
+  var cells = Cells.of(band)
+  for gap in gaps.find(@curves, terms, band) {
+    cells.remove(round_down(max(gap.from, 0)), round_up(gap.to))
+  }
+
+  cells
 }
 
 fn remove_spoiled(edit cells: Cells, curves: [Frozen<Curve>], terms: Terms) {
@@ -133,13 +143,13 @@ fn remove_spoiled_by(edit cells: Cells, curve: Curve, terms: Terms) {
     // A point at a whole nanometer lies in the cells on both sides of it.
     is_good = terms.accepts(point)
     if not is_good {
-      cells.remove(round_up(point.nm) - 1, round_down(point.nm) + 1)
+      cells.remove(round_up(point.nm.units) - 1, round_down(point.nm.units) + 1)
     }
 
     if at == 0 { continue }
     previous = points[at - 1]
-    if not is_good or not terms.accepts(previous) or terms.is_gap(previous, point) {
-      cells.remove(round_down(previous.nm), round_up(point.nm))
+    if not (is_good and terms.accepts(previous)) and terms.are_close(previous, point) {
+      cells.remove(round_down(previous.nm.units), round_up(point.nm.units))
     }
   }
 }

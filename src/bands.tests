@@ -3,38 +3,38 @@ import ./model { Batch, Rule, Sample }
 import ./samples { band, curve, usual_terms }
 import ./spectrum { Nanometers }
 
-fn widest(runs: [Str]) -> List<Band> {
-  Evidence.of(runs.map(run => curve(run))).widest_bands(usual_terms)
+fn offered(runs: [Str]) -> List<Band> {
+  Evidence { curves: runs.map(run => curve(run)) }.widest_bands(usual_terms)
 }
 
 test "a failing point splits a band, and the widest part comes first" {
-  expect widest(["400:0.1 410:0.1 420:0.9 430:0.1 440:0.4 450:0.1"])
+  expect offered(["400:0.1 410:0.1 420:0.9 430:0.1 440:0.4 450:0.1"])
     == [band(430, 450), band(400, 410)]
 }
 
 test "every run has its say, whatever its grid" {
   runs = ["400:0.1 410:0.1 420:0.1 430:0.1", "399.5:0.9 404.5:0.1 414.5:0.1 424.5:0.1 434.5:0.45"]
-  expect widest(runs) == [band(405, 424)]
+  expect offered(runs) == [band(405, 424)]
 }
 
-test "one run's gap isn't filled by another run" {
-  expect widest(["400:0 410:0 420:0 430:0 440:0", "400:0 410:0 430:0 440:0"])
-    == [band(400, 410), band(430, 440)]
+test "one run's gap is filled by another run" {
+  expect offered(["400:0 410:0 420:0 430:0 440:0", "400:0 410:0 430:0 440:0"]) == [band(400, 440)]
+  expect offered(["400:0 410:0 430:0 440:0"]) == [band(400, 410), band(430, 440)]
 }
 
-test "runs of different ranges add up only where they meet" {
-  expect widest(["400:0 410:0", "410:0 420:0", "500:0 510:0"]) == [band(400, 420), band(500, 510)]
-  expect widest(["400:0 410:0 420:0", "410:9"]) == [band(400, 409), band(411, 420)]
+test "runs of different ranges add up only where they come close" {
+  expect offered(["400:0 410:0", "410:0 420:0", "500:0 510:0"]) == [band(400, 420), band(500, 510)]
+  expect offered(["400:0 410:0 420:0", "410:9"]) == [band(400, 409), band(411, 420)]
 }
 
 test "no runs, one point or less than a nanometer gives no band" {
-  expect widest([]).is_empty() and widest(["400:0"]).is_empty()
-  expect widest(["400.1:0 401.9:0"]).is_empty()
+  expect offered([]).is_empty() and offered(["400:0"]).is_empty()
+  expect offered(["400.1:0 401.9:0"]).is_empty()
 }
 
 test "a band can reach the ends of the spectrum" {
-  expect widest(["0.001:0 2:0", "99990:0 100000:0"]) == [band(99_990, 100_000), band(1, 2)]
-  expect widest(["0.001:9", "100000:9"]).is_empty()
+  expect offered(["0.001:0 2:0", "99990:0 100000:0"]) == [band(99_990, 100_000), band(1, 2)]
+  expect offered(["0.001:9", "100000:9"]).is_empty()
 }
 
 // Anything from one dense run to many spot checks, between 400 and 430 nm.
@@ -58,19 +58,18 @@ test "any runs give the model's bands" (seed: u32) {
 
   rule = Rule { is_upper: true, limit: 50, margin: 10, spacing_nm: 1 + rng.below(6) }
   terms = Terms { ..usual_terms, max_spacing_nm: Nanometers(rule.spacing_nm) }
-  expect Evidence.of(curves).widest_bands(terms)
+  expect Evidence { curves }.widest_bands(terms)
     == model.widest(batches, rule, 400, 430).map(((from, to)) => band(from, to))
 }
 
 fn left_of(claimed: Band, added: Str) -> Band? {
-  new = curve(added)
-  Evidence.of([curve("390:0 400:0 410:0 420:0 430:0 440:0 450:0"), new])
-    .widest_within(usual_terms, claimed, [new])
+  widest_agreed(curve(added).value, usual_terms, claimed)
 }
 
 test "what's left of a band is its widest part, and of equal parts the bluer" {
   expect left_of(band(400, 440), "420:0") == band(400, 440)
   expect left_of(band(400, 440), "410:9") == band(411, 440)
   expect left_of(band(400, 440), "420:9") == band(400, 419)
-  expect left_of(band(400, 440), "400:9 440:9") is none
+  expect left_of(band(400, 440), "400:9 440:9") == band(401, 439)
+  expect left_of(band(400, 410), "400:9 410:9") is none
 }

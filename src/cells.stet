@@ -1,22 +1,17 @@
 // A set of cells of the spectrum. Cell n is the stretch from n to n + 1 nanometers.
-import ./spectrum { Band, Edge, longest_nm }
+import ./spectrum { Band, longest_nm }
 
-pub type Cells { flags: List<Bool> = [] } where flags.size <= longest_nm
+pub type Cells { flags: List<Bool> } where flags.size <= longest_nm
 
-pub fn Cells.new() -> Cells {
-  claim every nm: Int { not result.has(nm) }
+pub fn Cells.of(band: Band) -> Cells {
+  claim every nm: Int { result.has(nm) == (band.from_nm <= nm < band.to_nm) }
 
-  Cells {}
+  var flags = List.filled(band.to_nm, false)
+  flags[band.from_nm..].fill(true)
+  Cells { flags }
 }
 
 pub fn Cells.has(self, nm: Int) -> Bool { 0 <= nm < @flags.size and @flags[nm] }
-
-pub fn Cells.add(edit self, from: Edge, to: Edge) {
-  claim every nm: Int { @has(nm) == ((old self).has(nm) or from <= nm < to) }
-
-  @flags.grow_to(to, false)
-  if from < to { @flags[from..to].fill(true) }
-}
 
 pub fn Cells.remove(edit self, from: Size, to: Size) {
   claim every nm: Int { @has(nm) == ((old self).has(nm) and not (from <= nm < to)) }

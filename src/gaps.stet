@@ -63,21 +63,33 @@ data Search { curves: [Frozen<Curve>], terms: Terms, band: Band }
 
 // Cuts each gap at the passing points in it, which have to be in order.
 fn Search.split(self, gaps: [Gap], points: [Point]) -> List<Gap> {
-  var parts = List<Gap>()
+  var parts = List<Gap>(), at = 0
   for gap in gaps {
     var from = gap.from
-    start = points.partition_point(point => point.nm.units <= gap.from)
-    for point in points[start..] {
-      if point.nm.units >= gap.to { break }
-      if not @terms.accepts(point) { continue }
-      @keep_if_wide(edit parts, Gap { from, to: point.nm.units })
-      from = point.nm.units
+    at = first_after(points, gap.from, guess: at)
+    while at < points.size and points[at].nm.units < gap.to {
+      if @terms.accepts(points[at]) {
+        @keep_if_wide(edit parts, Gap { from, to: points[at].nm.units })
+        from = points[at].nm.units
+      }
+
+      at += 1
     }
 
     @keep_if_wide(edit parts, Gap { from, to: gap.to })
   }
 
   parts
+}
+
+// Where gaps are many, each starts just after the last, so this looks there before it searches.
+fn first_after(points: [Point], units: Int, guess: Size) -> Size {
+  for at in guess..min(guess + 8, points.size) {
+    if points[at].nm.units <= units { continue }
+    if at == 0 or points[at - 1].nm.units <= units { return at }
+  }
+
+  points.partition_point(point => point.nm.units <= units)
 }
 
 fn Search.keep_if_wide(self, edit parts: List<Gap>, gap: Gap) {

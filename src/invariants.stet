@@ -128,7 +128,7 @@ fn is_reviewed(viewer: Viewer, state: State, run: Run) -> Bool {
       live.all(((_, promise)) => objection(run.curve.value, promise.terms, promise.band) is none)
     :excluded => {
       evidence = viewer.evidence(state, run.series)
-      live.all(((_, promise)) => evidence.is_measured(promise.band))
+      live.all(((_, promise)) => evidence.measures(promise.terms, promise.band))
     }
   }
 }

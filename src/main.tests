@@ -405,6 +405,20 @@ test "excluding a run suspends a claim only if the others together leave a gap" 
   })
 }
 
+test "a published step moves to the limit once no accepted run has a point for it" with scenarios {
+  with_server(() => {
+    shop = open_shop()
+    _ = (shop.load("700:0.2"), shop.load("705:0.2"))
+    bridge = created_id(shop.load("700:0.3 705:0.1"))
+    id = shop.advertise()
+    expect shop.heights(id) == [0.4, 0.4, 0.4, 0.4, 0.4]
+    _ = shop.exclude(bridge)
+    expect shop.status_of(id) == "published" and shop.heights(id) == [0.4, 0.5, 0.5, 0.5, 0.4]
+    _ = shop.accept(bridge)
+    expect shop.heights(id) == [0.4, 0.5, 0.5, 0.5, 0.4]
+  })
+}
+
 fn count_found(query: Str) -> Int { anonymous().get("/catalog?{query}").int_at("items.size") }
 
 test "a buyer finds the published claims that meet their need" with scenarios {
@@ -660,15 +674,16 @@ test "a buyer can't tell apart margins and spacings that give the same claim and
 
 test "a buyer can't tell why a claim has left the catalog" with scenarios {
   set_time_limit(5m)
-  contradiction = each(bad_run, "410:0.45", "400:0.1 420:0.1")  // the limit, the margin and a gap
+  contradiction = each(some(bad_run), some("410:0.45"), none)  // the limit, the margin and a gap
   two_worlds.run(with_server, worlds => {
     shop = open_shop()
-    _ = shop.load(good_run)
+    whole = created_id(shop.load(good_run))
+    _ = shop.load("430:0.1 440:0.1 450:0.1")
     (id, _) = (shop.advertise(), shop.advertise(band(430, 450)))
     _ = worlds.secretly_either(
       owner: shop.engineer,
       outsiders: [anonymous()],
-      () => shop.load(contradiction),
+      () => if contradiction is some(points) { shop.load(points) } else { shop.exclude(whole) },
       () => shop.withdraw(id),
     )
     expect count_found("") == 1

@@ -33,7 +33,7 @@ pub spec fn height_for(terms: Terms, point: Point) -> Int {
 // The step is at least as far out as each of the curve's points calls for.
 pub spec fn bounds(step: Step, curve: Curve, terms: Terms) -> Bool {
   every at in 0..curve.points.size {
-    if bears_on(curve.points, at, step.band) {
+    if bears_on(curve.points, at, terms, step.band) {
       is_no_worse(terms.limit, height_for(terms, curve.points[at]), than: step.percent.units)
     }
   }
@@ -42,8 +42,25 @@ pub spec fn bounds(step: Step, curve: Curve, terms: Terms) -> Bool {
 // One of the curve's points calls for just this height.
 pub spec fn is_set_by(step: Step, curve: Curve, terms: Terms) -> Bool {
   any at in 0..curve.points.size {
-    bears_on(curve.points, at, step.band)
+    bears_on(curve.points, at, terms, step.band)
       and step.percent.units == height_for(terms, curve.points[at])
+  }
+}
+
+pub spec fn answers_to(step: Step, curve: Curve, terms: Terms) -> Bool {
+  any at in 0..curve.points.size { bears_on(curve.points, at, terms, step.band) }
+}
+
+pub spec fn is_at_limit(step: Step, terms: Terms) -> Bool {
+  step.percent.units == terms.limit.level().units
+}
+
+// A step that answers to no point is at the limit, and any other is as tight as its points allow.
+pub spec fn is_tight(step: Step, curves: [Frozen<Curve>], terms: Terms) -> Bool {
+  if any curve in curves { answers_to(step, curve.value, terms) } {
+    is_ideal(step, terms) or any curve in curves { is_set_by(step, curve.value, terms) }
+  } else {
+    is_at_limit(step, terms)
   }
 }
 
@@ -106,9 +123,7 @@ pub fn draw(curves: [Frozen<Curve>], terms: Terms, band: Band) -> List<Step> {
     every curve in curves { bounds(step, curve.value, terms) }
   }
 
-  claim every step in result {
-    is_ideal(step, terms) or any curve in curves { is_set_by(step, curve.value, terms) }
-  }
+  claim every step in result { is_tight(step, curves, terms) }
 
   divide(band).map(part => step_over(curves, terms, part))
 }
@@ -119,6 +134,24 @@ pub fn loosen(steps: [Step], curve: Curve, terms: Terms) -> List<Step> {
   claim every i, step in result { is_loosened(steps[i], step, curve, terms) }
 
   steps.map(step => step.loosened(curve, terms))
+}
+
+// Moves a step out to the limit if it answers to none of the curves that are left.
+pub fn loosen_unmeasured(steps: [Step], curves: [Frozen<Curve>], terms: Terms) -> List<Step> {
+  claim result.size == steps.size
+  claim every i, step in result {
+    if any curve in curves { answers_to(steps[i], curve.value, terms) } {
+      step == steps[i]
+    } else {
+      step.band == steps[i].band and is_at_limit(step, terms)
+    }
+  }
+
+  steps.map(step => if has_points(curves, terms, step.band) {
+    step
+  } else {
+    Step { ..step, percent: terms.limit.level() }
+  })
 }
 
 fn divide(band: Band) -> List<Band> {
@@ -139,8 +172,9 @@ fn divide(band: Band) -> List<Band> {
 fn step_over(curves: [Frozen<Curve>], terms: Terms, band: Band) -> Step {
   claim result.band == band and is_rounded(result, terms)
   claim every curve in curves { bounds(result, curve.value, terms) }
-  claim is_ideal(result, terms) or any curve in curves { is_set_by(result, curve.value, terms) }
+  claim is_tight(result, curves, terms)
 
+  if not has_points(curves, terms, band) { return Step { band, percent: terms.limit.level() } }
   var step = Step { band, percent: if terms.limit is :at_most(_) { 0 } else { 100 } }
   for curve in curves { step = step.loosened(curve.value, terms) }
 
@@ -150,7 +184,8 @@ fn step_over(curves: [Frozen<Curve>], terms: Terms, band: Band) -> Step {
 fn Step.loosened(self, curve: Curve, terms: Terms) -> Step {
   claim is_loosened(self, result, curve, terms)
 
-  worst = points_around(curve, @band).min_by(point => terms.limit.headroom(point.percent).units)
+  worst = points_around(curve, terms, @band)
+      .min_by(point => terms.limit.headroom(point.percent).units)
     else return self
   grain = resolution.units
   units = match terms.limit {
@@ -167,23 +202,39 @@ fn Step.loosened(self, curve: Curve, terms: Terms) -> Step {
   Step { band: @band, percent: Percent.units(units) }
 }
 
-// The points in the band. If an edge falls between two points, this has the outer one too, so that
-// a step that's narrower than the run's spacing still answers to the run.
-fn points_around(curve: Curve, band: Band) -> [Point] {
+fn has_points(curves: [Frozen<Curve>], terms: Terms, band: Band) -> Bool {
+  curves.any(curve => not points_around(curve.value, terms, band).is_empty())
+}
+
+// The points in the band. If an edge falls between two close points, this has the outer one too, so
+// that a step that's narrower than the run's spacing still answers to the run.
+fn points_around(curve: Curve, terms: Terms, band: Band) -> [Point] {
   claim every at, point in curve.points {
-    if bears_on(curve.points, at, band) { result.has(point) }
+    if bears_on(curve.points, at, terms, band) { result.has(point) }
   }
 
   claim every point in result {
     any at in 0..curve.points.size {
-      curve.points[at] == point and bears_on(curve.points, at, band)
+      curve.points[at] == point and bears_on(curve.points, at, terms, band)
     }
   }
 
   points = curve.points
   (from, to) = (band.from_nm * 1000, band.to_nm * 1000)
   if curve.longest().units < from or to < curve.shortest().units { return points[..0] }
-  start = points.partition_point(point => point.nm.units <= from) - 1
-  end = points.partition_point(point => point.nm.units < to) + 1
-  points[max(start, 0)..min(end, points.size)]
+  var start = points.partition_point(point => point.nm.units < from)
+  var end = points.partition_point(point => point.nm.units <= to)
+  if start > 0
+      and from < points[start].nm.units
+      and terms.are_close(points[start - 1], points[start]) {
+    start -= 1
+  }
+
+  if end < points.size
+      and points[end - 1].nm.units < to
+      and terms.are_close(points[end - 1], points[end]) {
+    end += 1
+  }
+
+  points[start..end]
 }

@@ -21,6 +21,13 @@ test "a step between two points answers to both, and not to a run that's elsewhe
   expect heights(draw(runs, usual_terms, band(404, 406))) == [0.4, 0.4]
 }
 
+test "neighbors that aren't close count only where they are, and a step with no point is the limit" {
+  runs = [curve("389.999:9 400:0.1 410.001:0.3")]
+  expect heights(draw(runs, usual_terms, band(399, 402))) == [0.2, 0.2, 0.5]
+  mirror = Terms { ..usual_terms, limit: :at_least(98.88) }
+  expect heights(draw([curve("400:99.5")], mirror, band(400, 402))) == [99.4, 98.88]
+}
+
 test "the visible range gets steps of 25 nm" {
   steps = draw([], usual_terms, band(400, 700))
   expect steps.size == 12 and steps[1].band == band(425, 450)

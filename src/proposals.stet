@@ -9,8 +9,12 @@ import ./state { database, Series }
 import ./support { Limit, Terms }
 
 pub fn add_routes(edit router: http.Router<Text>) {
-  // Twenty limits on the largest series take most of a second.
-  router.with(http.Options { cpu: 10s }, group => group.read("GET /coatings/:id/bands", find_bands))
+  // Twenty limits on ten million points take about a second. A spacing that's far too fine for them
+  // can leave a gap after each point, which takes ten times as long, and this much memory.
+  router.with(
+    http.Options { cpu: 10s, memory: 1 << 30 },
+    group => group.read("GET /coatings/:id/bands", find_bands),
+  )
 }
 
 const max_limits = 20

@@ -7,11 +7,11 @@ import ./promises { Cause, Contradiction, Event, Promise, random_promise_id }
 import ./spectrum { Band, Curve }
 import ./state { Run, Runs, Series, Stamp, State }
 import ./stored {
-  accepted_curve, are_accepted, curve_follows_runs, curves_follow_runs, is_dealt_with, is_measured,
-  is_sound, is_valid, is_well_drawn, is_what_is_left, losses_are_dealt_with, promise_at, run_at,
-  stands_up_to, support_carries_over, supports,
+  accepted_curve, are_accepted, curve_follows_runs, curves_follow_runs, is_backed, is_covered,
+  is_dealt_with, is_sound, is_valid, is_well_drawn, is_what_is_left, losses_are_dealt_with,
+  promise_at, run_at, stands_up_to, support_carries_over, supports,
 }
-import ./support { clears, objection, spans }
+import ./support { clears, objection }
 
 pub fn save_run(edit state: State, tx: Tx, viewer: Viewer, run_id: Str, run: Run) {
   proved require if run_at(state.runs, run_id) is some(was) {
@@ -107,20 +107,24 @@ fn review_claim(
     }
   }
 
-  // The other runs already agree with every live claim, so only this one has to be read.
-  added: List<Frozen<Curve>> = if run.status() is :accepted { [run.curve] } else { [] }
+  // The other runs already agree with every live claim. So a new run can only spoil part of a band,
+  // and an exclusion can only leave part of it unmeasured.
   proof support_carries_over(evidence.curves, state.runs, was.series)
   var promise = copy was
-  left = evidence.widest_within(was.terms, was.band, added)
+  left = match run.status() {
+    :accepted => bands.widest_agreed(run.curve.value, was.terms, was.band)
+    :excluded => evidence.widest_measured(was.terms, was.band)
+  }
+
   prove if is_sound_but_for(run_id, was, state.runs) {
     is_what_is_left(left, was, state.runs)
       and (left == was.band) == supports(state.runs, was.series, was.terms, was.band)
   }
 
   if left == was.band {
-    if run.status() is :accepted {
-      promise.curve = outline.loosen(was.curve, run.curve.value, was.terms)
-      prove accepted_curve(state.runs, was.series, run_id) == run.curve
+    promise.curve = match run.status() {
+      :accepted => outline.loosen(was.curve, run.curve.value, was.terms)
+      :excluded => outline.loosen_unmeasured(was.curve, evidence.curves, was.terms)
     }
 
     prove curve_follows_runs(was, promise, state.runs)
@@ -160,10 +164,9 @@ spec fn is_sound_but_for(run_id: Text, promise: Promise, runs: Runs) -> Bool {
         stands_up_to(promise, curve.value)
       }
     })
-    and every nm in promise.band.from_nm..promise.band.to_nm {
-      is_measured(runs, promise.series, nm)
-        or run_at(runs, run_id) is some(run) and spans(run.curve.value, nm)
-    }
+    and run_at(runs, run_id) is some(run)
+    and is_covered(runs, promise.series, promise.terms, promise.band, extra: run.curve.points)
+    and if promise.status is :published and run.status() is :accepted { is_backed(promise, runs) }
 }
 
 proof fn saving_a_run(before: Runs, after: Runs, run_id: Text, run: Run) {

@@ -12,8 +12,10 @@ import ./state { database, Decision, NewName, NewReason, Run, RunStatus, Series,
 pub fn add_routes(edit router: http.Router<Text>) {
   router.read("GET /coatings/:id/runs", list)
   router.read("GET /runs/:id", show)
-  router.write("POST /runs/:id/exclude", exclude)
   router.write("POST /runs/:id/accept", accept)
+
+  // At worst, this reads every point of a series for each of its live claims.
+  router.with(http.Options { cpu: 10s }, group => group.write("POST /runs/:id/exclude", exclude))
   router.with(http.Options { max_body: 1 << 20 }, group => {
     group.write("POST /coatings/:id/runs", load)
   })

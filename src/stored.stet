@@ -1,11 +1,13 @@
 // What's true of the stored runs and claims. This has only definitions and lemmas for the proofs.
 // They look at every row, and use none of the indexes or the lookups that the routes use.
 import ./access
-import ./outline { bounds, divides, is_ideal, is_no_worse, is_rounded, is_set_by, Step }
+import ./outline {
+  answers_to, bounds, divides, is_at_limit, is_ideal, is_no_worse, is_rounded, is_set_by, Step,
+}
 import ./promises { Cause, Promise, Status }
-import ./spectrum { Band, Curve }
+import ./spectrum { Band, Curve, Point }
 import ./state { Promises, Run, Runs, Series, State }
-import ./support { agrees, clears, Gap, is_supported, spans, Terms }
+import ./support { agrees, clears, Gap, is_supported, passes_at, Terms }
 
 pub spec fn run_at(runs: Runs, id: Text) -> Run? { access.contents(try runs.row(id)) }
 
@@ -30,9 +32,47 @@ pub spec fn are_accepted(curves: [Frozen<Curve>], runs: Runs, series: Series) ->
     }
 }
 
-pub spec fn is_measured(runs: Runs, series: Series, nm: Int) -> Bool {
-  any id: Text {
-    accepted_curve(runs, series, id) is some(curve) and spans(curve.value, nm)
+// An accepted run of the series has a passing point here, or `extra` does.
+pub spec fn has_passing_point(
+  runs: Runs,
+  series: Series,
+  terms: Terms,
+  units: Int,
+  extra: [Point],
+) -> Bool {
+  passes_at(extra, terms, units) or any id: Text {
+    accepted_curve(runs, series, id) is some(curve) and passes_at(curve.points, terms, units)
+  }
+}
+
+// The thousandth of a nanometer that starts at `units` lies between two close passing points.
+pub spec fn is_bracketed(
+  runs: Runs,
+  series: Series,
+  terms: Terms,
+  units: Int,
+  extra: [Point],
+) -> Bool {
+  any below: Int {
+    any above: Int {
+      below <= units < above
+        and above - below <= terms.max_spacing_nm.units
+        and has_passing_point(runs, series, terms, below, extra)
+        and has_passing_point(runs, series, terms, above, extra)
+    }
+  }
+}
+
+// Every part of the band was measured, by the accepted runs and any `extra` points.
+pub spec fn is_covered(
+  runs: Runs,
+  series: Series,
+  terms: Terms,
+  band: Band,
+  extra: [Point],
+) -> Bool {
+  every units in (band.from_nm * 1000)..(band.to_nm * 1000) {
+    is_bracketed(runs, series, terms, units, extra)
   }
 }
 
@@ -42,7 +82,7 @@ pub spec fn supports(runs: Runs, series: Series, terms: Terms, band: Band) -> Bo
     if accepted_curve(runs, series, id) is some(curve) {
       agrees(curve.value, terms, band.from_nm, band.to_nm)
     }
-  }) and every nm in band.from_nm..band.to_nm { is_measured(runs, series, nm) }
+  }) and is_covered(runs, series, terms, band, extra: [])
 }
 
 // So what's proved of a list of curves holds of the stored runs.
@@ -69,10 +109,24 @@ pub spec fn stands_up_to(promise: Promise, curve: Curve) -> Bool {
     }
 }
 
+pub spec fn has_evidence(step: Step, promise: Promise, runs: Runs) -> Bool {
+  any id: Text {
+    accepted_curve(runs, promise.series, id) is some(curve)
+      and answers_to(step, curve.value, promise.terms)
+  }
+}
+
+// Each step that answers to no accepted run is at the limit.
+pub spec fn is_backed(promise: Promise, runs: Runs) -> Bool {
+  every step in promise.curve {
+    is_at_limit(step, promise.terms) or has_evidence(step, promise, runs)
+  }
+}
+
 pub spec fn is_sound(promise: Promise, runs: Runs) -> Bool {
   if promise.status is not (:draft | :published) { return true }
   supports(runs, promise.series, promise.terms, promise.band)
-    and (if promise.status is :published { is_well_drawn(promise) })
+    and (if promise.status is :published { is_well_drawn(promise) and is_backed(promise, runs) })
     and every id: Text {
       if accepted_curve(runs, promise.series, id) is some(curve) {
         stands_up_to(promise, curve.value)
@@ -116,25 +170,14 @@ pub proof fn a_live_claim_crosses_no_wide_gap(state: State, id: Text, promise: P
 
   claim gap.to_nm - gap.from_nm <= promise.terms.max_spacing_nm
 
-  spec nm = max(gap.from_nm.units / 1000, promise.band.from_nm)
-
-  // Some run spans the nanometer where the gap meets the band, so it has a point on each side.
-  prove is_measured(state.runs, promise.series, nm)
-  prove every run_id: Text {
-    if accepted_curve(state.runs, promise.series, run_id) is some(curve)
-        and spans(curve.value, nm) {
-      gap.to_nm - gap.from_nm <= promise.terms.max_spacing_nm
-    }
-  } by {
-    if accepted_curve(state.runs, promise.series, run_id) is some(curve)
-        and spans(curve.value, nm) {
-      prove agrees(curve.value, promise.terms, nm, nm + 1)
-    }
-  }
+  // The place where the gap meets the band has a close point on each side of it.
+  spec units = max(gap.from_nm.units, promise.band.from_nm * 1000)
+  prove is_bracketed(state.runs, promise.series, promise.terms, units, extra: [])
 }
 
-// An accepted run calls for just this height.
+// An accepted run calls for just this height, or it's the limit for want of one.
 pub spec fn is_called_for(step: Step, promise: Promise, runs: Runs) -> Bool {
+  if not has_evidence(step, promise, runs) { return is_at_limit(step, promise.terms) }
   any id: Text {
     accepted_curve(runs, promise.series, id) is some(curve)
       and is_set_by(step, curve.value, promise.terms)
@@ -142,7 +185,7 @@ pub spec fn is_called_for(step: Step, promise: Promise, runs: Runs) -> Bool {
 }
 
 // A curve is as tight as it can be when it's published. After that, a step only moves outward, and
-// only as far as an accepted run calls for.
+// only as far as the accepted runs call for.
 pub spec fn curve_follows_runs(was: Promise?, now: Promise, runs: Runs) -> Bool {
   if now.status is not :published { return true }
   if was is some(earlier) and earlier.status is :published {
@@ -169,9 +212,8 @@ pub spec fn is_cause(cause: Cause, promise: Promise, runs: Runs) -> Bool {
       and found.objection.is_true_of(curve.value, promise.terms, promise.band)
     :unmeasured_without(run_id) => run_at(runs, run_id) is some(run)
       and run.series == promise.series
-      and any nm in promise.band.from_nm..promise.band.to_nm {
-        spans(run.curve.value, nm) and not is_measured(runs, promise.series, nm)
-      }
+      and is_covered(runs, promise.series, promise.terms, promise.band, extra: run.curve.points)
+      and not is_covered(runs, promise.series, promise.terms, promise.band, extra: [])
   }
 }
 

@@ -6,8 +6,8 @@ import ./spectrum { Curve, Edge, Band, Level, Percent, Point, Reading, Wavelengt
 pub type Limit = at_most(Level) | at_least(Level)
 pub Limit is Json
 
-// A reading has to clear the limit by `margin` percentage points, and neighboring points of a run
-// may be up to `max_spacing_nm` apart.
+// A reading has to clear the limit by `margin` percentage points, and two points are close if
+// they're at most `max_spacing_nm` apart.
 pub data Terms { limit: Limit, margin: Level, max_spacing_nm: Wavelength }
 
 // The definitions that the proofs use. Wavelengths are compared in thousandths of a nanometer.
@@ -26,29 +26,32 @@ pub spec fn clears(terms: Terms, point: Point) -> Bool {
   }
 }
 
-// A band answers to the points in it, and to the outer neighbor of an edge that falls between
-// two points.
-pub spec fn bears_on(points: [Point], at: Int, band: Band) -> Bool {
-  if not (0 <= at < points.size) { return false }
-  (nm, from, to) = (points[at].nm.units, band.from_nm * 1000, band.to_nm * 1000)
-  from <= nm <= to
-    or (at + 1 < points.size and nm < from < points[at + 1].nm.units)
-    or (at > 0 and points[at - 1].nm.units < to < nm)
+// The point at this place is close to the one before it, and the stretch between them reaches into
+// the band. Neighbors that aren't close say nothing of their stretch.
+pub spec fn reaches_in(points: [Point], at: Int, terms: Terms, from_nm: Int, to_nm: Int) -> Bool {
+  0 < at < points.size
+    and points[at].nm.units - points[at - 1].nm.units <= terms.max_spacing_nm.units
+    and points[at - 1].nm.units < to_nm * 1000
+    and from_nm * 1000 < points[at].nm.units
 }
 
-// A point spoils a band if it fails inside it. So does a stretch between neighboring points that
-// reaches into the band, if it's too wide or either end fails, since nobody knows where in that
-// stretch the curve crosses the limit.
+// A band answers to the points in it, and to any two close neighbors whose stretch reaches into it.
+pub spec fn bears_on(points: [Point], at: Int, terms: Terms, band: Band) -> Bool {
+  if not (0 <= at < points.size) { return false }
+  band.from_nm * 1000 <= points[at].nm.units <= band.to_nm * 1000
+    or reaches_in(points, at, terms, band.from_nm, band.to_nm)
+    or reaches_in(points, at + 1, terms, band.from_nm, band.to_nm)
+}
+
+// A point spoils a band if it fails inside it. So does a stretch between close neighbors that
+// reaches into the band, if either end fails, since nobody knows where in that stretch the curve
+// crosses the limit.
 pub spec fn spoils(points: [Point], at: Int, terms: Terms, from_nm: Int, to_nm: Int) -> Bool {
   if not (0 <= at < points.size) { return false }
   point = points[at]
   if from_nm * 1000 <= point.nm.units <= to_nm * 1000 and not clears(terms, point) { return true }
-  if at == 0 { return false }
-  previous = points[at - 1]
-  is_too_wide = point.nm.units - previous.nm.units > terms.max_spacing_nm.units
-  previous.nm.units < to_nm * 1000
-    and from_nm * 1000 < point.nm.units
-    and (is_too_wide or not clears(terms, previous) or not clears(terms, point))
+  reaches_in(points, at, terms, from_nm, to_nm)
+    and not (clears(terms, points[at - 1]) and clears(terms, point))
 }
 
 pub spec fn agrees(curve: Curve, terms: Terms, from_nm: Int, to_nm: Int) -> Bool {
@@ -76,18 +79,10 @@ pub spec fn is_measured(curves: [Frozen<Curve>], terms: Terms, units: Int) -> Bo
   }
 }
 
-// Whether the curve runs across the whole nanometer that starts at `nm`.
-pub spec fn spans(curve: Curve, nm: Int) -> Bool {
-  curve.points[0].nm.units <= nm * 1000
-    and (nm + 1) * 1000 <= curve.points[curve.points.size - 1].nm.units
-}
-
 // No curve spoils the band, and every part of it was measured.
 pub spec fn is_supported(curves: [Frozen<Curve>], terms: Terms, from_nm: Int, to_nm: Int) -> Bool {
   (every curve in curves { agrees(curve.value, terms, from_nm, to_nm) })
-    and every nm in from_nm..to_nm {
-      any curve in curves { spans(curve.value, nm) }
-    }
+    and every units in (from_nm * 1000)..(to_nm * 1000) { is_measured(curves, terms, units) }
 }
 
 // The buyer's side of it: in a supported band, no measured point is on the wrong side of the limit.
@@ -123,9 +118,8 @@ pub proof fn no_wide_gap_is_crossed(
 
   claim gap_to - gap_from <= terms.max_spacing_nm
 
-  // Some curve spans the place where the gap meets the band, so it has a point on each side of it.
-  spec inside = max(gap_from.units, band.from_nm * 1000)
-  prove any curve in curves { spans(curve.value, inside / 1000) }
+  // The place where the gap meets the band has a close point on each side of it.
+  prove is_measured(curves, terms, max(gap_from.units, band.from_nm * 1000))
 }
 
 // The shop's side of it: a run whose points all pass takes no band away.
@@ -171,22 +165,22 @@ pub fn Terms.accepts(self, point: Point) -> Bool {
   @limit.headroom(point.percent) >= @margin
 }
 
-pub fn Terms.is_gap(self, previous: Point, point: Point) -> Bool {
-  point.nm - previous.nm > @max_spacing_nm
+pub fn Terms.are_close(self, previous: Point, point: Point) -> Bool {
+  point.nm - previous.nm <= @max_spacing_nm
 }
 
 pub data Gap is Json { from_nm: Wavelength, to_nm: Wavelength }
 
-// What a curve has against a band.
+// What a curve has against a band. Only causes that an earlier version saved have a `gap`.
 pub type Objection = breaks_limit(Point) | inside_margin(Point) | gap(Gap)
 pub Objection is Json
 
-spec fn is_worst(point: Point, curve: Curve, limit: Limit, band: Band) -> Bool {
+spec fn is_worst(point: Point, curve: Curve, terms: Terms, band: Band) -> Bool {
   points = curve.points
-  (any at in 0..points.size { bears_on(points, at, band) and points[at] == point })
+  (any at in 0..points.size { bears_on(points, at, terms, band) and points[at] == point })
     and every at in 0..points.size {
-      if bears_on(points, at, band) {
-        match limit {
+      if bears_on(points, at, terms, band) {
+        match terms.limit {
           :at_most(_) => points[at].percent <= point.percent
           :at_least(_) => points[at].percent >= point.percent
         }
@@ -198,38 +192,30 @@ spec fn is_worst(point: Point, curve: Curve, limit: Limit, band: Band) -> Bool {
 pub spec fn Objection.is_true_of(self, curve: Curve, terms: Terms, band: Band) -> Bool {
   match self {
     :breaks_limit(point) =>
-      is_worst(point, curve, terms.limit, band) and not terms.limit.allows(point.percent)
-    :inside_margin(point) => is_worst(point, curve, terms.limit, band)
+      is_worst(point, curve, terms, band) and not terms.limit.allows(point.percent)
+    :inside_margin(point) => is_worst(point, curve, terms, band)
       and terms.limit.allows(point.percent)
       and not clears(terms, point)
-    :gap(gap) => gap.to_nm - gap.from_nm > terms.max_spacing_nm
-      and gap.from_nm.units < band.to_nm * 1000
-      and band.from_nm * 1000 < gap.to_nm.units
-      and (every at in 0..curve.points.size {
-        if bears_on(curve.points, at, band) { clears(terms, curve.points[at]) }
-      })
-      and any at in 1..curve.points.size {
-        curve.points[at - 1].nm == gap.from_nm and curve.points[at].nm == gap.to_nm
-      }
+    :gap(_) => false
   }
 }
 
-// Returns the curve's worst failing point, or else its first gap, or none if it agrees.
+// Returns the curve's worst failing point, or none if it agrees.
 pub fn objection(curve: Curve, terms: Terms, band: Band) -> Objection? {
   claim (result is none) == agrees(curve, terms, band.from_nm, band.to_nm)
   claim if result is some(found) { found.is_true_of(curve, terms, band) }
 
   points = curve.points
-  var worst: Point? = none, gap: Gap? = none
+  var worst: Point? = none
   for at, point in points {
     invariant if worst is some(found) {
       not clears(terms, found)
-        and any i in 0..at { bears_on(points, i, band) and points[i] == found }
+        and any i in 0..at { bears_on(points, i, terms, band) and points[i] == found }
     }
 
     // A point below the band isn't known to bear on it until the next one is read.
     invariant every i in 0..at {
-      if bears_on(points, i, band)
+      if bears_on(points, i, terms, band)
           and (i + 1 < at or band.from_nm * 1000 <= points[i].nm.units)
           and not clears(terms, points[i]) {
         worst is some(found)
@@ -240,14 +226,12 @@ pub fn objection(curve: Curve, terms: Terms, band: Band) -> Objection? {
     if band.has(point.nm) { worst = worse_failure(terms, worst, point) }
     if at == 0 { continue }
     previous = points[at - 1]
-    if not band.overlaps(previous.nm, point.nm) { continue }
-    worst = worse_failure(terms, worse_failure(terms, worst, previous), point)
-    if gap is none and terms.is_gap(previous, point) {
-      gap = Gap { from_nm: previous.nm, to_nm: point.nm }
+    if terms.are_close(previous, point) and band.overlaps(previous.nm, point.nm) {
+      worst = worse_failure(terms, worse_failure(terms, worst, previous), point)
     }
   }
 
-  point = worst else return :gap(try gap)
+  point = try worst
   if terms.limit.headroom(point.percent) < 0 { :breaks_limit(point) } else { :inside_margin(point) }
 }
 
