@@ -18,7 +18,9 @@ pub fn Evidence.measures(self, terms: Terms, band: Band) -> Bool {
     is_measured(@curves, terms, units)
   }
 
-  gaps.find(@curves, terms, band).is_empty()
+  found = gaps.find(@curves, terms, band)
+  prove if found.first() is some(gap) { gaps.is_in_any(found, max(gap.from, band.from_nm * 1000)) }
+  found.is_empty()
 }
 
 pub fn Evidence.supports(self, terms: Terms, band: Band) -> Bool {
@@ -45,10 +47,30 @@ pub fn Evidence.widest_bands(self, terms: Terms) -> List<Band> {
     band.to_nm - band.from_nm <= result[0].to_nm - result[0].from_nm
   }
 
+  proof bands_are_their_cells(@curves, terms)
+  cells = @supported_cells(terms)
+  found = cells.bands()
+  prove every other: Band {
+    if every nm in other.from_nm..other.to_nm { cells.has(nm) } {
+      any band in found { band.from_nm <= other.from_nm and other.to_nm <= band.to_nm }
+    }
+  } by {
+    prove if every nm in other.from_nm..other.to_nm { cells.has(nm) } { cells.has(other.from_nm) }
+  }
+
+  found.sorted_by(band => -band.width())
+}
+
+fn Evidence.supported_cells(self, terms: Terms) -> Cells {
+  claim every nm: Int { result.has(nm) == is_supported(@curves, terms, nm, nm + 1) }
+
   var cells = @measured_cells(terms, Band { from_nm: 0, to_nm: longest_nm })
   remove_spoiled(edit cells, @curves, terms)
-  proof bands_are_their_cells(@curves, terms)
-  cells.bands().sorted_by(band => -band.width())
+  prove every nm: Int {
+    if is_measured(@curves, terms, nm * 1000) { 0 <= nm < longest_nm }
+  }
+
+  cells
 }
 
 // So runs whose points all pass narrow no offered band.
@@ -79,6 +101,7 @@ pub fn Evidence.widest_measured(self, terms: Terms, band: Band) -> Band? {
     is_widest_part(result, @curves, terms, band)
   }
 
+  proof bands_are_their_cells(@curves, terms)
   widest(@measured_cells(terms, band))
 }
 
@@ -96,21 +119,55 @@ pub fn widest_agreed(curve: Curve, terms: Terms, band: Band) -> Band? {
 
   var cells = Cells.of(band)
   remove_spoiled_by(edit cells, curve, terms)
+  proof agreement_is_by_cells(curve, terms)
   widest(cells)
 }
 
-fn widest(cells: Cells) -> Band? { cells.bands().min_by(part => -part.width()) }
+fn widest(cells: Cells) -> Band? {
+  claim if result is some(part) {
+    every nm in part.from_nm..part.to_nm { cells.has(nm) }
+  }
+
+  claim every other: Band {
+    if every nm in other.from_nm..other.to_nm { cells.has(nm) } {
+      result is some(part) and other.to_nm - other.from_nm <= part.to_nm - part.from_nm
+    }
+  }
+
+  cells.bands().min_by(part => -part.width())
+}
+
+spec fn is_cell_measured(curves: [Frozen<Curve>], terms: Terms, nm: Int) -> Bool {
+  every units in (nm * 1000)..((nm + 1) * 1000) { is_measured(curves, terms, units) }
+}
 
 fn Evidence.measured_cells(self, terms: Terms, band: Band) -> Cells {
   claim every nm: Int {
-    result.has(nm)
-      == (band.from_nm <= nm < band.to_nm
-        and every units in (nm * 1000)..((nm + 1) * 1000) { is_measured(@curves, terms, units) })
+    result.has(nm) == (band.from_nm <= nm < band.to_nm and is_cell_measured(@curves, terms, nm))
   }
 
   var cells = Cells.of(band)
-  for gap in gaps.find(@curves, terms, band) {
+  found = gaps.find(@curves, terms, band)
+  for done, gap in found {
+    invariant every nm: Int {
+      cells.has(nm)
+        == (band.from_nm <= nm < band.to_nm
+          and every i in 0..done { found[i].to <= nm * 1000 or (nm + 1) * 1000 <= found[i].from })
+    }
+
     cells.remove(round_down(max(gap.from, 0)), round_up(gap.to))
+  }
+
+  prove every nm in band.from_nm..band.to_nm {
+    every gap in found {
+      if nm * 1000 < gap.to and gap.from < (nm + 1) * 1000 {
+        not is_cell_measured(@curves, terms, nm)
+      }
+    }
+  } by {
+    prove if nm * 1000 < gap.to and gap.from < (nm + 1) * 1000 {
+      gaps.is_in_any(found, max(gap.from, nm * 1000))
+    }
   }
 
   cells
@@ -170,6 +227,15 @@ proof fn agrees_by_cells(curve: Curve, terms: Terms, from: Int, to: Int) {
   }
 }
 
+proof fn agreement_is_by_cells(curve: Curve, terms: Terms) {
+  claim every band: Band {
+    agrees(curve, terms, band.from_nm, band.to_nm)
+      == every nm in band.from_nm..band.to_nm { agrees(curve, terms, nm, nm + 1) }
+  } by {
+    agrees_by_cells(curve, terms, band.from_nm, band.to_nm)
+  }
+}
+
 proof fn bands_are_their_cells(curves: [Frozen<Curve>], terms: Terms) {
   claim every from: Int {
     every to: Int {
@@ -185,6 +251,12 @@ proof fn bands_are_their_cells(curves: [Frozen<Curve>], terms: Terms) {
           == every nm in from..to { agrees(curve.value, terms, nm, nm + 1) }
       } by {
         agrees_by_cells(curve.value, terms, from, to)
+      }
+
+      prove every units in (from * 1000)..(to * 1000) {
+        if is_supported(curves, terms, units.floor_div(1000), units.floor_div(1000) + 1) {
+          is_measured(curves, terms, units)
+        }
       }
     }
   }

@@ -2,7 +2,7 @@
 // The steps' edges depend only on the band, and their heights are rounded outward, so the curve
 // gives the shape of the worst case without giving any run's points.
 import json { Json }
-import ./spectrum { Band, Curve, Level, Percent, Point, Reading }
+import ./spectrum { a_curve_is_in_order, Band, Curve, Level, Percent, Point, Reading }
 import ./support { bears_on, clears, Limit, Terms }
 
 const max_steps = 12
@@ -140,18 +140,21 @@ pub fn loosen(steps: [Step], curve: Curve, terms: Terms) -> List<Step> {
 pub fn loosen_unmeasured(steps: [Step], curves: [Frozen<Curve>], terms: Terms) -> List<Step> {
   claim result.size == steps.size
   claim every i, step in result {
-    if any curve in curves { answers_to(steps[i], curve.value, terms) } {
+    if is_no_worse(terms.limit, terms.limit.level().units, than: steps[i].percent.units)
+        or any curve in curves { answers_to(steps[i], curve.value, terms) } {
       step == steps[i]
     } else {
       step.band == steps[i].band and is_at_limit(step, terms)
     }
   }
 
-  steps.map(step => if has_points(curves, terms, step.band) {
-    step
-  } else {
-    Step { ..step, percent: terms.limit.level() }
-  })
+  steps.map(
+    step => if terms.limit.headroom(step.percent) <= 0 or has_points(curves, terms, step.band) {
+      step
+    } else {
+      Step { ..step, percent: terms.limit.level() }
+    }
+  )
 }
 
 fn divide(band: Band) -> List<Band> {
@@ -224,6 +227,9 @@ fn points_around(curve: Curve, terms: Terms, band: Band) -> [Point] {
   if curve.longest().units < from or to < curve.shortest().units { return points[..0] }
   var start = points.partition_point(point => point.nm.units < from)
   var end = points.partition_point(point => point.nm.units <= to)
+  proof a_curve_is_in_order(curve)
+  prove every at, point in points { (at < start) == (point.nm.units < from) }
+  prove every at, point in points { (at < end) == (point.nm.units <= to) }
   if start > 0
       and from < points[start].nm.units
       and terms.are_close(points[start - 1], points[start]) {
@@ -236,5 +242,6 @@ fn points_around(curve: Curve, terms: Terms, band: Band) -> [Point] {
     end += 1
   }
 
+  prove every at in 0..points.size { bears_on(points, at, terms, band) == (start <= at < end) }
   points[start..end]
 }

@@ -3,12 +3,12 @@ import error
 import ./access
 import ./catalog { Entry }
 import ./listings { Need }
-import ./outline { draw, height_for }
+import ./outline { answers_to, bounds, divides, draw, height_for, is_set_by, is_tight, Step }
 import ./paging { Page, PageSize }
 import ./promises { Promise }
 import ./spectrum { Band, Curve }
 import ./state { Runs, State }
-import ./support { Terms }
+import ./support { bears_on, Terms }
 
 // Every public route that reads the stored data, with its inputs. Add a case for each new one.
 pub type Get = search(need: Need, cursor: Text, limit: PageSize) | show(id: Text)
@@ -66,6 +66,49 @@ spec fn round_alike(one: Curve, other: Curve, terms: Terms) -> Bool {
   }
 }
 
+spec fn call_for_the_same(step: Step, one: Curve, other: Curve, terms: Terms) -> Bool {
+  answers_to(step, one, terms) == answers_to(step, other, terms)
+    and bounds(step, one, terms) == bounds(step, other, terms)
+    and is_set_by(step, one, terms) == is_set_by(step, other, terms)
+}
+
+proof fn curves_that_round_alike(step: Step, one: Curve, other: Curve, terms: Terms) {
+  require round_alike(one, other, terms)
+  claim call_for_the_same(step, one, other, terms)
+
+  prove every at in 0..one.points.size {
+    bears_on(one.points, at, terms, step.band) == bears_on(other.points, at, terms, step.band)
+  }
+}
+
+proof fn same_division(ones: [Step], others: [Step], band: Band) {
+  require divides(ones, band) and divides(others, band)
+  claim ones.size == others.size and every i in 0..ones.size { ones[i].band == others[i].band }
+
+  prove every i in 0..min(ones.size, others.size) { ones[i].band == others[i].band }
+}
+
+proof fn one_tight_height(
+  one: Step,
+  other: Step,
+  these: [Frozen<Curve>],
+  those: [Frozen<Curve>],
+  terms: Terms,
+) {
+  require one.band == other.band and these.size == those.size
+  require every i, curve in these {
+    call_for_the_same(one, curve.value, those[i].value, terms)
+      and call_for_the_same(other, curve.value, those[i].value, terms)
+  }
+
+  require is_tight(one, these, terms) and every curve in these { bounds(one, curve.value, terms) }
+  require is_tight(other, those, terms)
+    and every curve in those { bounds(other, curve.value, terms) }
+  claim one == other
+
+  prove is_tight(other, these, terms) and every curve in these { bounds(other, curve.value, terms) }
+}
+
 // A curve says nothing about a reading that's finer than its rounding.
 pub proof fn exact_readings_change_no_curve(
   these: [Frozen<Curve>],
@@ -76,4 +119,17 @@ pub proof fn exact_readings_change_no_curve(
   require these.size == those.size
   require every i, curve in these { round_alike(curve.value, those[i].value, terms) }
   claim draw(these, terms, band) == draw(those, terms, band)
+
+  prove every i, curve in these {
+    every step: Step { call_for_the_same(step, curve.value, those[i].value, terms) }
+  } by {
+    curves_that_round_alike(step, curve.value, those[i].value, terms)
+  }
+
+  spec ones = draw(these, terms, band)
+  spec others = draw(those, terms, band)
+  same_division(ones, others, band)
+  prove every i in 0..ones.size { ones[i] == others[i] } by {
+    one_tight_height(ones[i], others[i], these, those, terms)
+  }
 }

@@ -2,7 +2,7 @@
 import server/saved_state { Tx }
 import ./access { Viewer }
 import ./bands { Evidence }
-import ./outline
+import ./outline { Step }
 import ./promises { Cause, Contradiction, Event, Promise, random_promise_id }
 import ./spectrum { Band, Curve }
 import ./state { Run, Runs, Series, Stamp, State }
@@ -11,7 +11,7 @@ import ./stored {
   is_dealt_with, is_sound, is_valid, is_well_drawn, is_what_is_left, losses_are_dealt_with,
   promise_at, run_at, stands_up_to, support_carries_over, supports,
 }
-import ./support { clears, objection }
+import ./support { agrees, clears, objection }
 
 pub fn save_run(edit state: State, tx: Tx, viewer: Viewer, run_id: Str, run: Run) {
   proved require if run_at(state.runs, run_id) is some(was) {
@@ -63,6 +63,16 @@ pub fn save_run(edit state: State, tx: Tx, viewer: Viewer, run_id: Str, run: Run
 
     review_claim(edit state, tx, id, was, evidence, run_id, run)
   }
+
+  prove if is_valid(old state) and run.status() is :accepted {
+    every id: Text {
+      if promise_at(old state.promises, id) is some(was)
+          and was.status.is_live
+          and every point in run.curve.points { clears(was.terms, point) } {
+        supports(state.runs, was.series, was.terms, was.band)
+      }
+    }
+  }
 }
 
 // Moves a live claim's curve for the run that was just saved, or else ends the claim and drafts its
@@ -107,26 +117,10 @@ fn review_claim(
     }
   }
 
-  // The other runs already agree with every live claim. So a new run can only spoil part of a band,
-  // and an exclusion can only leave part of it unmeasured.
-  proof support_carries_over(evidence.curves, state.runs, was.series)
   var promise = copy was
-  left = match run.status() {
-    :accepted => bands.widest_agreed(run.curve.value, was.terms, was.band)
-    :excluded => evidence.widest_measured(was.terms, was.band)
-  }
-
-  prove if is_sound_but_for(run_id, was, state.runs) {
-    is_what_is_left(left, was, state.runs)
-      and (left == was.band) == supports(state.runs, was.series, was.terms, was.band)
-  }
-
+  left = what_is_left(was, evidence, run, proof_only(run_id), proof_only(state.runs))
   if left == was.band {
-    promise.curve = match run.status() {
-      :accepted => outline.loosen(was.curve, run.curve.value, was.terms)
-      :excluded => outline.loosen_unmeasured(was.curve, evidence.curves, was.terms)
-    }
-
+    promise.curve = followed_curve(was, evidence, run, proof_only(run_id), proof_only(state.runs))
     prove curve_follows_runs(was, promise, state.runs)
     prove if is_sound_but_for(run_id, was, state.runs) { is_sound(promise, state.runs) }
   } else {
@@ -139,6 +133,78 @@ fn review_claim(
   }
 
   if promise != was { state.promises.put(id, access.for_staff(promise)) }
+}
+
+// The other runs already agree with every live claim. So a new run can only spoil part of a band,
+// and an exclusion can only leave part of it unmeasured.
+fn what_is_left(
+  was: Promise,
+  evidence: Evidence,
+  run: Run,
+  run_id: ProofOnly<Text>,
+  runs: ProofOnly<Runs>,
+) -> Band? {
+  proved require run_at(runs, run_id) == run and run.series == was.series
+  proved require are_accepted(evidence.curves, runs, was.series)
+  claim if is_sound_but_for(run_id, was, runs) {
+    is_what_is_left(result, was, runs)
+      and (result == was.band) == supports(runs, was.series, was.terms, was.band)
+  }
+
+  match run.status() {
+    :accepted => {
+      prove accepted_curve(runs, was.series, run_id) == run.curve
+      prove if is_sound_but_for(run_id, was, runs) {
+        is_covered(runs, was.series, was.terms, was.band, extra: [])
+      }
+
+      prove if is_sound_but_for(run_id, was, runs) {
+        every part: Band {
+          if was.band.contains(part) {
+            supports(runs, was.series, was.terms, part)
+              == agrees(run.curve.value, was.terms, part.from_nm, part.to_nm)
+          }
+        }
+      }
+
+      bands.widest_agreed(run.curve.value, was.terms, was.band)
+    }
+    :excluded => {
+      proof support_carries_over(evidence.curves, runs, was.series)
+      prove if is_sound_but_for(run_id, was, runs) {
+        every curve in evidence.curves {
+          agrees(curve.value, was.terms, was.band.from_nm, was.band.to_nm)
+        }
+      }
+
+      evidence.widest_measured(was.terms, was.band)
+    }
+  }
+}
+
+// The curve of a claim that still stands. A draft has none.
+fn followed_curve(
+  was: Promise,
+  evidence: Evidence,
+  run: Run,
+  run_id: ProofOnly<Text>,
+  runs: ProofOnly<Runs>,
+) -> List<Step> {
+  proved require run_at(runs, run_id) == run and run.series == was.series
+  proved require are_accepted(evidence.curves, runs, was.series)
+  spec now = Promise { ..was, curve: result }
+  claim curve_follows_runs(was, now, runs)
+  claim if is_sound_but_for(run_id, was, runs) and supports(runs, was.series, was.terms, was.band) {
+    is_sound(now, runs)
+  }
+
+  match run.status() {
+    :accepted => {
+      prove accepted_curve(runs, was.series, run_id) == run.curve
+      outline.loosen(was.curve, run.curve.value, was.terms)
+    }
+    :excluded => outline.loosen_unmeasured(was.curve, evidence.curves, was.terms)
+  }
 }
 
 // Returns the new draft's id, or none if nothing is left of the band.
@@ -181,6 +247,16 @@ proof fn saving_a_run(before: Runs, after: Runs, run_id: Text, run: Run) {
         is_sound_but_for(run_id, promise, after)
       } else {
         is_sound(promise, after)
+      }
+    }
+  }
+
+  claim if run.status() is :accepted {
+    every promise: Promise {
+      if is_sound(promise, before)
+          and promise.status.is_live
+          and every point in run.curve.points { clears(promise.terms, point) } {
+        supports(after, promise.series, promise.terms, promise.band)
       }
     }
   }

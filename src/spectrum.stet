@@ -39,6 +39,14 @@ pub data Point is Json { nm: Wavelength, percent: Reading }
 pub data Curve { points: List<Point> }
   where points.size >= 1 and every i in 1..points.size { points[i - 1].nm < points[i].nm }
 
+pub spec fn is_in_order(points: [Point]) -> Bool {
+  every j in 0..points.size {
+    every i in 0..j { points[i].nm <= points[j].nm }
+  }
+}
+
+pub proof fn a_curve_is_in_order(curve: Curve) { claim is_in_order(curve.points) }
+
 // Instruments scan in either direction, so the points may come in any order. Returns none if there
 // are no points, or two have the same wavelength.
 pub fn Curve.from_scan(scan: [Point]) -> Curve? {
