@@ -419,6 +419,20 @@ test "a published step moves to the limit once no accepted run has a point for i
   })
 }
 
+test "a coating with over 1,000 accepted runs takes more, and a bad one suspends its claim"
+    with scenarios {
+  set_time_limit(120s)
+  with_server(() => {
+    shop = open_shop()
+    (id, points) = (shop.usual_start(), flat(400, 700))
+    runs = List.filled_by(1_000, _ => created_id(shop.load(points)))
+    expect shop.exclude(runs[0]).status() == 200 and shop.accept(runs[0]).status() == 200
+    _ = created_id(shop.load("550:0.7"))
+    expect shop.cause_of_narrowing(id, to: band(400, 549)).contains("breaks_limit")
+    expect count_found("") == 0
+  })
+}
+
 fn count_found(query: Str) -> Int { anonymous().get("/catalog?{query}").int_at("items.size") }
 
 test "a buyer finds the published claims that meet their need" with scenarios {
