@@ -4,6 +4,7 @@ import server/private_rows { Private }
 import server/saved_state
 import ./access { for_staff, Role }
 import ./promises { Event, Status }
+import ./review
 import ./samples { band, usual_terms }
 import ./spectrum { Curve }
 import ./support { Terms }
@@ -149,6 +150,32 @@ test "a run leaves no claim live that it undermines" {
 
 fn add_runs(edit state: State, count: Int) {
   for i in 0..count { state.runs.insert("{i}", for_staff(flat_run(0.2))) }
+}
+
+type RunCount = Int where 0 <= it <= 30_000
+
+// The run is new, or else was excluded and is accepted again.
+test "a run is saved and has its say, however many came before it" (
+  count: RunCount,
+  is_new: Bool,
+  passes: Bool,
+) {
+  set_time_limit(120s)
+  var before = shop_with(draft_to(410)), run = flat_run(if passes { 0.4 } else { 0.7 })
+  add_runs(edit before, count)
+  if not is_new {
+    run.decisions.push(Decision { status: :excluded, reason: "dust", made: stamp })
+    before.runs.insert("last", for_staff(run))
+    run.decisions.push(Decision { status: :accepted, reason: "clean", made: stamp })
+  }
+
+  tx = saved_state.fake_tx("eve", Moment.epoch(), Role.engineer.code)
+  viewer = access.viewer_in(tx) else panic("an engineer is one of the staff")
+  var after = copy before
+  review.save_run(edit after, tx, viewer, "last", run)
+  expect broken_rule(before, :engineer, state => state = copy after) == ""
+  expect viewer.run(after, "last") == run
+  expect viewer.promise(after, "c1").status == if passes { Status.draft } else { Status.outdated }
 }
 
 fn add_drafts(edit state: State, count: Int) {

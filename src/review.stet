@@ -33,6 +33,9 @@ pub fn save_run(edit state: State, tx: Tx, viewer: Viewer, run_id: Str, run: Run
     }
   }
 
+  // Nor does accepting one fetch the others, so their number can't make it run out of time.
+  claim if run.status() is :accepted { Viewer.evidence never called }
+
   state.runs.put(run_id, access.for_staff(run))
   spec saved = state
   proof saving_a_run(old state.runs, state.runs, run_id, run)
