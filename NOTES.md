@@ -5,10 +5,7 @@
    on close points of two other runs. Here the step moves out to the limit, as it would be drawn, so
    that buyers aren't shown a height that only an excluded run measured. It stays there if the run is
    accepted again. The owner may want an exclusion to leave every curve as it is.
-2. **What should happen at 1,000 accepted runs?** Here the next run gets 409 even if it contradicts
-   a published claim, and the claim stays in the catalog. The only way to make room is to exclude a
-   run. The owner may want a higher limit, or a way to retire old runs.
-3. **Should a search refuse a word that it doesn't know?** Here it's ignored, so a buyer who sends
+2. **Should a search refuse a word that it doesn't know?** Here it's ignored, so a buyer who sends
    `atmost=0.1`, or `from=900&to=1000` without `_nm`, gets claims that don't meet that need. Each
    shows its real limit and band. Refusing would also turn away links with tracking parameters.
 
@@ -24,6 +21,7 @@
 5. No run is excluded without a recorded reason, and no run or reason is ever changed or lost.
 6. Buyers never see private run data.
 7. A simplified curve never looks better than an accepted run.
+8. A valid run is never refused because of how many came before it.
 
 ## Other rules
 - A run is accepted as it's loaded. Its points may come in any order, but can't repeat a wavelength.
@@ -61,6 +59,6 @@
 - A coating has one set of measuring conditions, such as angle and substrate, which go in its
   description. Its name is unique, and neither can be edited. Buyers see both once it has a published
   claim.
-- A run has at most 10,000 points. Each quantity of a coating has at most 1,000 accepted runs, and
-  100 draft or published claims. Past those, a write gets 409. A search for bands takes 20 limits.
+- A run has at most 10,000 points. Each quantity of a coating has at most 100 draft or published
+  claims, and one more gets 409. A search for bands takes 20 limits.
 - An admin can read everything, but can't change runs or claims, or disable their own account.

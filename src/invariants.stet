@@ -88,17 +88,7 @@ pub inline fn enforce(before: State, after: State, edit tx: Tx) {
 
   tx.guard_rule("a run leaves no claim live that it undermines", runs_reviewed)
 
-  // These quotas keep a change short enough for other writers to wait for.
-  few_runs = runs.all_changes(before.runs, (_, _, new_row) => {
-    runs.count_by(it => it.accepted, viewer.open(new_row else return true).series.key()) <= 1_000
-  })
-
-  tx.guard_rule(
-    "a series has few enough runs",
-    few_runs,
-    message: "A coating may have 1,000 accepted runs of each quantity.",
-  )
-
+  // This quota keeps a change short enough for other writers to wait for.
   few_claims = promises.all_changes(before.promises, (_, _, new_row) => {
     promises.count_by(it => it.live, viewer.open(new_row else return true).series.key()) <= 100
   })

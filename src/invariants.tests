@@ -182,10 +182,7 @@ fn add_drafts(edit state: State, count: Int) {
   for i in 0..count { state.promises.insert("{i}", for_staff(draft_to(410))) }
 }
 
-test "a series has at most 1,000 accepted runs and 100 live claims" {
-  expect broken_rule(shop(), :engineer, state => add_runs(edit state, 999)) == ""
-  expect broken_rule(shop(), :engineer, state => add_runs(edit state, 1_000))
-    .contains("1,000 accepted")
+test "a series has at most 100 live claims" {
   expect broken_rule(shop(), :engineer, state => add_drafts(edit state, 100)) == ""
   expect broken_rule(shop(), :engineer, state => add_drafts(edit state, 101)).contains("100 draft")
 }

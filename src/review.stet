@@ -39,7 +39,7 @@ pub fn save_run(edit state: State, tx: Tx, viewer: Viewer, run_id: Str, run: Run
   state.runs.put(run_id, access.for_staff(run))
   spec saved = state
   proof saving_a_run(old state.runs, state.runs, run_id, run)
-  evidence = viewer.evidence(state, run.series)
+  rest = if run.status() is :excluded { some(viewer.evidence(state, run.series)) } else { none }
   live = viewer.live_promises(state, run.series)
   for done, (id, was) in live {
     // The claims that are still to be reviewed are as they were fetched.
@@ -64,7 +64,7 @@ pub fn save_run(edit state: State, tx: Tx, viewer: Viewer, run_id: Str, run: Run
       }
     }
 
-    review_claim(edit state, tx, id, was, evidence, run_id, run)
+    review_claim(edit state, tx, id, was, rest, run_id, run)
   }
 
   prove if is_valid(old state) and run.status() is :accepted {
@@ -85,13 +85,13 @@ fn review_claim(
   tx: Tx,
   id: Str,
   was: Promise,
-  evidence: Evidence,
+  rest: Evidence?,
   run_id: Str,
   run: Run,
 ) {
   proved require promise_at(state.promises, id) == was and was.status.is_live
   proved require run_at(state.runs, run_id) == run and run.series == was.series
-  proved require are_accepted(evidence.curves, state.runs, was.series)
+  proved require is_rest_for(run, rest, state.runs)
   claim identical(state.runs, old state.runs)
   claim every other: Text {
     if other != id and promise_at(old state.promises, other) is some(promise) {
@@ -121,9 +121,9 @@ fn review_claim(
   }
 
   var promise = copy was
-  left = what_is_left(was, evidence, run, proof_only(run_id), proof_only(state.runs))
+  left = what_is_left(was, rest, run, proof_only(run_id), proof_only(state.runs))
   if left == was.band {
-    promise.curve = followed_curve(was, evidence, run, proof_only(run_id), proof_only(state.runs))
+    promise.curve = followed_curve(was, rest, run, proof_only(run_id), proof_only(state.runs))
     prove curve_follows_runs(was, promise, state.runs)
     prove if is_sound_but_for(run_id, was, state.runs) { is_sound(promise, state.runs) }
   } else {
@@ -142,20 +142,20 @@ fn review_claim(
 // and an exclusion can only leave part of it unmeasured.
 fn what_is_left(
   was: Promise,
-  evidence: Evidence,
+  rest: Evidence?,
   run: Run,
   run_id: ProofOnly<Text>,
   runs: ProofOnly<Runs>,
 ) -> Band? {
   proved require run_at(runs, run_id) == run and run.series == was.series
-  proved require are_accepted(evidence.curves, runs, was.series)
+  proved require is_rest_for(run, rest, runs)
   claim if is_sound_but_for(run_id, was, runs) {
     is_what_is_left(result, was, runs)
       and (result == was.band) == supports(runs, was.series, was.terms, was.band)
   }
 
-  match run.status() {
-    :accepted => {
+  match rest {
+    none => {
       prove accepted_curve(runs, was.series, run_id) == run.curve
       prove if is_sound_but_for(run_id, was, runs) {
         is_covered(runs, was.series, was.terms, was.band, extra: [])
@@ -172,7 +172,7 @@ fn what_is_left(
 
       bands.widest_agreed(run.curve.value, was.terms, was.band)
     }
-    :excluded => {
+    some(evidence) => {
       proof support_carries_over(evidence.curves, runs, was.series)
       prove if is_sound_but_for(run_id, was, runs) {
         every curve in evidence.curves {
@@ -188,25 +188,25 @@ fn what_is_left(
 // The curve of a claim that still stands. A draft has none.
 fn followed_curve(
   was: Promise,
-  evidence: Evidence,
+  rest: Evidence?,
   run: Run,
   run_id: ProofOnly<Text>,
   runs: ProofOnly<Runs>,
 ) -> List<Step> {
   proved require run_at(runs, run_id) == run and run.series == was.series
-  proved require are_accepted(evidence.curves, runs, was.series)
+  proved require is_rest_for(run, rest, runs)
   spec now = Promise { ..was, curve: result }
   claim curve_follows_runs(was, now, runs)
   claim if is_sound_but_for(run_id, was, runs) and supports(runs, was.series, was.terms, was.band) {
     is_sound(now, runs)
   }
 
-  match run.status() {
-    :accepted => {
+  match rest {
+    none => {
       prove accepted_curve(runs, was.series, run_id) == run.curve
       outline.loosen(was.curve, run.curve.value, was.terms)
     }
-    :excluded => outline.loosen_unmeasured(was.curve, evidence.curves, was.terms)
+    some(evidence) => outline.loosen_unmeasured(was.curve, evidence.curves, was.terms)
   }
 }
 
@@ -223,6 +223,14 @@ fn cause_of_loss(promise: Promise, run_id: Str, run: Run) -> Cause {
   found = objection(run.curve.value, promise.terms, promise.band)
     else panic("a claim that was supported can only lose that to the new run")
   :contradicted_by(Contradiction { run: run_id, objection: found })
+}
+
+// `rest` has the series' accepted runs if this one was excluded, and otherwise they aren't needed.
+spec fn is_rest_for(run: Run, rest: Evidence?, runs: Runs) -> Bool {
+  match rest {
+    none => run.status() is :accepted
+    some(evidence) => run.status() is :excluded and are_accepted(evidence.curves, runs, run.series)
+  }
 }
 
 // What's still known of a live claim when one run has just changed.

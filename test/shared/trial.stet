@@ -41,14 +41,12 @@ fn hire(name: Str, role: Str) -> web.Client {
   log_in(name)
 }
 
-// These are the server's limits.
-const max_points = 10_000
-const max_claims = 100
+const max_claims = 100  // This is the server's limit.
 
-// A wavy run from 10 to 100,000 nm that stays under 0.4%, apart from 9% at `spike_nm`.
-fn run_json(spike_nm: Int = 0) -> Text {
-  points = List.filled_by(max_points, i => {
-    nm = 100_000 - 10 * i
+// A wavy run with a point every 10 nm, which stays under 0.4%, apart from 9% at `spike_nm`.
+fn run_json(point_count: Int, spike_nm: Int = 0) -> Text {
+  points = List.filled_by(point_count, i => {
+    nm = 10 * (point_count - i)
     percent = if nm == spike_nm { "9" } else { "0.{(i * 7_919 % 400_000).zero_pad(6)}" }
     "\{\"nm\":{nm},\"percent\":{percent}}"
   })
@@ -65,12 +63,12 @@ fn timed<T: Owned, E>(what: Literal, work: fn() -> T fails E) -> T fails E {
 
 fn count(api: web.Client, path: Url) -> Int { api.get_json<Listed>(path).items.size }
 
-// Loads this many runs of the largest size, of which the last suspends a full set of claims.
-pub fn run(run_count: Int) {
+// Loads this many runs, of which the last suspends a full set of claims.
+pub fn run(run_count: Int, point_count: Int) {
   var server = start()
   (engineer, manager) = (hire("eve", "engineer"), hire("max", "manager"))
   coating = engineer.post_json<Saved>("/coatings", `{"name":"Broadband"}`).id
-  good = run_json()
+  good = run_json(point_count)
   timed(
     "loading the runs",
     () => for _ in 1..run_count {
@@ -94,7 +92,7 @@ pub fn run(run_count: Int) {
   )
 
   if count(manager, "/catalog?limit=200") != max_claims { panic("a claim isn't in the catalog") }
-  spiked = run_json(spike_nm: 500)
+  spiked = run_json(point_count, spike_nm: 500)
   bad = timed(
     "suspending them",
     () => engineer.post_json<Saved>("/coatings/{coating}/runs", spiked),
