@@ -459,6 +459,25 @@ test "a buyer finds the published claims that meet their need" with scenarios {
   })
 }
 
+fn is_refused_for(name: Str, reply: Reply) -> Bool {
+  reply.status() == 400
+    and reply.text_at("error") == "bad_request"
+    and reply.text_at("message").contains(name)
+}
+
+test "a misspelled search is refused, and an empty value or an entry's query is ignored"
+    with scenarios {
+  with_server(() => {
+    shop = open_shop()
+    id = shop.usual_start()
+    expect count_found("quantity=reflectance&at_most=") == 1
+    expect anonymous().get("/catalog/{id}?utm_source=mail").text_at("id") == id
+    expect is_refused_for("atmost", anonymous().get("/catalog?quantity=reflectance&atmost=0.1"))
+    expect is_refused_for("to", anonymous().get("/catalog?from=900&to=1000"))
+    expect is_refused_for("staus", shop.manager.get("/claims?staus=suspended"))
+  })
+}
+
 test "a buyer sees the promise and its curve, and nothing else" with scenarios {
   with_server(() => {
     shop = open_shop()
