@@ -1,6 +1,7 @@
 // These tests run the real server on a simulated network, disk and clock.
 import json
 import tasks
+import url
 import server/access_test { Customer }
 import server/request_search
 import server/scenarios { Reply, anonymous, kill, start, wait }
@@ -475,6 +476,49 @@ test "a misspelled search is refused, and an empty value or an entry's query is 
     expect is_refused_for("atmost", anonymous().get("/catalog?quantity=reflectance&atmost=0.1"))
     expect is_refused_for("to", anonymous().get("/catalog?from=900&to=1000"))
     expect is_refused_for("staus", shop.manager.get("/claims?staus=suspended"))
+  })
+}
+
+// These show one thing, so a query can't be meant to narrow them.
+const ignores_its_query: List<Text> = ["/catalog/:id", "/claims/:id", "/runs/:id", "/healthz"]
+
+// Each of the other routes that read has to be listed, with all of its parameters.
+table full_query(path: Str) -> Str {
+  "/catalog"                          => "quantity=reflectance&from_nm=400&to_nm=&at_most=1&at_least=&from=&limit=9"
+  "/claims"                           => "coating=&status=draft&from=&limit=9"
+  "/coatings" or "/coatings/:id/runs" => "from=&limit=9"
+  "/coatings/:id/bands"               => "quantity=reflectance&at_most=1&at_least=0&margin=0&max_spacing_nm=1"
+  else                                => ""
+}
+
+// Besides the drawn name, it tries other routes' names, and misspellings of the route's own.
+test "each list and search refuses any parameter that it doesn't know, and names it" (
+  drawn: Text,
+  value: Text,
+) with scenarios {
+  set_time_limit(120s)
+  with_server(() => {
+    shop = open_shop()
+    for (method, route) in scenarios.served_routes() {
+      if method != "GET" or ignores_its_query.has(route) { continue }
+      (path, query) = (route.replace(":id", shop.coating), full_query(route))
+      expect shop.manager.get("{path}?{query}").status() == 200
+
+      known = url.parse_query(query).map(param => param.name)
+      for name in [drawn, "utm_source", "status", "limit", "Limit", "id"] {
+        if known.has(name) { continue }
+        extra = "{name.percent_encode()}={value.percent_encode()}"
+        expect is_refused_for(name, shop.manager.get("{path}?{query}&{extra}"))
+        expect is_refused_for(name, shop.manager.get("{path}?{extra}&{query}"))
+      }
+
+      for name in known {
+        expect is_refused_for(
+          "{name}s",
+          shop.manager.get("{path}?" + query.replace("{name}=", "{name}s=")),
+        )
+      }
+    }
   })
 }
 
