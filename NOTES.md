@@ -5,9 +5,6 @@
    on close points of two other runs. Here the step moves out to the limit, as it would be drawn, so
    that buyers aren't shown a height that only an excluded run measured. It stays there if the run is
    accepted again. The owner may want an exclusion to leave every curve as it is.
-2. **Should a search refuse a word that it doesn't know?** Here it's ignored, so a buyer who sends
-   `atmost=0.1`, or `from=900&to=1000` without `_nm`, gets claims that don't meet that need. Each
-   shows its real limit and band. Refusing would also turn away links with tracking parameters.
 
 ## Rules that must always hold
 1. A claim that I can read or publish holds, with its margin, at every measured point in its band,
@@ -55,6 +52,9 @@
   searches ignore the curve.
 - Staff's lists go from oldest to newest. The catalog goes by coating, in no set order within one.
 - A buyer's need has to be met by one claim. A claim that isn't published gets 404 from the catalog.
+- A search or a staff list, including `GET /staff`, gets 400 for a parameter that it doesn't know,
+  even an empty or a tracking one, and the message names the first. A request for one claim or run
+  ignores its query.
 - A search with only `from_nm`, or only `to_nm`, asks for that one wavelength.
 - A coating has one set of measuring conditions, such as angle and substrate, which go in its
   description. Its name is unique, and neither can be edited. Buyers see both once it has a published

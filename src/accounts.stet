@@ -6,6 +6,7 @@ import server/http { Anyone, Created, NoLimit, Request, Response, SignedIn, Staf
 import server/members
 import server/verbs { Verbs }
 import ./access { Role }
+import ./queries
 import ./state { database }
 
 pub fn add_routes(edit router: http.Router<Text>) {
@@ -58,7 +59,8 @@ fn create(caller: Staff<Text>, request: Request, new: NewPerson) -> Response {
 }
 
 // All staff may list their colleagues, since records name people by their ids.
-fn list(_: Staff<Text>) -> People {
+fn list(_: Staff<Text>, request: Request) -> People {
+  queries.refuse_unknown(request, known: [])
   staff = database.members().list().items.map(member => Person {
     id: member.id,
     name: member.name,

@@ -1,7 +1,7 @@
 // The buyers' routes, which need no account.
 import error
 import json { Json }
-import server/http { Anyone, Request }
+import server/http { Anyone, Later, Request }
 import server/private_rows { Private }
 import server/verbs { Verbs }
 import ./access
@@ -9,6 +9,7 @@ import ./listings { Listing, Need }
 import ./outline { is_no_worse, Step }
 import ./paging { Page, PageSize }
 import ./promises { Promise }
+import ./queries
 import ./spectrum { Band, Level, Quantity, Wavelength }
 import ./state { database, Run, State }
 import ./stored { accepted_curve, is_valid, promise_at, run_at }
@@ -87,7 +88,8 @@ fn Search.need(self) -> Need {
 
 // The handlers only pass on their inputs, so that the claims below cover all that buyers are sent.
 
-fn search(_: Anyone, request: Request, query: Search) -> Page<Entry> {
+fn search(_: Anyone, request: Request, sent: Later<Search>) -> Page<Entry> {
+  query = queries.read(request, sent)
   need = query.need()
   database.read(request, state => find(state, need, query.from, query.limit))
 }

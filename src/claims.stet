@@ -1,12 +1,13 @@
 // The routes on which staff draft and manage claims.
 import error
 import json { Json }
-import server/http { Created, Request, Response, Staff }
+import server/http { Created, Later, Request, Response, Staff }
 import server/verbs { Verbs }
 import ./access
 import ./outline { Step }
 import ./paging { Page, PageSize }
 import ./promises { Event, may_become, needs_manager, Promise, random_promise_id, Status }
+import ./queries
 import ./spectrum { Band, Level, Quantity, Wavelength }
 import ./state { database, Series, Stamp, State }
 import ./stored {
@@ -68,7 +69,8 @@ fn Filter.admits(self, promise: Promise) -> Bool {
     and (@status is none or @status == promise.status)
 }
 
-fn list(caller: Staff<Text>, request: Request, filter: Filter) -> Page<ClaimResponse> {
+fn list(caller: Staff<Text>, request: Request, sent: Later<Filter>) -> Page<ClaimResponse> {
+  filter = queries.read(request, sent)
   database.read(request, state => {
     viewer = access.viewer_for(caller)
     oldest_first = state.promises.all_by(it => it.drafted)

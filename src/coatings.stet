@@ -1,10 +1,11 @@
 // The routes for the shop's coatings.
 import error
 import json { Json }
-import server/http { Created, Request, Response, Staff }
+import server/http { Created, Later, Request, Response, Staff }
 import server/verbs { Verbs }
 import ./access
 import ./paging { Page, Wanted }
+import ./queries
 import ./state { database, Coating, Description, NewName }
 
 pub fn add_routes(edit router: http.Router<Text>) {
@@ -19,7 +20,8 @@ fn response_for(id: Str, coating: Coating) -> CoatingResponse {
   CoatingResponse { id, name: coating.name, description: coating.description }
 }
 
-fn list(_: Staff<Text>, request: Request, wanted: Wanted) -> Page<CoatingResponse> {
+fn list(_: Staff<Text>, request: Request, sent: Later<Wanted>) -> Page<CoatingResponse> {
+  wanted = queries.read(request, sent)
   database.read(request, state => {
     Page.of(
       state.coatings.all().page(wanted.from, wanted.limit, (id, row) => response_for(id, row))

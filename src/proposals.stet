@@ -1,9 +1,10 @@
 // The route on which staff try out limits and margins. It saves nothing.
 import error
 import json { Json }
-import server/http { Request, Staff }
+import server/http { Later, Request, Staff }
 import server/verbs { Verbs }
 import ./access
+import ./queries
 import ./spectrum { Band, Level, Quantity, Wavelength }
 import ./state { database, Series }
 import ./support { Limit, Terms }
@@ -31,7 +32,8 @@ data Proposal is http.Query {
 data Coverage is Json { limit: Limit, bands: List<Band> }
 data Findings is Json { accepted_runs: Int, limits: List<Coverage> }
 
-fn find_bands(caller: Staff<Text>, request: Request, id: Str, proposal: Proposal) -> Findings {
+fn find_bands(caller: Staff<Text>, request: Request, id: Str, sent: Later<Proposal>) -> Findings {
+  proposal = queries.read(request, sent)
   limits = proposal.at_most.map(level => Limit.at_most(level))
     + proposal.at_least.map(level => Limit.at_least(level))
   if not (1 <= limits.size <= max_limits) {

@@ -1,10 +1,11 @@
 // The routes for production runs, which only staff see.
 import error
 import json { Json }
-import server/http { Created, Request, Response, Staff }
+import server/http { Created, Later, Request, Response, Staff }
 import server/verbs { Verbs }
 import ./access
 import ./paging { Page, Wanted }
+import ./queries
 import ./review
 import ./spectrum { Curve, Point, Quantity, Wavelength }
 import ./state { database, Decision, NewName, NewReason, Run, RunStatus, Series, Stamp }
@@ -50,7 +51,8 @@ fn response_for(id: Str, run: Run) -> RunResponse {
   }
 }
 
-fn list(caller: Staff<Text>, request: Request, id: Str, wanted: Wanted) -> Page<RunResponse> {
+fn list(caller: Staff<Text>, request: Request, id: Str, sent: Later<Wanted>) -> Page<RunResponse> {
+  wanted = queries.read(request, sent)
   database.read(request, state => {
     viewer = access.viewer_for(caller)
     _ = error.found(state.coatings.get(id))
