@@ -18,9 +18,7 @@ pub fn Evidence.measures(self, terms: Terms, band: Band) -> Bool {
     is_measured(@curves, terms, units)
   }
 
-  found = gaps.find(@curves, terms, band)
-  prove if found.first() is some(gap) { gaps.is_in_any(found, max(gap.from, band.from_nm * 1000)) }
-  found.is_empty()
+  gaps.find(@curves, terms, band).is_empty()
 }
 
 pub fn Evidence.supports(self, terms: Terms, band: Band) -> Bool {
@@ -66,10 +64,6 @@ fn Evidence.supported_cells(self, terms: Terms) -> Cells {
 
   var cells = @measured_cells(terms, Band { from_nm: 0, to_nm: longest_nm })
   remove_spoiled(edit cells, @curves, terms)
-  prove every nm: Int {
-    if is_measured(@curves, terms, nm * 1000) { 0 <= nm < longest_nm }
-  }
-
   cells
 }
 
@@ -179,15 +173,7 @@ fn remove_spoiled(edit cells: Cells, curves: [Frozen<Curve>], terms: Terms) {
       == ((old cells).has(nm) and every curve in curves { agrees(curve.value, terms, nm, nm + 1) })
   }
 
-  for done, curve in curves {
-    invariant every nm: Int {
-      cells.has(nm)
-        == ((old cells).has(nm)
-          and every i in 0..done { agrees(curves[i].value, terms, nm, nm + 1) })
-    }
-
-    remove_spoiled_by(edit cells, curve.value, terms)
-  }
+  for curve in curves { remove_spoiled_by(edit cells, curve.value, terms) }
 }
 
 fn remove_spoiled_by(edit cells: Cells, curve: Curve, terms: Terms) {

@@ -25,19 +25,18 @@ pub fn find(curves: [Frozen<Curve>], terms: Terms, band: Band) -> List<Gap> {
   whole = Gap { from: band.from_nm * 1000 - spacing, to: band.to_nm * 1000 + spacing }
   var gaps: List<Gap> = [whole], done = 0
   while done < curves.size and not gaps.is_empty() {
-    invariant 0 <= done <= curves.size
-    invariant every gap in gaps { search.is_open(gap) }
+    // No curve that's done has a passing point in a gap.
     invariant every gap in gaps {
       every i in 0..done { is_clear(gap, curves[i].points, terms) }
     }
 
+    // And a part of the band only leaves the gaps by being measured.
     invariant every units in (band.from_nm * 1000)..(band.to_nm * 1000) {
       is_in_any(gaps, units) or is_measured(curves, terms, units)
     }
 
     end = batch_end(curves, done, gaps.size)
     gaps = if end == done + 1 {
-      proof a_curve_is_in_order(curves[done].value)
       search.split(gaps, curves[done].points)
     } else {
       search.split(gaps, pooled(curves[done..end]))
@@ -98,7 +97,7 @@ spec fn is_clear(gap: Gap, points: [Point], terms: Terms) -> Bool {
   }
 }
 
-// This place in the band, if it's in the band, is either measured or in one of the gaps.
+// If this place is in the band, it's either measured or in one of the gaps.
 spec fn Search.accounts_for(self, gaps: [Gap], units: Int) -> Bool {
   not (@band.from_nm * 1000 <= units < @band.to_nm * 1000)
     or is_in_any(gaps, units)
@@ -124,8 +123,6 @@ fn Search.split(self, gaps: [Gap], points: [Point]) -> List<Gap> {
 
   var parts = List<Gap>(), at = 0
   for done, gap in gaps {
-    invariant at >= 0
-    invariant every part in parts { @is_open(part) and is_clear(part, points, @terms) }
     invariant every part in parts {
       any whole in gaps { whole.from <= part.from and part.to <= whole.to }
     }
@@ -141,16 +138,6 @@ fn Search.split(self, gaps: [Gap], points: [Point]) -> List<Gap> {
         and gap.from <= from < gap.to
         and @is_anchored(Gap { from, to: gap.to })
       invariant every i in 0..at { points[i].nm.units <= from or not clears(@terms, points[i]) }
-      invariant every i in at..points.size { from <= points[i].nm.units }
-      invariant every part in parts { @is_open(part) and is_clear(part, points, @terms) }
-      invariant every part in parts {
-        any whole in gaps { whole.from <= part.from and part.to <= whole.to }
-      }
-
-      invariant every i in 0..done {
-        every units in gaps[i].from..gaps[i].to { @accounts_for(parts, units) }
-      }
-
       invariant every units in gap.from..from { @accounts_for(parts, units) }
 
       if @terms.accepts(points[at]) {

@@ -228,8 +228,6 @@ fn points_around(curve: Curve, terms: Terms, band: Band) -> [Point] {
   var start = points.partition_point(point => point.nm.units < from)
   var end = points.partition_point(point => point.nm.units <= to)
   proof a_curve_is_in_order(curve)
-  prove every at, point in points { (at < start) == (point.nm.units < from) }
-  prove every at, point in points { (at < end) == (point.nm.units <= to) }
   if start > 0
       and from < points[start].nm.units
       and terms.are_close(points[start - 1], points[start]) {
@@ -242,6 +240,5 @@ fn points_around(curve: Curve, terms: Terms, band: Band) -> [Point] {
     end += 1
   }
 
-  prove every at in 0..points.size { bears_on(points, at, terms, band) == (start <= at < end) }
   points[start..end]
 }

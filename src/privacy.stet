@@ -75,10 +75,6 @@ spec fn call_for_the_same(step: Step, one: Curve, other: Curve, terms: Terms) ->
 proof fn curves_that_round_alike(step: Step, one: Curve, other: Curve, terms: Terms) {
   require round_alike(one, other, terms)
   claim call_for_the_same(step, one, other, terms)
-
-  prove every at in 0..one.points.size {
-    bears_on(one.points, at, terms, step.band) == bears_on(other.points, at, terms, step.band)
-  }
 }
 
 proof fn same_division(ones: [Step], others: [Step], band: Band) {
@@ -105,8 +101,6 @@ proof fn one_tight_height(
   require is_tight(other, those, terms)
     and every curve in those { bounds(other, curve.value, terms) }
   claim one == other
-
-  prove is_tight(other, these, terms) and every curve in these { bounds(other, curve.value, terms) }
 }
 
 // A curve says nothing about a reading that's finer than its rounding.

@@ -66,16 +66,6 @@ pub fn save_run(edit state: State, tx: Tx, viewer: Viewer, run_id: Str, run: Run
 
     review_claim(edit state, tx, id, was, rest, run_id, run)
   }
-
-  prove if is_valid(old state) and run.status() is :accepted {
-    every id: Text {
-      if promise_at(old state.promises, id) is some(was)
-          and was.status.is_live
-          and every point in run.curve.points { clears(was.terms, point) } {
-        supports(state.runs, was.series, was.terms, was.band)
-      }
-    }
-  }
 }
 
 // Moves a live claim's curve for the run that was just saved, or else ends the claim and drafts its
@@ -157,29 +147,10 @@ fn what_is_left(
   match rest {
     none => {
       prove accepted_curve(runs, was.series, run_id) == run.curve
-      prove if is_sound_but_for(run_id, was, runs) {
-        is_covered(runs, was.series, was.terms, was.band, extra: [])
-      }
-
-      prove if is_sound_but_for(run_id, was, runs) {
-        every part: Band {
-          if was.band.contains(part) {
-            supports(runs, was.series, was.terms, part)
-              == agrees(run.curve.value, was.terms, part.from_nm, part.to_nm)
-          }
-        }
-      }
-
       bands.widest_agreed(run.curve.value, was.terms, was.band)
     }
     some(evidence) => {
       proof support_carries_over(evidence.curves, runs, was.series)
-      prove if is_sound_but_for(run_id, was, runs) {
-        every curve in evidence.curves {
-          agrees(curve.value, was.terms, was.band.from_nm, was.band.to_nm)
-        }
-      }
-
       evidence.widest_measured(was.terms, was.band)
     }
   }
