@@ -9,7 +9,8 @@
 ## Rules that must always hold
 1. A claim that I can read or publish holds, with its margin, at every measured point in its band,
    for all accepted runs.
-2. A band never crosses a stretch that's wider than its spacing and that no accepted run measured.
+2. No band holds a failing point of an accepted run, or crosses a stretch wider than its spacing that
+   no accepted run measured.
 3. The bands that I'm offered are the widest that my limit can cover. Loading a run whose points all
    pass never suspends a claim or narrows an offered band.
 4. Once a contradicting run is saved, no buyer finds the claim, and a narrower replacement is
