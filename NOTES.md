@@ -1,10 +1,8 @@
 # Notes
 
 ## Open questions about the spec
-1. **Does a published step move when an exclusion leaves it with no point?** The claim can stand,
-   on close points of two other runs. Here the step moves out to the limit, as it would be drawn, so
-   that buyers aren't shown a height that only an excluded run measured. It stays there if the run is
-   accepted again. The owner may want an exclusion to leave every curve as it is.
+1. **How is the figures' `limit` written?** Here it's `{"at_most": 0.9}`, as in every other reply, so
+   that it can go straight into a draft. Their `average` is a plain percent, as a claim's is.
 
 ## Rules that must always hold
 1. A claim that I can read or publish holds, with its margin, at every measured point in its band,
@@ -12,14 +10,17 @@
 2. No band holds a failing point of an accepted run, or crosses a stretch wider than its spacing that
    no accepted run measured.
 3. The bands that I'm offered are the widest that my limit can cover. Loading a run whose points all
-   pass never suspends a claim or narrows an offered band.
-4. Once a contradicting run is saved, no buyer finds the claim, and a narrower replacement is
-   drafted if any of its band is left. A claim is only suspended when it has lost its support, and
-   its cause is recorded. Only a product manager publishes.
+   pass never narrows an offered band, and only suspends a claim if it fails that claim's average.
+4. Once a contradicting run is saved, no buyer finds the claim, and a replacement is drafted if any
+   of its band is left. A claim is only suspended when it has lost its support, and its cause is
+   recorded. Only a product manager publishes.
 5. No run is excluded without a recorded reason, and no run or reason is ever changed or lost.
 6. Buyers never see private run data.
 7. A simplified curve never looks better than an accepted run.
 8. A valid run is never refused because of how many came before it.
+9. A draft's or published claim's average holds, with its margin, for every accepted run that spans
+   its band, and at least one does.
+10. A search never takes an average for a promise about part of its band.
 
 ## Other rules
 - A run is accepted as it's loaded. Its points may come in any order, but can't repeat a wavelength.
@@ -36,23 +37,42 @@
   - every part of it lies between two close passing points, from one run or from two;
   - it doesn't reach between two close neighbors of one run, if either of them fails.
 - Neighbors in a run that aren't close count only at their own wavelengths.
+- A claim may have an `average`, which faces the same way as its limit, is no looser than it, and
+  never changes. The limit alone chooses the band, even if the average would hold over another.
+- A run *spans* a band if every part of the band lies between two close neighbors of that run. Its
+  average counts each stretch as the mean of its two readings, weighted by the length that's in the
+  band. A run that doesn't span the band has no average there. Averages are compared exactly.
+- A run whose average fails is the cause `fails_average`, with that average rounded outward to 6
+  places. If one of its points fails too, the point is the cause.
 - A run that only eats into the margin suspends a claim too. The cause says whether the limit or just
   the margin was broken. `gap` is never a new cause, but a saved claim keeps one that it has.
 - Of two equally wide bands, the one at shorter wavelengths is chosen.
 - A draft that loses its support becomes `outdated`, and gets a replacement as a published claim does.
-- Excluding a run also suspends a claim, if the other runs leave part of its band unmeasured.
+- Excluding a run also suspends a claim, if the other runs leave part of its band unmeasured, or if
+  it has an average and none of them spans its band.
 - A replacement has the same limit, margin and spacing, over the widest part that's left. There's
   none if nothing is left. Publishing it leaves the old claim suspended until a manager withdraws it.
+- A replacement keeps the average if that's supported over its part, which may be the whole band.
+  Otherwise it gets the tightest that is, rounded outward to 0.05 points but not past the limit, or
+  none if no run spans the part.
 - Excluding the contradicting run doesn't lift a suspension. A manager has to publish again.
 - A simplified curve is up to 12 flat steps. Each is the worst reading plus the margin, rounded
   outward to 0.05 points but not past the limit. It only tightens if the claim is published again.
 - A step answers to the points in it, and to any two close neighbors of one run whose stretch reaches
   into it. One that answers to no point is drawn at the limit.
+- A published step that an exclusion leaves with no point moves to the limit, and stays there if the
+  run is accepted again.
 - A run that passes but is worse than a published curve moves it outward, with no approval, and it
-  stays there if that run is excluded. That rounded bound is public. Only the limit is promised, and
-  searches ignore the curve.
+  stays there if that run is excluded. That rounded bound is public. Only the limit and the average
+  are promised, and searches ignore the curve.
 - Staff's lists go from oldest to newest. The catalog goes by coating, in no set order within one.
 - A buyer's need has to be met by one claim. A claim that isn't published gets 404 from the catalog.
+- A need for an average is met by a limit that's at least as strict. A claim's average meets it only
+  if the buyer gives no wavelength, or both ends of exactly that claim's band.
+- A band's figures are the tightest limit and average that a draft could have, so they're 0 to 100.
+- A limit rests on the points that its band answers to, as a step does. If those and any better
+  points leave an end of the band unmeasured, it also rests on the outside points that bridge that
+  end. In a tie, the figures name the run that was loaded first, and then its shortest wavelength.
 - A search or a staff list, including `GET /staff`, gets 400 for a parameter that it doesn't know,
   even an empty or a tracking one, and the message names the first. A request for one claim or run
   ignores its query.
