@@ -61,6 +61,29 @@ pub fn widest(batches: [Batch], rule: Rule, low_nm: Int, high_nm: Int) -> List<(
   found.sorted_by(band => band.0 - band.1)
 }
 
+// Adds up, for each half nanometer of the band, the readings of the close neighbors around it. This
+// is none if the batch is excluded, or doesn't span the band.
+pub fn Batch.sum_over(self, rule: Rule, from_nm: Int, to_nm: Int) -> Int? {
+  if not @is_accepted { return none }
+  var sum = 0
+  for half_nm in (2 * from_nm)..(2 * to_nm) {
+    below = try @samples.last_where(sample => sample.half_nm <= half_nm)
+    above = try @samples.first_where(sample => sample.half_nm > half_nm)
+    if not rule.are_close(below, above) { return none }
+    sum += below.value + above.value
+  }
+
+  sum
+}
+
+// Some batch spans the band, and each that does clears the average by the margin.
+pub fn average_holds(batches: [Batch], rule: Rule, average: Int, from_nm: Int, to_nm: Int) -> Bool {
+  sums = batches.filter_map(batch => batch.sum_over(rule, from_nm, to_nm))
+  count = 4 * (to_nm - from_nm)
+  scaled = Rule { ..rule, limit: average * count, margin: rule.margin * count }
+  not sums.is_empty() and sums.all(sum => scaled.passes(sum))
+}
+
 // One flat step of a simplified curve.
 pub data Stair { from_nm: Int, to_nm: Int, height: Int }
 

@@ -151,6 +151,11 @@ pub fn Limit.level(self) -> Level {
   }
 }
 
+// A limit that faces the same way, as a claim's average does.
+pub fn Limit.with_level(self, level: Level) -> Limit {
+  if self is :at_most(_) { :at_most(level) } else { :at_least(level) }
+}
+
 // How far a reading is inside the limit, which is negative if it's outside.
 pub fn Limit.headroom(self, reading: Reading) -> Percent {
   match self {

@@ -1,0 +1,150 @@
+// A run's average over a band, and when the runs support a claim's.
+import ./outline { is_no_worse }
+import ./spectrum { a_curve_is_in_order, Band, Curve, Level, Percent, Point, Reading }
+import ./support { Terms }
+
+// The definitions that the proofs use. Wavelengths are in thousandths of a nanometer, and percents
+// in millionths.
+
+spec fn is_between_close_neighbors(points: [Point], terms: Terms, units: Int) -> Bool {
+  any at in 1..points.size {
+    points[at - 1].nm.units <= units < points[at].nm.units
+      and points[at].nm.units - points[at - 1].nm.units <= terms.max_spacing_nm.units
+  }
+}
+
+// Every part of the band lies between two close neighbors of this curve.
+pub spec fn spans(curve: Curve, terms: Terms, band: Band) -> Bool {
+  every units in (band.from_nm * 1000)..(band.to_nm * 1000) {
+    is_between_close_neighbors(curve.points, terms, units)
+  }
+}
+
+spec fn length_in(band: Band, shorter: Point, longer: Point) -> Int {
+  max(0, min(longer.nm.units, band.to_nm * 1000) - max(shorter.nm.units, band.from_nm * 1000))
+}
+
+// Each stretch's two readings, times its length in the band, up to the point at this place.
+spec fn total_up_to(points: [Point], band: Band, at: Int) -> Int {
+  if not (0 < at < points.size) { return 0 }
+  (shorter, longer) = (points[at - 1], points[at])
+  total_up_to(points, band, at - 1)
+    + length_in(band, shorter, longer) * (shorter.percent.units + longer.percent.units)
+}
+
+// The exact average is `total` divided by `weight`, which counts each length for two readings.
+pub spec fn total(curve: Curve, band: Band) -> Int {
+  total_up_to(curve.points, band, curve.points.size - 1)
+}
+
+pub spec fn weight(band: Band) -> Int { 2 * 1000 * (band.to_nm - band.from_nm) }
+
+pub spec fn rounded_average(curve: Curve, terms: Terms, band: Band) -> Int {
+  match terms.limit {
+    :at_most(_) => total(curve, band).ceil_div(weight(band))
+    :at_least(_) => total(curve, band).floor_div(weight(band))
+  }
+}
+
+// The tightest average that the curve clears by the margin.
+pub spec fn average_for(curve: Curve, terms: Terms, band: Band) -> Int {
+  match terms.limit {
+    :at_most(_) => rounded_average(curve, terms, band) + terms.margin.units
+    :at_least(_) => rounded_average(curve, terms, band) - terms.margin.units
+  }
+}
+
+// The curve clears the average by the margin, or else has no average over this band.
+pub spec fn keeps_average(curve: Curve, terms: Terms, band: Band, average: Level) -> Bool {
+  not spans(curve, terms, band)
+    or is_no_worse(terms.limit, average_for(curve, terms, band), than: average.units)
+}
+
+pub spec fn is_spanned(curves: [Frozen<Curve>], terms: Terms, band: Band) -> Bool {
+  any curve in curves { spans(curve.value, terms, band) }
+}
+
+pub spec fn is_supported(
+  curves: [Frozen<Curve>],
+  terms: Terms,
+  band: Band,
+  average: Level,
+) -> Bool {
+  is_spanned(curves, terms, band)
+    and every curve in curves { keeps_average(curve.value, terms, band, average) }
+}
+
+// Returns none unless the curve spans the band.
+fn total_over(curve: Curve, terms: Terms, band: Band) -> Int? {
+  claim (result is not none) == spans(curve, terms, band)
+  claim if result is some(found) { found == total(curve, band) }
+
+  points = curve.points
+  (from, to) = (band.from_nm * 1000, band.to_nm * 1000)
+  if from < curve.shortest().units or curve.longest().units < to { return none }
+  proof a_curve_is_in_order(curve)
+  var at = points.partition_point(point => point.nm.units <= from), reached = from, sum = 0
+  while reached < to {
+    (shorter, longer) = (points[at - 1], points[at])
+    if not terms.are_close(shorter, longer) { return none }
+    end = min(longer.nm.units, to)
+    sum += (end - reached) * (shorter.percent.units + longer.percent.units)
+    reached = end
+    at += 1
+  }
+
+  sum
+}
+
+// A margin and a claim's average have 6 places too, so rounding outward changes no comparison.
+fn rounded_outward(sum: Int, terms: Terms, band: Band) -> Reading {
+  divisor = 2 * 1000 * band.width()
+  Percent.units(
+    if terms.limit is :at_most(_) { sum.ceil_div(divisor) } else { sum.floor_div(divisor) }
+  )
+}
+
+fn clears(terms: Terms, measured: Reading, average: Level) -> Bool {
+  terms.limit.with_level(average).headroom(measured) >= terms.margin
+}
+
+// `run` is the place of the first curve with the worst average, and `percent` is that average.
+pub data Worst { run: Size, percent: Reading, spanning_runs: Size }
+
+// Returns none if no curve spans the band.
+pub fn worst(curves: [Frozen<Curve>], terms: Terms, band: Band) -> Worst? {
+  claim (result is not none) == is_spanned(curves, terms, band)
+  claim if result is some(found) {
+    found.run < curves.size
+      and spans(curves[found.run].value, terms, band)
+      and found.percent.units == rounded_average(curves[found.run].value, terms, band)
+      and every curve in curves {
+        if spans(curve.value, terms, band) {
+          is_no_worse(
+            terms.limit,
+            rounded_average(curve.value, terms, band),
+            than: found.percent.units,
+          )
+        }
+      }
+  }
+
+  var run = 0, worst_sum = 0, spanning_runs = 0
+  for at, curve in curves {
+    sum = total_over(curve.value, terms, band) else continue
+    is_worse = if terms.limit is :at_most(_) { sum > worst_sum } else { sum < worst_sum }
+    if spanning_runs == 0 or is_worse { (run, worst_sum) = (at, sum) }
+    spanning_runs += 1
+  }
+
+  if spanning_runs == 0 { return none }
+  Worst { run, percent: rounded_outward(worst_sum, terms, band), spanning_runs }
+}
+
+// A claim with no average needs nothing here.
+pub fn supports(curves: [Frozen<Curve>], terms: Terms, band: Band, average: Level?) -> Bool {
+  claim result == if average is some(level) { is_supported(curves, terms, band, level) }
+
+  level = average else return true
+  worst(curves, terms, band) is some(found) and clears(terms, found.percent, level)
+}

@@ -1,0 +1,75 @@
+import random
+import ./model { Batch, Rule, Sample }
+import ./samples { band, curve }
+import ./spectrum { Nanometers }
+
+const at_most = Terms { limit: :at_most(1), margin: 0.1, max_spacing_nm: 100 }
+const at_least = Terms { ..at_most, limit: :at_least(0) }
+const run_a = "400:0.8 500:0.2 600:0.2 700:0.4"
+
+fn average_of(points: Str, over: Band = band(400, 700), terms: Terms = at_most) -> Reading? {
+  worst([curve(points)], terms, over)?.percent
+}
+
+test "each stretch counts by its length in the band, and not by how many points it has" {
+  expect average_of(run_a, band(450, 700)) == 0.3
+  expect average_of(run_a, band(410, 411)) == 0.5
+  expect average_of("400:0.8 410:0.8 420:0.8 500:0.2 600:0.2 700:0.2") == 0.32
+}
+
+test "an average is rounded outward, below zero too" {
+  expect average_of(run_a) == 0.333334 and average_of(run_a, terms: at_least) == 0.333333
+  noise = "400:-0.8 500:-0.2 600:-0.2 700:-0.4"
+  expect average_of(noise) == -0.333333 and average_of(noise, terms: at_least) == -0.333334
+}
+
+test "a run spans a band only if its own close neighbors cover all of it" {
+  expect average_of(each("550:0.2", "400.001:0 500:0 600:0 700:0", "400:0 500:0 600:0 699.999:0"))
+    is none
+  expect average_of("400:0 500.001:0 600:0 700:0") is none
+  expect average_of("299.999:0 400.001:0 500:0 600:0 700:0") is none
+  expect average_of("1:9 400:0 500:0 600:0 700:0 9000:9") == 0
+}
+
+test "the largest total doesn't overflow" {
+  terms = Terms { ..at_most, max_spacing_nm: 100_000 }
+  expect average_of("0.001:110 100000:110", band(1, 100_000), terms) == 110
+}
+
+test "the worst run is chosen before rounding, and of equals the first" {
+  nearly = "400:0.800001 500:0.2 600:0.2 700:0.4"
+  curves = ["550:9", run_a, nearly, nearly].map(points => curve(points))
+  expect worst(curves, at_most, band(400, 700))
+    == Worst { run: 2, percent: 0.333334, spanning_runs: 3 }
+}
+
+test "any runs support the model's averages" (seed: u32, is_upper: Bool) {
+  var rng = random.new(seed)
+  batches = List.filled_by(rng.below(4), _ => {
+    var samples = List<Sample>(), half_nm = 796 + rng.below(8)
+    while half_nm <= 840 {
+      samples.push(Sample { half_nm, value: 30 + rng.below(20) })
+      half_nm += 1 + rng.below(7)
+    }
+
+    Batch { id: "", samples }
+  })
+
+  curves = batches.map(batch => {
+    points = batch.samples.map(it => "{it.half_nm / 2}.{it.half_nm % 2 * 5}:0.{it.value}")
+    curve(points.join(" "))
+  })
+
+  rule = Rule { is_upper, limit: 0, margin: 10, spacing_nm: 3 + rng.below(2) }
+  terms = Terms {
+    ..if is_upper { at_most } else { at_least },
+    max_spacing_nm: Nanometers(rule.spacing_nm),
+  }
+
+  from = 400 + rng.below(10)
+  to = from + 1 + rng.below(10)
+  for average in 15..65 {
+    expect supports(curves, terms, band(from, to), Percent.units(average * 10_000))
+      == model.average_holds(batches, rule, average, from, to)
+  }
+}
