@@ -4,6 +4,7 @@ import json { Json }
 import server/http { Created, Later, Request, Response, Staff }
 import server/verbs { Verbs }
 import ./access
+import ./averages
 import ./outline { Step }
 import ./paging { Page, PageSize }
 import ./promises { Event, may_become, needs_manager, Promise, random_promise_id, Status }
@@ -32,6 +33,7 @@ data ClaimResponse is Json {
   coating: Text,
   quantity: Quantity,
   limit: Limit,
+  average: Level?,
   band: Band,
   margin: Level,
   max_spacing_nm: Wavelength,
@@ -47,6 +49,7 @@ fn response_for(id: Str, promise: Promise) -> ClaimResponse {
     coating: promise.series.coating,
     quantity: promise.series.quantity,
     limit: promise.terms.limit,
+    average: promise.average,
     band: promise.band,
     margin: promise.terms.margin,
     max_spacing_nm: promise.terms.max_spacing_nm,
@@ -98,9 +101,10 @@ fn show(caller: Staff<Text>, request: Request, id: Str) -> ClaimResponse {
 data NewClaim is Json {
   quantity: Quantity,
   limit: Limit,
+  average: Level? = none,
   margin: Level,
   max_spacing_nm: Wavelength,
-  band: Band? = none,  // If this is left out, the claim gets the widest band.
+  band: Band? = none,  // If this is left out, the claim gets the widest band of its limit.
 }
 
 fn unsupported() -> error.Error {
@@ -109,6 +113,10 @@ fn unsupported() -> error.Error {
 
 fn draft(caller: Staff<Text>, request: Request, id: Str, new: NewClaim) -> Response {
   access.permit(caller, :draft)
+  if new.average is some(average) and new.limit.headroom(average) < 0 {
+    fail error.with_field(error.bad_request("can't be looser than the limit"), "average")
+  }
+
   series = Series { coating: id, quantity: new.quantity }
   terms = Terms { limit: new.limit, margin: new.margin, max_spacing_nm: new.max_spacing_nm }
   database.write(request, caller, (state, tx) => {
@@ -119,8 +127,9 @@ fn draft(caller: Staff<Text>, request: Request, id: Str, new: NewClaim) -> Respo
       some(chosen) => if evidence.supports(terms, chosen) { chosen } else { fail unsupported() }
     }
 
+    if not averages.supports(evidence.curves, terms, band, new.average) { fail unsupported() }
     claim_id = random_promise_id()
-    promise = Promise.draft(series, terms, band, Stamp.of(tx))
+    promise = Promise.draft(series, terms, band, Stamp.of(tx), new.average)
     state.promises.insert(claim_id, access.for_staff(promise))
     Created(response_for(claim_id, promise)).respond()
   })
@@ -151,7 +160,7 @@ fn publish(caller: Staff<Text>, request: Request, id: Str) -> Response {
     var promise = viewer.promise(state, id)
     check_step(promise, :published)
     evidence = viewer.evidence(state, promise.series)
-    if not evidence.supports(promise.terms, promise.band) { fail unsupported() }
+    if not promise.is_supported_by(evidence) { fail unsupported() }
     promise.curve = outline.draw(evidence.curves, promise.terms, promise.band)
     promise.record(Event { status: :published, made: Stamp.of(tx) })
     put(edit state, id, promise)

@@ -77,7 +77,7 @@ pub inline fn enforce(before: State, after: State, edit tx: Tx) {
     not promise.status.is_live
       or was_covered(viewer, before, id, promise)
       or was_covered(viewer, before, promise.replaces else id, promise)
-      or viewer.evidence(after, promise.series).supports(promise.terms, promise.band)
+      or promise.is_supported_by(viewer.evidence(after, promise.series))
   })
 
   tx.guard_rule("a claim is live only if the accepted runs support it", claims_supported)
@@ -109,6 +109,7 @@ fn was_covered(viewer: Viewer, before: State, id: Str, promise: Promise) -> Bool
     and was.series == promise.series
     and was.terms == promise.terms
     and was.band.contains(promise.band)
+    and (promise.average is none or (promise.average, promise.band) == (was.average, was.band))
 }
 
 fn is_reviewed(viewer: Viewer, state: State, run: Run) -> Bool {

@@ -94,6 +94,8 @@ fn draft_to(to_nm: spectrum.Edge) -> Promise {
   Promise.draft(series, usual_terms, band(400, to_nm), stamp)
 }
 
+fn averaging(average: spectrum.Level) -> Promise { Promise { ..draft_to(410), average } }
+
 fn shop_with(promise: Promise) -> State {
   var state = shop()
   state.promises.insert("c1", for_staff(promise))
@@ -120,6 +122,7 @@ test "a claim starts as a draft, and then only takes recorded steps" {
   expect rule_against(shop_with(draft), :manager, withdrawn) == ""
   expect rule_against(shop(), :manager, withdrawn) == rule
   expect rule_against(shop_with(draft), :manager, draft_to(405)) == rule
+  expect rule_against(shop_with(averaging(0.3)), :manager, each(draft, averaging(0.4))) == rule
   expect rule_against(shop_with(draft), :manager, Promise { ..draft, status: :withdrawn }) == rule
   expect rule_against(shop_with(withdrawn), :manager, moved_to(withdrawn, :draft)) == rule
   expect broken_rule(shop_with(draft), :manager, state => state.promises.remove("c1")) == rule
@@ -130,6 +133,8 @@ test "a claim is live only if the accepted runs support it" {
   strict = Promise { ..draft_to(410), terms: Terms { ..usual_terms, margin: 0.31 } }
   expect rule_against(shop(), :engineer, draft_to(411)) == rule
   expect rule_against(shop(), :engineer, strict) == rule
+  expect rule_against(shop(), :engineer, averaging(0.3)) == ""
+  expect rule_against(shop(), :engineer, averaging(0.299999)) == rule
 }
 
 test "a replacement can't borrow support for more than its original had" {

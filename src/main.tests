@@ -818,3 +818,46 @@ fn Shop.cause_draft(self, origin: Origin, good: Str, bad: Str, hour: Int) -> Rep
   wait(1h * (3 - hour))
   reply
 }
+
+// Averages. Unless a test says otherwise, claims are for reflectance of at most 1%, from 400 to
+// 700 nm, with a margin of 0.1 and a spacing of 100 nm.
+
+const run_a = "400:0.8 500:0.2 600:0.2 700:0.4"  // Its average is a third.
+const visible_terms = `"margin":0.1,"max_spacing_nm":100,"band":{"from_nm":400,"to_nm":700}`
+
+fn Shop.draft_average(self, average: Str, limit: Str = `{"at_most":1}`) -> Reply {
+  quantity = if limit.contains("at_most") { "reflectance" } else { "transmittance" }
+  fields = "\"quantity\":\"{quantity}\",\"limit\":{limit},\"average\":{average},{visible_terms}"
+  @engineer.post("/coatings/{@coating}/claims", "\{{fields}}")
+}
+
+test "a draft may have any average from the tightest that's supported to its limit" with scenarios {
+  with_server(() => {
+    shop = open_shop()
+    _ = created_id(shop.load(run_a))
+    id = created_id(shop.draft_average("0.433334"))
+    expect shop.publish(id).json_at("average") == "0.433334"
+    expect shop.draft_average("1").status() == 201
+    expect shop.draft_average("0.433333").status() == 409
+    expect shop.draft_average("0.433333").text_at("error") == "unsupported"
+    for average in ["1.1", "1.000001", "-0.1", "0.4500001"] {
+      expect is_refused_for("average", shop.draft_average(average))
+    }
+
+    expect is_refused_for("average", shop.draft_average("97.999999", `{"at_least":98}`))
+    plain = shop.draft(spacing_nm: 100)
+    expect plain.status() == 201 and not plain.body.contains("average")
+  })
+}
+
+test "the limit alone chooses the band, and one run has to span it for an average" with scenarios {
+  with_server(() => {
+    shop = open_shop()
+    _ = (shop.load("400:0.2 500:0.2"), shop.load("500:0.2 600:0.2 700:0.2"))
+    (path, terms) = ("/coatings/{shop.coating}/claims", `"margin":0.1,"max_spacing_nm":100}`)
+    widest = `{"quantity":"reflectance","limit":{"at_most":1},"average":1,` + terms
+    expect shop.engineer.post(path, widest).text_at("error") == "unsupported"
+    _ = shop.load(run_a)
+    expect shop.engineer.post(path, widest).json_at("band") == json.encode(band(400, 700))
+  })
+}

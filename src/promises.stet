@@ -1,9 +1,11 @@
 // A catalog's claim and its life. The code calls it a promise, since `claim` is a keyword.
 import codec
 import json { Json }
+import ./averages
+import ./bands { Evidence }
 import ./listings { Listing }
 import ./outline { Step }
-import ./spectrum { Band }
+import ./spectrum { Band, Level }
 import ./state { Series, Stamp }
 import ./support { Objection, Terms }
 
@@ -51,13 +53,21 @@ pub data Promise {
   history: List<Event>,
   replaces: Text? = none,
   curve: List<Step> = [],  // This is drawn when the promise is published.
-}
+  average: Level? = none,  // This faces the same way as the limit.
+} where average is not some(level) or terms.limit.headroom(level) >= 0
 
 // Buyers see this id, so it's random. One that showed the time would show when a run was loaded.
 pub fn random_promise_id() -> Text { codec.hex(Random.bytes(16)) }
 
-pub fn Promise.draft(series: Series, terms: Terms, band: Band, made: Stamp) -> Promise {
-  Promise { series, terms, band, status: :draft, history: [Event { status: :draft, made }] }
+pub fn Promise.draft(
+  series: Series,
+  terms: Terms,
+  band: Band,
+  made: Stamp,
+  average: Level? = none,
+) -> Promise {
+  history: List<Event> = [Event { status: :draft, made }]
+  Promise { series, terms, band, status: :draft, history, average }
 }
 
 pub fn Promise.record(edit self, take event: Event) {
@@ -65,6 +75,10 @@ pub fn Promise.record(edit self, take event: Event) {
 
   @status = event.status
   @history.push(event)
+}
+
+pub fn Promise.is_supported_by(self, evidence: Evidence) -> Bool {
+  evidence.supports(@terms, @band) and averages.supports(evidence.curves, @terms, @band, @average)
 }
 
 pub fn Promise.listing(self) -> Listing? {
