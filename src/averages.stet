@@ -1,7 +1,7 @@
 // A run's average over a band, and when the runs support a claim's.
-import ./outline { is_no_worse }
+import ./outline { is_no_worse, quoted }
 import ./spectrum { a_curve_is_in_order, Band, Curve, Level, Percent, Point, Reading }
-import ./support { Terms }
+import ./support { agrees, Terms }
 
 // The definitions that the proofs use. Wavelengths are in thousandths of a nanometer, and percents
 // in millionths.
@@ -58,6 +58,11 @@ pub spec fn average_for(curve: Curve, terms: Terms, band: Band) -> Int {
 pub spec fn keeps_average(curve: Curve, terms: Terms, band: Band, average: Level) -> Bool {
   not spans(curve, terms, band)
     or is_no_worse(terms.limit, average_for(curve, terms, band), than: average.units)
+}
+
+// The curve calls for just this average, once that's rounded as a step of a simplified curve is.
+pub spec fn sets_average(curve: Curve, terms: Terms, band: Band, average: Level) -> Bool {
+  spans(curve, terms, band) and average.units == quoted(terms, rounded_average(curve, terms, band))
 }
 
 pub spec fn is_spanned(curves: [Frozen<Curve>], terms: Terms, band: Band) -> Bool {
@@ -147,4 +152,38 @@ pub fn supports(curves: [Frozen<Curve>], terms: Terms, band: Band, average: Leve
 
   level = average else return true
   worst(curves, terms, band) is some(found) and clears(terms, found.percent, level)
+}
+
+pub fn any_spans(curves: [Frozen<Curve>], terms: Terms, band: Band) -> Bool {
+  claim result == is_spanned(curves, terms, band)
+
+  curves.any(curve => total_over(curve.value, terms, band) is not none)
+}
+
+// Returns the curve's own average if it fails the claim's.
+pub fn failure(curve: Curve, terms: Terms, band: Band, average: Level?) -> Reading? {
+  claim (result is none) == if average is some(level) { keeps_average(curve, terms, band, level) }
+  claim if result is some(found) { found.units == rounded_average(curve, terms, band) }
+
+  level = try average
+  measured = rounded_outward(try total_over(curve, terms, band), terms, band)
+  if clears(terms, measured, level) { none } else { some(measured) }
+}
+
+// The average for a replacement over this part, whose original had `was`.
+pub fn for_replacement(curves: [Frozen<Curve>], terms: Terms, part: Band, was: Level) -> Level? {
+  claim (result is not none) == is_spanned(curves, terms, part)
+  claim if is_supported(curves, terms, part, was) { result == was }
+  claim if result is some(level) and not is_supported(curves, terms, part, was) {
+    any curve in curves { sets_average(curve.value, terms, part, level) }
+  }
+
+  claim if result is some(level)
+      and every curve in curves { agrees(curve.value, terms, part.from_nm, part.to_nm) } {
+    is_supported(curves, terms, part, level)
+  }
+
+  found = try worst(curves, terms, part)
+  if clears(terms, found.percent, was) { return was }
+  outline.quote(terms, found.percent)
 }

@@ -2,9 +2,9 @@
 // that breaks one saves nothing.
 import server/saved_state { Tx }
 import ./access { Viewer }
+import ./averages
 import ./promises { may_become, needs_manager, Promise }
 import ./state { Run, Stamp, State }
-import ./support { objection }
 import ./visible { is_visible }
 
 // This is inline so that each `proved require` is proved of the routes, and not of any two states.
@@ -101,7 +101,8 @@ pub inline fn enforce(before: State, after: State, edit tx: Tx) {
 }
 
 // Whether the claim with this id was live before the change, and promised at least as much. The
-// runs that didn't change then needn't be read again.
+// runs that didn't change then needn't be read again. A replacement's average is left to the proof
+// in `State.rules`, since checking it here would read them all a second time.
 fn was_covered(viewer: Viewer, before: State, id: Str, promise: Promise) -> Bool {
   stored = before.promises.get(id) else return false
   was = viewer.open(stored)
@@ -109,17 +110,19 @@ fn was_covered(viewer: Viewer, before: State, id: Str, promise: Promise) -> Bool
     and was.series == promise.series
     and was.terms == promise.terms
     and was.band.contains(promise.band)
-    and (promise.average is none or (promise.average, promise.band) == (was.average, was.band))
 }
 
 fn is_reviewed(viewer: Viewer, state: State, run: Run) -> Bool {
   live = viewer.live_promises(state, run.series)
   match run.status() {
-    :accepted =>
-      live.all(((_, promise)) => objection(run.curve.value, promise.terms, promise.band) is none)
+    :accepted => live.all(((_, promise)) => promise.objection_from(run.curve.value) is none)
     :excluded => {
       evidence = viewer.evidence(state, run.series)
-      live.all(((_, promise)) => evidence.measures(promise.terms, promise.band))
+      live.all(((_, promise)) => {
+        evidence.measures(promise.terms, promise.band)
+          and (promise.average is none
+            or averages.any_spans(evidence.curves, promise.terms, promise.band))
+      })
     }
   }
 }

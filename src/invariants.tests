@@ -153,6 +153,19 @@ test "a run leaves no claim live that it undermines" {
   expect broken_rule(before, :engineer, state => state.runs.put("r1", excluded)) == rule
 }
 
+test "a run leaves no claim live whose average it undermines" {
+  rule = "a run leaves no claim live that it undermines"
+  var before = shop_with(averaging(0.3))
+  expect broken_rule(before, :engineer, state => state.runs.put("r2", for_staff(flat_run(0.21))))
+    == rule
+
+  // These two still measure the band, but neither spans it.
+  before.runs.insert("blue", for_staff(Run { ..flat_run(0.2), curve: samples.curve("400:0.2") }))
+  before.runs.insert("red", for_staff(Run { ..flat_run(0.2), curve: samples.curve("410:0.2") }))
+  excluded = with_decisions([Decision { status: :excluded, reason: "dust", made: stamp }])
+  expect broken_rule(before, :engineer, state => state.runs.put("r1", excluded)) == rule
+}
+
 fn add_runs(edit state: State, count: Int) {
   for i in 0..count { state.runs.insert("{i}", for_staff(flat_run(0.2))) }
 }

@@ -861,3 +861,135 @@ test "the limit alone chooses the band, and one run has to span it for an averag
     expect shop.engineer.post(path, widest).json_at("band") == json.encode(band(400, 700))
   })
 }
+
+// A published claim with an average of 0.45, and the one run behind it.
+data Quote { shop: Shop, run: Text, id: Text }
+
+fn quote_run_a() -> Quote {
+  shop = open_shop()
+  run = created_id(shop.load(run_a))
+  id = created_id(shop.draft_average("0.45"))
+  expect shop.publish(id).status() == 200
+  Quote { shop, run, id }
+}
+
+// The average of the draft that replaced this claim, as JSON.
+fn Shop.average_after(self, id: Str) -> Text? {
+  ended = @manager.get("/claims/{id}")
+  next = ended.text_at("history.{ended.int_at("history.size") - 1}.replacement")
+  replacement = @manager.get("/claims/{next}")
+  if replacement.body.contains("average") { some(replacement.json_at("average")) } else { none }
+}
+
+fn contradiction(run: Str, objection: Str) -> Text {
+  `{"contradicted_by":{"run":"` + run + `","objection":` + objection + "}}"
+}
+
+const uneven_run = "400:0.8 410:0.8 420:0.8 500:0.2 600:0.2 700:0.2"  // It averages 0.32.
+const spot_check = "400:0.9 550:0.9 700:0.9"
+
+test "an average stands up to a run that's dense where it's high, and to a spot check"
+    with scenarios {
+  with_server(() => {
+    Quote { shop, id, .. } = quote_run_a()
+    _ = (created_id(shop.load(uneven_run)), created_id(shop.load(spot_check)))
+    expect shop.status_of(id) == "published"
+  })
+}
+
+test "a run whose points pass but whose average fails suspends a claim, each time it's accepted"
+    with scenarios {
+  with_server(() => {
+    Quote { shop, id, .. } = quote_run_a()
+    (draft, loose) = (created_id(shop.draft_average("0.46")), created_id(shop.draft_average("0.5")))
+    run_b = created_id(shop.load("400:0.8 500:0.3 600:0.3 700:0.4"))
+    expect shop.cause_of_narrowing(id, to: band(400, 700))
+      == contradiction(run_b, `{"fails_average":0.400000}`)
+    expect shop.average_after(id) == "0.500000" and count_found("") == 0
+    expect shop.status_of(draft) == "outdated" and shop.status_of(loose) == "draft"
+    expect shop.publish(id).status() == 409
+
+    _ = shop.exclude(run_b)
+    expect shop.publish(id).status() == 200
+    _ = shop.accept(run_b)
+    expect shop.status_of(id) == "suspended"
+  })
+}
+
+test "a failing point is the cause, and the narrower part keeps the average if it can"
+    with scenarios {
+  (at_500, average) = each(("0.2", "0.450000"), ("0.24", "0.500000"))
+  with_server(() => {
+    Quote { shop, id, .. } = quote_run_a()
+    run = created_id(shop.load("400:0.8 500:{at_500} 600:0.2 700:1.2"))
+    expect shop.cause_of_narrowing(id, to: band(400, 600))
+      == contradiction(run, `{"breaks_limit":{"nm":700.000,"percent":1.200000}}`)
+    expect shop.average_after(id) == average
+  })
+}
+
+test "a replacement's average answers to a run that spans only its part" with scenarios {
+  with_server(() => {
+    Quote { shop, id, .. } = quote_run_a()
+    _ = (shop.load("400:0.61 500:0.61 600:0.61"), shop.load("600:0.2 700:1.2"))
+    expect shop.cause_of_narrowing(id, to: band(400, 600)).contains("breaks_limit")
+    expect shop.average_after(id) == "0.750000"
+  })
+}
+
+test "a replacement's average isn't rounded past the limit" with scenarios {
+  with_server(() => {
+    shop = open_shop()
+    _ = shop.load(run_a)
+    id = created_id(shop.draft_average("0.45", `{"at_most":0.92}`))
+    _ = shop.load("400:0.81 500:0.81 600:0.81 700:0.81")
+    expect shop.average_after(id) == "0.920000"
+  })
+}
+
+test "excluding the last run that spans the band ends an average" with scenarios {
+  with_server(() => {
+    Quote { shop, run, id } = quote_run_a()
+    _ = (shop.load("400:0.2 500:0.2"), shop.load("500:0.2 600:0.2 700:0.2"))
+    _ = shop.exclude(run)
+    expect shop.cause_of_narrowing(id, to: band(400, 700))
+      == json.object().put("unmeasured_without", run).finish()
+    expect shop.average_after(id) is none
+    expect shop.publish(id).text_at("error") == "unsupported"
+  })
+}
+
+const clear_run = "400:98.2 500:99.6 600:99.6 700:99.2"
+
+test "an average that's a lower bound outlasts a restart, and is rounded down" with scenarios {
+  with_server(() => {
+    shop = open_shop()
+    _ = shop.load(clear_run, "transmittance")
+    id = created_id(shop.draft_average("99.2", `{"at_least":98}`))
+    expect shop.publish(id).status() == 200
+
+    kill()
+    start([])
+    run = created_id(shop.load("400:98.2 500:99.5 600:99.6 700:99.2", "transmittance"))
+    expect shop.cause_of_narrowing(id, to: band(400, 700))
+      == contradiction(run, `{"fails_average":99.266666}`)
+    expect shop.average_after(id) == "99.150000"
+  })
+}
+
+test "an average that's published as a run fails it doesn't reach buyers" with scenarios {
+  with_server(() => {
+    shop = open_shop()
+    _ = shop.load(run_a)
+    id = created_id(shop.draft_average("0.45"))
+    statuses = simulate(only: [], () => tasks.map_index(3, i => match i {
+      0 => shop.publish(id).status()
+      1 => shop.load("400:0.8 500:0.3 600:0.3 700:0.4").status()
+      else => shop.load("400:0.8 500:0.4 600:0.4 700:0.4").status()
+    }))
+
+    expect statuses[1..] == [201, 201] and count_found("") == 0
+    drafts = shop.manager.get("/claims?status=draft")
+    expect drafts.int_at("items.size") == 1 and drafts.json_at("items.0.average") == "0.600000"
+  })
+}

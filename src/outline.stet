@@ -21,9 +21,11 @@ pub spec fn is_no_worse(limit: Limit, height: Int, than: Int) -> Bool {
   }
 }
 
+pub spec fn height_for(terms: Terms, point: Point) -> Int { quoted(terms, point.percent.units) }
+
 // The reading plus the margin, rounded outward to 0.05 points but not past the limit.
-pub spec fn height_for(terms: Terms, point: Point) -> Int {
-  (reading, margin) = (point.percent.units, terms.margin.units)
+pub spec fn quoted(terms: Terms, reading: Int) -> Int {
+  margin = terms.margin.units
   match terms.limit {
     :at_most(level) => min((reading + margin).ceil_div(50_000) * 50_000, level.units)
     :at_least(level) => max((reading - margin).floor_div(50_000) * 50_000, level.units)
@@ -190,19 +192,20 @@ fn Step.loosened(self, curve: Curve, terms: Terms) -> Step {
   worst = points_around(curve, terms, @band)
       .min_by(point => terms.limit.headroom(point.percent).units)
     else return self
-  grain = resolution.units
-  units = match terms.limit {
-    :at_most(level) => {
-      rounded = (worst.percent + terms.margin).units.ceil_div(grain) * grain
-      max(@percent.units, min(rounded, level.units))
-    }
-    :at_least(level) => {
-      rounded = (worst.percent - terms.margin).units.floor_div(grain) * grain
-      min(@percent.units, max(rounded, level.units))
-    }
-  }
+  needed = quote(terms, worst.percent)
+  percent = if terms.limit is :at_most(_) { max(@percent, needed) } else { min(@percent, needed) }
+  Step { band: @band, percent }
+}
 
-  Step { band: @band, percent: Percent.units(units) }
+// What buyers may be told in place of a measurement.
+pub fn quote(terms: Terms, measured: Reading) -> Percent {
+  claim result.units == quoted(terms, measured.units)
+
+  grain = resolution.units
+  Percent.units(match terms.limit {
+    :at_most(level) => min((measured + terms.margin).units.ceil_div(grain) * grain, level.units)
+    :at_least(level) => max((measured - terms.margin).units.floor_div(grain) * grain, level.units)
+  })
 }
 
 fn has_points(curves: [Frozen<Curve>], terms: Terms, band: Band) -> Bool {

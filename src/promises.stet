@@ -5,9 +5,9 @@ import ./averages
 import ./bands { Evidence }
 import ./listings { Listing }
 import ./outline { Step }
-import ./spectrum { Band, Level }
+import ./spectrum { Band, Curve, Level }
 import ./state { Series, Stamp }
-import ./support { Objection, Terms }
+import ./support { objection, Objection, Terms }
 
 // A live promise is one that the accepted runs have to support.
 pub table Status | is_live: Bool {
@@ -79,6 +79,12 @@ pub fn Promise.record(edit self, take event: Event) {
 
 pub fn Promise.is_supported_by(self, evidence: Evidence) -> Bool {
   evidence.supports(@terms, @band) and averages.supports(evidence.curves, @terms, @band, @average)
+}
+
+// A failing point is named before a failing average.
+pub fn Promise.objection_from(self, curve: Curve) -> Objection? {
+  objection(curve, @terms, @band)
+    else :fails_average(try averages.failure(curve, @terms, @band, @average))
 }
 
 pub fn Promise.listing(self) -> Listing? {

@@ -1,10 +1,11 @@
 // Saves a run, and in the same change deals with every claim that loses its support.
 import server/saved_state { Tx }
 import ./access { Viewer }
+import ./averages { keeps_average }
 import ./bands { Evidence }
 import ./outline { Step }
 import ./promises { Cause, Contradiction, Event, Promise, random_promise_id }
-import ./spectrum { Band, Curve }
+import ./spectrum { Band, Curve, Level }
 import ./state { Run, Runs, Series, Stamp, State }
 import ./stored {
   accepted_curve, are_accepted, curve_follows_runs, curves_follow_runs, is_backed, is_covered,
@@ -22,25 +23,38 @@ pub fn save_run(edit state: State, tx: Tx, viewer: Viewer, run_id: Str, run: Run
   claim curves_follow_runs(old state, state)
   claim if is_valid(old state) { losses_are_dealt_with(old state, state) }
 
-  // The shop's side of it: a run whose points all pass ends no claim.
+  // The shop's side of it: a run whose points all pass ends no claim, unless it fails its average.
   claim if is_valid(old state) and run.status() is :accepted {
     every id: Text {
       if promise_at(old state.promises, id) is some(was)
           and was.status.is_live
+          and (if was.average is some(average) {
+            keeps_average(run.curve.value, was.terms, was.band, average)
+          })
           and every point in run.curve.points { clears(was.terms, point) } {
         promise_at(state.promises, id) is some(now) and now.status is not (:suspended | :outdated)
       }
     }
   }
 
-  // Nor does accepting one fetch the others, so their number can't make it run out of time.
-  claim if run.status() is :accepted { Viewer.evidence never called }
+  // Nor does accepting one fetch the others, unless it narrows a claim that has an average.
+  spec narrows_none = every id: Text {
+    if promise_at(old state.promises, id) is some(was)
+        and was.status.is_live
+        and was.series == run.series
+        and was.average is not none {
+      agrees(run.curve.value, was.terms, was.band.from_nm, was.band.to_nm)
+    }
+  }
+
+  claim if run.status() is :accepted and narrows_none { Viewer.evidence never called }
 
   state.runs.put(run_id, access.for_staff(run))
   spec saved = state
   proof saving_a_run(old state.runs, state.runs, run_id, run)
-  rest = if run.status() is :excluded { some(viewer.evidence(state, run.series)) } else { none }
   live = viewer.live_promises(state, run.series)
+  needs_rest = run.status() is :excluded or live.any(((_, was)) => narrows_average(run, was))
+  rest = if needs_rest { some(viewer.evidence(state, run.series)) } else { none }
   for done, (id, was) in live {
     // The claims that are still to be reviewed are as they were fetched.
     invariant every i in done..live.size { promise_at(state.promises, live[i].0) == live[i].1 }
@@ -66,6 +80,12 @@ pub fn save_run(edit state: State, tx: Tx, viewer: Viewer, run_id: Str, run: Run
 
     review_claim(edit state, tx, id, was, rest, run_id, run)
   }
+}
+
+// The other runs' averages are only known to pass over a claim's whole band.
+fn narrows_average(run: Run, promise: Promise) -> Bool {
+  promise.average is not none
+    and objection(run.curve.value, promise.terms, promise.band) is not none
 }
 
 // Moves a live claim's curve for the run that was just saved, or else ends the claim and drafts its
@@ -112,16 +132,17 @@ fn review_claim(
 
   var promise = copy was
   left = what_is_left(was, rest, run, proof_only(run_id), proof_only(state.runs))
-  if left == was.band {
+  if left == was.band and average_stands(was, rest, run) {
     promise.curve = followed_curve(was, rest, run, proof_only(run_id), proof_only(state.runs))
     prove curve_follows_runs(was, promise, state.runs)
     prove if is_sound_but_for(run_id, was, state.runs) { is_sound(promise, state.runs) }
   } else {
+    average = average_left(was, left, rest, run)
     promise.record(Event {
       status: if was.status is :published { :suspended } else { :outdated },
       made: Stamp.of(tx),
       cause: cause_of_loss(was, run_id, run),
-      replacement: draft_replacement(edit state, tx, id, was, left),
+      replacement: draft_replacement(edit state, tx, id, was, left, average),
     })
   }
 
@@ -144,15 +165,31 @@ fn what_is_left(
       and (result == was.band) == supports(runs, was.series, was.terms, was.band)
   }
 
+  if run.status() is :excluded and rest is some(evidence) {
+    proof support_carries_over(evidence.curves, runs, was.series)
+    return evidence.widest_measured(was.terms, was.band)
+  }
+
+  prove accepted_curve(runs, was.series, run_id) == run.curve
+  bands.widest_agreed(run.curve.value, was.terms, was.band)
+}
+
+// Likewise, only a new run can fail an average, and an exclusion can only leave no run spanning.
+fn average_stands(was: Promise, rest: Evidence?, run: Run) -> Bool {
+  if run.status() is :excluded and rest is some(evidence) {
+    return was.average is none or averages.any_spans(evidence.curves, was.terms, was.band)
+  }
+
+  averages.failure(run.curve.value, was.terms, was.band, was.average) is none
+}
+
+// The replacement's average. Without `rest`, the band is whole, and the new run is the only one
+// that fails the old average, so it's the worst.
+fn average_left(was: Promise, left: Band?, rest: Evidence?, run: Run) -> Level? {
+  (part, average) = (try left, try was.average)
   match rest {
-    none => {
-      prove accepted_curve(runs, was.series, run_id) == run.curve
-      bands.widest_agreed(run.curve.value, was.terms, was.band)
-    }
-    some(evidence) => {
-      proof support_carries_over(evidence.curves, runs, was.series)
-      evidence.widest_measured(was.terms, was.band)
-    }
+    some(evidence) => averages.for_replacement(evidence.curves, was.terms, part, average)
+    none => averages.for_replacement([run.curve], was.terms, part, average)
   }
 }
 
@@ -172,18 +209,24 @@ fn followed_curve(
     is_sound(now, runs)
   }
 
-  match rest {
-    none => {
-      prove accepted_curve(runs, was.series, run_id) == run.curve
-      outline.loosen(was.curve, run.curve.value, was.terms)
-    }
-    some(evidence) => outline.loosen_unmeasured(was.curve, evidence.curves, was.terms)
+  if run.status() is :excluded and rest is some(evidence) {
+    return outline.loosen_unmeasured(was.curve, evidence.curves, was.terms)
   }
+
+  prove accepted_curve(runs, was.series, run_id) == run.curve
+  outline.loosen(was.curve, run.curve.value, was.terms)
 }
 
 // Returns the new draft's id, or none if nothing is left of the band.
-fn draft_replacement(edit state: State, tx: Tx, id: Str, was: Promise, left: Band?) -> Text? {
-  draft = Promise.draft(was.series, was.terms, try left, Stamp.of(tx))
+fn draft_replacement(
+  edit state: State,
+  tx: Tx,
+  id: Str,
+  was: Promise,
+  left: Band?,
+  average: Level?,
+) -> Text? {
+  draft = Promise.draft(was.series, was.terms, try left, Stamp.of(tx), average)
   new_id = random_promise_id()
   state.promises.insert(new_id, access.for_staff(Promise { ..draft, replaces: id }))
   new_id
@@ -191,7 +234,7 @@ fn draft_replacement(edit state: State, tx: Tx, id: Str, was: Promise, left: Ban
 
 fn cause_of_loss(promise: Promise, run_id: Str, run: Run) -> Cause {
   if run.status() is :excluded { return :unmeasured_without(run_id) }
-  found = objection(run.curve.value, promise.terms, promise.band)
+  found = promise.objection_from(run.curve.value)
     else panic("a claim that was supported can only lose that to the new run")
   :contradicted_by(Contradiction { run: run_id, objection: found })
 }

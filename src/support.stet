@@ -1,5 +1,6 @@
 // What it means for measured curves to support a limit over a band.
 import json { Json }
+import ./averages { rounded_average, spans }
 import ./spectrum { Curve, Edge, Band, Level, Percent, Point, Reading, Wavelength }
 
 // In JSON, this is {"at_most": 0.5} or {"at_least": 99}.
@@ -177,7 +178,7 @@ pub fn Terms.are_close(self, previous: Point, point: Point) -> Bool {
 pub data Gap is Json { from_nm: Wavelength, to_nm: Wavelength }
 
 // What a curve has against a band. Only causes that an earlier version saved have a `gap`.
-pub type Objection = breaks_limit(Point) | inside_margin(Point) | gap(Gap)
+pub type Objection = breaks_limit(Point) | inside_margin(Point) | gap(Gap) | fails_average(Reading)
 pub Objection is Json
 
 spec fn is_worst(point: Point, curve: Curve, terms: Terms, band: Band) -> Bool {
@@ -202,6 +203,9 @@ pub spec fn Objection.is_true_of(self, curve: Curve, terms: Terms, band: Band) -
       and terms.limit.allows(point.percent)
       and not clears(terms, point)
     :gap(_) => false
+    :fails_average(percent) => agrees(curve, terms, band.from_nm, band.to_nm)
+      and spans(curve, terms, band)
+      and percent.units == rounded_average(curve, terms, band)
   }
 }
 
