@@ -30,6 +30,7 @@ pub data Entry is Json {
   coating: Product,
   quantity: Quantity,
   limit: Limit,
+  average: Level?,
   band: Band,
   curve: List<Step>,
 }
@@ -41,6 +42,7 @@ fn entry_for(state: State, id: Str, listing: Listing) -> Entry {
     coating: Product { id: listing.coating, name: coating.name, description: coating.description },
     quantity: listing.quantity,
     limit: listing.limit,
+    average: listing.average,
     band: listing.band,
     curve: listing.curve,
   }
@@ -52,6 +54,8 @@ data Search is http.Query {
   to_nm: Wavelength? = none,
   at_most: Level? = none,
   at_least: Level? = none,
+  average_at_most: Level? = none,
+  average_at_least: Level? = none,
   from: Text = "",
   limit: PageSize = 50,
 }
@@ -60,22 +64,26 @@ fn Search.need(self) -> Need {
   claim fails
     == ((@at_most is not none and @at_least is not none)
       or ((@at_most is not none or @at_least is not none) and @quantity is none)
+      or (@average_at_most is not none and @average_at_least is not none)
+      or ((@average_at_most is not none or @average_at_least is not none) and @quantity is none)
       or (@from_nm is some(shortest) and @to_nm is some(longest) and shortest > longest))
   claim if succeeds {
     (result.quantity, result.from_nm, result.to_nm) == (@quantity, @from_nm, @to_nm)
       and (result.limit is none) == (@at_most is none and @at_least is none)
       and (if @at_most is some(level) { result.limit == Limit.at_most(level) })
       and (if @at_least is some(level) { result.limit == Limit.at_least(level) })
+      and (result.average is none) == (@average_at_most is none and @average_at_least is none)
+      and (if @average_at_most is some(level) { result.average == Limit.at_most(level) })
+      and (if @average_at_least is some(level) { result.average == Limit.at_least(level) })
   }
 
-  limit: Limit? = match (@at_most, @at_least) {
-    (none, none) => none
-    (some(level), none) => :at_most(level)
-    (none, some(level)) => :at_least(level)
-    (some(_), some(_)) => fail error.bad_request("Give at_most or at_least, but not both.")
-  }
-
-  if limit is not none and @quantity is none {
+  limit = one_side(@at_most, @at_least, "Give at_most or at_least, but not both.")
+  average = one_side(
+    @average_at_most,
+    @average_at_least,
+    "Give average_at_most or average_at_least, but not both.",
+  )
+  if (limit is not none or average is not none) and @quantity is none {
     fail error.bad_request("Say which quantity the limit is on.")
   }
 
@@ -83,7 +91,16 @@ fn Search.need(self) -> Need {
     fail error.bad_request("from_nm can't be above to_nm.")
   }
 
-  Need { quantity: @quantity, from_nm: @from_nm, to_nm: @to_nm, limit }
+  Need { quantity: @quantity, from_nm: @from_nm, to_nm: @to_nm, limit, average }
+}
+
+fn one_side(at_most: Level?, at_least: Level?, refusal: error.Sentence) -> Limit? {
+  match (at_most, at_least) {
+    (none, none) => none
+    (some(level), none) => :at_most(level)
+    (none, some(level)) => :at_least(level)
+    (some(_), some(_)) => fail error.bad_request(refusal)
+  }
 }
 
 // The handlers only pass on their inputs, so that the claims below cover all that buyers are sent.
@@ -154,6 +171,7 @@ spec fn Entry.answers(self, need: Need, state: State) -> Bool {
     and @coating.id == listing.coating
     and @quantity == listing.quantity
     and @limit == listing.limit
+    and @average == listing.average
     and @band == listing.band
     and @curve == listing.curve
     and state.coatings.row(listing.coating) is some(coating)

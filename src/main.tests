@@ -484,7 +484,7 @@ const ignores_its_query: List<Text> = ["/catalog/:id", "/claims/:id", "/runs/:id
 
 // Each of the other routes that read has to be listed, with all of its parameters.
 table full_query(path: Str) -> Str {
-  "/catalog"                          => "quantity=reflectance&from_nm=400&to_nm=&at_most=1&at_least=&from=&limit=9"
+  "/catalog"                          => "quantity=reflectance&from_nm=400&to_nm=&at_most=1&at_least=&average_at_most=1&average_at_least=&from=&limit=9"
   "/claims"                           => "coating=&status=draft&from=&limit=9"
   "/coatings" or "/coatings/:id/runs" => "from=&limit=9"
   "/coatings/:id/bands"               => "quantity=reflectance&at_most=1&at_least=0&margin=0&max_spacing_nm=1"
@@ -991,5 +991,42 @@ test "an average that's published as a run fails it doesn't reach buyers" with s
     expect statuses[1..] == [201, 201] and count_found("") == 0
     drafts = shop.manager.get("/claims?status=draft")
     expect drafts.int_at("items.size") == 1 and drafts.json_at("items.0.average") == "0.600000"
+  })
+}
+
+test "a buyer finds an average for its whole band, and only the limit for a part" with scenarios {
+  with_server(() => {
+    id = quote_run_a().id
+    query = "quantity=reflectance&average_at_most=0.45"
+    for more in ["", "&from_nm=400&to_nm=700", "&at_most=1"] {
+      expect anonymous().get("/catalog?{query}{more}").json_at("items.0.average") == "0.450000"
+    }
+
+    for more in ["&from_nm=400&to_nm=500", "&from_nm=550", "&at_most=0.9"] {
+      expect count_found(query + more) == 0
+    }
+
+    expect count_found("quantity=reflectance&average_at_most=1&from_nm=400&to_nm=500") == 1
+    expect count_found("quantity=reflectance&average_at_most=0.44") == 0
+    expect count_found("quantity=reflectance&average_at_least=0.1") == 0
+    expect anonymous().get("/catalog/{id}").json_at("average") == "0.450000"
+    for bad in ["{query}&average_at_least=0", "average_at_most=1", "average_at_least=1"] {
+      expect anonymous().get("/catalog?{bad}").status() == 400
+    }
+  })
+}
+
+test "a buyer can't tell apart runs that give the same replacement average" with scenarios {
+  two_worlds.run(with_server, worlds => {
+    Quote { shop, id, .. } = quote_run_a()
+    _ = worlds.secretly_either(
+      owner: shop.engineer,
+      outsiders: [anonymous()],
+      () => shop.load("400:0.8 500:0.3 600:0.3 700:0.4"),
+      () => shop.load("400:0.79 500:0.26 600:0.27 700:0.37"),
+    )
+    replacement = shop.manager.get("/claims/{id}").text_at("history.2.replacement")
+    expect shop.publish(replacement).status() == 200
+    worlds.also_get(searches + ["/catalog?quantity=reflectance&average_at_most=0.49"])
   })
 }

@@ -23,7 +23,7 @@ fn outcome_of(state: State, get: Get) -> Outcome {
 }
 
 // Replacing every run, with its batch, its points and its reasons, changes no reply or refusal. So
-// runs only reach a buyer by way of a published claim's band and curve.
+// runs only reach a buyer by way of a published claim's band, average and curve.
 pub fn runs_change_no_reply(edit state: State, get: Get, take others: Runs) -> ProofOnly<Bool>
     fails nothing {
   claim result
@@ -50,6 +50,7 @@ pub fn hidden_claims_change_no_entry(
     some(shown) => now.status is :published
       and (now.series.coating, now.series.quantity) == (shown.coating, shown.quantity)
       and (now.terms.limit, now.band, now.curve) == (shown.limit, shown.band, shown.curve)
+      and now.average == shown.average
   }
 
   if not looks_the_same { return proof_only(true) }

@@ -98,10 +98,11 @@ pub fn Promise.listing(self) -> Listing? {
       limit: @terms.limit,
       band: @band,
       curve: @curve,
+      average: @average,
     }
   }
 
   if @status is not :published { return none }
   Series { coating, quantity } = @series
-  Listing { coating, quantity, limit: @terms.limit, band: @band, curve: @curve }
+  Listing { coating, quantity, limit: @terms.limit, band: @band, curve: @curve, average: @average }
 }
