@@ -97,6 +97,13 @@ pub fn Viewer.evidence(self, state: State, series: Series) -> Evidence {
   Evidence { curves }
 }
 
+// The id and the run whose curve is at this place in the series' evidence, which is in loading
+// order.
+pub fn Viewer.accepted_run(self, state: State, series: Series, at: Size) -> (Text, Run) {
+  id = state.runs.all_with_key(it => it.accepted, series.key()).keys()[at]
+  (id, @run(state, id))
+}
+
 pub fn Viewer.live_promises(self, state: State, series: Series) -> List<(Text, Promise)> {
   claim every (id, promise) in result {
     promise_at(state.promises, id) == promise

@@ -488,6 +488,7 @@ table full_query(path: Str) -> Str {
   "/claims"                           => "coating=&status=draft&from=&limit=9"
   "/coatings" or "/coatings/:id/runs" => "from=&limit=9"
   "/coatings/:id/bands"               => "quantity=reflectance&at_most=1&at_least=0&margin=0&max_spacing_nm=1"
+  "/coatings/:id/figures"             => "quantity=reflectance&side=at_most&from_nm=400&to_nm=450&margin=0&max_spacing_nm=10"
   else                                => ""
 }
 
@@ -499,6 +500,7 @@ test "each list and search refuses any parameter that it doesn't know, and names
   set_time_limit(120s)
   with_server(() => {
     shop = open_shop()
+    _ = shop.load(good_run)
     for (method, route) in scenarios.served_routes() {
       if method != "GET" or ignores_its_query.has(route) { continue }
       (path, query) = (route.replace(":id", shop.coating), full_query(route))
@@ -612,8 +614,11 @@ fn set_up_shop(name: Str) -> Customer {
   half = `{"quantity":"transmittance","limit":{"at_most":50},"margin":0,"max_spacing_nm":10}`
   _ = created_id(shop.engineer.post("/coatings/{shop.coating}/claims", half))
 
+  averaged =
+    `{"quantity":"reflectance","limit":{"at_most":1},"average":0.2,"margin":0,"max_spacing_nm":10}`
   _ = shop.load(good_run)
-  _ = shop.bands()
+  _ = (shop.bands(), shop.figures("from_nm=400&to_nm=450"))
+  _ = shop.publish(created_id(shop.engineer.post("/coatings/{shop.coating}/claims", averaged)))
   _ = shop.advertise()
   _ = shop.advertise(band(430, 450))
   _ = shop.draft()
@@ -831,6 +836,14 @@ fn Shop.draft_average(self, average: Str, limit: Str = `{"at_most":1}`) -> Reply
   @engineer.post("/coatings/{@coating}/claims", "\{{fields}}")
 }
 
+fn Shop.figures(
+  self,
+  ends: Str = "from_nm=400&to_nm=700",
+  series: Str = "quantity=reflectance&side=at_most",
+) -> Reply {
+  @engineer.get("/coatings/{@coating}/figures?{series}&{ends}&margin=0.1&max_spacing_nm=100")
+}
+
 test "a draft may have any average from the tightest that's supported to its limit" with scenarios {
   with_server(() => {
     shop = open_shop()
@@ -891,9 +904,17 @@ const spot_check = "400:0.9 550:0.9 700:0.9"
 test "an average stands up to a run that's dense where it's high, and to a spot check"
     with scenarios {
   with_server(() => {
-    Quote { shop, id, .. } = quote_run_a()
-    _ = (created_id(shop.load(uneven_run)), created_id(shop.load(spot_check)))
+    Quote { shop, run, id } = quote_run_a()
+    (_, spot) = (created_id(shop.load(uneven_run)), created_id(shop.load(spot_check)))
     expect shop.status_of(id) == "published"
+
+    found = shop.figures()
+    expect found.json_at("limit") == `{"at_most":1.000000}`
+      and found.json_at("average") == "0.433334"
+    expect (found.text_at("limit_set_by.run"), found.json_at("limit_set_by.nm"))
+      == (spot, "400.000")
+    expect found.text_at("average_set_by.run") == run
+    expect (found.int_at("accepted_runs"), found.int_at("spanning_runs")) == (3, 2)
   })
 }
 
@@ -956,6 +977,10 @@ test "excluding the last run that spans the band ends an average" with scenarios
       == json.object().put("unmeasured_without", run).finish()
     expect shop.average_after(id) is none
     expect shop.publish(id).text_at("error") == "unsupported"
+
+    found = shop.figures()
+    expect found.json_at("limit") == `{"at_most":0.300000}` and not found.body.contains("average")
+    expect (found.int_at("accepted_runs"), found.int_at("spanning_runs")) == (2, 0)
   })
 }
 
@@ -965,6 +990,10 @@ test "an average that's a lower bound outlasts a restart, and is rounded down" w
   with_server(() => {
     shop = open_shop()
     _ = shop.load(clear_run, "transmittance")
+    found = shop.figures(series: "quantity=transmittance&side=at_least")
+    expect found.json_at("limit") == `{"at_least":98.100000}`
+    expect found.json_at("average") == "99.200000"
+
     id = created_id(shop.draft_average("99.2", `{"at_least":98}`))
     expect shop.publish(id).status() == 200
 
@@ -1028,5 +1057,52 @@ test "a buyer can't tell apart runs that give the same replacement average" with
     replacement = shop.manager.get("/claims/{id}").text_at("history.2.replacement")
     expect shop.publish(replacement).status() == 200
     worlds.also_get(searches + ["/catalog?quantity=reflectance&average_at_most=0.49"])
+  })
+}
+
+test "staff get the tightest figures for a band, and what sets them" with scenarios {
+  with_server(() => {
+    shop = open_shop()
+    _ = shop.exclude(created_id(shop.load("400:9 500:9", batch: "dusty")))
+    run = created_id(shop.load(run_a, batch: "A"))
+    source = `{"run":"` + run + `","batch":"A"`
+    for (from_nm, average) in [(400, "0.433334"), (450, "0.400000")] {
+      expect shop.figures("from_nm={from_nm}&to_nm=700").body
+        == `{"limit":{"at_most":0.900000},"limit_set_by":`
+          + source
+          + `,"nm":400.000,"percent":0.800000},"average":`
+          + average
+          + `,"average_set_by":`
+          + source
+          + `},"accepted_runs":1,"spanning_runs":1}`
+    }
+
+    _ = shop.load(run_a, batch: "the same again")
+    expect shop.figures().text_at("limit_set_by.run") == run
+    expect shop.figures().text_at("average_set_by.run") == run
+    expect shop.manager.get("/claims").int_at("items.size") == 0
+  })
+}
+
+test "figures need a signed-in caller, every parameter, and a band that's supported"
+    with scenarios {
+  with_server(() => {
+    shop = open_shop()
+    _ = shop.load(run_a)
+    unmeasured = shop.figures("from_nm=350&to_nm=700")
+    expect (unmeasured.status(), unmeasured.text_at("error")) == (409, "unsupported")
+    expect Shop { ..shop, engineer: anonymous() }.figures().status() == 401
+    expect Shop { ..shop, coating: "none" }.figures().status() == 404
+    expect is_refused_for("sied", shop.figures("from_nm=400&to_nm=700&sied=at_most"))
+    for ends in ["from_nm=400&to_nm=400", "from_nm=400.5&to_nm=700", "from_nm=400&to_nm=100001"] {
+      expect shop.figures(ends).status() == 400
+    }
+
+    params = full_query("/coatings/:id/figures").split('&').list()
+    for missing in params {
+      query = params.filter(param => param != missing).join("&")
+      reply = shop.admin.get("/coatings/{shop.coating}/figures?{query}")
+      expect is_refused_for(missing.cut('=').0, reply)
+    }
   })
 }

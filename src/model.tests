@@ -84,6 +84,64 @@ pub fn average_holds(batches: [Batch], rule: Rule, average: Int, from_nm: Int, t
   not sums.is_empty() and sums.all(sum => scaled.passes(sum))
 }
 
+// The batch with the worst average, and the tightest average that it clears, in millionths.
+pub fn tightest_average(batches: [Batch], rule: Rule, from_nm: Int, to_nm: Int) -> (Text, Int)? {
+  sums = batches.filter_map(batch => (batch.id, try batch.sum_over(rule, from_nm, to_nm)))
+  (id, sum) = try sums.min_by(it => if rule.is_upper { -it.1 } else { it.1 })
+  (total, count, margin) = (sum * 10_000, 4 * (to_nm - from_nm), rule.margin * 10_000)
+  (id, if rule.is_upper { total.ceil_div(count) + margin } else { total.floor_div(count) - margin })
+}
+
+// The rule with the tightest limit that holds. It tries the one that each sample just passes.
+pub fn tightest(batches: [Batch], rule: Rule, from_nm: Int, to_nm: Int) -> Rule? {
+  margin = if rule.is_upper { rule.margin } else { -rule.margin }
+  batches
+    .flat_map(batch => batch.samples.map(sample => Rule { ..rule, limit: sample.value + margin }))
+    .filter(each => holds(batches, each, from_nm, to_nm))
+    .min_by(each => if rule.is_upper { each.limit } else { -each.limit })
+}
+
+// The batch and the half nanometer of the first sample that the tightest rule rests on, of those
+// that only just pass it.
+pub fn setter(batches: [Batch], rule: Rule, from_nm: Int, to_nm: Int) -> (Text, Int)? {
+  worst = if rule.is_upper { rule.limit - rule.margin } else { rule.limit + rule.margin }
+  var passing = List<Sample>(), settled = List<Sample>(), tied = List<(Text, Sample, Bool)>()
+  for batch in batches.filter(batch => batch.is_accepted) {
+    for i, sample in batch.samples {
+      if not rule.passes(sample.value) { continue }
+
+      // Only this sample has the value 1, so that it can be told from its neighbors.
+      marked = List.filled_by(batch.samples.size, j => {
+        Sample { ..batch.samples[j], value: if j == i { 1 } else { 0 } }
+      })
+
+      counts = values_around([Batch { ..batch, samples: marked }], rule, from_nm, to_nm).has(1)
+      passing.push(sample)
+      if counts or sample.value != worst { settled.push(sample) }
+      if sample.value == worst { tied.push((batch.id, sample, counts)) }
+    }
+  }
+
+  (id, found, _) = try tied.first_where(((_, sample, counts)) => {
+    counts or [2 * from_nm, 2 * to_nm - 1].any(end => {
+      not settled.any(one => settled.any(other => rule.brackets(one, other, end)))
+        and passing.any(other => rule.brackets(sample, other, end))
+        and not settled.any(other => is_nearer(other, sample, end))
+    })
+  })
+
+  (id, found.half_nm)
+}
+
+fn Rule.brackets(self, one: Sample, other: Sample, half_nm: Int) -> Bool {
+  (one.half_nm <= half_nm) != (other.half_nm <= half_nm)
+    and (one.half_nm - other.half_nm).abs() <= 2 * @spacing_nm
+}
+
+fn is_nearer(sample: Sample, than: Sample, half_nm: Int) -> Bool {
+  than.half_nm <= sample.half_nm <= half_nm or half_nm < sample.half_nm <= than.half_nm
+}
+
 // One flat step of a simplified curve.
 pub data Stair { from_nm: Int, to_nm: Int, height: Int }
 

@@ -214,7 +214,7 @@ fn has_points(curves: [Frozen<Curve>], terms: Terms, band: Band) -> Bool {
 
 // The points in the band. If an edge falls between two close points, this has the outer one too, so
 // that a step that's narrower than the run's spacing still answers to the run.
-fn points_around(curve: Curve, terms: Terms, band: Band) -> [Point] {
+pub fn points_around(curve: Curve, terms: Terms, band: Band) -> [Point] {
   claim every at, point in curve.points {
     if bears_on(curve.points, at, terms, band) { result.has(point) }
   }

@@ -1,0 +1,152 @@
+// Finds the tightest limit and average that the runs support over a named band.
+import ./averages
+import ./bands { Evidence }
+import ./outline { is_no_worse, points_around }
+import ./spectrum { Band, Curve, Level, Percent, Point, Reading, Wavelength }
+import ./support { is_supported, Limit, Terms }
+
+pub type Side = at_most | at_least
+
+// A claim's terms and band, without its level.
+pub data Question { side: Side, margin: Level, max_spacing_nm: Wavelength, band: Band }
+
+// Each `run` is a place in the evidence.
+pub data Measured { run: Size, point: Point }
+pub data Average { level: Level, run: Size, spanning_runs: Size }
+pub data Figures { limit: Limit, limit_set_by: Measured, average: Average? }
+
+// A shortfall is how far a percent is from the good end of the scale, in millionths, so that less
+// is better on either side. Noise can take a reading's below 0.
+const full_scale = 100_000_000
+const least_shortfall = -10_000_000
+
+fn Question.shortfall(self, percent: Reading) -> Int {
+  if @side is :at_most { percent.units } else { full_scale - percent.units }
+}
+
+// The tightest level that a reading with this shortfall clears by this margin.
+fn Question.level_for(self, shortfall: Int, margin: Level) -> Level {
+  units = max(shortfall + margin.units, 0)
+  Percent.units(if @side is :at_most { units } else { full_scale - units })
+}
+
+fn Question.terms(self, level: Level) -> Terms {
+  limit: Limit = if @side is :at_most { :at_most(level) } else { :at_least(level) }
+  Terms { limit, margin: @margin, max_spacing_nm: @max_spacing_nm }
+}
+
+// Terms that just the readings with at most this shortfall pass.
+fn Question.passing(self, shortfall: Int) -> Terms {
+  Terms { ..@terms(@level_for(shortfall, margin: 0)), margin: Percent.units(max(-shortfall, 0)) }
+}
+
+// Returns none if no limit is supported.
+pub fn find(evidence: Evidence, question: Question) -> Figures? {
+  spec curves = evidence.curves
+  spec band = question.band
+  claim every level: Level {
+    is_supported(curves, question.terms(level), band.from_nm, band.to_nm)
+      == (result is some(found)
+        and is_no_worse(found.limit, found.limit.level().units, than: level.units))
+  }
+
+  claim if result is some(found) { found.limit == question.terms(found.limit.level()).limit }
+  claim if result is some(found) {
+    every level: Level {
+      averages.is_supported(curves, question.terms(found.limit.level()), band, level)
+        == (found.average is some(average)
+          and is_no_worse(found.limit, average.level.units, than: level.units))
+    }
+  }
+
+  shortfall = try question.least_allowance(evidence)
+  terms = question.terms(question.level_for(shortfall, question.margin))
+  average = averages.worst(evidence.curves, terms, question.band).map(worst => Average {
+    level: question.level_for(question.shortfall(worst.percent), question.margin),
+    run: worst.run,
+    spanning_runs: worst.spanning_runs,
+  })
+
+  Figures { limit: terms.limit, limit_set_by: question.setter(evidence.curves, shortfall), average }
+}
+
+// The least shortfall that has to pass for the band to be supported. That's usually the worst point
+// that it answers to. It's more if an end is only measured with a worse point from outside.
+fn Question.least_allowance(self, evidence: Evidence) -> Int? {
+  var low = @worst_around(evidence.curves), high = full_scale - @margin.units
+  if low > high { return none }
+  if evidence.supports(@passing(low), @band) { return low }
+  if not evidence.supports(@passing(high), @band) { return none }
+  while high - low > 1 {
+    middle = low + (high - low) / 2
+    if evidence.supports(@passing(middle), @band) { high = middle } else { low = middle }
+  }
+
+  high
+}
+
+fn Question.worst_around(self, curves: [Frozen<Curve>]) -> Int {
+  var worst = least_shortfall
+  for curve in curves {
+    for point in points_around(curve.value, @terms(0), @band) {
+      worst = max(worst, @shortfall(point.percent))
+    }
+  }
+
+  worst
+}
+
+// The first point with this shortfall that the limit rests on.
+fn Question.setter(self, curves: [Frozen<Curve>], shortfall: Int) -> Measured {
+  ends = [@band.from_nm * 1000, @band.to_nm * 1000 - 1]
+  bridges = ends.filter_map(end => @bridge(curves, shortfall, end))
+  for run, curve in curves {
+    around = points_around(curve.value, @terms(0), @band)
+    for point in curve.points {
+      if @shortfall(point.percent) != shortfall { continue }
+      if is_among(around, point) or bridges.any(it => it.from <= point.nm.units <= it.to) {
+        return Measured { run, point }
+      }
+    }
+  }
+
+  panic("a limit that can't be tighter rests on a point")
+}
+
+// `around` is an unbroken part of the point's curve.
+fn is_among(around: [Point], point: Point) -> Bool {
+  not around.is_empty() and around[0].nm <= point.nm <= around[around.size - 1].nm
+}
+
+// Thousandths of a nanometer.
+data Stretch { from: Int, to: Int }
+
+// Returns where a point with this shortfall helps to measure the thousandth of a nanometer that
+// starts at `end`. It's none if better points, and those that the band answers to, are enough.
+fn Question.bridge(self, curves: [Frozen<Curve>], shortfall: Int, end: Int) -> Stretch? {
+  spacing = @max_spacing_nm.units
+  var passing = Stretch { from: end - spacing, to: end + 1 + spacing }
+  var without = copy passing
+  for curve in curves {
+    around = points_around(curve.value, @terms(0), @band)
+    for point in curve.points {
+      if @shortfall(point.percent) > shortfall { continue }
+      passing.close_in(end, point)
+      if @shortfall(point.percent) < shortfall or is_among(around, point) {
+        without.close_in(end, point)
+      }
+    }
+  }
+
+  if without.to - without.from <= spacing { return none }
+  Stretch {
+    from: max(without.from + 1, passing.to - spacing),
+    to: min(without.to - 1, passing.from + spacing),
+  }
+}
+
+// Keeps the nearest wavelength on each side of `end`.
+fn Stretch.close_in(edit self, end: Int, point: Point) {
+  units = point.nm.units
+  if units <= end { @from = max(@from, units) } else { @to = min(@to, units) }
+}
