@@ -60,9 +60,12 @@ test "any runs support the model's averages" (seed: u32, is_upper: Bool) {
     curve(points.join(" "))
   })
 
-  rule = Rule { is_upper, limit: 0, margin: 10, spacing_nm: 3 + rng.below(2) }
+  // Every reading passes these limits, which aren't a multiple of a replacement's rounding.
+  limit = if is_upper { 59 } else { 19 }
+  rule = Rule { is_upper, limit, margin: 10, spacing_nm: 3 + rng.below(2) }
   terms = Terms {
-    ..if is_upper { at_most } else { at_least },
+    limit: if is_upper { :at_most(0.59) } else { :at_least(0.19) },
+    margin: 0.1,
     max_spacing_nm: Nanometers(rule.spacing_nm),
   }
 
@@ -71,5 +74,7 @@ test "any runs support the model's averages" (seed: u32, is_upper: Bool) {
   for average in 15..65 {
     expect supports(curves, terms, band(from, to), Percent.units(average * 10_000))
       == model.average_holds(batches, rule, average, from, to)
+    expect for_replacement(curves, terms, band(from, to), Percent.units(average * 10_000))?.units
+      == model.next_average(batches, rule, average, from, to).map(next => next * 10_000)
   }
 }

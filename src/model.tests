@@ -84,6 +84,23 @@ pub fn average_holds(batches: [Batch], rule: Rule, average: Int, from_nm: Int, t
   not sums.is_empty() and sums.all(sum => scaled.passes(sum))
 }
 
+// A replacement keeps its average if that holds. Otherwise this moves out from the good end of the
+// scale, 0.05 points at a time, until one holds or it reaches the limit.
+pub fn next_average(batches: [Batch], rule: Rule, was: Int, from_nm: Int, to_nm: Int) -> Int? {
+  if average_holds(batches, rule, was, from_nm, to_nm) { return was }
+  if batches.all(batch => batch.sum_over(rule, from_nm, to_nm) is none) { return none }
+  var average = if rule.is_upper { 0 } else { 10_000 }
+  while average != rule.limit and not average_holds(batches, rule, average, from_nm, to_nm) {
+    average = if rule.is_upper {
+      min(average + 5, rule.limit)
+    } else {
+      max(average - 5, rule.limit)
+    }
+  }
+
+  average
+}
+
 // The batch with the worst average, and the tightest average that it clears, in millionths.
 pub fn tightest_average(batches: [Batch], rule: Rule, from_nm: Int, to_nm: Int) -> (Text, Int)? {
   sums = batches.filter_map(batch => (batch.id, try batch.sum_over(rule, from_nm, to_nm)))

@@ -2,8 +2,9 @@
 import json
 import random
 import server/scenarios { Reply, anonymous }
-import ./model { Batch, holds, Rule, Sample, Stair, stairs, widest }
+import ./model { average_holds, Batch, holds, Rule, Sample, Stair, stairs, widest }
 import ./shop as shops { created_id, Shop }
+import ./spectrum
 
 const low_nm = 400
 const high_nm = 420
@@ -18,8 +19,15 @@ data Expected {
   series: Int,
   rule: Rule,
   band: (Int, Int),
+  average: Int?,
   status: Text = "draft",
   curve: List<Stair> = [],
+}
+
+fn Expected.is_supported(self, batches: [Batch]) -> Bool {
+  (from, to) = @band
+  holds(batches, @rule, from, to)
+    and (@average.map(average => average_holds(batches, @rule, average, from, to)) else true)
 }
 
 type Story { shop: Shop, rng: random.Rng, series: List<Series>, claims: List<Expected> = [] }
@@ -125,10 +133,49 @@ fn Story.draft(edit self, at: Int) {
     wanted = if holds(batches, rule, from, to) { some((from, to)) } else { none }
   }
 
+  // Most averages are just about the tightest, so that later runs fail them.
+  (low, high) = wanted else (405, 410)
+  check_figures(@series[at], rule, low, high)
+  tightest = model.tightest_average(batches, rule, low, high).map(it => it.1 / 10_000) else 50
+  offset = if is_upper { @rng.below(4) } else { 1 - @rng.below(4) }
+  average = if @rng.below(3) == 0 { none } else { some(max(tightest + offset, 0)) }
+  if average is some(hundredths) { fields += ",\"average\":{percent(hundredths)}" }
+
   reply = shop.engineer.post("{path}/claims", "\{{fields}}")
-  match wanted {
-    some(band) => @claims.push(Expected { id: created_id(reply), series: at, rule, band })
-    none => expect reply.status() == 409
+  drafted = wanted.map(band => Expected { id: "", series: at, rule, band, average })
+  if average is some(hundredths) and rule.worse(hundredths, rule.limit) != rule.limit {
+    expect reply.status() == 400
+  } else if drafted is some(expected) and expected.is_supported(batches) {
+    @claims.push(Expected { ..expected, id: created_id(reply) })
+  } else {
+    expect reply.status() == 409
+  }
+}
+
+fn millionths(value: json.Node) -> Int { value.decode<spectrum.Percent>().units }
+
+fn check_figures(series: Series, rule: Rule, from: Int, to: Int) {
+  Series { shop, quantity, batches } = series
+  query = "quantity={quantity}&side={side(rule.is_upper)}&from_nm={from}&to_nm={to}"
+    + "&margin={percent(rule.margin)}&max_spacing_nm={rule.spacing_nm}"
+  reply = shop.manager.get("/coatings/{shop.coating}/figures?{query}")
+  tightest = model.tightest(batches, rule, from, to)
+  expect reply.status() == if tightest is some(it) and it.limit >= 0 { 200 } else { 409 }
+  if reply.status() == 409 { return }
+
+  tight = tightest else panic("that was just checked")
+  sent = json.parse(reply.body)
+  expect hundredths(sent.at("limit").at(side(rule.is_upper))) == tight.limit
+  point = sent.at("limit_set_by")
+  expect (point.at("run").text(), hundredths(point.at("nm")) / 50)
+    == model.setter(batches, tight, from, to)
+  expect sent.at("accepted_runs").int() == batches.count(batch => batch.is_accepted)
+  expect sent.at("spanning_runs").int()
+    == batches.count(batch => batch.sum_over(rule, from, to) is not none)
+  match model.tightest_average(batches, rule, from, to) {
+    some(worst) =>
+      expect (reply.text_at("average_set_by.run"), millionths(sent.at("average"))) == worst
+    none => expect not reply.body.contains("average")
   }
 }
 
@@ -137,8 +184,8 @@ fn Story.publish(edit self) {
   at = @rng.below(@claims.size)
   edit chosen = @claims[at]
   (batches, (from, to)) = (@series[chosen.series].batches, chosen.band)
-  may_publish = (chosen.status == "draft" or chosen.status == "suspended")
-    and holds(batches, chosen.rule, from, to)
+  may_publish =
+    (chosen.status == "draft" or chosen.status == "suspended") and chosen.is_supported(batches)
   if chosen.status == "draft" {
     preview = json.parse(@shop.manager.get("/claims/{chosen.id}").body)
     expect curve_in(preview.root()) == stairs(batches, chosen.rule, from, to)
@@ -173,7 +220,7 @@ fn Story.review(edit self, changed: Batch) {
     if old_claim.status != "draft" and old_claim.status != "published" { continue }
     (batches, rule, (from, to)) =
       (@series[old_claim.series].batches, old_claim.rule, old_claim.band)
-    if holds(batches, rule, from, to) {
+    if old_claim.is_supported(batches) {
       needed = stairs(batches, rule, from, to)
       for i, edit stair in old_claim.curve {
         stair.height = rule.worse(stair.height, needed[i].height)
@@ -187,6 +234,8 @@ fn Story.review(edit self, changed: Batch) {
     event = "history.{reply.int_at("history.size") - 1}"
     cause = if changed.is_accepted { "contradicted_by.run" } else { "unmeasured_without" }
     expect reply.text_at("{event}.cause.{cause}") == changed.id
+    expect reply.json_at(event).contains("fails_average")
+      == (changed.is_accepted and holds(batches, rule, from, to))
 
     band = widest(batches, rule, from, to).first() else {
       expect not reply.json_at(event).contains("replacement")
@@ -195,7 +244,12 @@ fn Story.review(edit self, changed: Batch) {
 
     id = reply.text_at("{event}.replacement")
     expect @shop.manager.get("/claims/{id}").text_at("replaces") == old_claim.id
-    replacements.push(Expected { id, series: old_claim.series, rule, band })
+    average = match old_claim.average {
+      some(was) => model.next_average(batches, rule, was, band.0, band.1)
+      none => none
+    }
+
+    replacements.push(Expected { id, series: old_claim.series, rule, band, average })
   }
 
   @claims.append(replacements)
@@ -226,6 +280,7 @@ fn Story.check_claim(self, expected: Expected, sent: json.Node) {
   expect hundredths(sent.at("limit").at(side(rule.is_upper))) == rule.limit
   expect (band.at("from_nm").int(), band.at("to_nm").int()) == expected.band
   expect curve_in(sent) == expected.curve
+  expect sent.at("average").opt_float().map(_ => hundredths(sent.at("average"))) == expected.average
 }
 
 fn Story.compare(self) {
@@ -295,9 +350,19 @@ fn Story.search(edit self) {
   if has_quantity { query += "quantity={quantity}&" }
   if has_limit { query += "{side(is_upper)}={percent(needed.limit)}&" }
 
+  has_average = has_quantity and @rng.below(2) == 0
+  level = if @rng.below(3) == 0 { target.rule.limit } else { target.average else 50 }
+  on_average = Rule { ..needed, limit: max(level - 1 + @rng.below(3), 0) }
+  if has_average {
+    query += "average_{side(is_upper)}={percent(on_average.limit)}&"
+  }
+
   @check_search(query, each => {
+    is_whole = half_nms.is_empty() or half_nms == [2 * each.band.0, 2 * each.band.1]
+    promised = if is_whole { each.average else each.rule.limit } else { each.rule.limit }
     half_nms.all(half_nm => 2 * each.band.0 <= half_nm <= 2 * each.band.1)
       and (not has_quantity or @series[each.series].quantity == quantity)
       and (not has_limit or (each.rule.is_upper == is_upper and needed.passes(each.rule.limit)))
+      and (not has_average or (each.rule.is_upper == is_upper and on_average.passes(promised)))
   })
 }
