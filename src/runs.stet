@@ -1,6 +1,7 @@
 // The routes for production runs, which only staff see.
 import error
 import json { Json }
+import system
 import server/http { Created, Later, Request, Response, Staff }
 import server/verbs { Verbs }
 import ./access
@@ -13,12 +14,21 @@ import ./state { database, Decision, NewName, NewReason, Run, RunStatus, Series,
 pub fn add_routes(edit router: http.Router<Text>) {
   router.read("GET /coatings/:id/runs", list)
   router.read("GET /runs/:id", show)
-  router.write("POST /runs/:id/accept", accept)
 
   // At worst, this reads every point of a series for each of its live claims.
   router.with(http.Options { cpu: 10s }, group => group.write("POST /runs/:id/exclude", exclude))
-  router.with(http.Options { max_body: 1 << 20 }, group => {
-    group.write("POST /coatings/:id/runs", load)
+
+  // A run that narrows a claim with an average reads all of the others. Any limit on that work
+  // would refuse a run for how many came before it, and leave the claim that it contradicts
+  // published.
+  router.any_cpu(uncapped => {
+    uncapped.with(http.Options { memory: system.no_limit, time_limit: forever }, group => {
+      group.write("POST /runs/:id/accept", accept)
+      group.with(
+        http.Options { max_body: 1 << 20 },
+        large => large.write("POST /coatings/:id/runs", load),
+      )
+    })
   })
 }
 

@@ -63,8 +63,9 @@ fn timed<T: Owned, E>(what: Literal, work: fn() -> T fails E) -> T fails E {
 
 fn count(api: web.Client, path: Url) -> Int { api.get_json<Listed>(path).items.size }
 
-// Loads this many runs, of which the last suspends a full set of claims.
-pub fn run(run_count: Int, point_count: Int) {
+// Loads this many runs, of which the last suspends a full set of claims. If those have an
+// `average`, each replacement needs every run's average over its part.
+pub fn run(run_count: Int, point_count: Int, average: Str = "null") {
   var server = start()
   (engineer, manager) = (hire("eve", "engineer"), hire("max", "manager"))
   coating = engineer.post_json<Saved>("/coatings", `{"name":"Broadband"}`).id
@@ -82,7 +83,13 @@ pub fn run(run_count: Int, point_count: Int) {
   bands = Url.inside("/", "/coatings/{coating}/bands?{query}") else panic("that's a path")
   _ = timed("finding bands", () => engineer.get_json<json.RawJson>(bands))
 
-  terms = `{"quantity":"reflectance","limit":{"at_most":0.5},"margin":0.1,"max_spacing_nm":10}`
+  named = "quantity=reflectance&side=at_most&margin=0.1&max_spacing_nm=10&from_nm=10&to_nm={10 * point_count}"
+  figures = Url.inside("/", "/coatings/{coating}/figures?{named}") else panic("that's a path")
+  _ = timed("finding figures", () => engineer.get_json<json.RawJson>(figures))
+
+  terms: Text =
+    `{"quantity":"reflectance","limit":{"at_most":0.5},"margin":0.1,"max_spacing_nm":10,`
+      + "\"average\":{average}}"
   timed(
     "drafting and publishing the claims",
     () => for _ in 0..max_claims {
