@@ -1,7 +1,7 @@
 // A run's average over a band, and when the runs support a claim's.
 import ./outline { is_no_worse, quoted }
 import ./spectrum { a_curve_is_in_order, Band, Curve, Level, Percent, Point, Reading }
-import ./support { agrees, Terms }
+import ./support { agrees, spoils, Terms }
 
 // The definitions that the proofs use. Wavelengths are in thousandths of a nanometer, and percents
 // in millionths.
@@ -15,6 +15,7 @@ spec fn is_between_close_neighbors(points: [Point], terms: Terms, units: Int) ->
 
 // Every part of the band lies between two close neighbors of this curve.
 pub spec fn spans(curve: Curve, terms: Terms, band: Band) -> Bool {
+  opaque
   every units in (band.from_nm * 1000)..(band.to_nm * 1000) {
     is_between_close_neighbors(curve.points, terms, units)
   }
@@ -40,6 +41,7 @@ pub spec fn total(curve: Curve, band: Band) -> Int {
 pub spec fn weight(band: Band) -> Int { 2 * 1000 * (band.to_nm - band.from_nm) }
 
 pub spec fn rounded_average(curve: Curve, terms: Terms, band: Band) -> Int {
+  opaque
   match terms.limit {
     :at_most(_) => total(curve, band).ceil_div(weight(band))
     :at_least(_) => total(curve, band).floor_div(weight(band))
@@ -79,6 +81,86 @@ pub spec fn is_supported(
     and every curve in curves { keeps_average(curve.value, terms, band, average) }
 }
 
+// The buyer's side of it: the exact average, with no rounding, clears the claim's by the margin.
+pub proof fn rounding_changes_no_comparison(
+  curve: Curve,
+  terms: Terms,
+  band: Band,
+  average: Level,
+) {
+  require spans(curve, terms, band)
+  claim keeps_average(curve, terms, band, average) == match terms.limit {
+    :at_most(_) => total(curve, band) <= (average.units - terms.margin.units) * weight(band)
+    :at_least(_) => total(curve, band) >= (average.units + terms.margin.units) * weight(band)
+  }
+}
+
+proof fn rounding_keeps_order(one: Curve, other: Curve, terms: Terms, band: Band) {
+  require is_no_worse(terms.limit, total(one, band), than: total(other, band))
+  claim is_no_worse(
+    terms.limit,
+    rounded_average(one, terms, band),
+    than: rounded_average(other, terms, band),
+  )
+}
+
+// An average is never worse than the points that it's made of, so it keeps any limit that they do.
+pub proof fn the_limit_is_an_average(curve: Curve, terms: Terms, band: Band) {
+  require agrees(curve, terms, band.from_nm, band.to_nm)
+  claim keeps_average(curve, terms, band, terms.limit.level())
+
+  if spans(curve, terms, band) {
+    points = curve.points
+    a_curve_is_in_order(curve)
+    prove is_between_close_neighbors(points, terms, band.from_nm * 1000)
+    prove is_between_close_neighbors(points, terms, band.to_nm * 1000 - 1)
+    the_limit_bounds_a_total(curve, terms, band, points.size - 1)
+    prove length_in(band, points[0], points[points.size - 1]) * 2 == weight(band)
+    rounding_changes_no_comparison(curve, terms, band, terms.limit.level())
+  }
+}
+
+proof fn the_limit_bounds_a_total(curve: Curve, terms: Terms, band: Band, at: Int) {
+  require agrees(curve, terms, band.from_nm, band.to_nm) and spans(curve, terms, band)
+  require 0 <= at < curve.points.size
+
+  spec points = curve.points
+  spec length = length_in(band, points[0], points[at])
+  claim match terms.limit {
+    :at_most(level) =>
+      total_up_to(points, band, at) <= (level.units - terms.margin.units) * 2 * length
+    :at_least(level) =>
+      total_up_to(points, band, at) >= (level.units + terms.margin.units) * 2 * length
+  }
+
+  if at > 0 {
+    a_curve_is_in_order(curve)
+    the_limit_bounds_a_total(curve, terms, band, at - 1)
+    stretch = length_in(band, points[at - 1], points[at])
+    prove length == length_in(band, points[0], points[at - 1]) + stretch
+    if stretch > 0 {
+      prove is_between_close_neighbors(
+        points,
+        terms,
+        max(points[at - 1].nm.units, band.from_nm * 1000),
+      )
+      prove points[at].nm.units - points[at - 1].nm.units <= terms.max_spacing_nm.units
+      prove not spoils(points, at, terms, band.from_nm, band.to_nm)
+    }
+  }
+}
+
+// Stretches that lie outside the band add nothing.
+proof fn a_total_is_flat(curve: Curve, band: Band, first: Int, last: Int) {
+  require 0 <= first <= last < curve.points.size
+  require curve.points[last].nm.units <= band.from_nm * 1000
+    or band.to_nm * 1000 <= curve.points[first].nm.units
+  claim total_up_to(curve.points, band, last) == total_up_to(curve.points, band, first)
+
+  a_curve_is_in_order(curve)
+  if first < last { a_total_is_flat(curve, band, first, last - 1) }
+}
+
 // Returns none unless the curve spans the band.
 fn total_over(curve: Curve, terms: Terms, band: Band) -> Int? {
   claim (result is not none) == spans(curve, terms, band)
@@ -86,11 +168,23 @@ fn total_over(curve: Curve, terms: Terms, band: Band) -> Int? {
 
   points = curve.points
   (from, to) = (band.from_nm * 1000, band.to_nm * 1000)
-  if from < curve.shortest().units or curve.longest().units < to { return none }
   proof a_curve_is_in_order(curve)
+  prove if spans(curve, terms, band) {
+    is_between_close_neighbors(points, terms, from)
+      and is_between_close_neighbors(points, terms, to - 1)
+  }
+
+  if from < curve.shortest().units or curve.longest().units < to { return none }
   var at = points.partition_point(point => point.nm.units <= from), reached = from, sum = 0
+  proof a_total_is_flat(curve, band, 0, at - 1)
   while reached < to {
+    invariant 1 <= at <= points.size and sum == total_up_to(points, band, at - 1)
+    invariant reached == min(max(from, points[at - 1].nm.units), to)
+    invariant if reached < to { at < points.size and reached < points[at].nm.units }
+    invariant every units in from..reached { is_between_close_neighbors(points, terms, units) }
+
     (shorter, longer) = (points[at - 1], points[at])
+    prove is_between_close_neighbors(points, terms, reached) == terms.are_close(shorter, longer)
     if not terms.are_close(shorter, longer) { return none }
     end = min(longer.nm.units, to)
     sum += (end - reached) * (shorter.percent.units + longer.percent.units)
@@ -98,6 +192,7 @@ fn total_over(curve: Curve, terms: Terms, band: Band) -> Int? {
     at += 1
   }
 
+  proof a_total_is_flat(curve, band, at - 1, points.size - 1)
   sum
 }
 
@@ -136,6 +231,20 @@ pub fn worst(curves: [Frozen<Curve>], terms: Terms, band: Band) -> Worst? {
 
   var run = 0, worst_sum = 0, spanning_runs = 0
   for at, curve in curves {
+    invariant 0 <= spanning_runs <= at
+    invariant if spanning_runs > 0 {
+      0 <= run < at
+        and spans(curves[run].value, terms, band)
+        and worst_sum == total(curves[run].value, band)
+    }
+
+    invariant every i in 0..at {
+      if spans(curves[i].value, terms, band) {
+        spanning_runs > 0
+          and is_no_worse(terms.limit, total(curves[i].value, band), than: worst_sum)
+      }
+    }
+
     sum = total_over(curve.value, terms, band) else continue
     is_worse = if terms.limit is :at_most(_) { sum > worst_sum } else { sum < worst_sum }
     if spanning_runs == 0 or is_worse { (run, worst_sum) = (at, sum) }
@@ -143,6 +252,18 @@ pub fn worst(curves: [Frozen<Curve>], terms: Terms, band: Band) -> Worst? {
   }
 
   if spanning_runs == 0 { return none }
+  prove every curve in curves {
+    if spans(curve.value, terms, band) {
+      is_no_worse(
+        terms.limit,
+        rounded_average(curve.value, terms, band),
+        than: rounded_average(curves[run].value, terms, band),
+      )
+    }
+  } by {
+    rounding_keeps_order(curve.value, curves[run].value, terms, band)
+  }
+
   Worst { run, percent: rounded_outward(worst_sum, terms, band), spanning_runs }
 }
 
@@ -173,6 +294,7 @@ pub fn failure(curve: Curve, terms: Terms, band: Band, average: Level?) -> Readi
 // The average for a replacement over this part, whose original had `was`.
 pub fn for_replacement(curves: [Frozen<Curve>], terms: Terms, part: Band, was: Level) -> Level? {
   claim (result is not none) == is_spanned(curves, terms, part)
+  claim if result is some(level) { level == was or terms.limit.headroom(level) >= 0 }
   claim if is_supported(curves, terms, part, was) { result == was }
   claim if result is some(level) and not is_supported(curves, terms, part, was) {
     any curve in curves { sets_average(curve.value, terms, part, level) }
@@ -181,6 +303,14 @@ pub fn for_replacement(curves: [Frozen<Curve>], terms: Terms, part: Band, was: L
   claim if result is some(level)
       and every curve in curves { agrees(curve.value, terms, part.from_nm, part.to_nm) } {
     is_supported(curves, terms, part, level)
+  }
+
+  prove every curve in curves {
+    if agrees(curve.value, terms, part.from_nm, part.to_nm) {
+      keeps_average(curve.value, terms, part, terms.limit.level())
+    }
+  } by {
+    the_limit_is_an_average(curve.value, terms, part)
   }
 
   found = try worst(curves, terms, part)

@@ -12,7 +12,8 @@ import ./queries
 import ./spectrum { Band, Level, Quantity, Wavelength }
 import ./state { database, Series, Stamp, State }
 import ./stored {
-  curve_follows_runs, curves_follow_runs, is_sound, is_valid, losses_are_dealt_with, promise_at,
+  averages_carry_over, curve_follows_runs, curves_follow_runs, is_sound, is_valid,
+  losses_are_dealt_with, promise_at,
 }
 import ./support { Limit, Terms }
 
@@ -128,6 +129,7 @@ fn draft(caller: Staff<Text>, request: Request, id: Str, new: NewClaim) -> Respo
     }
 
     if not averages.supports(evidence.curves, terms, band, new.average) { fail unsupported() }
+    proof averages_carry_over(evidence.curves, state.runs, series, terms, band)
     claim_id = random_promise_id()
     promise = Promise.draft(series, terms, band, Stamp.of(tx), new.average)
     state.promises.insert(claim_id, access.for_staff(promise))
@@ -161,6 +163,9 @@ fn publish(caller: Staff<Text>, request: Request, id: Str) -> Response {
     check_step(promise, :published)
     evidence = viewer.evidence(state, promise.series)
     if not promise.is_supported_by(evidence) { fail unsupported() }
+    proof averages_carry_over(
+      evidence.curves, state.runs, promise.series, promise.terms, promise.band,
+    )
     promise.curve = outline.draw(evidence.curves, promise.terms, promise.band)
     promise.record(Event { status: :published, made: Stamp.of(tx) })
     put(edit state, id, promise)

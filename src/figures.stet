@@ -3,7 +3,9 @@ import ./averages
 import ./bands { Evidence }
 import ./outline { is_no_worse, points_around }
 import ./spectrum { Band, Curve, Level, Percent, Point, Reading, Wavelength }
-import ./support { is_supported, Limit, Terms }
+import ./support {
+  bears_on, clears, is_measured, is_supported, Limit, looser_terms_keep_a_band, spoils, Terms,
+}
 
 pub type Side = at_most | at_least
 
@@ -40,14 +42,37 @@ fn Question.passing(self, shortfall: Int) -> Terms {
   Terms { ..@terms(@level_for(shortfall, margin: 0)), margin: Percent.units(max(-shortfall, 0)) }
 }
 
+spec fn Question.holds_at(self, curves: [Frozen<Curve>], level: Level) -> Bool {
+  opaque
+  is_supported(curves, @terms(level), @band.from_nm, @band.to_nm)
+}
+
+// The largest shortfall that clears this level by the margin.
+spec fn Question.allowance_at(self, level: Level) -> Int { @shortfall(level) - @margin.units }
+
+// The reading plus the margin, but not past the good end of the scale.
+spec fn is_tightest_for(limit: Limit, margin: Level, reading: Int) -> Bool {
+  match limit {
+    :at_most(level) => level.units == max(reading + margin.units, 0)
+    :at_least(level) => level.units == min(reading - margin.units, 100_000_000)
+  }
+}
+
 // Returns none if no limit is supported.
 pub fn find(evidence: Evidence, question: Question) -> Figures? {
   spec curves = evidence.curves
   spec band = question.band
   claim every level: Level {
-    is_supported(curves, question.terms(level), band.from_nm, band.to_nm)
+    question.holds_at(curves, level)
       == (result is some(found)
         and is_no_worse(found.limit, found.limit.level().units, than: level.units))
+  }
+
+  // The point that's named is one of that run's, and calls for just that limit.
+  claim if result is some(found) {
+    found.limit_set_by.run < curves.size
+      and curves[found.limit_set_by.run].points.has(found.limit_set_by.point)
+      and is_tightest_for(found.limit, question.margin, found.limit_set_by.point.percent.units)
   }
 
   claim if result is some(found) { found.limit == question.terms(found.limit.level()).limit }
@@ -73,27 +98,98 @@ pub fn find(evidence: Evidence, question: Question) -> Figures? {
 // The least shortfall that has to pass for the band to be supported. That's usually the worst point
 // that it answers to. It's more if an end is only measured with a worse point from outside.
 fn Question.least_allowance(self, evidence: Evidence) -> Int? {
+  claim every level: Level {
+    @holds_at(evidence.curves, level) == (result is some(least) and least <= @allowance_at(level))
+  }
+
   var low = @worst_around(evidence.curves), high = full_scale - @margin.units
   if low > high { return none }
-  if evidence.supports(@passing(low), @band) { return low }
-  if not evidence.supports(@passing(high), @band) { return none }
+  if @is_enough(evidence, low) { return low }
+  if not @is_enough(evidence, high) { return none }
   while high - low > 1 {
+    invariant low < high
+    invariant every level: Level {
+      if @holds_at(evidence.curves, level) {
+        low < @allowance_at(level)
+      } else {
+        @allowance_at(level) < high
+      }
+    }
+
     middle = low + (high - low) / 2
-    if evidence.supports(@passing(middle), @band) { high = middle } else { low = middle }
+    if @is_enough(evidence, middle) { high = middle } else { low = middle }
   }
 
   high
 }
 
-fn Question.worst_around(self, curves: [Frozen<Curve>]) -> Int {
-  var worst = least_shortfall
-  for curve in curves {
-    for point in points_around(curve.value, @terms(0), @band) {
-      worst = max(worst, @shortfall(point.percent))
+fn Question.is_enough(self, evidence: Evidence, allowance: Int) -> Bool {
+  require least_shortfall <= allowance <= full_scale
+  claim every level: Level {
+    if @holds_at(evidence.curves, level) {
+      result or allowance < @allowance_at(level)
+    } else {
+      not result or @allowance_at(level) < allowance
+    }
+  } by {
+    if @allowance_at(level) <= allowance {
+      looser_terms_keep_a_band(evidence.curves, @terms(level), @passing(allowance), @band)
+    }
+
+    if allowance <= @allowance_at(level) {
+      looser_terms_keep_a_band(evidence.curves, @passing(allowance), @terms(level), @band)
     }
   }
 
+  evidence.supports(@passing(allowance), @band)
+}
+
+fn Question.worst_around(self, curves: [Frozen<Curve>]) -> Int {
+  claim every level: Level {
+    if @holds_at(curves, level) { result <= @allowance_at(level) }
+  }
+
+  // A supported band has some passing point, so even the best reading needs this much.
+  prove every level: Level {
+    if @holds_at(curves, level) { least_shortfall <= @allowance_at(level) }
+  } by {
+    prove if @holds_at(curves, level) { is_measured(curves, @terms(level), @band.from_nm * 1000) }
+  }
+
+  var worst = least_shortfall
+  for i, curve in curves {
+    invariant every level: Level {
+      if @holds_at(curves, level) { worst <= @allowance_at(level) }
+    }
+
+    point = points_around(curve.value, @terms(0), @band).max_by(it => @shortfall(it.percent))
+      else continue
+    proof @a_point_around_passes(curves, i, point)
+    worst = max(worst, @shortfall(point.percent))
+  }
+
   worst
+}
+
+proof fn Question.a_point_around_passes(self, curves: [Frozen<Curve>], run: Size, point: Point) {
+  require run < curves.size
+  require any at in 0..curves[run].points.size {
+    curves[run].points[at] == point and bears_on(curves[run].points, at, @terms(0), @band)
+  }
+
+  claim every level: Level {
+    if @holds_at(curves, level) { @shortfall(point.percent) <= @allowance_at(level) }
+  } by {
+    points = curves[run].points
+    if @holds_at(curves, level) {
+      prove every at in 0..points.size {
+        if bears_on(points, at, @terms(0), @band) { clears(@terms(level), points[at]) }
+      } by {
+        prove not spoils(points, at, @terms(level), @band.from_nm, @band.to_nm)
+        prove not spoils(points, at + 1, @terms(level), @band.from_nm, @band.to_nm)
+      }
+    }
+  }
 }
 
 // The first point with this shortfall that the limit rests on.

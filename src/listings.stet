@@ -57,6 +57,20 @@ pub spec fn Listing.satisfies(self, need: Need) -> Bool {
     }
 }
 
+// The buyer's side of it: if they name wavelengths and leave out any of the band, what's found
+// keeps their average at every point.
+pub proof fn a_part_gets_no_average(
+  listing: Listing,
+  need: Need,
+  needed: Limit,
+  left_out: Wavelength,
+) {
+  require listing.meets(need) and need.average == needed
+  require need.from_nm is not none or need.to_nm is not none
+  require listing.band.has(left_out) and not need.asks_for(left_out)
+  claim allows_no_more(listing.limit, needed)
+}
+
 pub fn Listing.meets(self, need: Need) -> Bool {
   claim result == @satisfies(need)
 

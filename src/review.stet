@@ -1,16 +1,17 @@
 // Saves a run, and in the same change deals with every claim that loses its support.
 import server/saved_state { Tx }
 import ./access { Viewer }
-import ./averages { keeps_average }
+import ./averages { keeps_average, spans }
 import ./bands { Evidence }
 import ./outline { Step }
 import ./promises { Cause, Contradiction, Event, Promise, random_promise_id }
 import ./spectrum { Band, Curve, Level }
 import ./state { Run, Runs, Series, Stamp, State }
 import ./stored {
-  accepted_curve, are_accepted, curve_follows_runs, curves_follow_runs, is_backed, is_covered,
-  is_dealt_with, is_sound, is_valid, is_well_drawn, is_what_is_left, losses_are_dealt_with,
-  promise_at, run_at, stands_up_to, support_carries_over, supports,
+  accepted_curve, are_accepted, average_holds, averages_carry_over, is_average_left, is_cause,
+  is_spanned, curve_follows_runs, curves_follow_runs, is_backed, is_covered, is_dealt_with,
+  is_sound, is_valid, is_well_drawn, is_what_is_left, losses_are_dealt_with, promise_at, run_at,
+  stands_up_to, support_carries_over, supports,
 }
 import ./support { agrees, clears, objection }
 
@@ -101,7 +102,7 @@ fn review_claim(
 ) {
   proved require promise_at(state.promises, id) == was and was.status.is_live
   proved require run_at(state.runs, run_id) == run and run.series == was.series
-  proved require is_rest_for(run, rest, state.runs)
+  proved require is_rest_for(run, was, rest, state.runs)
   claim identical(state.runs, old state.runs)
   claim every other: Text {
     if other != id and promise_at(old state.promises, other) is some(promise) {
@@ -132,16 +133,22 @@ fn review_claim(
 
   var promise = copy was
   left = what_is_left(was, rest, run, proof_only(run_id), proof_only(state.runs))
-  if left == was.band and average_stands(was, rest, run) {
+  if left == was.band
+      and average_stands(was, rest, run, proof_only(run_id), proof_only(state.runs)) {
     promise.curve = followed_curve(was, rest, run, proof_only(run_id), proof_only(state.runs))
     prove curve_follows_runs(was, promise, state.runs)
     prove if is_sound_but_for(run_id, was, state.runs) { is_sound(promise, state.runs) }
   } else {
-    average = average_left(was, left, rest, run)
+    average = average_left(was, left, rest, run, proof_only(run_id), proof_only(state.runs))
+    cause = cause_of_loss(was, run_id, run, proof_only(state.runs))
+    prove if is_sound_but_for(run_id, was, state.runs) and left is some(part) {
+      is_average_left(average, part, was, state.runs)
+    }
+
     promise.record(Event {
       status: if was.status is :published { :suspended } else { :outdated },
       made: Stamp.of(tx),
-      cause: cause_of_loss(was, run_id, run),
+      cause,
       replacement: draft_replacement(edit state, tx, id, was, left, average),
     })
   }
@@ -159,7 +166,7 @@ fn what_is_left(
   runs: ProofOnly<Runs>,
 ) -> Band? {
   proved require run_at(runs, run_id) == run and run.series == was.series
-  proved require is_rest_for(run, rest, runs)
+  proved require is_rest_for(run, was, rest, runs)
   claim if is_sound_but_for(run_id, was, runs) {
     is_what_is_left(result, was, runs)
       and (result == was.band) == supports(runs, was.series, was.terms, was.band)
@@ -175,21 +182,56 @@ fn what_is_left(
 }
 
 // Likewise, only a new run can fail an average, and an exclusion can only leave no run spanning.
-fn average_stands(was: Promise, rest: Evidence?, run: Run) -> Bool {
+fn average_stands(
+  was: Promise,
+  rest: Evidence?,
+  run: Run,
+  run_id: ProofOnly<Text>,
+  runs: ProofOnly<Runs>,
+) -> Bool {
+  proved require run_at(runs, run_id) == run and run.series == was.series
+  proved require is_rest_for(run, was, rest, runs)
+  claim if is_sound_but_for(run_id, was, runs) { result == average_holds(was, runs) }
+
   if run.status() is :excluded and rest is some(evidence) {
+    proof averages_carry_over(evidence.curves, runs, was.series, was.terms, was.band)
     return was.average is none or averages.any_spans(evidence.curves, was.terms, was.band)
   }
 
+  prove accepted_curve(runs, was.series, run_id) == run.curve
   averages.failure(run.curve.value, was.terms, was.band, was.average) is none
 }
 
 // The replacement's average. Without `rest`, the band is whole, and the new run is the only one
 // that fails the old average, so it's the worst.
-fn average_left(was: Promise, left: Band?, rest: Evidence?, run: Run) -> Level? {
+fn average_left(
+  was: Promise,
+  left: Band?,
+  rest: Evidence?,
+  run: Run,
+  run_id: ProofOnly<Text>,
+  runs: ProofOnly<Runs>,
+) -> Level? {
+  proved require run_at(runs, run_id) == run and run.series == was.series
+  proved require is_rest_for(run, was, rest, runs)
+  claim if result is some(level) { was.terms.limit.headroom(level) >= 0 }
+  claim if left is some(part)
+      and is_sound_but_for(run_id, was, runs)
+      and supports(runs, was.series, was.terms, part)
+      and (rest is not none or (part == was.band and not average_holds(was, runs))) {
+    is_average_left(result, part, was, runs)
+  }
+
   (part, average) = (try left, try was.average)
   match rest {
-    some(evidence) => averages.for_replacement(evidence.curves, was.terms, part, average)
-    none => averages.for_replacement([run.curve], was.terms, part, average)
+    some(evidence) => {
+      proof averages_carry_over(evidence.curves, runs, was.series, was.terms, part)
+      averages.for_replacement(evidence.curves, was.terms, part, average)
+    }
+    none => {
+      prove accepted_curve(runs, was.series, run_id) == run.curve
+      averages.for_replacement([run.curve], was.terms, part, average)
+    }
   }
 }
 
@@ -202,10 +244,12 @@ fn followed_curve(
   runs: ProofOnly<Runs>,
 ) -> List<Step> {
   proved require run_at(runs, run_id) == run and run.series == was.series
-  proved require is_rest_for(run, rest, runs)
+  proved require is_rest_for(run, was, rest, runs)
   spec now = Promise { ..was, curve: result }
   claim curve_follows_runs(was, now, runs)
-  claim if is_sound_but_for(run_id, was, runs) and supports(runs, was.series, was.terms, was.band) {
+  claim if is_sound_but_for(run_id, was, runs)
+      and supports(runs, was.series, was.terms, was.band)
+      and average_holds(was, runs) {
     is_sound(now, runs)
   }
 
@@ -232,18 +276,28 @@ fn draft_replacement(
   new_id
 }
 
-fn cause_of_loss(promise: Promise, run_id: Str, run: Run) -> Cause {
+fn cause_of_loss(promise: Promise, run_id: Str, run: Run, runs: ProofOnly<Runs>) -> Cause {
+  proved require run_at(runs, run_id) == run and run.series == promise.series
+  claim if is_sound_but_for(run_id, promise, runs)
+      and not (supports(runs, promise.series, promise.terms, promise.band)
+        and average_holds(promise, runs)) {
+    is_cause(result, promise, runs)
+  }
+
   if run.status() is :excluded { return :unmeasured_without(run_id) }
   found = promise.objection_from(run.curve.value)
     else panic("a claim that was supported can only lose that to the new run")
   :contradicted_by(Contradiction { run: run_id, objection: found })
 }
 
-// `rest` has the series' accepted runs if this one was excluded, and otherwise they aren't needed.
-spec fn is_rest_for(run: Run, rest: Evidence?, runs: Runs) -> Bool {
+// `rest` has the series' accepted runs. They aren't needed if this one was accepted, unless it
+// narrows a claim with an average.
+spec fn is_rest_for(run: Run, was: Promise, rest: Evidence?, runs: Runs) -> Bool {
   match rest {
     none => run.status() is :accepted
-    some(evidence) => run.status() is :excluded and are_accepted(evidence.curves, runs, run.series)
+      and (was.average is none
+        or agrees(run.curve.value, was.terms, was.band.from_nm, was.band.to_nm))
+    some(evidence) => are_accepted(evidence.curves, runs, run.series)
   }
 }
 
@@ -257,6 +311,10 @@ spec fn is_sound_but_for(run_id: Text, promise: Promise, runs: Runs) -> Bool {
     })
     and run_at(runs, run_id) is some(run)
     and is_covered(runs, promise.series, promise.terms, promise.band, extra: run.curve.points)
+    and (if promise.average is not none {
+      spans(run.curve.value, promise.terms, promise.band)
+        or is_spanned(runs, promise.series, promise.terms, promise.band)
+    })
     and if promise.status is :published and run.status() is :accepted { is_backed(promise, runs) }
 }
 
@@ -282,6 +340,17 @@ proof fn saving_a_run(before: Runs, after: Runs, run_id: Text, run: Run) {
           and promise.status.is_live
           and every point in run.curve.points { clears(promise.terms, point) } {
         supports(after, promise.series, promise.terms, promise.band)
+      }
+    }
+  }
+
+  claim if run.status() is :accepted {
+    every promise: Promise {
+      if is_sound(promise, before)
+          and promise.status.is_live
+          and promise.average is some(average)
+          and keeps_average(run.curve.value, promise.terms, promise.band, average) {
+        average_holds(promise, after)
       }
     }
   }

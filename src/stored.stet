@@ -1,11 +1,12 @@
 // What's true of the stored runs and claims. This has only definitions and lemmas for the proofs.
 // They look at every row, and use none of the indexes or the lookups that the routes use.
 import ./access
+import ./averages { keeps_average, sets_average, spans, total, weight }
 import ./outline {
   answers_to, bounds, divides, is_at_limit, is_ideal, is_no_worse, is_rounded, is_set_by, Step,
 }
 import ./promises { Cause, Promise, Status }
-import ./spectrum { Band, Curve, Point }
+import ./spectrum { Band, Curve, Level, Point }
 import ./state { Promises, Run, Runs, Series, State }
 import ./support { agrees, clears, Gap, is_supported, passes_at, Terms }
 
@@ -95,6 +96,50 @@ pub proof fn support_carries_over(curves: [Frozen<Curve>], runs: Runs, series: S
   }
 }
 
+pub spec fn is_spanned(runs: Runs, series: Series, terms: Terms, band: Band) -> Bool {
+  any id: Text {
+    accepted_curve(runs, series, id) is some(curve) and spans(curve.value, terms, band)
+  }
+}
+
+// An accepted run of the series spans the band, and each that does clears the average by the
+// margin.
+pub spec fn supports_average(
+  runs: Runs,
+  series: Series,
+  terms: Terms,
+  band: Band,
+  average: Level,
+) -> Bool {
+  is_spanned(runs, series, terms, band) and every id: Text {
+    if accepted_curve(runs, series, id) is some(curve) {
+      keeps_average(curve.value, terms, band, average)
+    }
+  }
+}
+
+pub proof fn averages_carry_over(
+  curves: [Frozen<Curve>],
+  runs: Runs,
+  series: Series,
+  terms: Terms,
+  band: Band,
+) {
+  require are_accepted(curves, runs, series)
+  claim is_spanned(runs, series, terms, band) == averages.is_spanned(curves, terms, band)
+  claim every average: Level {
+    supports_average(runs, series, terms, band, average)
+      == averages.is_supported(curves, terms, band, average)
+  }
+}
+
+// The runs support the claim's average, if it has one.
+pub spec fn average_holds(promise: Promise, runs: Runs) -> Bool {
+  if promise.average is some(average) {
+    supports_average(runs, promise.series, promise.terms, promise.band, average)
+  }
+}
+
 // The claim's curve covers its band in rounded steps.
 pub spec fn is_well_drawn(promise: Promise) -> Bool {
   divides(promise.curve, promise.band)
@@ -104,6 +149,9 @@ pub spec fn is_well_drawn(promise: Promise) -> Bool {
 // The run doesn't contradict the claim, and isn't worse than the curve that buyers see.
 pub spec fn stands_up_to(promise: Promise, curve: Curve) -> Bool {
   agrees(curve, promise.terms, promise.band.from_nm, promise.band.to_nm)
+    and (if promise.average is some(average) {
+      keeps_average(curve, promise.terms, promise.band, average)
+    })
     and if promise.status is :published {
       every step in promise.curve { bounds(step, curve, promise.terms) }
     }
@@ -126,6 +174,7 @@ pub spec fn is_backed(promise: Promise, runs: Runs) -> Bool {
 pub spec fn is_sound(promise: Promise, runs: Runs) -> Bool {
   if promise.status is not (:draft | :published) { return true }
   supports(runs, promise.series, promise.terms, promise.band)
+    and average_holds(promise, runs)
     and (if promise.status is :published { is_well_drawn(promise) and is_backed(promise, runs) })
     and every id: Text {
       if accepted_curve(runs, promise.series, id) is some(curve) {
@@ -175,6 +224,33 @@ pub proof fn a_live_claim_crosses_no_wide_gap(state: State, id: Text, promise: P
   prove is_bracketed(state.runs, promise.series, promise.terms, units, extra: [])
 }
 
+// And some accepted run spans the band of its average. The exact average of each that does clears
+// the claim's by the margin.
+pub proof fn a_live_average_holds(state: State, id: Text, promise: Promise, average: Level) {
+  require is_valid(state) and promise_at(state.promises, id) == promise
+  require promise.status is :draft | :published and promise.average == average
+
+  spec terms = promise.terms
+  spec band = promise.band
+  claim is_spanned(state.runs, promise.series, terms, band)
+  claim every run_id: Text {
+    if accepted_curve(state.runs, promise.series, run_id) is some(curve)
+        and spans(curve.value, terms, band) {
+      match terms.limit {
+        :at_most(_) =>
+          total(curve.value, band) <= (average.units - terms.margin.units) * weight(band)
+        :at_least(_) =>
+          total(curve.value, band) >= (average.units + terms.margin.units) * weight(band)
+      }
+    }
+  } by {
+    if accepted_curve(state.runs, promise.series, run_id) is some(curve)
+        and spans(curve.value, terms, band) {
+      averages.rounding_changes_no_comparison(curve.value, terms, band, average)
+    }
+  }
+}
+
 // An accepted run calls for just this height, or it's the limit for want of one.
 pub spec fn is_called_for(step: Step, promise: Promise, runs: Runs) -> Bool {
   if not has_evidence(step, promise, runs) { return is_at_limit(step, promise.terms) }
@@ -210,10 +286,17 @@ pub spec fn is_cause(cause: Cause, promise: Promise, runs: Runs) -> Bool {
   match cause {
     :contradicted_by(found) => accepted_curve(runs, promise.series, found.run) is some(curve)
       and found.objection.is_true_of(curve.value, promise.terms, promise.band)
+      and if found.objection is :fails_average(_) {
+        promise.average is some(average)
+          and not keeps_average(curve.value, promise.terms, promise.band, average)
+      }
     :unmeasured_without(run_id) => run_at(runs, run_id) is some(run)
       and run.series == promise.series
       and is_covered(runs, promise.series, promise.terms, promise.band, extra: run.curve.points)
-      and not is_covered(runs, promise.series, promise.terms, promise.band, extra: [])
+      and (not is_covered(runs, promise.series, promise.terms, promise.band, extra: [])
+        or (promise.average is not none
+          and spans(run.curve.value, promise.terms, promise.band)
+          and not is_spanned(runs, promise.series, promise.terms, promise.band)))
   }
 }
 
@@ -229,6 +312,23 @@ pub spec fn is_what_is_left(left: Band?, promise: Promise, runs: Runs) -> Bool {
     }
 }
 
+// A replacement over this part keeps the average if it can. Otherwise it gets the tightest once
+// that's rounded, or none if no run spans the part.
+pub spec fn is_average_left(average: Level?, part: Band, was: Promise, runs: Runs) -> Bool {
+  opaque
+  kept = was.average else return average is none
+  level = average else return not is_spanned(runs, was.series, was.terms, part)
+  supports_average(runs, was.series, was.terms, part, level)
+    and if supports_average(runs, was.series, was.terms, part, kept) {
+      level == kept
+    } else {
+      any id: Text {
+        accepted_curve(runs, was.series, id) is some(curve)
+          and sets_average(curve.value, was.terms, part, level)
+      }
+    }
+}
+
 spec fn lies_in(part: Band, band: Band) -> Bool {
   band.from_nm <= part.from_nm and part.to_nm <= band.to_nm
 }
@@ -237,7 +337,7 @@ spec fn lies_in(part: Band, band: Band) -> Bool {
 // outdated exactly if it has lost its support, and then it has its cause and its replacement.
 pub spec fn is_dealt_with(id: Text, was: Promise, before: State, after: State) -> Bool {
   now = promise_at(after.promises, id) else return false
-  if supports(after.runs, was.series, was.terms, was.band) {
+  if supports(after.runs, was.series, was.terms, was.band) and average_holds(was, after.runs) {
     return now.status is not (:suspended | :outdated)
   }
 
@@ -255,6 +355,7 @@ pub spec fn is_dealt_with(id: Text, was: Promise, before: State, after: State) -
         and draft.series == was.series
         and draft.terms == was.terms
         and is_what_is_left(draft.band, was, after.runs)
+        and is_average_left(draft.average, draft.band, was, after.runs)
     }
 }
 

@@ -146,6 +146,31 @@ pub spec fn are_added_passing(
   }
 }
 
+// Nor do terms that pass at least the same points, at the same spacing.
+pub proof fn looser_terms_keep_a_band(
+  curves: [Frozen<Curve>],
+  strict: Terms,
+  loose: Terms,
+  band: Band,
+) {
+  require strict.max_spacing_nm == loose.max_spacing_nm
+  require every point: Point {
+    if clears(strict, point) { clears(loose, point) }
+  }
+
+  claim if is_supported(curves, strict, band.from_nm, band.to_nm) {
+    is_supported(curves, loose, band.from_nm, band.to_nm)
+  }
+
+  prove every units: Int {
+    if any_passes_at(curves, strict, units) { any_passes_at(curves, loose, units) }
+  }
+
+  prove every units: Int {
+    if is_measured(curves, strict, units) { is_measured(curves, loose, units) }
+  }
+}
+
 pub fn Limit.level(self) -> Level {
   match self {
     :at_most(level) | :at_least(level) => level
