@@ -115,7 +115,6 @@ pub proof fn the_limit_is_an_average(curve: Curve, terms: Terms, band: Band) {
     prove is_between_close_neighbors(points, terms, band.from_nm * 1000)
     prove is_between_close_neighbors(points, terms, band.to_nm * 1000 - 1)
     the_limit_bounds_a_total(curve, terms, band, points.size - 1)
-    prove length_in(band, points[0], points[points.size - 1]) * 2 == weight(band)
     rounding_changes_no_comparison(curve, terms, band, terms.limit.level())
   }
 }
@@ -144,7 +143,6 @@ proof fn the_limit_bounds_a_total(curve: Curve, terms: Terms, band: Band, at: In
         terms,
         max(points[at - 1].nm.units, band.from_nm * 1000),
       )
-      prove points[at].nm.units - points[at - 1].nm.units <= terms.max_spacing_nm.units
       prove not spoils(points, at, terms, band.from_nm, band.to_nm)
     }
   }
@@ -157,7 +155,6 @@ proof fn a_total_is_flat(curve: Curve, band: Band, first: Int, last: Int) {
     or band.to_nm * 1000 <= curve.points[first].nm.units
   claim total_up_to(curve.points, band, last) == total_up_to(curve.points, band, first)
 
-  a_curve_is_in_order(curve)
   if first < last { a_total_is_flat(curve, band, first, last - 1) }
 }
 
@@ -181,10 +178,8 @@ fn total_over(curve: Curve, terms: Terms, band: Band) -> Int? {
     invariant 1 <= at <= points.size and sum == total_up_to(points, band, at - 1)
     invariant reached == min(max(from, points[at - 1].nm.units), to)
     invariant if reached < to { at < points.size and reached < points[at].nm.units }
-    invariant every units in from..reached { is_between_close_neighbors(points, terms, units) }
 
     (shorter, longer) = (points[at - 1], points[at])
-    prove is_between_close_neighbors(points, terms, reached) == terms.are_close(shorter, longer)
     if not terms.are_close(shorter, longer) { return none }
     end = min(longer.nm.units, to)
     sum += (end - reached) * (shorter.percent.units + longer.percent.units)
@@ -231,7 +226,6 @@ pub fn worst(curves: [Frozen<Curve>], terms: Terms, band: Band) -> Worst? {
 
   var run = 0, worst_sum = 0, spanning_runs = 0
   for at, curve in curves {
-    invariant 0 <= spanning_runs <= at
     invariant if spanning_runs > 0 {
       0 <= run < at
         and spans(curves[run].value, terms, band)

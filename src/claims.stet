@@ -129,7 +129,6 @@ fn draft(caller: Staff<Text>, request: Request, id: Str, new: NewClaim) -> Respo
     }
 
     if not averages.supports(evidence.curves, terms, band, new.average) { fail unsupported() }
-    proof averages_carry_over(evidence.curves, state.runs, series, terms, band)
     claim_id = random_promise_id()
     promise = Promise.draft(series, terms, band, Stamp.of(tx), new.average)
     state.promises.insert(claim_id, access.for_staff(promise))

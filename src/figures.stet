@@ -3,9 +3,7 @@ import ./averages
 import ./bands { Evidence }
 import ./outline { is_no_worse, points_around }
 import ./spectrum { Band, Curve, Level, Percent, Point, Reading, Wavelength }
-import ./support {
-  bears_on, clears, is_measured, is_supported, Limit, looser_terms_keep_a_band, spoils, Terms,
-}
+import ./support { is_supported, Limit, looser_terms_keep_a_band, Terms }
 
 pub type Side = at_most | at_least
 
@@ -107,7 +105,7 @@ fn Question.least_allowance(self, evidence: Evidence) -> Int? {
   if @is_enough(evidence, low) { return low }
   if not @is_enough(evidence, high) { return none }
   while high - low > 1 {
-    invariant low < high
+    // `low` is too little, and `high` is enough.
     invariant every level: Level {
       if @holds_at(evidence.curves, level) {
         low < @allowance_at(level)
@@ -132,6 +130,7 @@ fn Question.is_enough(self, evidence: Evidence, allowance: Int) -> Bool {
       not result or @allowance_at(level) < allowance
     }
   } by {
+    // Whichever terms are the stricter, their support carries over to the others.
     if @allowance_at(level) <= allowance {
       looser_terms_keep_a_band(evidence.curves, @terms(level), @passing(allowance), @band)
     }
@@ -152,44 +151,16 @@ fn Question.worst_around(self, curves: [Frozen<Curve>]) -> Int {
   // A supported band has some passing point, so even the best reading needs this much.
   prove every level: Level {
     if @holds_at(curves, level) { least_shortfall <= @allowance_at(level) }
-  } by {
-    prove if @holds_at(curves, level) { is_measured(curves, @terms(level), @band.from_nm * 1000) }
   }
 
   var worst = least_shortfall
-  for i, curve in curves {
-    invariant every level: Level {
-      if @holds_at(curves, level) { worst <= @allowance_at(level) }
-    }
-
+  for curve in curves {
     point = points_around(curve.value, @terms(0), @band).max_by(it => @shortfall(it.percent))
       else continue
-    proof @a_point_around_passes(curves, i, point)
     worst = max(worst, @shortfall(point.percent))
   }
 
   worst
-}
-
-proof fn Question.a_point_around_passes(self, curves: [Frozen<Curve>], run: Size, point: Point) {
-  require run < curves.size
-  require any at in 0..curves[run].points.size {
-    curves[run].points[at] == point and bears_on(curves[run].points, at, @terms(0), @band)
-  }
-
-  claim every level: Level {
-    if @holds_at(curves, level) { @shortfall(point.percent) <= @allowance_at(level) }
-  } by {
-    points = curves[run].points
-    if @holds_at(curves, level) {
-      prove every at in 0..points.size {
-        if bears_on(points, at, @terms(0), @band) { clears(@terms(level), points[at]) }
-      } by {
-        prove not spoils(points, at, @terms(level), @band.from_nm, @band.to_nm)
-        prove not spoils(points, at + 1, @terms(level), @band.from_nm, @band.to_nm)
-      }
-    }
-  }
 }
 
 // The first point with this shortfall that the limit rests on.

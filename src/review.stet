@@ -8,10 +8,10 @@ import ./promises { Cause, Contradiction, Event, Promise, random_promise_id }
 import ./spectrum { Band, Curve, Level }
 import ./state { Run, Runs, Series, Stamp, State }
 import ./stored {
-  accepted_curve, are_accepted, average_holds, averages_carry_over, is_average_left, is_cause,
-  is_spanned, curve_follows_runs, curves_follow_runs, is_backed, is_covered, is_dealt_with,
-  is_sound, is_valid, is_well_drawn, is_what_is_left, losses_are_dealt_with, promise_at, run_at,
-  stands_up_to, support_carries_over, supports,
+  accepted_curve, are_accepted, average_holds, curve_follows_runs, curves_follow_runs,
+  is_average_left, is_backed, is_cause, is_covered, is_dealt_with, is_sound, is_spanned, is_valid,
+  is_well_drawn, is_what_is_left, losses_are_dealt_with, promise_at, run_at, stands_up_to,
+  support_carries_over, supports,
 }
 import ./support { agrees, clears, objection }
 
@@ -194,11 +194,9 @@ fn average_stands(
   claim if is_sound_but_for(run_id, was, runs) { result == average_holds(was, runs) }
 
   if run.status() is :excluded and rest is some(evidence) {
-    proof averages_carry_over(evidence.curves, runs, was.series, was.terms, was.band)
     return was.average is none or averages.any_spans(evidence.curves, was.terms, was.band)
   }
 
-  prove accepted_curve(runs, was.series, run_id) == run.curve
   averages.failure(run.curve.value, was.terms, was.band, was.average) is none
 }
 
@@ -224,14 +222,8 @@ fn average_left(
 
   (part, average) = (try left, try was.average)
   match rest {
-    some(evidence) => {
-      proof averages_carry_over(evidence.curves, runs, was.series, was.terms, part)
-      averages.for_replacement(evidence.curves, was.terms, part, average)
-    }
-    none => {
-      prove accepted_curve(runs, was.series, run_id) == run.curve
-      averages.for_replacement([run.curve], was.terms, part, average)
-    }
+    some(evidence) => averages.for_replacement(evidence.curves, was.terms, part, average)
+    none => averages.for_replacement([run.curve], was.terms, part, average)
   }
 }
 

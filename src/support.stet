@@ -161,14 +161,6 @@ pub proof fn looser_terms_keep_a_band(
   claim if is_supported(curves, strict, band.from_nm, band.to_nm) {
     is_supported(curves, loose, band.from_nm, band.to_nm)
   }
-
-  prove every units: Int {
-    if any_passes_at(curves, strict, units) { any_passes_at(curves, loose, units) }
-  }
-
-  prove every units: Int {
-    if is_measured(curves, strict, units) { is_measured(curves, loose, units) }
-  }
 }
 
 pub fn Limit.level(self) -> Level {

@@ -83,7 +83,8 @@ pub fn run(run_count: Int, point_count: Int, average: Str = "null") {
   bands = Url.inside("/", "/coatings/{coating}/bands?{query}") else panic("that's a path")
   _ = timed("finding bands", () => engineer.get_json<json.RawJson>(bands))
 
-  named = "quantity=reflectance&side=at_most&margin=0.1&max_spacing_nm=10&from_nm=10&to_nm={10 * point_count}"
+  named = "quantity=reflectance&side=at_most&margin=0.1&max_spacing_nm=10"
+    + "&from_nm=10&to_nm={10 * point_count}"
   figures = Url.inside("/", "/coatings/{coating}/figures?{named}") else panic("that's a path")
   _ = timed("finding figures", () => engineer.get_json<json.RawJson>(figures))
 
