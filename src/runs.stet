@@ -15,8 +15,8 @@ pub fn add_routes(edit router: http.Router<Text>) {
   router.read("GET /coatings/:id/runs", list)
   router.read("GET /runs/:id", show)
 
-  // At worst, this reads every point of a series for each of its live claims.
-  router.with(http.Options { cpu: 10s }, group => group.write("POST /runs/:id/exclude", exclude))
+  // At worst, this reads every point of a series for each live claim, and again for its average.
+  router.with(http.Options { cpu: 30s }, group => group.write("POST /runs/:id/exclude", exclude))
 
   // A run that narrows a claim with an average reads all of the others. Any limit on that work
   // would refuse a run for how many came before it, and leave the claim that it contradicts
