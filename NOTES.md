@@ -3,6 +3,12 @@
 ## Open questions about the spec
 1. **How is the figures' `limit` written?** Here it's `{"at_most": 0.9}`, as in every other reply, so
    that it can go straight into a draft. Their `average` is a plain percent, as a claim's is.
+2. **May one run hold up other writes?** Narrowing a claim with an average has to read every run, so
+   rule 8 leaves loading and accepting with no time limit. README.md has the times. The owner may
+   prefer a quick load whose replacements get their averages later.
+3. **Should a buyer be able to work out a run's average?** A draft's `average` is published just as
+   it's typed. One copied from the figures is the worst run's plus the margin, to 6 places. The margin
+   and the run stay private, and a replacement's average is rounded.
 
 ## Rules that must always hold
 1. A claim that I can read or publish holds, with its margin, at every measured point in its band,
