@@ -1,22 +1,18 @@
 # Notes
 
 ## Open questions about the spec
-1. **How is the figures' `limit` written?** Here it's `{"at_most": 0.9}`, as in every other reply, so
-   that it can go straight into a draft. Their `average` is a plain percent, as a claim's is.
-2. **May one run hold up other writes?** Narrowing a claim with an average has to read every run, so
-   rule 8 leaves loading and accepting with no time limit. README.md has the times. The owner may
-   prefer a quick load whose replacements get their averages later.
-3. **Should a buyer be able to work out a run's average?** A draft's `average` is published just as
-   it's typed. One copied from the figures is the worst run's plus the margin, to 6 places. The margin
-   and the run stay private, and a replacement's average is rounded.
+1. **What replaces a claim when no part that's left has room for two round ends?** Rule 4 calls for a
+   replacement if any of the band is left. So it gets the widest part, unrounded, and still inherits
+   `round_to_nm`. If 443 to 457 nm is all that's left at 10, that's the replacement.
 
 ## Rules that must always hold
 1. A claim that I can read or publish holds, with its margin, at every measured point in its band,
    for all accepted runs.
 2. No band holds a failing point of an accepted run, or crosses a stretch wider than its spacing that
    no accepted run measured.
-3. The bands that I'm offered are the widest that my limit can cover. Loading a run whose points all
-   pass never narrows an offered band, and only suspends a claim if it fails that claim's average.
+3. The bands that I'm offered are the widest that my limit can cover, with round ends if I ask for
+   those. Loading a run whose points all pass never narrows an offered band, and only suspends a
+   claim if it fails that claim's average.
 4. Once a contradicting run is saved, no buyer finds the claim, and a replacement is drafted if any
    of its band is left. A claim is only suspended when it has lost its support, and its cause is
    recorded. Only a product manager publishes.
@@ -27,6 +23,8 @@
 9. A draft's or published claim's average holds, with its margin, for every accepted run that spans
    its band, and at least one does.
 10. A search never takes an average for a promise about part of its band.
+11. With `round_to_nm`, both ends of every band that I'm offered, or that I draft, are multiples of it.
+12. A `round_to_nm` of 1 gives the same bands as leaving it out.
 
 ## Other rules
 - A run is accepted as it's loaded. Its points may come in any order, but can't repeat a wavelength.
@@ -45,6 +43,7 @@
 - Neighbors in a run that aren't close count only at their own wavelengths.
 - A claim may have an `average`, which faces the same way as its limit, is no looser than it, and
   never changes. The limit alone chooses the band, even if the average would hold over another.
+- A draft's `average` is published as it's typed, even if it was copied from the figures.
 - A run *spans* a band if every part of the band lies between two close neighbors of that run. Its
   average counts each stretch as the mean of its two readings, weighted by the length that's in the
   band. A run that doesn't span the band has no average there. Averages are compared exactly.
@@ -52,12 +51,19 @@
   places. If one of its points fails too, the point is the cause.
 - A run that only eats into the margin suspends a claim too. The cause says whether the limit or just
   the margin was broken. `gap` is never a new cause, but a saved claim keeps one that it has.
-- Of two equally wide bands, the one at shorter wavelengths is chosen.
+- `round_to_nm` is a whole number from 1 to 1,000. Each end of a band that the service chooses moves
+  inward to the nearest multiple, and a band with no room for two isn't offered. A draft that names
+  a band with any other ends gets 400. An average is checked over the rounded band.
+- Bands go by their width after any rounding. Of two that are equally wide, the one at shorter
+  wavelengths comes first, and is chosen.
+- A claim's `round_to_nm` never changes. Staff see it, and buyers don't.
 - A draft that loses its support becomes `outdated`, and gets a replacement as a published claim does.
 - Excluding a run also suspends a claim, if the other runs leave part of its band unmeasured, or if
   it has an average and none of them spans its band.
-- A replacement has the same limit, margin and spacing, over the widest part that's left. There's
-  none if nothing is left. Publishing it leaves the old claim suspended until a manager withdraws it.
+- A replacement has the same limit, margin, spacing and `round_to_nm`. Its band is the part that's
+  left that is widest after rounding, or the widest as it stands if none can be rounded. There's none
+  if nothing is left. Publishing it leaves the old claim suspended until a manager withdraws it.
+- Other writes may wait while a run is taken and its replacements are drafted.
 - A replacement keeps the average if that's supported over its part, which may be the whole band.
   Otherwise it gets the tightest that is, rounded outward to 0.05 points but not past the limit, or
   none if no run spans the part.
@@ -76,6 +82,7 @@
 - A need for an average is met by a limit that's at least as strict. A claim's average meets it only
   if the buyer gives no wavelength, or both ends of exactly that claim's band.
 - A band's figures are the tightest limit and average that a draft could have, so they're 0 to 100.
+  Their `limit` is written like every other limit, and their `average` is a plain percent.
 - A limit rests on the points that its band answers to, as a step does. If those and any better
   points leave an end of the band unmeasured, it also rests on the outside points that bridge that
   end. In a tie, the figures name the run that was loaded first, and then its shortest wavelength.
