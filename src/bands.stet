@@ -1,7 +1,7 @@
 // Finds the widest bands that a series' curves support.
 import ./cells { Cells }
 import ./gaps
-import ./spectrum { Band, Curve, longest_nm }
+import ./spectrum { Band, Curve, longest_nm, Rounding }
 import ./support {
   a_passing_run_keeps_a_band, agrees, are_added_passing, is_measured, is_supported, objection,
   spoils, Terms,
@@ -27,18 +27,19 @@ pub fn Evidence.supports(self, terms: Terms, band: Band) -> Bool {
   @measures(terms, band) and @curves.all(curve => objection(curve.value, terms, band) is none)
 }
 
-// Returns every supported band that can't be widened, with the widest first.
-pub fn Evidence.widest_bands(self, terms: Terms) -> List<Band> {
+// Returns every supported band with round ends that can't be widened, with the widest first.
+pub fn Evidence.widest_bands(self, terms: Terms, round_to_nm: Rounding = 1) -> List<Band> {
+  claim every band in result { band.is_round(round_to_nm) }
   claim every band in result { is_supported(@curves, terms, band.from_nm, band.to_nm) }
   claim every other: Band {
-    if is_supported(@curves, terms, other.from_nm, other.to_nm) {
+    if other.is_round(round_to_nm) and is_supported(@curves, terms, other.from_nm, other.to_nm) {
       any band in result { band.from_nm <= other.from_nm and other.to_nm <= band.to_nm }
     }
   }
 
   claim every band in result {
-    not is_supported(@curves, terms, band.from_nm - 1, band.to_nm)
-      and not is_supported(@curves, terms, band.from_nm, band.to_nm + 1)
+    not is_supported(@curves, terms, band.from_nm - round_to_nm, band.to_nm)
+      and not is_supported(@curves, terms, band.from_nm, band.to_nm + round_to_nm)
   }
 
   claim every band in result {
@@ -56,7 +57,7 @@ pub fn Evidence.widest_bands(self, terms: Terms) -> List<Band> {
     prove if every nm in other.from_nm..other.to_nm { cells.has(nm) } { cells.has(other.from_nm) }
   }
 
-  found.sorted_by(band => -band.width())
+  found.filter_map(band => band.rounded(round_to_nm)).sorted_by(band => -band.width())
 }
 
 fn Evidence.supported_cells(self, terms: Terms) -> Cells {

@@ -3,8 +3,8 @@ import ./model { Batch, Rule, Sample }
 import ./samples { band, curve, usual_terms }
 import ./spectrum { Nanometers }
 
-fn offered(runs: [Str]) -> List<Band> {
-  Evidence { curves: runs.map(run => curve(run)) }.widest_bands(usual_terms)
+fn offered(runs: [Str], round_to_nm: Rounding = 1) -> List<Band> {
+  Evidence { curves: runs.map(run => curve(run)) }.widest_bands(usual_terms, round_to_nm)
 }
 
 test "a failing point splits a band, and the widest part comes first" {
@@ -37,6 +37,12 @@ test "a band can reach the ends of the spectrum" {
   expect offered(["0.001:9", "100000:9"]).is_empty()
 }
 
+test "a round end stays inside the spectrum" {
+  runs = ["0.001:0 9:0", "99990:0 100000:0"]
+  expect offered(runs, 4) == [band(99_992, 100_000), band(4, 8)]
+  expect offered(runs, each(999, 1_000)).is_empty()
+}
+
 // Anything from one dense run to many spot checks, between 400 and 430 nm.
 test "any runs give the model's bands" (seed: u32) {
   var rng = random.new(seed)
@@ -60,6 +66,10 @@ test "any runs give the model's bands" (seed: u32) {
   terms = Terms { ..usual_terms, max_spacing_nm: Nanometers(rule.spacing_nm) }
   expect Evidence { curves }.widest_bands(terms)
     == model.widest(batches, rule, 400, 430).map(((from, to)) => band(from, to))
+
+  step = 1 + rng.below(10)
+  expect Evidence { curves }.widest_bands(terms, step)
+    == model.widest(batches, rule, 400, 430, step).map(((from, to)) => band(from, to))
 }
 
 fn left_of(claimed: Band, added: Str) -> Band? {

@@ -487,7 +487,7 @@ table full_query(path: Str) -> Str {
   "/catalog"                          => "quantity=reflectance&from_nm=400&to_nm=&at_most=1&at_least=&average_at_most=1&average_at_least=&from=&limit=9"
   "/claims"                           => "coating=&status=draft&from=&limit=9"
   "/coatings" or "/coatings/:id/runs" => "from=&limit=9"
-  "/coatings/:id/bands"               => "quantity=reflectance&at_most=1&at_least=0&margin=0&max_spacing_nm=1"
+  "/coatings/:id/bands"               => "quantity=reflectance&at_most=1&at_least=0&margin=0&max_spacing_nm=1&round_to_nm="
   "/coatings/:id/figures"             => "quantity=reflectance&side=at_most&from_nm=400&to_nm=450&margin=0&max_spacing_nm=10"
   else                                => ""
 }
@@ -1104,5 +1104,44 @@ test "figures need a signed-in caller, every parameter, and a band that's suppor
       reply = shop.admin.get("/coatings/{shop.coating}/figures?{query}")
       expect is_refused_for(missing.cut('=').0, reply)
     }
+  })
+}
+
+// Round ends. Bands and claims are for reflectance of at most 0.5%, with a margin of 0.1 and a
+// spacing of 10 nm.
+
+// Loads a run with the same reading at every whole nanometer, and returns its id.
+fn Shop.load_range(self, from_nm: Int, to_nm: Int, percent: Str = "0.2") -> Text {
+  created_id(@load(List.filled_by(to_nm - from_nm + 1, i => "{from_nm + i}:{percent}").join(" ")))
+}
+
+fn Shop.offered_at(self, round_to_nm: Str) -> List<Band> {
+  json.decode<List<Band>>(@bands("at_most=0.5&round_to_nm={round_to_nm}").json_at("limits.0.bands"))
+}
+
+test "an offered band's ends move inward to the nearest multiples" with scenarios {
+  with_server(() => {
+    shop = open_shop()
+    _ = shop.load_range(438, 662)
+    expect shop.offered() == [band(438, 662)]
+    for same in ["1", ""] { expect shop.offered_at(same) == [band(438, 662)] }
+    for step in ["5", "10", "20"] { expect shop.offered_at(step) == [band(440, 660)] }
+    expect shop.offered_at("50") == [band(450, 650)]
+    expect shop.offered_at("1000").is_empty()
+    for bad in ["0", "2.5", "1001", "-10"] {
+      expect is_refused_for("round_to_nm", shop.bands("at_most=0.5&round_to_nm={bad}"))
+    }
+  })
+}
+
+test "bands go by their width after rounding, and need room for two round ends" with scenarios {
+  with_server(() => {
+    shop = open_shop()
+    _ = shop.load_range(498, 503)
+    expect shop.offered_at("10").is_empty()
+
+    _ = (shop.load_range(360, 391), shop.load_range(406, 444))
+    expect shop.offered() == [band(406, 444), band(360, 391), band(498, 503)]
+    expect shop.offered_at("10") == [band(360, 390), band(410, 440)]
   })
 }

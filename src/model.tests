@@ -48,12 +48,22 @@ pub fn holds(batches: [Batch], rule: Rule, from_nm: Int, to_nm: Int) -> Bool {
     }
 }
 
-// The bands between these wavelengths that hold and can't be widened, with the widest first.
-pub fn widest(batches: [Batch], rule: Rule, low_nm: Int, high_nm: Int) -> List<(Int, Int)> {
+// The bands between these wavelengths that hold and can't be widened, with the widest first. Only
+// multiples of `step` are tried as ends.
+pub fn widest(
+  batches: [Batch],
+  rule: Rule,
+  low_nm: Int,
+  high_nm: Int,
+  step: Int = 1,
+) -> List<(Int, Int)> {
   var found = List<(Int, Int)>(), from = low_nm
   while from < high_nm {
     var to = from
-    while to < high_nm and holds(batches, rule, from, to + 1) { to += 1 }
+    while from % step == 0 and to + step <= high_nm and holds(batches, rule, from, to + step) {
+      to += step
+    }
+
     if to > from { found.push((from, to)) }
     from = max(to, from + 1)
   }

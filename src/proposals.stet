@@ -6,7 +6,7 @@ import server/verbs { Verbs }
 import ./access
 import ./figures { Question, Side }
 import ./queries
-import ./spectrum { Band, Edge, Level, Point, Quantity, Reading, Wavelength }
+import ./spectrum { Band, Edge, Level, Point, Quantity, Reading, Rounding, Wavelength }
 import ./state { database, Series }
 import ./support { Limit, Terms }
 
@@ -28,6 +28,7 @@ data Proposal is http.Query {
   at_least: List<Level> = [],
   margin: Level,
   max_spacing_nm: Wavelength,
+  round_to_nm: Rounding? = none,
 }
 
 data Coverage is Json { limit: Limit, bands: List<Band> }
@@ -47,7 +48,7 @@ fn find_bands(caller: Staff<Text>, request: Request, id: Str, sent: Later<Propos
     evidence = access.viewer_for(caller).evidence(state, series)
     found = limits.map(limit => {
       terms = Terms { limit, margin: proposal.margin, max_spacing_nm: proposal.max_spacing_nm }
-      Coverage { limit, bands: evidence.widest_bands(terms) }
+      Coverage { limit, bands: evidence.widest_bands(terms, proposal.round_to_nm else 1) }
     })
 
     Findings { accepted_runs: evidence.curves.size, limits: found }

@@ -33,6 +33,20 @@ pub fn Band.overlaps(self, shorter: Wavelength, longer: Wavelength) -> Bool {
   shorter.units < @to_nm * 1000 and @from_nm * 1000 < longer.units
 }
 
+// A band's ends can be kept to multiples of this many nanometers. Every band is round at 1.
+pub type Rounding = Int where 1 <= it <= 1_000
+
+pub spec fn Band.is_round(self, round_to_nm: Rounding) -> Bool {
+  @from_nm % round_to_nm == 0 and @to_nm % round_to_nm == 0
+}
+
+// Moves each end inward to the nearest multiple. Returns none if there's no room for two.
+pub fn Band.rounded(self, round_to_nm: Rounding) -> Band? {
+  from_nm = @from_nm.round_up(round_to_nm)
+  to_nm = @to_nm - @to_nm % round_to_nm
+  if from_nm < to_nm { Band { from_nm, to_nm } } else { none }
+}
+
 pub data Point is Json { nm: Wavelength, percent: Reading }
 
 // One run's points, from the shortest wavelength to the longest.
