@@ -9,7 +9,7 @@ import ./outline { Step }
 import ./paging { Page, PageSize }
 import ./promises { Event, may_become, needs_manager, Promise, random_promise_id, Status }
 import ./queries
-import ./spectrum { Band, Level, Quantity, Wavelength }
+import ./spectrum { Band, Level, Quantity, Rounding, Wavelength }
 import ./state { database, Series, Stamp, State }
 import ./stored {
   averages_carry_over, curve_follows_runs, curves_follow_runs, is_sound, is_valid,
@@ -38,6 +38,7 @@ data ClaimResponse is Json {
   band: Band,
   margin: Level,
   max_spacing_nm: Wavelength,
+  round_to_nm: Rounding?,
   status: Status,
   history: List<Event>,
   replaces: Text?,
@@ -54,6 +55,7 @@ fn response_for(id: Str, promise: Promise) -> ClaimResponse {
     band: promise.band,
     margin: promise.terms.margin,
     max_spacing_nm: promise.terms.max_spacing_nm,
+    round_to_nm: promise.round_to_nm,
     status: promise.status,
     history: promise.history,
     replaces: promise.replaces,
@@ -105,6 +107,7 @@ data NewClaim is Json {
   average: Level? = none,
   margin: Level,
   max_spacing_nm: Wavelength,
+  round_to_nm: Rounding? = none,
   band: Band? = none,  // If this is left out, the claim gets the widest band of its limit.
 }
 
@@ -118,19 +121,27 @@ fn draft(caller: Staff<Text>, request: Request, id: Str, new: NewClaim) -> Respo
     fail error.with_field(error.bad_request("can't be looser than the limit"), "average")
   }
 
+  step = new.round_to_nm else 1
+  if new.band is some(chosen) and chosen.rounded(step) != chosen {
+    fail error.with_field(
+      error.bad_request("must have ends that are multiples of round_to_nm"),
+      "band",
+    )
+  }
+
   series = Series { coating: id, quantity: new.quantity }
   terms = Terms { limit: new.limit, margin: new.margin, max_spacing_nm: new.max_spacing_nm }
   database.write(request, caller, (state, tx) => {
     _ = error.found(state.coatings.get(id))
     evidence = access.viewer_for(caller).evidence(state, series)
     band = match new.band {
-      none => evidence.widest_bands(terms).first() else fail unsupported()
+      none => evidence.widest_bands(terms, step).first() else fail unsupported()
       some(chosen) => if evidence.supports(terms, chosen) { chosen } else { fail unsupported() }
     }
 
     if not averages.supports(evidence.curves, terms, band, new.average) { fail unsupported() }
     claim_id = random_promise_id()
-    promise = Promise.draft(series, terms, band, Stamp.of(tx), new.average)
+    promise = Promise.draft(series, terms, band, Stamp.of(tx), new.average, new.round_to_nm)
     state.promises.insert(claim_id, access.for_staff(promise))
     Created(response_for(claim_id, promise)).respond()
   })

@@ -123,6 +123,12 @@ test "a claim starts as a draft, and then only takes recorded steps" {
   expect rule_against(shop(), :manager, withdrawn) == rule
   expect rule_against(shop_with(draft), :manager, draft_to(405)) == rule
   expect rule_against(shop_with(averaging(0.3)), :manager, each(draft, averaging(0.4))) == rule
+  by_tens = Promise { ..draft, round_to_nm: 10 }
+  expect rule_against(shop_with(by_tens), :manager, each(draft, Promise {
+    ..draft,
+    round_to_nm: 5,
+  })) == rule
+
   expect rule_against(shop_with(draft), :manager, Promise { ..draft, status: :withdrawn }) == rule
   expect rule_against(shop_with(withdrawn), :manager, moved_to(withdrawn, :draft)) == rule
   expect broken_rule(shop_with(draft), :manager, state => state.promises.remove("c1")) == rule

@@ -1119,6 +1119,12 @@ fn Shop.offered_at(self, round_to_nm: Str) -> List<Band> {
   json.decode<List<Band>>(@bands("at_most=0.5&round_to_nm={round_to_nm}").json_at("limits.0.bands"))
 }
 
+fn Shop.draft_round(self, round_to_nm: Str, band: Band? = none, average: Str = "null") -> Reply {
+  fields = `"quantity":"reflectance","limit":{"at_most":0.5},"margin":0.1,"max_spacing_nm":10,`
+    + "\"round_to_nm\":{round_to_nm},\"band\":{json.encode(band)},\"average\":{average}"
+  @engineer.post("/coatings/{@coating}/claims", "\{{fields}}")
+}
+
 test "an offered band's ends move inward to the nearest multiples" with scenarios {
   with_server(() => {
     shop = open_shop()
@@ -1139,9 +1145,74 @@ test "bands go by their width after rounding, and need room for two round ends" 
     shop = open_shop()
     _ = shop.load_range(498, 503)
     expect shop.offered_at("10").is_empty()
+    refused = shop.draft_round("10")
+    expect (refused.status(), refused.text_at("error")) == (409, "unsupported")
 
     _ = (shop.load_range(360, 391), shop.load_range(406, 444))
     expect shop.offered() == [band(406, 444), band(360, 391), band(498, 503)]
     expect shop.offered_at("10") == [band(360, 390), band(410, 440)]
+    expect shop.draft_round("10").json_at("band") == json.encode(band(360, 390))
+  })
+}
+
+test "a draft gets round ends, and only staff see its rounding" with scenarios {
+  with_server(() => {
+    shop = open_shop()
+    _ = shop.load_range(438, 662)
+    draft = shop.draft_round("50")
+    expect draft.json_at("band") == json.encode(band(450, 650))
+      and draft.int_at("round_to_nm") == 50
+    id = created_id(draft)
+    expect shop.publish(id).int_at("round_to_nm") == 50
+
+    entry = anonymous().get("/catalog/{id}")
+    expect entry.json_at("band") == json.encode(band(450, 650))
+    expect not entry.contains("round_to_nm")
+      and not anonymous().get("/catalog").contains("round_to_nm")
+    expect count_found("from_nm=450") == 1 and count_found("from_nm=445") == 0
+
+    (plain, by_ones) = (shop.draft(), shop.draft_round("1"))
+    for reply in [plain, by_ones] { expect reply.json_at("band") == json.encode(band(438, 662)) }
+    expect not plain.contains("round_to_nm") and by_ones.int_at("round_to_nm") == 1
+  })
+}
+
+test "a draft that names its band has to give multiples" with scenarios {
+  with_server(() => {
+    shop = open_shop()
+    _ = shop.load_range(438, 662)
+    expect shop.draft_round("10", band(450, 600)).status() == 201
+    expect shop.draft_round("10", band(430, 600)).status() == 409
+    for named in [band(445, 600), band(450, 605), band(441, 449), band(435, 600)] {
+      expect is_refused_for("band", shop.draft_round("10", named))
+    }
+
+    for bad in ["0", "2.5", "1001", "-10"] {
+      expect is_refused_for("round_to_nm", shop.draft_round(bad))
+    }
+  })
+}
+
+test "a draft's average is checked over its rounded band" with scenarios {
+  with_server(() => {
+    shop = open_shop()
+    _ = shop.load("438:0.4 440:0.2 450:0.2 452:0.4")
+    expect shop.draft_round("10", average: "0.3").status() == 201
+    expect shop.draft_round("1", average: "0.3").status() == 409
+  })
+}
+
+test "a buyer can't tell a rounded band from one that was typed" with scenarios {
+  two_worlds.run(with_server, worlds => {
+    shop = open_shop()
+    _ = shop.load_range(438, 662)
+    draft = worlds.secretly_either(
+      owner: shop.engineer,
+      outsiders: [anonymous()],
+      () => shop.draft_round("10"),
+      () => shop.draft(band(440, 660)),
+    )
+    expect shop.publish(created_id(draft)).status() == 200
+    worlds.also_get(searches)
   })
 }

@@ -5,7 +5,7 @@ import ./averages
 import ./bands { Evidence }
 import ./listings { Listing }
 import ./outline { Step }
-import ./spectrum { Band, Curve, Level }
+import ./spectrum { Band, Curve, Level, Rounding }
 import ./state { Series, Stamp }
 import ./support { objection, Objection, Terms }
 
@@ -54,7 +54,19 @@ pub data Promise {
   replaces: Text? = none,
   curve: List<Step> = [],  // This is drawn when the promise is published.
   average: Level? = none,  // This faces the same way as the limit.
-} where average is not some(level) or terms.limit.headroom(level) >= 0
+  round_to_nm: Rounding? = none,
+}
+  where (average is not some(level) or terms.limit.headroom(level) >= 0)
+    and (round_to_nm is not some(step)
+      or has_right_ends(band, step, is_replacement: replaces is not none))
+
+// Only a replacement may have ends that aren't round, and only if it has no room for two that are.
+fn has_right_ends(band: Band, round_to_nm: Rounding, is_replacement: Bool) -> Bool {
+  match band.rounded(round_to_nm) {
+    some(round) => round == band
+    none => is_replacement
+  }
+}
 
 // Buyers see this id, so it's random. One that showed the time would show when a run was loaded.
 pub fn random_promise_id() -> Text { codec.hex(Random.bytes(16)) }
@@ -65,9 +77,10 @@ pub fn Promise.draft(
   band: Band,
   made: Stamp,
   average: Level? = none,
+  round_to_nm: Rounding? = none,
 ) -> Promise {
   history: List<Event> = [Event { status: :draft, made }]
-  Promise { series, terms, band, status: :draft, history, average }
+  Promise { series, terms, band, status: :draft, history, average, round_to_nm }
 }
 
 pub fn Promise.record(edit self, take event: Event) {
