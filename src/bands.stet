@@ -78,58 +78,75 @@ pub proof fn a_passing_run_narrows_no_offer(before: Evidence, after: Evidence, t
   }
 }
 
-// `left` is a widest supported part of the band, or none if no part is supported.
-pub spec fn is_widest_part(left: Band?, curves: [Frozen<Curve>], terms: Terms, band: Band) -> Bool {
+// Round ends come first, then the greater width, and then the shorter wavelengths.
+pub spec fn is_preferred(part: Band, other: Band, round_to_nm: Rounding) -> Bool {
+  if part.is_round(round_to_nm) != other.is_round(round_to_nm) { return part.is_round(round_to_nm) }
+  extra_width = (part.to_nm - part.from_nm) - (other.to_nm - other.from_nm)
+  extra_width > 0 or (extra_width == 0 and part.from_nm <= other.from_nm)
+}
+
+// `left` is the preferred supported part of the band, or none if no part is supported.
+pub spec fn is_widest_part(
+  left: Band?,
+  curves: [Frozen<Curve>],
+  terms: Terms,
+  band: Band,
+  round_to_nm: Rounding,
+) -> Bool {
   (if left is some(part) {
     band.contains(part) and is_supported(curves, terms, part.from_nm, part.to_nm)
   })
     and every other: Band {
       if band.contains(other) and is_supported(curves, terms, other.from_nm, other.to_nm) {
-        left is some(part) and other.to_nm - other.from_nm <= part.to_nm - part.from_nm
+        left is some(part) and is_preferred(part, other, round_to_nm)
       }
     }
 }
 
 // Returns the widest part of the band that's measured, which may be all of it.
-pub fn Evidence.widest_measured(self, terms: Terms, band: Band) -> Band? {
+pub fn Evidence.widest_measured(self, terms: Terms, band: Band, round_to_nm: Rounding) -> Band? {
   claim if every curve in @curves { agrees(curve.value, terms, band.from_nm, band.to_nm) } {
-    is_widest_part(result, @curves, terms, band)
+    is_widest_part(result, @curves, terms, band, round_to_nm)
   }
 
   proof bands_are_their_cells(@curves, terms)
-  widest(@measured_cells(terms, band))
+  widest(@measured_cells(terms, band), round_to_nm)
 }
 
 // Returns the widest part of the band that the curve agrees with, which may be all of it.
-pub fn widest_agreed(curve: Curve, terms: Terms, band: Band) -> Band? {
+pub fn widest_agreed(curve: Curve, terms: Terms, band: Band, round_to_nm: Rounding) -> Band? {
   claim if result is some(part) {
     band.contains(part) and agrees(curve, terms, part.from_nm, part.to_nm)
   }
 
   claim every other: Band {
     if band.contains(other) and agrees(curve, terms, other.from_nm, other.to_nm) {
-      result is some(part) and other.to_nm - other.from_nm <= part.to_nm - part.from_nm
+      result is some(part) and is_preferred(part, other, round_to_nm)
     }
   }
 
   var cells = Cells.of(band)
   remove_spoiled_by(edit cells, curve, terms)
   proof agreement_is_by_cells(curve, terms)
-  widest(cells)
+  widest(cells, round_to_nm)
 }
 
-fn widest(cells: Cells) -> Band? {
+// A claim is replaced if any of its band is left. So if no part has room for two round ends, this
+// returns the widest as it stands.
+fn widest(cells: Cells, round_to_nm: Rounding) -> Band? {
   claim if result is some(part) {
     every nm in part.from_nm..part.to_nm { cells.has(nm) }
   }
 
   claim every other: Band {
     if every nm in other.from_nm..other.to_nm { cells.has(nm) } {
-      result is some(part) and other.to_nm - other.from_nm <= part.to_nm - part.from_nm
+      result is some(part) and is_preferred(part, other, round_to_nm)
     }
   }
 
-  cells.bands().min_by(part => -part.width())
+  parts = cells.bands()
+  round = parts.filter_map(part => part.rounded(round_to_nm))
+  round.min_by(part => -part.width()) else parts.min_by(part => -part.width())
 }
 
 spec fn is_cell_measured(curves: [Frozen<Curve>], terms: Terms, nm: Int) -> Bool {

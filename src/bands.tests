@@ -72,8 +72,8 @@ test "any runs give the model's bands" (seed: u32) {
     == model.widest(batches, rule, 400, 430, step).map(((from, to)) => band(from, to))
 }
 
-fn left_of(claimed: Band, added: Str) -> Band? {
-  widest_agreed(curve(added).value, usual_terms, claimed)
+fn left_of(claimed: Band, added: Str, round_to_nm: Rounding = 1) -> Band? {
+  widest_agreed(curve(added).value, usual_terms, claimed, round_to_nm)
 }
 
 test "what's left of a band is its widest part, and of equal parts the bluer" {
@@ -82,4 +82,13 @@ test "what's left of a band is its widest part, and of equal parts the bluer" {
   expect left_of(band(400, 440), "420:9") == band(400, 419)
   expect left_of(band(400, 440), "400:9 440:9") == band(401, 439)
   expect left_of(band(400, 410), "400:9 410:9") is none
+}
+
+test "parts are compared after rounding, and as they stand only if none can be rounded" {
+  expect left_of(band(400, 480), "431:9 471:9", 10) == band(400, 430)  // and not 432 to 470
+  expect left_of(band(400, 430), "411:9 430:9", 10) == band(400, 410)  // and not 412 to 429
+  expect left_of(band(400, 430), "409:9 430:9", 10) == band(410, 420)
+  expect left_of(band(400, 430), "405:9 420:9", 10) == band(406, 419)
+  expect left_of(band(406, 419), "420:9", 10) == band(406, 419)
+  expect left_of(band(400, 410), "400:9 410:9", 10) is none
 }

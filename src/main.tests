@@ -1216,3 +1216,94 @@ test "a buyer can't tell a rounded band from one that was typed" with scenarios 
     worlds.also_get(searches)
   })
 }
+
+// Publishes the widest claim with a `round_to_nm` of 10, which is 440 to 660 nm.
+fn Shop.advertise_round(self, average: Str = "null") -> Text {
+  id = created_id(@draft_round("10", average: average))
+  expect @publish(id).json_at("band") == json.encode(band(440, 660))
+  id
+}
+
+// Checks that the claim's replacement is a draft of this band and inherits the 10. Returns its id.
+fn Shop.round_replacement(self, id: Str, wanted: Band) -> Text {
+  ended = @manager.get("/claims/{id}")
+  next = ended.text_at("history.{ended.int_at("history.size") - 1}.replacement")
+  replacement = @manager.get("/claims/{next}")
+  expect replacement.text_at("status") == "draft" and replacement.int_at("round_to_nm") == 10
+  expect replacement.json_at("band") == json.encode(wanted)
+  next
+}
+
+test "a claim's rounding outlasts a restart, and each replacement inherits it" with scenarios {
+  with_server(() => {
+    shop = open_shop()
+    _ = shop.load_range(438, 662)
+    id = shop.advertise_round()
+
+    kill()
+    start([])
+    _ = created_id(shop.load("661:0.7"))
+    expect shop.status_of(id) == "published"
+    _ = created_id(shop.load("633:0.7"))
+    expect shop.status_of(id) == "suspended"
+    first = shop.round_replacement(id, band(440, 630))
+    _ = created_id(shop.load("457:0.7"))
+    expect shop.status_of(first) == "outdated"
+    expect shop.publish(shop.round_replacement(first, band(460, 630))).status() == 200
+  })
+}
+
+test "what an exclusion leaves is rounded too" with scenarios {
+  with_server(() => {
+    shop = open_shop()
+    (_, red) = (shop.load_range(438, 552), shop.load_range(552, 662))
+    id = shop.advertise_round()
+    _ = shop.exclude(red)
+    expect shop.cause_of_narrowing(id, to: band(440, 550))
+      == json.object().put("unmeasured_without", red).finish()
+    _ = shop.round_replacement(id, band(440, 550))
+  })
+}
+
+test "a replacement for a failed average keeps its round band" with scenarios {
+  with_server(() => {
+    shop = open_shop()
+    _ = shop.load_range(438, 662)
+    id = shop.advertise_round(average: "0.3")
+    run = shop.load_range(438, 662, "0.24")
+    expect shop.cause_of_narrowing(id, to: band(440, 660))
+      == contradiction(run, `{"fails_average":0.240000}`)
+    _ = shop.round_replacement(id, band(440, 660))
+    expect shop.average_after(id) == "0.350000"
+  })
+}
+
+test "a replacement's average answers to a run that spans only its rounded band" with scenarios {
+  with_server(() => {
+    shop = open_shop()
+    _ = shop.load_range(438, 662)
+    id = shop.advertise_round(average: "0.3")
+    _ = (shop.load_range(440, 630, "0.24"), shop.load("633:0.7"))
+    expect shop.average_after(id) == "0.350000"
+    expect shop.publish(shop.round_replacement(id, band(440, 630))).status() == 200
+  })
+}
+
+test "a claim is still replaced if what's left has no room for two round ends" with scenarios {
+  with_server(() => {
+    shop = open_shop()
+    _ = shop.load_range(438, 662)
+    id = shop.advertise_round()
+    red = List.filled_by(22, i => "{458 + 10 * i}:0.7").join(" ")
+    _ = created_id(shop.load("440:0.7 442:0.7 {red}"))
+    narrow = shop.round_replacement(id, band(443, 457))
+    expect shop.publish(narrow).status() == 200
+
+    kill()
+    start([])
+    _ = shop.load_range(438, 457)
+    expect shop.status_of(narrow) == "published"
+    _ = shop.load("452:0.7")
+    _ = shop.round_replacement(narrow, band(443, 451))
+  })
+}

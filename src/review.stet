@@ -172,13 +172,14 @@ fn what_is_left(
       and (result == was.band) == supports(runs, was.series, was.terms, was.band)
   }
 
+  step = was.round_to_nm else 1
   if run.status() is :excluded and rest is some(evidence) {
     proof support_carries_over(evidence.curves, runs, was.series)
-    return evidence.widest_measured(was.terms, was.band)
+    return evidence.widest_measured(was.terms, was.band, step)
   }
 
   prove accepted_curve(runs, was.series, run_id) == run.curve
-  bands.widest_agreed(run.curve.value, was.terms, was.band)
+  bands.widest_agreed(run.curve.value, was.terms, was.band, step)
 }
 
 // Likewise, only a new run can fail an average, and an exclusion can only leave no run spanning.
@@ -264,7 +265,12 @@ fn draft_replacement(
 ) -> Text? {
   draft = Promise.draft(was.series, was.terms, try left, Stamp.of(tx), average)
   new_id = random_promise_id()
-  state.promises.insert(new_id, access.for_staff(Promise { ..draft, replaces: id }))
+  state.promises.insert(new_id, access.for_staff(Promise {
+    ..draft,
+    replaces: id,
+    round_to_nm: was.round_to_nm,
+  }))
+
   new_id
 }
 

@@ -2,6 +2,7 @@
 // They look at every row, and use none of the indexes or the lookups that the routes use.
 import ./access
 import ./averages { keeps_average, sets_average, spans, total, weight }
+import ./bands { is_preferred }
 import ./outline {
   answers_to, bounds, divides, is_at_limit, is_ideal, is_no_worse, is_rounded, is_set_by, Step,
 }
@@ -300,14 +301,15 @@ pub spec fn is_cause(cause: Cause, promise: Promise, runs: Runs) -> Bool {
   }
 }
 
-// `left` is a widest supported part of the claim's band, or none if no part is supported.
+// `left` is the widest supported part of the claim's band, or none if no part is supported. If any
+// such part has round ends, it's the widest of those.
 pub spec fn is_what_is_left(left: Band?, promise: Promise, runs: Runs) -> Bool {
   (if left is some(part) {
     lies_in(part, promise.band) and supports(runs, promise.series, promise.terms, part)
   })
     and every other: Band {
       if lies_in(other, promise.band) and supports(runs, promise.series, promise.terms, other) {
-        left is some(part) and other.to_nm - other.from_nm <= part.to_nm - part.from_nm
+        left is some(part) and is_preferred(part, other, promise.round_to_nm else 1)
       }
     }
 }
@@ -354,6 +356,7 @@ pub spec fn is_dealt_with(id: Text, was: Promise, before: State, after: State) -
         and draft.replaces == id
         and draft.series == was.series
         and draft.terms == was.terms
+        and draft.round_to_nm == was.round_to_nm
         and is_what_is_left(draft.band, was, after.runs)
         and is_average_left(draft.average, draft.band, was, after.runs)
     }
