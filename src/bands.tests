@@ -92,3 +92,20 @@ test "parts are compared after rounding, and as they stand only if none can be r
   expect left_of(band(406, 419), "420:9", 10) == band(406, 419)
   expect left_of(band(400, 410), "400:9 410:9", 10) is none
 }
+
+test "any failing points leave the model's part" (seed: u32) {
+  var rng = random.new(seed)
+  step = 1 + rng.below(12)
+  from = 400.round_up(step)
+  to = from + step * (1 + rng.below(4))
+  halves = Set.of(List.filled_by(1 + rng.below(4), _ => 2 * from + rng.below(2 * (to - from) + 1)))
+  added = halves.keys().sorted().map(half_nm => Sample { half_nm, value: 70 })
+  dense = List.filled_by(to - from + 1, i => Sample { half_nm: 2 * (from + i), value: 20 })
+  batches = [Batch { id: "", samples: dense }, Batch { id: "", samples: added }]
+
+  rule = Rule { is_upper: true, limit: 50, margin: 10, spacing_nm: 10 }
+  parts = model.widest(batches, rule, from, to, step) + model.widest(batches, rule, from, to)
+  points = added.map(it => "{it.half_nm / 2}.{it.half_nm % 2 * 5}:0.7").join(" ")
+  expect left_of(band(from, to), points, step)
+    == parts.first().map(((low, high)) => band(low, high))
+}

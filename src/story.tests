@@ -20,6 +20,7 @@ data Expected {
   rule: Rule,
   band: (Int, Int),
   average: Int?,
+  round_to_nm: Int?,
   status: Text = "draft",
   curve: List<Stair> = [],
 }
@@ -113,22 +114,29 @@ fn Story.draft(edit self, at: Int) {
 
   Series { shop, quantity, batches } = @series[at]
   (level, margin, spacing) = (percent(rule.limit), percent(rule.margin), rule.spacing_nm)
-  bands = widest(batches, rule, low_nm, high_nm)
+
+  // The coarser ones can leave a replacement no room for two round ends.
+  round_to_nm = if @rng.below(2) == 0 { none } else { some([1, 2, 3, 5, 7, 10][@rng.below(6)]) }
+  step = round_to_nm else 1
+  bands = widest(batches, rule, low_nm, high_nm, step)
 
   path = "/coatings/{shop.coating}"
   query = "quantity={quantity}&{side(is_upper)}={level}&margin={margin}&max_spacing_nm={spacing}"
-  found = shop.engineer.get("{path}/bands?{query}")
+  rounding = if round_to_nm is none { "" } else { "&round_to_nm={step}" }
+  found = shop.engineer.get("{path}/bands?{query}{rounding}")
   expect List.filled_by(
     found.int_at("limits.0.bands.size"),
     i => band_in(found, "limits.0.bands.{i}"),
   ) == bands
 
-  var wanted = bands.first()
+  var wanted = bands.first(), has_odd_end = false
   var fields = "\"quantity\":\"{quantity}\",\"limit\":\{\"{side(is_upper)}\":{level}},"
     + "\"margin\":{margin},\"max_spacing_nm\":{spacing}"
+  if round_to_nm is not none { fields += ",\"round_to_nm\":{step}" }
   if @rng.below(4) == 0 {
-    from = low_nm + @rng.below(15)
-    to = from + 1 + @rng.below(5)
+    var from = low_nm + @rng.below(15), to = from + 1 + @rng.below(5)
+    if @rng.below(2) == 0 { (from, to) = (from - from % step, to.round_up(step)) }
+    has_odd_end = from % step != 0 or to % step != 0
     fields += ",\"band\":\{\"from_nm\":{from},\"to_nm\":{to}}"
     wanted = if holds(batches, rule, from, to) { some((from, to)) } else { none }
   }
@@ -142,8 +150,9 @@ fn Story.draft(edit self, at: Int) {
   if average is some(hundredths) { fields += ",\"average\":{percent(hundredths)}" }
 
   reply = shop.engineer.post("{path}/claims", "\{{fields}}")
-  drafted = wanted.map(band => Expected { id: "", series: at, rule, band, average })
-  if average is some(hundredths) and rule.worse(hundredths, rule.limit) != rule.limit {
+  drafted = wanted.map(band => Expected { id: "", series: at, rule, band, average, round_to_nm })
+  if has_odd_end
+      or (average is some(hundredths) and rule.worse(hundredths, rule.limit) != rule.limit) {
     expect reply.status() == 400
   } else if drafted is some(expected) and expected.is_supported(batches) {
     @claims.push(Expected { ..expected, id: created_id(reply) })
@@ -237,7 +246,9 @@ fn Story.review(edit self, changed: Batch) {
     expect reply.json_at(event).contains("fails_average")
       == (changed.is_accepted and holds(batches, rule, from, to))
 
-    band = widest(batches, rule, from, to).first() else {
+    round_to_nm = old_claim.round_to_nm
+    round = widest(batches, rule, from, to, round_to_nm else 1)
+    band = (round + widest(batches, rule, from, to)).first() else {
       expect not reply.json_at(event).contains("replacement")
       continue
     }
@@ -249,7 +260,7 @@ fn Story.review(edit self, changed: Batch) {
       none => none
     }
 
-    replacements.push(Expected { id, series: old_claim.series, rule, band, average })
+    replacements.push(Expected { id, series: old_claim.series, rule, band, average, round_to_nm })
   }
 
   @claims.append(replacements)
@@ -292,6 +303,7 @@ fn Story.compare(self) {
     expect sent.at("coating").text() == @series[expected.series].shop.coating
     expect hundredths(sent.at("margin")) == expected.rule.margin
     expect hundredths(sent.at("max_spacing_nm")) == 100 * expected.rule.spacing_nm
+    expect sent.at("round_to_nm").opt_int() == expected.round_to_nm
     @check_claim(expected, sent)
   }
 
