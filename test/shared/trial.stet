@@ -65,7 +65,7 @@ fn count(api: web.Client, path: Url) -> Int { api.get_json<Listed>(path).items.s
 
 // Loads this many runs, of which the last suspends a full set of claims. If those have an
 // `average`, each replacement needs every run's average over its part.
-pub fn run(run_count: Int, point_count: Int, average: Str = "null") {
+pub fn run(run_count: Int, point_count: Int, average: Str = "null", round_to_nm: Int? = none) {
   var server = start()
   (engineer, manager) = (hire("eve", "engineer"), hire("max", "manager"))
   coating = engineer.post_json<Saved>("/coatings", `{"name":"Broadband"}`).id
@@ -79,7 +79,8 @@ pub fn run(run_count: Int, point_count: Int, average: Str = "null") {
 
   // Readings keep crossing these limits, which is the most work for a search.
   limits = List.filled_by(20, i => "at_most=0.{20 + i}").join("&")
-  query = "quantity=reflectance&margin=0.1&max_spacing_nm=10&{limits}"
+  rounding = round_to_nm.map(step => "&round_to_nm={step}") else ""
+  query = "quantity=reflectance&margin=0.1&max_spacing_nm=10&{limits}{rounding}"
   bands = Url.inside("/", "/coatings/{coating}/bands?{query}") else panic("that's a path")
   _ = timed("finding bands", () => engineer.get_json<json.RawJson>(bands))
 
@@ -90,7 +91,7 @@ pub fn run(run_count: Int, point_count: Int, average: Str = "null") {
 
   terms: Text =
     `{"quantity":"reflectance","limit":{"at_most":0.5},"margin":0.1,"max_spacing_nm":10,`
-      + "\"average\":{average}}"
+      + "\"average\":{average},\"round_to_nm\":{json.encode(round_to_nm)}}"
   timed(
     "drafting and publishing the claims",
     () => for _ in 0..max_claims {
