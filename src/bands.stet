@@ -42,8 +42,8 @@ pub fn Evidence.widest_bands(self, terms: Terms, round_to_nm: Rounding = 1) -> L
       and not is_supported(@curves, terms, band.from_nm, band.to_nm + round_to_nm)
   }
 
-  claim every band in result {
-    band.to_nm - band.from_nm <= result[0].to_nm - result[0].from_nm
+  claim every j in 0..result.size {
+    every i in 0..j { is_preferred(result[i], result[j], round_to_nm) }
   }
 
   proof bands_are_their_cells(@curves, terms)
@@ -57,8 +57,10 @@ pub fn Evidence.widest_bands(self, terms: Terms, round_to_nm: Rounding = 1) -> L
     prove if every nm in other.from_nm..other.to_nm { cells.has(nm) } { cells.has(other.from_nm) }
   }
 
-  found.filter_map(band => band.rounded(round_to_nm)).sorted_by(band => -band.width())
+  found.filter_map(band => band.rounded(round_to_nm)).sorted_by(band => rank(band))
 }
+
+fn rank(band: Band) -> (Int, Int) { (-band.width(), band.from_nm) }
 
 fn Evidence.supported_cells(self, terms: Terms) -> Cells {
   claim every nm: Int { result.has(nm) == is_supported(@curves, terms, nm, nm + 1) }
@@ -69,10 +71,15 @@ fn Evidence.supported_cells(self, terms: Terms) -> Cells {
 }
 
 // So runs whose points all pass narrow no offered band.
-pub proof fn a_passing_run_narrows_no_offer(before: Evidence, after: Evidence, terms: Terms) {
+pub proof fn a_passing_run_narrows_no_offer(
+  before: Evidence,
+  after: Evidence,
+  terms: Terms,
+  round_to_nm: Rounding,
+) {
   require are_added_passing(before.curves, after.curves, terms)
-  claim every band in before.widest_bands(terms) {
-    any wider in after.widest_bands(terms) { wider.contains(band) }
+  claim every band in before.widest_bands(terms, round_to_nm) {
+    any wider in after.widest_bands(terms, round_to_nm) { wider.contains(band) }
   } by {
     a_passing_run_keeps_a_band(before.curves, after.curves, terms, band)
   }
@@ -138,6 +145,9 @@ fn widest(cells: Cells, round_to_nm: Rounding) -> Band? {
     every nm in part.from_nm..part.to_nm { cells.has(nm) }
   }
 
+  // A claim's type accepts no other ends, so any other part would get the run behind it refused.
+  claim if result is some(part) and part.rounded(round_to_nm) is some(round) { round == part }
+
   claim every other: Band {
     if every nm in other.from_nm..other.to_nm { cells.has(nm) } {
       result is some(part) and is_preferred(part, other, round_to_nm)
@@ -146,7 +156,7 @@ fn widest(cells: Cells, round_to_nm: Rounding) -> Band? {
 
   parts = cells.bands()
   round = parts.filter_map(part => part.rounded(round_to_nm))
-  round.min_by(part => -part.width()) else parts.min_by(part => -part.width())
+  round.min_by(part => rank(part)) else parts.min_by(part => rank(part))
 }
 
 spec fn is_cell_measured(curves: [Frozen<Curve>], terms: Terms, nm: Int) -> Bool {

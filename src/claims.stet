@@ -13,7 +13,7 @@ import ./spectrum { Band, Level, Quantity, Rounding, Wavelength }
 import ./state { database, Series, Stamp, State }
 import ./stored {
   averages_carry_over, curve_follows_runs, curves_follow_runs, is_sound, is_valid,
-  losses_are_dealt_with, promise_at,
+  losses_are_dealt_with, promise_at, supports,
 }
 import ./support { Limit, Terms }
 
@@ -139,9 +139,12 @@ fn draft(caller: Staff<Text>, request: Request, id: Str, new: NewClaim) -> Respo
       some(chosen) => if evidence.supports(terms, chosen) { chosen } else { fail unsupported() }
     }
 
+    prove supports(state.runs, series, terms, band)
     if not averages.supports(evidence.curves, terms, band, new.average) { fail unsupported() }
+    proof averages_carry_over(evidence.curves, state.runs, series, terms, band)
     claim_id = random_promise_id()
     promise = Promise.draft(series, terms, band, Stamp.of(tx), new.average, new.round_to_nm)
+    prove is_sound(promise, state.runs)
     state.promises.insert(claim_id, access.for_staff(promise))
     Created(response_for(claim_id, promise)).respond()
   })

@@ -68,6 +68,12 @@ fn has_right_ends(band: Band, round_to_nm: Rounding, is_replacement: Bool) -> Bo
   }
 }
 
+// The engineer's side of it: a claim that someone drafted never needs its ends retyped.
+pub proof fn a_drafted_band_is_round(promise: Promise, round_to_nm: Rounding) {
+  require promise.replaces is none and promise.round_to_nm == round_to_nm
+  claim promise.band.from_nm % round_to_nm == 0 and promise.band.to_nm % round_to_nm == 0
+}
+
 // Buyers see this id, so it's random. One that showed the time would show when a run was loaded.
 pub fn random_promise_id() -> Text { codec.hex(Random.bytes(16)) }
 

@@ -42,6 +42,13 @@ pub spec fn Band.is_round(self, round_to_nm: Rounding) -> Bool {
 
 // Moves each end inward to the nearest multiple. Returns none if there's no room for two.
 pub fn Band.rounded(self, round_to_nm: Rounding) -> Band? {
+  claim if result is some(band) { band.is_round(round_to_nm) and @contains(band) }
+  claim every other: Band {
+    if other.is_round(round_to_nm) and @contains(other) {
+      result is some(band) and band.contains(other)
+    }
+  }
+
   from_nm = @from_nm.round_up(round_to_nm)
   to_nm = @to_nm - @to_nm % round_to_nm
   if from_nm < to_nm { Band { from_nm, to_nm } } else { none }
