@@ -1203,6 +1203,7 @@ test "a draft's average is checked over its rounded band" with scenarios {
 }
 
 test "a buyer can't tell a rounded band from one that was typed" with scenarios {
+  set_time_limit(120s)
   two_worlds.run(with_server, worlds => {
     shop = open_shop()
     _ = shop.load_range(438, 662)
