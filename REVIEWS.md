@@ -39,3 +39,62 @@ a margin of 0.1 and a spacing of 10 nm, from a run that reads 0.2 from 400 to 70
    a draft and a publication passed. A contradicting run was still taken, in 7 s.
 6. **A replacement can have ends that aren't round,** as NOTES.md's open question says. With a
    `round_to_nm` of 10, it was 443 to 457 nm, and still showed the 10.
+
+## 2027-01-09, a second look (88cdd33)
+**Two bugs found.** Claims are on the same terms as above.
+
+### Bugs
+1. **After a restart, the same runs no longer fit in memory.** The server then refuses a contradicting
+   run and leaves its claim on sale, or doesn't start at all.
+   - *Input:* Start with `STET_MEMORY=1G`. Load 12,000 runs that read 0.2 at every nanometer from 300
+     to 2,500 (2,201 points), and publish 400 to 700 nm. Stop with SIGTERM, and start with the same
+     setting. Load a run that reads 4 at those wavelengths.
+   - *Right answer:* 201, and the claim leaves the catalog (rules 4 and 8). README.md only allows 507
+     once three quarters of the memory is in use, and this data took under half: 477 MB resident,
+     with no warning in the log. Just before the restart, such a run on another coating got 201.
+   - *It did:* It logged 838 MB in use, and the run got 507 `memory`. `GET /catalog/:id` still gave
+     200. A second restart and a minute's wait changed nothing.
+   - *With 14,000 runs* (555 MB resident, and again no warning), it exits with 2 on every start: "the
+     loaded data leaves no room to serve requests". So the catalog is down until someone gives it
+     more memory. Nothing is lost: with 2G, every run was there, and the bad one was taken.
+   - Runs of 10,000 points do the same, with 507 after 3,300 of them and no start after 4,200. Runs of
+     1,000 points, which README.md's figures were measured with, restarted well even when full.
+2. **`GET /claims` isn't always from oldest to newest** (minor).
+   - *Input:* From a script, draft 20 claims one after another, waiting for each reply, with bands
+     that start at 400, 401, … 419 nm. List them with `GET /claims?coating=…`.
+   - *Right answer:* That order, since NOTES.md says "Staff's lists go from oldest to newest".
+   - *It did:* 402, 401, 400, 403, 407, 406, 405, 404, and so on, with another wrong order in each of
+     three tries. When a draft was followed at once by a contradicting run, the replacement was listed
+     before the claim that it replaces in 33 of 100 tries. Only claims from the same millisecond were
+     swapped, so it takes a fast disk. Lists of 2,000 runs and 2,000 coatings were in order.
+
+### Also tried, with nothing wrong
+- Data from four older builds (f57fdf1, 729dc46, 1035f78 and 2821457), each alone and then one after
+  another, with 2,500 random steps on each build. It all read back the same, and the live claims and
+  their curves held at the end. The last of those refuses today's data, and leaves it unharmed.
+- A run that takes 7 s to narrow 100 averages, with other writes and reads during it, a kill, a
+  SIGTERM, and a client that hangs up and retries.
+- A limit on file size, standing in for a full disk, and a data folder that's a link or is removed
+  while in use.
+- Cut, foreign and huge cursors, exponents and padded numbers, indented JSON for 10,000 points, odd
+  staff names and passwords, two admins who disable each other, sessions after a new password, a key
+  reused with another body, path or user, and 1,500 decisions on one run.
+
+### For the owner to decide
+These follow README.md or NOTES.md, or aren't covered by them, but could hurt a user.
+
+7. **A buyer who drops the `_nm` gets a wrong answer.** `GET /catalog?quantity=reflectance&from=1064`
+   gives 200 and claims for 400 to 700 nm, where `from_nm=1064` finds none. `from` is the cursor, and
+   a bad one means the first page. Should a cursor that the service never gave get 400?
+8. **Publishing ignores its body.** A manager who sends `{"band":{"from_nm":450,"to_nm":600}}` to
+   publish a draft for 400 to 700 nm gets 200, and all of 400 to 700 goes on sale. Should that be 400?
+9. **Replacements can block the way back from a false alarm.** Publish 60 claims, load a bad point,
+   and exclude it. Only 40 can be published again. The rest get 409 for the quota, until someone
+   withdraws the drafts that replaced them.
+10. **A full disk or memory leaves a contradicted claim on sale.** The run gets 507, or sometimes 503
+    for memory, and nothing flags the claim. With a full disk `/healthz` still said ok. A manager could
+    still withdraw a claim, if they were told to.
+11. **Restoring a backup under a running server isn't noticed at once.** Just after the data folder
+    was swapped for an older copy, a contradicting run got 201, and after a restart its claim was on
+    sale again. The log reported the swap a second later. Copying the files over the live ones left
+    data that it refuses to open. Should README.md say to stop the server first?
