@@ -56,8 +56,12 @@ pub fn Shop.load(self, run: Text, times: Int = 1) {
 pub fn Shop.fill(self, run: Text) -> Int {
   var taken = 0
   loop {
-    @load(run) catch error.Error { status: 503 | 507, .. } { return taken }
-    taken += 1
+    call = web.Request { method: "POST", body: :json(run) }
+    match @engineer.send("/coatings/{@coating}/runs", call).status() {
+      some(201) => taken += 1
+      some(503 | 507) => return taken
+      else => panic("a run was refused, and not for want of room")
+    }
   }
 }
 
