@@ -60,6 +60,14 @@ pub data Point is Json { nm: Wavelength, percent: Reading }
 pub data Curve { points: List<Point> }
   where points.size >= 1 and every i in 1..points.size { points[i - 1].nm < points[i].nm }
 
+// A curve is saved as its points, and read back through `from_sorted`.
+pub data SavedCurve { points: List<Point> }
+
+pub Curve is StandIn {
+  fn stand_in(self) -> SavedCurve { SavedCurve { points: @points } }
+  fn from_stand_in(take saved: SavedCurve) -> Curve? { Curve.from_sorted(take saved.points) }
+}
+
 pub spec fn is_in_order(points: [Point]) -> Bool {
   every j in 0..points.size {
     every i in 0..j { points[i].nm <= points[j].nm }
@@ -73,12 +81,21 @@ pub proof fn a_curve_is_in_order(curve: Curve) { claim is_in_order(curve.points)
 pub fn Curve.from_scan(scan: [Point]) -> Curve? {
   claim if result is some(curve) { is_permutation(curve.points, scan) }
 
-  points = scan.sorted_by(point => point.nm.units)
+  Curve.from_sorted(scan.sorted_by(point => point.nm.units))
+}
+
+// Curves take most of the memory, and a list that was read can have room for twice its points. So
+// that room is given back, and a curve is the same size whether it was just loaded or read at
+// startup.
+fn Curve.from_sorted(take points: List<Point>) -> Curve? {
+  claim if result is some(curve) { curve.points == old points }
+
   if points.is_empty() { return none }
   for i in 1..points.size {
-    if points[i - 1].nm == points[i].nm { return none }
+    if points[i - 1].nm >= points[i].nm { return none }
   }
 
+  points.shrink_to_fit()
   Curve { points }
 }
 

@@ -1,5 +1,4 @@
 // Loads the built server with flat runs by the thousand, to see what it holds across a restart.
-import error
 import exec
 import io
 import json { Json }
@@ -80,11 +79,11 @@ pub fn Shop.advertise(self) -> Text {
 }
 
 fn Shop.is_on_sale(self, id: Str) -> Bool {
-  _ = @manager.get_json<Saved>("/catalog/{id}") catch error.Error { status: 404, .. } {
-    return false
+  match @manager.send("/catalog/{id}", web.Request {}).status() {
+    some(200) => true
+    some(404) => false
+    else => panic("the catalog isn't served")
   }
-
-  true
 }
 
 data Listed is Json { items: List<Saved>, next: Text? }
