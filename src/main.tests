@@ -1308,3 +1308,28 @@ test "a claim is still replaced if what's left has no room for two round ends" w
     _ = shop.round_replacement(narrow, band(443, 451))
   })
 }
+
+// Publishing and withdrawing take no terms.
+
+test "a band that's sent with a publication or a withdrawal is refused" with scenarios {
+  with_server(() => {
+    shop = open_shop()
+    _ = shop.load_range(400, 700)
+    id = created_id(shop.draft(band(400, 700)))
+    (publish, withdraw) = ("/claims/{id}/publish", "/claims/{id}/withdraw")
+    narrower = `{"band":{"from_nm":450,"to_nm":600}}`
+    expect is_refused_for("band", shop.manager.post(publish, narrower))
+    for body in ["[]", "nonsense"] { expect shop.manager.post(publish, body).status() == 400 }
+    draft = shop.manager.get("/claims/{id}")
+    expect draft.text_at("status") == "draft" and draft.int_at("history.size") == 1
+
+    expect shop.manager.post(publish, "\{}").status() == 200
+    expect is_refused_for("band", shop.manager.post(withdraw, narrower))
+    expect anonymous().get("/catalog/{id}").status() == 200
+    expect shop.manager.post(withdraw, "").status() == 200
+
+    second = created_id(shop.draft())
+    expect shop.manager.post("/claims/{second}/publish", "").status() == 200
+    expect shop.manager.post("/claims/{second}/withdraw", "\{}").status() == 200
+  })
+}
