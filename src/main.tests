@@ -1333,3 +1333,71 @@ test "a band that's sent with a publication or a withdrawal is refused" with sce
     expect shop.manager.post("/claims/{second}/withdraw", "\{}").status() == 200
   })
 }
+
+// These only take someone's access away, which a stray field mustn't hold up.
+const ignores_its_body: List<Text> = ["POST /logout", "DELETE /staff/:id"]
+
+// The fields that each of the other routes that write needs, each followed by a comma.
+table needed_fields(path: Str) -> Str {
+  "/coatings"                               => `"name":"NIR",`
+  "/coatings/:id/runs"                      => `"batch":"b","quantity":"reflectance","points":[{"nm":1,"percent":0}],`
+  "/coatings/:id/claims"                    => `"quantity":"reflectance","limit":{"at_most":1},"margin":0,"max_spacing_nm":10,`
+  "/runs/:id/exclude" or "/runs/:id/accept" => `"reason":"dust",`
+  "/staff"                                  => `"name":"sam","password":"sam password","role":"admin",`
+  "/password"                               => `"old_password":"acme-max password","password":"a new password",`
+  "/login"                                  => `"name":"root","password":"root password",`
+  else                                      => ""
+}
+
+test "each write refuses a field that it doesn't know, and names it" (number: u16) with scenarios {
+  with_server(() => {
+    shop = open_shop()
+    run = created_id(shop.load(good_run))
+    id = created_id(shop.draft())
+    for (method, route) in scenarios.served_routes() {
+      if method == "GET" or ignores_its_body.has("{method} {route}") { continue }
+      target = if route.starts_with("/claims") {
+        id
+      } else if route.starts_with("/runs") {
+        run
+      } else {
+        shop.coating
+      }
+
+      name = "term_{number}"
+      body = "\{{needed_fields(route)}\"{name}\":{number}}"
+      reply = shop.manager.call(method, route.replace(":id", target), body)
+      expect reply.status() == 400 and reply.text_at("message").contains(name)
+    }
+  })
+}
+
+// Each way of sending something is tried on a draft, a published claim and a suspended one.
+test "a publication or a withdrawal that comes with anything changes nothing" (
+  name: Text,
+  value: Text,
+  body_type: scenarios.BodyType,
+) with scenarios {
+  set_time_limit(120s)
+  with_server(() => {
+    shop = open_shop()
+    _ = shop.load(good_run)
+    suspended = shop.advertise()
+    _ = shop.exclude(created_id(shop.load(bad_run)))
+    ids = [created_id(shop.draft()), shop.advertise(), suspended]
+    before = shop.manager.get("/claims").body
+
+    field = json.object().put(name, value).finish()
+    param = "{name.percent_encode()}={value.percent_encode()}"
+    for path in ids.flat_map(id => ["/claims/{id}/publish", "/claims/{id}/withdraw"]) {
+      expect is_refused_for(name, shop.manager.post(path, field, body_type))
+      expect is_refused_for(name, shop.manager.post("{path}?{param}", ""))
+      for body in [param, json.quote(value), "[{field}]", "\{}{field}", "null", "0", " "] {
+        expect shop.manager.post(path, body, body_type).status() == 400
+      }
+    }
+
+    expect shop.manager.get("/claims").body == before
+    expect shop.manager.post("/claims/{suspended}/publish", " \{ }\n", body_type).status() == 200
+  })
+}
