@@ -25,6 +25,8 @@
 10. A search never takes an average for a promise about part of its band.
 11. With `round_to_nm`, both ends of every band that I'm offered, or that I draft, are multiples of it.
 12. A `round_to_nm` of 1 gives the same bands as leaving it out.
+13. Whatever the service accepted, it can start with and serve again, given the same memory.
+14. A request to publish or withdraw that I send with terms of its own changes nothing.
 
 ## Other rules
 - A run is accepted as it's loaded. Its points may come in any order, but can't repeat a wavelength.
@@ -87,8 +89,10 @@
   points leave an end of the band unmeasured, it also rests on the outside points that bridge that
   end. In a tie, the figures name the run that was loaded first, and then its shortest wavelength.
 - A search or a staff list, including `GET /staff`, gets 400 for a parameter that it doesn't know,
-  even an empty or a tracking one, and the message names the first. A request for one claim or run
-  ignores its query.
+  even an empty or a tracking one, and the message names the first. Reading one claim or run ignores
+  the query.
+- Publishing and withdrawing take `{}` or no body, and no query. Anything else gets 400, which names
+  the first parameter or JSON field. A role that may never do that gets 403 first.
 - A search with only `from_nm`, or only `to_nm`, asks for that one wavelength.
 - A coating has one set of measuring conditions, such as angle and substrate, which go in its
   description. Its name is unique, and neither can be edited. Buyers see both once it has a published

@@ -1,7 +1,7 @@
 // The routes on which staff draft and manage claims.
 import error
 import json { Json }
-import server/http { Created, Later, Request, Response, Staff }
+import server/http { Body, Created, Later, Request, Response, Staff }
 import server/verbs { Verbs }
 import ./access
 import ./averages
@@ -167,9 +167,23 @@ fn put(edit state: State, id: Str, take promise: Promise) {
   state.promises.put(id, access.for_staff(promise))
 }
 
+// A claim is published or withdrawn whole, so any terms that came with that would be dropped.
+fn refuse_terms(request: Request, body: Body) {
+  queries.refuse_unknown(request, known: [])
+  if body.bytes.is_empty() { return }
+  refusal = error.bad_request("Send \{} or no body.")
+  sent = json.parse_with(body.bytes, json.Options { allow_duplicates: true }) catch _ {
+    fail refusal
+  }
+
+  fields = sent.root().as_object() else fail refusal
+  for field in fields { fail error.with_field(refusal, field.name) }
+}
+
 // A suspended claim can be published again, once the runs support it again.
-fn publish(caller: Staff<Text>, request: Request, id: Str) -> Response {
+fn publish(caller: Staff<Text>, request: Request, id: Str, body: Body) -> Response {
   access.permit(caller, :publish)
+  refuse_terms(request, body)
   database.write(request, caller, (state, tx) => {
     viewer = access.viewer_for(caller)
     var promise = viewer.promise(state, id)
@@ -186,8 +200,9 @@ fn publish(caller: Staff<Text>, request: Request, id: Str) -> Response {
   })
 }
 
-fn withdraw(caller: Staff<Text>, request: Request, id: Str) -> Response {
+fn withdraw(caller: Staff<Text>, request: Request, id: Str, body: Body) -> Response {
   access.permit(caller, :draft)
+  refuse_terms(request, body)
   database.write(request, caller, (state, tx) => {
     var promise = access.viewer_for(caller).promise(state, id)
     check_step(promise, :withdrawn)

@@ -1334,8 +1334,8 @@ test "a band that's sent with a publication or a withdrawal is refused" with sce
   })
 }
 
-// These only take someone's access away, which a stray field mustn't hold up.
-const ignores_its_body: List<Text> = ["POST /logout", "DELETE /staff/:id"]
+// These only sign someone in or take their access away, which a stray field mustn't hold up.
+const ignores_stray_fields: List<Text> = ["POST /login", "POST /logout", "DELETE /staff/:id"]
 
 // The fields that each of the other routes that write needs, each followed by a comma.
 table needed_fields(path: Str) -> Str {
@@ -1345,7 +1345,6 @@ table needed_fields(path: Str) -> Str {
   "/runs/:id/exclude" or "/runs/:id/accept" => `"reason":"dust",`
   "/staff"                                  => `"name":"sam","password":"sam password","role":"admin",`
   "/password"                               => `"old_password":"acme-max password","password":"a new password",`
-  "/login"                                  => `"name":"root","password":"root password",`
   else                                      => ""
 }
 
@@ -1355,7 +1354,7 @@ test "each write refuses a field that it doesn't know, and names it" (number: u1
     run = created_id(shop.load(good_run))
     id = created_id(shop.draft())
     for (method, route) in scenarios.served_routes() {
-      if method == "GET" or ignores_its_body.has("{method} {route}") { continue }
+      if method == "GET" or ignores_stray_fields.has("{method} {route}") { continue }
       target = if route.starts_with("/claims") {
         id
       } else if route.starts_with("/runs") {
@@ -1372,11 +1371,14 @@ test "each write refuses a field that it doesn't know, and names it" (number: u1
   })
 }
 
+// The test's client would wrap `:messages` in frames.
+type SentAsIs = scenarios.BodyType where it is not :messages
+
 // Each way of sending something is tried on a draft, a published claim and a suspended one.
 test "a publication or a withdrawal that comes with anything changes nothing" (
   name: Text,
   value: Text,
-  body_type: scenarios.BodyType,
+  body_type: SentAsIs,
 ) with scenarios {
   set_time_limit(120s)
   with_server(() => {
