@@ -1403,3 +1403,44 @@ test "a publication or a withdrawal that comes with anything changes nothing" (
     expect shop.manager.post("/claims/{suspended}/publish", " \{ }\n", body_type).status() == 200
   })
 }
+
+// Cursors.
+
+test "a wavelength that's sent as `from` is refused" with scenarios {
+  with_server(() => {
+    shop = open_shop()
+    _ = shop.load_range(400, 700)
+    _ = shop.advertise(band(400, 700))
+    for from in ["1064", "632.8", "zzz"] {
+      reply = anonymous().get("/catalog?quantity=reflectance&from={from}")
+      expect is_refused_for("from:", reply) and is_refused_for("from_nm", reply)
+    }
+
+    expect count_found("quantity=reflectance&from_nm=1064") == 0
+    expect count_found("quantity=reflectance&from=") == 1
+    for path in ["/claims", "/coatings", "/coatings/{shop.coating}/runs"] {
+      expect is_refused_for("from:", shop.manager.get("{path}?from=1064"))
+    }
+  })
+}
+
+test "a cursor outlasts its claim and a restart, but not being cut short" with scenarios {
+  with_server(() => {
+    shop = open_shop()
+    _ = shop.load_range(400, 700)
+    ids = List.filled_by(3, _ => shop.advertise())
+    first = anonymous().get("/catalog?limit=1")
+    (gone, next) = (first.text_at("items.0.id"), first.text_at("next"))
+    expect shop.withdraw(gone).status() == 200
+
+    kill()
+    start([])
+    expect ids_in(anonymous().get("/catalog?from={next}")).sorted()
+      == ids.filter(id => id != gone).sorted()
+    expect is_refused_for("from:", anonymous().get("/catalog?from={next[..next.size - 5]}"))
+  })
+}
+
+fn ids_in(page: Reply) -> List<Text> {
+  List.filled_by(page.int_at("items.size"), i => page.text_at("items.{i}.id"))
+}
