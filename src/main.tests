@@ -1444,3 +1444,38 @@ test "a cursor outlasts its claim and a restart, but not being cut short" with s
 fn ids_in(page: Reply) -> List<Text> {
   List.filled_by(page.int_at("items.size"), i => page.text_at("items.{i}.id"))
 }
+
+// This finds each list by its parameters. Besides the drawn text, it tries a real cursor with a
+// character changed, added or dropped, the other lists' cursors, and an item's id.
+test "each list takes only a `next` of its own as `from`" (drawn: Text, place: u8) with scenarios {
+  set_time_limit(120s)
+  with_server(() => {
+    shop = open_shop()
+    other = Shop { ..shop, coating: created_id(shop.engineer.post("/coatings", `{"name":"NIR"}`)) }
+    for one in [shop, other] {
+      _ = (one.load(good_run), one.load(good_run), one.advertise())
+    }
+
+    var paths = List<Text>()
+    for (method, route) in scenarios.served_routes() {
+      if method != "GET" or not full_query(route).contains("from=") { continue }
+      for one in [shop, other] { paths.push_unique(route.replace(":id", one.coating)) }
+    }
+
+    firsts = paths.map(path => shop.manager.get("{path}?limit=1"))
+    for i, path in paths {
+      next = firsts[i].text_at("next")
+      expect ids_in(firsts[i]) + ids_in(shop.manager.get("{path}?from={next}"))
+        == ids_in(shop.manager.get(path))
+
+      at = Int(place) % next.size
+      (head, tail) = (next[..at], next[at + 1..])
+      var wrong: List<Text> = [drawn, head, tail, "{head}{tail}", "{head}0{tail}", "{next}0"]
+      wrong.push(firsts[i].text_at("items.0.id"))
+      for from in wrong + firsts.map(first => first.text_at("next")) {
+        if from.is_empty() or from == next { continue }
+        expect is_refused_for("from:", shop.manager.get("{path}?from={from.percent_encode()}"))
+      }
+    }
+  })
+}
