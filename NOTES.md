@@ -93,6 +93,9 @@
   the query.
 - Publishing and withdrawing take `{}` or no body, and no query. Anything else gets 400, which names
   the first parameter or JSON field. A role that may never do that gets 403 first.
+- A `from` has to be empty, or a `next` of the same list, with any filters or `limit`. Each coating's
+  runs are a list of their own. Anything else gets 400. A `next` never expires. It's told from a slip
+  by a checksum, so it's no secret and grants nothing.
 - A search with only `from_nm`, or only `to_nm`, asks for that one wavelength.
 - A coating has one set of measuring conditions, such as angle and substrate, which go in its
   description. Its name is unique, and neither can be edited. Buyers see both once it has a published

@@ -7,7 +7,7 @@ import server/verbs { Verbs }
 import ./access
 import ./listings { Listing, Need }
 import ./outline { is_no_worse, Step }
-import ./paging { Page, PageSize }
+import ./paging { Cursor, Page, PageSize }
 import ./promises { Promise }
 import ./queries
 import ./spectrum { Band, Level, Quantity, Wavelength }
@@ -108,14 +108,20 @@ fn one_side(at_most: Level?, at_least: Level?, refusal: error.Sentence) -> Limit
 fn search(_: Anyone, request: Request, sent: Later<Search>) -> Page<Entry> {
   query = queries.read(request, sent)
   need = query.need()
-  database.read(request, state => find(state, need, query.from, query.limit))
+  cursor = Cursor.read(
+    "catalog",
+    query.from,
+    refusal: "must be the `next` of an earlier page. For a wavelength, use from_nm.",
+  )
+
+  database.read(request, state => find(state, need, cursor, query.limit))
 }
 
 fn show(_: Anyone, request: Request, id: Str) -> Entry {
   database.read(request, state => look_up(state, id))
 }
 
-pub fn find(state: State, need: Need, cursor: Str, limit: PageSize) -> Page<Entry> {
+pub fn find(state: State, need: Need, cursor: Cursor, limit: PageSize) -> Page<Entry> {
   claim every entry in result.items { entry.answers(need, state) }
 
   found = find_listings(state, need, cursor, limit)
@@ -125,13 +131,20 @@ pub fn find(state: State, need: Need, cursor: Str, limit: PageSize) -> Page<Entr
   }
 }
 
-fn find_listings(state: State, need: Need, cursor: Str, limit: PageSize) -> Page<(Text, Listing)> {
+fn find_listings(
+  state: State,
+  need: Need,
+  cursor: Cursor,
+  limit: PageSize,
+) -> Page<(Text, Listing)> {
   claim every (id, listing) in result.items {
     promise_at(state.promises, id)?.listing() == listing and listing.satisfies(need)
   }
 
   rows = state.promises.all_by(it => it.published)
-  Page.of(rows.page(cursor, limit, (id, stored) => (copy id, try matching_listing(stored, need))))
+  cursor.page(
+    rows.page(cursor.position, limit, (id, stored) => (copy id, try matching_listing(stored, need)))
+  )
 }
 
 fn matching_listing(stored: Private<Promise>, need: Need) -> Listing? {

@@ -6,7 +6,7 @@ import server/verbs { Verbs }
 import ./access
 import ./averages
 import ./outline { Step }
-import ./paging { Page, PageSize }
+import ./paging { Cursor, Page, PageSize }
 import ./promises { Event, may_become, needs_manager, Promise, random_promise_id, Status }
 import ./queries
 import ./spectrum { Band, Level, Quantity, Rounding, Wavelength }
@@ -77,10 +77,11 @@ fn Filter.admits(self, promise: Promise) -> Bool {
 
 fn list(caller: Staff<Text>, request: Request, sent: Later<Filter>) -> Page<ClaimResponse> {
   filter = queries.read(request, sent)
+  cursor = Cursor.read("claims", filter.from)
   database.read(request, state => {
     viewer = access.viewer_for(caller)
     oldest_first = state.promises.all_by(it => it.drafted)
-    Page.of(oldest_first.page(filter.from, filter.limit, (id, stored) => {
+    cursor.page(oldest_first.page(cursor.position, filter.limit, (id, stored) => {
       promise = viewer.open(stored)
       if filter.admits(promise) { some(response_for(id, promise)) } else { none }
     }))

@@ -4,7 +4,7 @@ import json { Json }
 import server/http { Created, Later, Request, Response, Staff }
 import server/verbs { Verbs }
 import ./access
-import ./paging { Page, Wanted }
+import ./paging { Cursor, Page, Wanted }
 import ./queries
 import ./state { database, Coating, Description, NewName }
 
@@ -22,9 +22,10 @@ fn response_for(id: Str, coating: Coating) -> CoatingResponse {
 
 fn list(_: Staff<Text>, request: Request, sent: Later<Wanted>) -> Page<CoatingResponse> {
   wanted = queries.read(request, sent)
+  cursor = Cursor.read("coatings", wanted.from)
   database.read(request, state => {
-    Page.of(
-      state.coatings.all().page(wanted.from, wanted.limit, (id, row) => response_for(id, row))
+    cursor.page(
+      state.coatings.all().page(cursor.position, wanted.limit, (id, row) => response_for(id, row))
     )
   })
 }

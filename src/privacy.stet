@@ -4,14 +4,14 @@ import ./access
 import ./catalog { Entry }
 import ./listings { Need }
 import ./outline { answers_to, bounds, divides, draw, height_for, is_set_by, is_tight, Step }
-import ./paging { Page, PageSize }
+import ./paging { Cursor, Page, PageSize }
 import ./promises { Promise }
 import ./spectrum { Band, Curve }
 import ./state { Runs, State }
 import ./support { bears_on, Terms }
 
 // Every public route that reads the stored data, with its inputs. Add a case for each new one.
-pub type Get = search(need: Need, cursor: Text, limit: PageSize) | show(id: Text)
+pub type Get = search(need: Need, cursor: Cursor, limit: PageSize) | show(id: Text)
 
 type Outcome = page(Page<Entry>) | entry(Entry) | refused(error.Error)
 

@@ -5,7 +5,7 @@ import system
 import server/http { Created, Later, Request, Response, Staff }
 import server/verbs { Verbs }
 import ./access
-import ./paging { Page, Wanted }
+import ./paging { Cursor, Page, Wanted }
 import ./queries
 import ./review
 import ./spectrum { Curve, Point, Quantity, Wavelength }
@@ -63,11 +63,12 @@ fn response_for(id: Str, run: Run) -> RunResponse {
 
 fn list(caller: Staff<Text>, request: Request, id: Str, sent: Later<Wanted>) -> Page<RunResponse> {
   wanted = queries.read(request, sent)
+  cursor = Cursor.read("runs of {id}", wanted.from)
   database.read(request, state => {
     viewer = access.viewer_for(caller)
     _ = error.found(state.coatings.get(id))
     rows = state.runs.all_with_key(it => it.coating, id)
-    Page.of(rows.page(wanted.from, wanted.limit, (run_id, stored) => {
+    cursor.page(rows.page(cursor.position, wanted.limit, (run_id, stored) => {
       response_for(run_id, viewer.open(stored))
     }))
   })
