@@ -65,7 +65,8 @@
 - A replacement has the same limit, margin, spacing and `round_to_nm`. Its band is the part that's
   left that is widest after rounding, or the widest as it stands if none can be rounded. There's none
   if nothing is left. Publishing it leaves the old claim suspended until a manager withdraws it.
-- Other writes may wait while a run is taken and its replacements are drafted.
+- Other writes may wait while a run is taken and its replacements are drafted, and while a claim is
+  drafted or published.
 - A replacement keeps the average if that's supported over its part, which may be the whole band.
   Otherwise it gets the tightest that is, rounded outward to 0.05 points but not past the limit, or
   none if no run spans the part.

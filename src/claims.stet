@@ -21,8 +21,8 @@ pub fn add_routes(edit router: http.Router<Text>) {
   router.read("GET /claims", list)
   router.write("POST /claims/:id/withdraw", withdraw)
 
-  // These may read every point of a series.
-  router.with(http.Options { cpu: 2s }, group => {
+  // These may read every point of a series, so they get as long as an exclusion does.
+  router.with(http.Options { cpu: 30s }, group => {
     group.read("GET /claims/:id", show)
     group.write("POST /coatings/:id/claims", draft)
     group.write("POST /claims/:id/publish", publish)
