@@ -4,7 +4,7 @@ import tasks
 import url
 import server/access_test { Customer }
 import server/request_search
-import server/scenarios { Reply, anonymous, kill, start, wait }
+import server/scenarios { Reply, anonymous, kill, move_clock, start, wait }
 import server/two_worlds
 import ./outline { Step }
 import ./samples { band }
@@ -1477,5 +1477,58 @@ test "each list takes only a `next` of its own as `from`" (drawn: Text, place: u
         expect is_refused_for("from:", shop.manager.get("{path}?from={from.percent_encode()}"))
       }
     }
+  })
+}
+
+// The order of claims.
+
+// Follows `next` through all of the pages.
+fn Shop.claim_ids(self, query: Str = "") -> List<Text> {
+  var ids = List<Text>(), cursor = ""
+  loop {
+    page = @manager.get("/claims?{query}&from={cursor}")
+    ids.append(ids_in(page))
+    cursor = json.parse(page.body).at("next").opt_text() else return ids
+  }
+}
+
+// A request takes a few milliseconds, but the store's time stands still through a small step back.
+fn stop_time() { move_clock(-30s) }
+
+fn drafted_ms(listed: Reply, item: Int) -> Int {
+  json.decode<Moment>(listed.json_at("items.{item}.history.0.made.at")).ms()
+}
+
+test "claims that are drafted in one millisecond are listed in that order" with scenarios {
+  with_server(() => {
+    shop = open_shop()
+    _ = shop.load_range(400, 700)
+    stop_time()
+    ids = List.filled_by(20, i => created_id(shop.draft(band(400 + i, 700))))
+    listed = shop.manager.get("/claims")
+    expect drafted_ms(listed, 0) == drafted_ms(listed, 19)
+
+    queries: List<Text> = ["limit=50", "limit=3", "limit=3&coating={shop.coating}"]
+    for query in queries { expect shop.claim_ids(query) == ids }
+
+    kill()
+    start([])
+    latest = created_id(shop.draft())
+    for query in queries { expect shop.claim_ids(query) == ids + [latest] }
+  })
+}
+
+test "a replacement is listed after the draft that it replaces" with scenarios {
+  with_server(() => {
+    shop = open_shop()
+    _ = shop.load_range(400, 700)
+    stop_time()
+    id = created_id(shop.draft(band(400, 700)))
+    _ = created_id(shop.load("550:0.7"))
+    listed = shop.manager.get("/claims")
+    expect drafted_ms(listed, 0) == drafted_ms(listed, 1)
+    expect (listed.text_at("items.0.id"), listed.text_at("items.0.status")) == (id, "outdated")
+    expect listed.text_at("items.1.replaces") == id
+    expect listed.json_at("items.1.band") == json.encode(band(400, 549))
   })
 }
