@@ -9,7 +9,7 @@ import server/two_worlds
 import ./outline { Step }
 import ./samples { band }
 import ./shop as shops {
-  admin_settings, created_id, hire, log_in, open_shop, person, run_json, Shop,
+  admin_settings, created_id, hire, ids_in, log_in, open_shop, person, run_json, Shop,
 }
 import ./spectrum { Band, Level, Wavelength }
 import ./story
@@ -1441,10 +1441,6 @@ test "a cursor outlasts its claim and a restart, but not being cut short" with s
   })
 }
 
-fn ids_in(page: Reply) -> List<Text> {
-  List.filled_by(page.int_at("items.size"), i => page.text_at("items.{i}.id"))
-}
-
 // This finds each list by its parameters. Besides the drawn text, it tries a real cursor with a
 // character changed, added or dropped, the other lists' cursors, and an item's id.
 test "each list takes only a `next` of its own as `from`" (drawn: Text, place: u8) with scenarios {
@@ -1481,16 +1477,6 @@ test "each list takes only a `next` of its own as `from`" (drawn: Text, place: u
 }
 
 // The order of claims.
-
-// Follows `next` through all of the pages.
-fn Shop.claim_ids(self, query: Str = "") -> List<Text> {
-  var ids = List<Text>(), cursor = ""
-  loop {
-    page = @manager.get("/claims?{query}&from={cursor}")
-    ids.append(ids_in(page))
-    cursor = json.parse(page.body).at("next").opt_text() else return ids
-  }
-}
 
 // A request takes a few milliseconds, but the store's time stands still through a small step back.
 fn stop_time() { move_clock(-30s) }

@@ -88,3 +88,17 @@ pub fn Shop.advertise(self, band: Band? = none) -> Text {
   expect @publish(id).status() == 200
   id
 }
+
+pub fn ids_in(page: Reply) -> List<Text> {
+  List.filled_by(page.int_at("items.size"), i => page.text_at("items.{i}.id"))
+}
+
+// Follows `next` through all of the pages.
+pub fn Shop.claim_ids(self, query: Str = "") -> List<Text> {
+  var ids = List<Text>(), cursor = ""
+  loop {
+    page = @manager.get("/claims?{query}&from={cursor}")
+    ids.append(ids_in(page))
+    cursor = json.parse(page.body).at("next").opt_text() else return ids
+  }
+}

@@ -1,7 +1,7 @@
 // Plays a random history of a shop, and compares the server with the model after each step.
 import json
 import random
-import server/scenarios { Reply, anonymous }
+import server/scenarios { Reply, anonymous, move_clock }
 import ./model { average_holds, Batch, holds, Rule, Sample, Stair, stairs, widest }
 import ./shop as shops { created_id, Shop }
 import ./spectrum
@@ -31,7 +31,13 @@ fn Expected.is_supported(self, batches: [Batch]) -> Bool {
     and (@average.map(average => average_holds(batches, @rule, average, from, to)) else true)
 }
 
-type Story { shop: Shop, rng: random.Rng, series: List<Series>, claims: List<Expected> = [] }
+type Story {
+  shop: Shop,
+  rng: random.Rng,
+  series: List<Series>,
+  claims: List<Expected> = [],
+  counts: List<Int> = [],  // How many claims there were after each step.
+}
 
 // The shop gets a second coating, and both have runs of both quantities.
 pub fn play(shop: Shop, seed: u32, steps: Int) {
@@ -44,6 +50,9 @@ pub fn play(shop: Shop, seed: u32, steps: Int) {
   favorite = story.rng.below(series.size)
   for _ in 0..steps {
     at = if story.rng.below(2) == 0 { favorite } else { story.rng.below(series.size) }
+
+    // The store's time stands still through the small step back, and follows the large one.
+    move_clock([0s, 0s, -1s, -1h, 1h][story.rng.below(5)])
     match story.rng.below(12) {
       0 | 1 => story.load(at)
       2 | 3 => story.reconsider(at)
@@ -52,9 +61,12 @@ pub fn play(shop: Shop, seed: u32, steps: Int) {
       else => story.publish()
     }
 
+    story.counts.push(story.claims.size)
     story.compare()
     story.search()
   }
+
+  story.check_order()
 }
 
 fn percent(hundredths: Int) -> Text { "{hundredths / 100}.{(hundredths % 100).zero_pad(2)}" }
@@ -312,6 +324,15 @@ fn Story.compare(self) {
     entry = anonymous().get("/catalog/{expected.id}")
     expect entry.status() == if expected.status == "published" { 200 } else { 404 }
     if entry.status() == 200 { @check_entry(json.parse(entry.body).root()) }
+  }
+}
+
+// Each claim is listed once, after those of earlier steps. One step's may come in any order.
+fn Story.check_order(self) {
+  listed = @shop.claim_ids("limit=3")
+  expect listed.size == @claims.size
+  for count in @counts {
+    expect listed[..count].sorted() == @claims[..count].map(each => each.id).sorted()
   }
 }
 
