@@ -27,6 +27,7 @@
 12. A `round_to_nm` of 1 gives the same bands as leaving it out.
 13. Whatever the service accepted, it can start with and serve again, given the same memory.
 14. A request to publish or withdraw that I send with terms of its own changes nothing.
+15. Following `next` through `GET /claims` gives each claim once, from oldest to newest.
 
 ## Other rules
 - A run is accepted as it's loaded. Its points may come in any order, but can't repeat a wavelength.
@@ -80,7 +81,10 @@
 - A run that passes but is worse than a published curve moves it outward, with no approval, and it
   stays there if that run is excluded. That rounded bound is public. Only the limit and the average
   are promised, and searches ignore the curve.
-- Staff's lists go from oldest to newest. The catalog goes by coating, in no set order within one.
+- Staff's lists go from oldest to newest, whatever the clock does. One change's replacements are in
+  no set order among themselves, though it never changes. Claims that earlier versions saved come
+  first, by the millisecond in which they were drafted.
+- The catalog goes by coating, in no set order within one.
 - A buyer's need has to be met by one claim. A claim that isn't published gets 404 from the catalog.
 - A need for an average is met by a limit that's at least as strict. A claim's average meets it only
   if the buyer gives no wavelength, or both ends of exactly that claim's band.

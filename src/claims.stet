@@ -144,7 +144,8 @@ fn draft(caller: Staff<Text>, request: Request, id: Str, new: NewClaim) -> Respo
     if not averages.supports(evidence.curves, terms, band, new.average) { fail unsupported() }
     proof averages_carry_over(evidence.curves, state.runs, series, terms, band)
     claim_id = random_promise_id()
-    promise = Promise.draft(series, terms, band, Stamp.of(tx), new.average, new.round_to_nm)
+    (number, made) = (state.next_promise_number(), Stamp.of(tx))
+    promise = Promise.draft(number, series, terms, band, made, new.average, new.round_to_nm)
     prove is_sound(promise, state.runs)
     state.promises.insert(claim_id, access.for_staff(promise))
     Created(response_for(claim_id, promise)).respond()

@@ -88,6 +88,13 @@ pub inline fn enforce(before: State, after: State, edit tx: Tx) {
 
   tx.guard_rule("a run leaves no claim live that it undermines", runs_reviewed)
 
+  numbered_last = promises.all_changes(before.promises, (_, old_row, new_row) => {
+    old_row is not none
+      or before.promises.size() < viewer.open(new_row else return true).number <= promises.size()
+  })
+
+  tx.guard_rule("a new claim is numbered after every earlier one", numbered_last)
+
   // This quota keeps a change short enough for other writers to wait for.
   few_claims = promises.all_changes(before.promises, (_, _, new_row) => {
     promises.count_by(it => it.live, viewer.open(new_row else return true).series.key()) <= 100

@@ -91,7 +91,7 @@ test "a new name or reason can be seen" {
 }
 
 fn draft_to(to_nm: spectrum.Edge) -> Promise {
-  Promise.draft(series, usual_terms, band(400, to_nm), stamp)
+  Promise.draft(1, series, usual_terms, band(400, to_nm), stamp)
 }
 
 fn averaging(average: spectrum.Level) -> Promise { Promise { ..draft_to(410), average } }
@@ -132,6 +132,31 @@ test "a claim starts as a draft, and then only takes recorded steps" {
   expect rule_against(shop_with(draft), :manager, Promise { ..draft, status: :withdrawn }) == rule
   expect rule_against(shop_with(withdrawn), :manager, moved_to(withdrawn, :draft)) == rule
   expect broken_rule(shop_with(draft), :manager, state => state.promises.remove("c1")) == rule
+}
+
+test "a new claim is numbered after every earlier one" {
+  number = each(0..=3)
+  second = for_staff(Promise { ..draft_to(410), number })
+  expect broken_rule(shop_with(draft_to(410)), :engineer, state => state.promises.put("c2", second))
+    == if number == 2 { "" } else { "a new claim is numbered after every earlier one" }
+}
+
+test "claims that an earlier version saved are listed first, by when they were drafted" {
+  var state = shop()
+  for (id, hour) in [("c", 1), ("a", 2), ("b", 3)] {
+    made = Stamp { ..stamp, at: Moment.epoch() + 1h * hour }
+    state.promises.insert(
+      id,
+      for_staff(Promise.draft(0, series, usual_terms, band(400, 410), made)),
+    )
+  }
+
+  state.promises.insert("0", for_staff(Promise {
+    ..draft_to(410),
+    number: state.next_promise_number(),
+  }))
+
+  expect state.promises.all_by(it => it.drafted).keys() == ["c", "a", "b", "0"]
 }
 
 test "a claim is live only if the accepted runs support it" {

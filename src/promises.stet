@@ -55,6 +55,7 @@ pub data Promise {
   curve: List<Step> = [],  // This is drawn when the promise is published.
   average: Level? = none,  // This faces the same way as the limit.
   round_to_nm: Rounding? = none,
+  number: Int = 0,  // Promises count from 1 as they're drafted. Those of earlier versions have 0.
 }
   where (average is not some(level) or terms.limit.headroom(level) >= 0)
     and (round_to_nm is not some(step)
@@ -78,6 +79,7 @@ pub proof fn a_drafted_band_is_round(promise: Promise, round_to_nm: Rounding) {
 pub fn random_promise_id() -> Text { codec.hex(Random.bytes(16)) }
 
 pub fn Promise.draft(
+  number: Int,
   series: Series,
   terms: Terms,
   band: Band,
@@ -86,7 +88,7 @@ pub fn Promise.draft(
   round_to_nm: Rounding? = none,
 ) -> Promise {
   history: List<Event> = [Event { status: :draft, made }]
-  Promise { series, terms, band, status: :draft, history, average, round_to_nm }
+  Promise { series, terms, band, status: :draft, history, average, round_to_nm, number }
 }
 
 pub fn Promise.record(edit self, take event: Event) {

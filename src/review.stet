@@ -263,7 +263,8 @@ fn draft_replacement(
   left: Band?,
   average: Level?,
 ) -> Text? {
-  draft = Promise.draft(was.series, was.terms, try left, Stamp.of(tx), average)
+  number = state.next_promise_number()
+  draft = Promise.draft(number, was.series, was.terms, try left, Stamp.of(tx), average)
   new_id = random_promise_id()
   state.promises.insert(new_id, access.for_staff(Promise {
     ..draft,

@@ -76,13 +76,13 @@ pub RunIndexes is store.Indexes<Text, Private<Run>> {
 pub data PromiseIndexes {
   live: store.Index<(Text, Text)>,
   published: store.Index<Text>,
-  drafted: store.Index<Moment>,
+  drafted: store.Index<(Int, Moment)>,
 }
 
 pub PromiseIndexes is store.Indexes<Text, Private<Promise>> {
   fn add_keys(edit self, _id: Text, stored: Private<Promise>) {
     promise = stored.read_for_index(@live)
-    @drafted.add(promise.history[0].made.at)
+    @drafted.add((promise.number, promise.history[0].made.at))
     if promise.status.is_live { @live.add(promise.series.key()) }
     if promise.status is :published { @published.add(promise.series.coating) }
   }
@@ -98,6 +98,9 @@ pub type State {
 }
 
 pub State is store.Tables
+
+// No claim is ever removed, so this is above all of their numbers.
+pub fn State.next_promise_number(self) -> Int { @promises.size() + 1 }
 
 pub const database = saved_state.Database<State>.new()
 
