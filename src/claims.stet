@@ -174,10 +174,8 @@ fn refuse_terms(request: Request, body: Body) {
   queries.refuse_unknown(request, known: [])
   if body.bytes.is_empty() { return }
   refusal = error.bad_request("Send \{} or no body.")
-  sent = json.parse_with(body.bytes, json.Options { allow_duplicates: true }) catch _ {
-    fail refusal
-  }
-
+  lenient = json.Options { allow_duplicates: true, keep_deeper_raw: true }  // so as to name a field
+  sent = json.parse_with(body.bytes, lenient) catch _ { fail refusal }
   fields = sent.root().as_object() else fail refusal
   for field in fields { fail error.with_field(refusal, field.name) }
 }

@@ -1319,6 +1319,10 @@ test "a band that's sent with a publication or a withdrawal is refused" with sce
     (publish, withdraw) = ("/claims/{id}/publish", "/claims/{id}/withdraw")
     narrower = `{"band":{"from_nm":450,"to_nm":600}}`
     expect is_refused_for("band", shop.manager.post(publish, narrower))
+    for odd in [`{"band":1,"band":2}`, `{"band":` + "[".repeat(500) + "]".repeat(500) + "}"] {
+      expect is_refused_for("band", shop.manager.post(publish, odd))
+    }
+
     for body in ["[]", "nonsense"] { expect shop.manager.post(publish, body).status() == 400 }
     draft = shop.manager.get("/claims/{id}")
     expect draft.text_at("status") == "draft" and draft.int_at("history.size") == 1
