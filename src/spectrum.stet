@@ -68,6 +68,11 @@ pub Curve is StandIn {
   fn from_stand_in(take saved: SavedCurve) -> Curve? { Curve.from_sorted(take saved.points) }
 }
 
+// So no run that was accepted can keep the service from starting, or come back changed.
+pub proof fn a_saved_curve_reads_back(curve: Curve) {
+  claim Curve.from_stand_in(curve.stand_in()) == curve
+}
+
 pub spec fn is_in_order(points: [Point]) -> Bool {
   every j in 0..points.size {
     every i in 0..j { points[i].nm <= points[j].nm }
