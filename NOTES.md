@@ -1,9 +1,7 @@
 # Notes
 
 ## Open questions about the spec
-1. **What replaces a claim when no part that's left has room for two round ends?** Rule 4 calls for a
-   replacement if any of the band is left. So it gets the widest part, unrounded, and still inherits
-   `round_to_nm`. If 443 to 457 nm is all that's left at 10, that's the replacement.
+None.
 
 ## Rules that must always hold
 1. A claim that I can read or publish holds, with its margin, at every measured point in its band,
@@ -64,8 +62,10 @@
 - Excluding a run also suspends a claim, if the other runs leave part of its band unmeasured, or if
   it has an average and none of them spans its band.
 - A replacement has the same limit, margin, spacing and `round_to_nm`. Its band is the part that's
-  left that is widest after rounding, or the widest as it stands if none can be rounded. There's none
-  if nothing is left. Publishing it leaves the old claim suspended until a manager withdraws it.
+  left that is widest after rounding. There's none if nothing is left. Publishing it leaves the old
+  claim suspended until a manager withdraws it.
+- If no part that's left has room for two round ends, a replacement gets the widest part unrounded,
+  and keeps its `round_to_nm`. A narrower part that can be rounded wins over a wider one that can't.
 - Other writes may wait while a run is taken and its replacements are drafted, and while a claim is
   drafted or published.
 - A replacement keeps the average if that's supported over its part, which may be the whole band.
