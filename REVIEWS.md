@@ -1,4 +1,6 @@
 # Reviews
+These describe the program as it was. Both bugs have since been fixed, and the owner has decided the
+questions: 5, 7 and 8 led to changes, and the others call for none.
 
 ## 2027-01-09, after round ends (afab863)
 **No bug found.**
