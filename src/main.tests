@@ -7,12 +7,13 @@ import server/request_search
 import server/scenarios { Reply, anonymous, kill, move_clock, start, wait }
 import server/two_worlds
 import ./outline { Step }
-import ./samples { band }
+import ./samples { band, coarse_terms, usual_terms, visible_band }
 import ./shop as shops {
   admin_settings, created_id, hire, ids_in, log_in, open_shop, person, run_json, Shop,
 }
 import ./spectrum { Band, Level, Wavelength }
 import ./story
+import ./support { Terms }
 
 fn with_server(scenario: fn()) { scenarios.run(main, settings: admin_settings, scenario) }
 
@@ -167,6 +168,18 @@ test "a draft gets the widest band, or any supported one that's asked for" with 
     expect shop.manager.get("/claims?coating={shop.coating}").int_at("items.size") == 2
     expect shop.manager.get("/claims?status=draft").int_at("items.size") == 1
     expect shop.manager.get("/claims?coating=other").int_at("items.size") == 0
+  })
+}
+
+test "a draft takes a null for a field that may be left out" with scenarios {
+  with_server(() => {
+    shop = open_shop()
+    _ = shop.load(good_run)
+    body = `{"quantity":"reflectance","limit":{"at_most":0.5},"margin":0.1,"max_spacing_nm":10,`
+      + `"band":null,"average":null,"round_to_nm":null}`
+    draft = shop.engineer.post("/coatings/{shop.coating}/claims", body)
+    expect draft.status() == 201 and draft.json_at("band") == json.encode(band(400, 450))
+    expect not draft.contains("average") and not draft.contains("round_to_nm")
   })
 }
 
@@ -379,7 +392,7 @@ test "runs whose ends are close join, and the steps between them are at the limi
     _ = (shop.load(flat(400, 700)), shop.load(flat(705, 1_105)))
     expect shop.offered(spacing_nm: 5) == [band(400, 1_105)]
     expect shop.offered(spacing_nm: 4.999) == [band(705, 1_105), band(400, 700)]
-    id = created_id(shop.draft(band(700, 705), spacing_nm: 5))
+    id = created_id(shop.draft(band(700, 705), Terms { ..usual_terms, max_spacing_nm: 5 }))
     expect shop.heights(id) == [0.3, 0.5, 0.5, 0.5, 0.3]
   })
 }
@@ -588,7 +601,7 @@ test "whatever fails, a run, its suspension and its replacement are saved togeth
     shop = open_shop()
     _ = shop.load(good_run)
     id = shop.advertise()
-    keyed = Shop { ..shop, engineer: shop.engineer.with_header("idempotency-key", "k") }
+    keyed = shop.sent_by(shop.engineer.with_header("idempotency-key", "k"))
     reply = simulate(() => keyed.load(bad_run))
 
     runs = "/coatings/{shop.coating}/runs"
@@ -611,14 +624,12 @@ fn set_up_shop(name: Str) -> Customer {
   // This run is exactly at the limit, so the request still works when a test turns the limit
   // around.
   _ = shop.load("500:50 510:50", "transmittance")
-  half = `{"quantity":"transmittance","limit":{"at_most":50},"margin":0,"max_spacing_nm":10}`
-  _ = created_id(shop.engineer.post("/coatings/{shop.coating}/claims", half))
+  half = Terms { limit: :at_most(50), margin: 0, max_spacing_nm: 10 }
+  _ = created_id(shop.draft(terms: half, quantity: "transmittance"))
 
-  averaged =
-    `{"quantity":"reflectance","limit":{"at_most":1},"average":0.2,"margin":0,"max_spacing_nm":10}`
   _ = shop.load(good_run)
   _ = (shop.bands(), shop.figures("from_nm=400&to_nm=450"))
-  _ = shop.publish(created_id(shop.engineer.post("/coatings/{shop.coating}/claims", averaged)))
+  _ = shop.advertise(terms: Terms { ..half, limit: :at_most(1) }, average: "0.2")
   _ = shop.advertise()
   _ = shop.advertise(band(430, 450))
   _ = shop.draft()
@@ -627,8 +638,8 @@ fn set_up_shop(name: Str) -> Customer {
   _ = shop.manager.post("/claims/{created_id(shop.draft())}/withdraw", "")
 
   _ = shop.load("400:99.5 410:99.6", "transmittance")
-  clear = `{"quantity":"transmittance","limit":{"at_least":99},"margin":0,"max_spacing_nm":10}`
-  _ = shop.publish(created_id(shop.manager.post("/coatings/{shop.coating}/claims", clear)))
+  clear = Terms { ..half, limit: :at_least(99) }
+  _ = shop.sent_by(shop.manager).advertise(terms: clear, quantity: "transmittance")
 
   spare_id = created_id(shop.admin.post("/staff", person("{name}-sam", "engineer")))
   change =
@@ -746,8 +757,8 @@ test "a buyer can't tell apart margins and spacings that give the same claim and
     draft = worlds.secretly_either(
       owner: shop.engineer,
       outsiders: [anonymous()],
-      () => shop.draft(margin: 0.1, spacing_nm: 10),
-      () => shop.draft(margin: 0.06, spacing_nm: 25),
+      () => shop.draft(),
+      () => shop.draft(terms: Terms { ..usual_terms, margin: 0.06, max_spacing_nm: 25 }),
     )
     expect shop.publish(created_id(draft)).status() == 200
     worlds.also_get(searches)
@@ -824,17 +835,7 @@ fn Shop.cause_draft(self, origin: Origin, good: Str, bad: Str, hour: Int) -> Rep
   reply
 }
 
-// Averages. Unless a test says otherwise, claims are for reflectance of at most 1%, from 400 to
-// 700 nm, with a margin of 0.1 and a spacing of 100 nm.
-
 const run_a = "400:0.8 500:0.2 600:0.2 700:0.4"  // Its average is a third.
-const visible_terms = `"margin":0.1,"max_spacing_nm":100,"band":{"from_nm":400,"to_nm":700}`
-
-fn Shop.draft_average(self, average: Str, limit: Str = `{"at_most":1}`) -> Reply {
-  quantity = if limit.contains("at_most") { "reflectance" } else { "transmittance" }
-  fields = "\"quantity\":\"{quantity}\",\"limit\":{limit},\"average\":{average},{visible_terms}"
-  @engineer.post("/coatings/{@coating}/claims", "\{{fields}}")
-}
 
 fn Shop.figures(
   self,
@@ -848,17 +849,21 @@ test "a draft may have any average from the tightest that's supported to its lim
   with_server(() => {
     shop = open_shop()
     _ = created_id(shop.load(run_a))
-    id = created_id(shop.draft_average("0.433334"))
+    id = created_id(shop.draft(visible_band, coarse_terms, average: "0.433334"))
     expect shop.publish(id).json_at("average") == "0.433334"
-    expect shop.draft_average("1").status() == 201
-    expect shop.draft_average("0.433333").status() == 409
-    expect shop.draft_average("0.433333").text_at("error") == "unsupported"
+    expect shop.draft(visible_band, coarse_terms, average: "1").status() == 201
+    too_tight = shop.draft(visible_band, coarse_terms, average: "0.433333")
+    expect (too_tight.status(), too_tight.text_at("error")) == (409, "unsupported")
     for average in ["1.1", "1.000001", "-0.1", "0.4500001"] {
-      expect is_refused_for("average", shop.draft_average(average))
+      expect is_refused_for("average", shop.draft(visible_band, coarse_terms, average: average))
     }
 
-    expect is_refused_for("average", shop.draft_average("97.999999", `{"at_least":98}`))
-    plain = shop.draft(spacing_nm: 100)
+    clear = Terms { ..coarse_terms, limit: :at_least(98) }
+    expect is_refused_for(
+      "average",
+      shop.draft(visible_band, clear, "transmittance", average: "97.999999"),
+    )
+    plain = shop.draft(terms: Terms { ..usual_terms, max_spacing_nm: 100 })
     expect plain.status() == 201 and not plain.body.contains("average")
   })
 }
@@ -867,11 +872,10 @@ test "the limit alone chooses the band, and one run has to span it for an averag
   with_server(() => {
     shop = open_shop()
     _ = (shop.load("400:0.2 500:0.2"), shop.load("500:0.2 600:0.2 700:0.2"))
-    (path, terms) = ("/coatings/{shop.coating}/claims", `"margin":0.1,"max_spacing_nm":100}`)
-    widest = `{"quantity":"reflectance","limit":{"at_most":1},"average":1,` + terms
-    expect shop.engineer.post(path, widest).text_at("error") == "unsupported"
+    expect shop.draft(terms: coarse_terms, average: "1").text_at("error") == "unsupported"
     _ = shop.load(run_a)
-    expect shop.engineer.post(path, widest).json_at("band") == json.encode(band(400, 700))
+    expect shop.draft(terms: coarse_terms, average: "1").json_at("band")
+      == json.encode(band(400, 700))
   })
 }
 
@@ -881,9 +885,7 @@ data Quote { shop: Shop, run: Text, id: Text }
 fn quote_run_a() -> Quote {
   shop = open_shop()
   run = created_id(shop.load(run_a))
-  id = created_id(shop.draft_average("0.45"))
-  expect shop.publish(id).status() == 200
-  Quote { shop, run, id }
+  Quote { shop, run, id: shop.advertise(visible_band, coarse_terms, average: "0.45") }
 }
 
 // The average of the draft that replaced this claim, as JSON.
@@ -922,7 +924,8 @@ test "a run whose points pass but whose average fails suspends a claim, each tim
     with scenarios {
   with_server(() => {
     Quote { shop, id, .. } = quote_run_a()
-    (draft, loose) = (created_id(shop.draft_average("0.46")), created_id(shop.draft_average("0.5")))
+    draft = created_id(shop.draft(visible_band, coarse_terms, average: "0.46"))
+    loose = created_id(shop.draft(visible_band, coarse_terms, average: "0.5"))
     run_b = created_id(shop.load("400:0.8 500:0.3 600:0.3 700:0.4"))
     expect shop.cause_of_narrowing(id, to: band(400, 700))
       == contradiction(run_b, `{"fails_average":0.400000}`)
@@ -962,7 +965,8 @@ test "a replacement's average isn't rounded past the limit" with scenarios {
   with_server(() => {
     shop = open_shop()
     _ = shop.load(run_a)
-    id = created_id(shop.draft_average("0.45", `{"at_most":0.92}`))
+    terms = Terms { ..coarse_terms, limit: :at_most(0.92) }
+    id = created_id(shop.draft(visible_band, terms, average: "0.45"))
     _ = shop.load("400:0.81 500:0.81 600:0.81 700:0.81")
     expect shop.average_after(id) == "0.920000"
   })
@@ -994,8 +998,8 @@ test "an average that's a lower bound outlasts a restart, and is rounded down" w
     expect found.json_at("limit") == `{"at_least":98.100000}`
     expect found.json_at("average") == "99.200000"
 
-    id = created_id(shop.draft_average("99.2", `{"at_least":98}`))
-    expect shop.publish(id).status() == 200
+    terms = Terms { ..coarse_terms, limit: :at_least(98) }
+    id = shop.advertise(visible_band, terms, "transmittance", average: "99.2")
 
     kill()
     start([])
@@ -1010,7 +1014,7 @@ test "an average that's published as a run fails it doesn't reach buyers" with s
   with_server(() => {
     shop = open_shop()
     _ = shop.load(run_a)
-    id = created_id(shop.draft_average("0.45"))
+    id = created_id(shop.draft(visible_band, coarse_terms, average: "0.45"))
     statuses = simulate(only: [], () => tasks.map_index(3, i => match i {
       0 => shop.publish(id).status()
       1 => shop.load("400:0.8 500:0.3 600:0.3 700:0.4").status()
@@ -1091,7 +1095,7 @@ test "figures need a signed-in caller, every parameter, and a band that's suppor
     _ = shop.load(run_a)
     unmeasured = shop.figures("from_nm=350&to_nm=700")
     expect (unmeasured.status(), unmeasured.text_at("error")) == (409, "unsupported")
-    expect Shop { ..shop, engineer: anonymous() }.figures().status() == 401
+    expect shop.sent_by(anonymous()).figures().status() == 401
     expect Shop { ..shop, coating: "none" }.figures().status() == 404
     expect is_refused_for("sied", shop.figures("from_nm=400&to_nm=700&sied=at_most"))
     for ends in ["from_nm=400&to_nm=400", "from_nm=400.5&to_nm=700", "from_nm=400&to_nm=100001"] {
@@ -1119,12 +1123,6 @@ fn Shop.offered_at(self, round_to_nm: Str) -> List<Band> {
   json.decode<List<Band>>(@bands("at_most=0.5&round_to_nm={round_to_nm}").json_at("limits.0.bands"))
 }
 
-fn Shop.draft_round(self, round_to_nm: Str, band: Band? = none, average: Str = "null") -> Reply {
-  fields = `"quantity":"reflectance","limit":{"at_most":0.5},"margin":0.1,"max_spacing_nm":10,`
-    + "\"round_to_nm\":{round_to_nm},\"band\":{json.encode(band)},\"average\":{average}"
-  @engineer.post("/coatings/{@coating}/claims", "\{{fields}}")
-}
-
 test "an offered band's ends move inward to the nearest multiples" with scenarios {
   with_server(() => {
     shop = open_shop()
@@ -1145,13 +1143,13 @@ test "bands go by their width after rounding, and need room for two round ends" 
     shop = open_shop()
     _ = shop.load_range(498, 503)
     expect shop.offered_at("10").is_empty()
-    refused = shop.draft_round("10")
+    refused = shop.draft(round_to_nm: "10")
     expect (refused.status(), refused.text_at("error")) == (409, "unsupported")
 
     _ = (shop.load_range(360, 391), shop.load_range(406, 444))
     expect shop.offered() == [band(406, 444), band(360, 391), band(498, 503)]
     expect shop.offered_at("10") == [band(360, 390), band(410, 440)]
-    expect shop.draft_round("10").json_at("band") == json.encode(band(360, 390))
+    expect shop.draft(round_to_nm: "10").json_at("band") == json.encode(band(360, 390))
   })
 }
 
@@ -1159,7 +1157,7 @@ test "a draft gets round ends, and only staff see its rounding" with scenarios {
   with_server(() => {
     shop = open_shop()
     _ = shop.load_range(438, 662)
-    draft = shop.draft_round("50")
+    draft = shop.draft(round_to_nm: "50")
     expect draft.json_at("band") == json.encode(band(450, 650))
       and draft.int_at("round_to_nm") == 50
     id = created_id(draft)
@@ -1171,7 +1169,7 @@ test "a draft gets round ends, and only staff see its rounding" with scenarios {
       and not anonymous().get("/catalog").contains("round_to_nm")
     expect count_found("from_nm=450") == 1 and count_found("from_nm=445") == 0
 
-    (plain, by_ones) = (shop.draft(), shop.draft_round("1"))
+    (plain, by_ones) = (shop.draft(), shop.draft(round_to_nm: "1"))
     for reply in [plain, by_ones] { expect reply.json_at("band") == json.encode(band(438, 662)) }
     expect not plain.contains("round_to_nm") and by_ones.int_at("round_to_nm") == 1
   })
@@ -1181,14 +1179,14 @@ test "a draft that names its band has to give multiples" with scenarios {
   with_server(() => {
     shop = open_shop()
     _ = shop.load_range(438, 662)
-    expect shop.draft_round("10", band(450, 600)).status() == 201
-    expect shop.draft_round("10", band(430, 600)).status() == 409
+    expect shop.draft(band(450, 600), round_to_nm: "10").status() == 201
+    expect shop.draft(band(430, 600), round_to_nm: "10").status() == 409
     for named in [band(445, 600), band(450, 605), band(441, 449), band(435, 600)] {
-      expect is_refused_for("band", shop.draft_round("10", named))
+      expect is_refused_for("band", shop.draft(named, round_to_nm: "10"))
     }
 
     for bad in ["0", "2.5", "1001", "-10"] {
-      expect is_refused_for("round_to_nm", shop.draft_round(bad))
+      expect is_refused_for("round_to_nm", shop.draft(round_to_nm: bad))
     }
   })
 }
@@ -1197,8 +1195,8 @@ test "a draft's average is checked over its rounded band" with scenarios {
   with_server(() => {
     shop = open_shop()
     _ = shop.load("438:0.4 440:0.2 450:0.2 452:0.4")
-    expect shop.draft_round("10", average: "0.3").status() == 201
-    expect shop.draft_round("1", average: "0.3").status() == 409
+    expect shop.draft(average: "0.3", round_to_nm: "10").status() == 201
+    expect shop.draft(average: "0.3", round_to_nm: "1").status() == 409
   })
 }
 
@@ -1210,7 +1208,7 @@ test "a buyer can't tell a rounded band from one that was typed" with scenarios 
     draft = worlds.secretly_either(
       owner: shop.engineer,
       outsiders: [anonymous()],
-      () => shop.draft_round("10"),
+      () => shop.draft(round_to_nm: "10"),
       () => shop.draft(band(440, 660)),
     )
     expect shop.publish(created_id(draft)).status() == 200
@@ -1219,9 +1217,9 @@ test "a buyer can't tell a rounded band from one that was typed" with scenarios 
 }
 
 // Publishes the widest claim with a `round_to_nm` of 10, which is 440 to 660 nm.
-fn Shop.advertise_round(self, average: Str = "null") -> Text {
-  id = created_id(@draft_round("10", average: average))
-  expect @publish(id).json_at("band") == json.encode(band(440, 660))
+fn Shop.advertise_round(self, average: Str? = none) -> Text {
+  id = @advertise(average: average, round_to_nm: "10")
+  expect @manager.get("/claims/{id}").json_at("band") == json.encode(band(440, 660))
   id
 }
 

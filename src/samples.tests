@@ -5,6 +5,12 @@ import ./support { Terms }
 // At most 0.5%, with a margin of 0.1 and points up to 10 nm apart.
 pub const usual_terms = Terms { limit: :at_most(0.5), margin: 0.1, max_spacing_nm: 10 }
 
+// At most 1%, with the same margin and points up to 100 nm apart. Most averages are tried with
+// these.
+pub const coarse_terms = Terms { limit: :at_most(1), margin: 0.1, max_spacing_nm: 100 }
+
+pub const visible_band = Band { from_nm: 400, to_nm: 700 }
+
 pub fn band(from_nm: Edge, to_nm: Edge) -> Band { Band { from_nm, to_nm } }
 
 // Reads points that are written as in "400:0.2 410:0.3".

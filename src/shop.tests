@@ -1,7 +1,9 @@
 // What the scenes share: a server, and a shop with its staff.
 import json
 import server/scenarios { Reply, TestClient, anonymous, as_user }
+import ./samples { usual_terms }
 import ./spectrum { Band, Level, Wavelength }
+import ./support { Terms }
 
 pub const admin_settings: List<Text> = ["ADMIN_NAME=root", "ADMIN_PASSWORD=root password"]
 
@@ -34,6 +36,9 @@ pub fn open_shop(name: Str = "acme") -> Shop {
   coating = created_id(engineer.post("/coatings", json.object().put("name", "{name} VIS").finish()))
   Shop { admin, engineer, manager, coating }
 }
+
+// The same shop, with this client sending whatever the engineer usually does.
+pub fn Shop.sent_by(self, client: TestClient) -> Shop { Shop { ..self, engineer: client } }
 
 // Writes a run whose points are given as in "400:0.2 410:0.3".
 pub fn run_json(points: Str, quantity: Str = "reflectance", batch: Str = "lot-7731") -> Text {
@@ -69,11 +74,27 @@ pub fn Shop.bands(
   @engineer.get("/coatings/{@coating}/bands?{query}")
 }
 
-// Drafts a claim of at most 0.5% reflectance.
-pub fn Shop.draft(self, band: Band? = none, margin: Level = 0.1, spacing_nm: Int = 10) -> Reply {
-  terms = `{"quantity":"reflectance","limit":{"at_most":0.5},`
-    + "\"margin\":{margin},\"max_spacing_nm\":{spacing_nm}"
-  @engineer.post("/coatings/{@coating}/claims", terms + `,"band":` + json.encode(band) + "}")
+fn side_of(terms: Terms) -> Str {
+  if terms.limit is :at_most(_) { "at_most" } else { "at_least" }
+}
+
+// A none is left out of the request. The last two numbers are text, so that a test can send bad
+// ones.
+pub fn Shop.draft(
+  self,
+  band: Band? = none,
+  terms: Terms = usual_terms,
+  quantity: Str = "reflectance",
+  average: Str? = none,
+  round_to_nm: Str? = none,
+) -> Reply {
+  var fields =
+    "\"quantity\":\"{quantity}\",\"limit\":\{\"{side_of(terms)}\":{terms.limit.level()}},"
+      + "\"margin\":{terms.margin},\"max_spacing_nm\":{terms.max_spacing_nm}"
+  if band is some(named) { fields += ",\"band\":{json.encode(named)}" }
+  if average is some(percent) { fields += ",\"average\":{percent}" }
+  if round_to_nm is some(nm) { fields += ",\"round_to_nm\":{nm}" }
+  @engineer.post("/coatings/{@coating}/claims", "\{{fields}}")
 }
 
 pub fn Shop.withdraw(self, id: Str) -> Reply { @manager.post("/claims/{id}/withdraw", "") }
@@ -83,8 +104,15 @@ pub fn Shop.status_of(self, id: Str) -> Text { @manager.get("/claims/{id}").text
 pub fn Shop.publish(self, id: Str) -> Reply { @manager.post("/claims/{id}/publish", "") }
 
 // Drafts and publishes a claim, and returns its id.
-pub fn Shop.advertise(self, band: Band? = none) -> Text {
-  id = created_id(@draft(band))
+pub fn Shop.advertise(
+  self,
+  band: Band? = none,
+  terms: Terms = usual_terms,
+  quantity: Str = "reflectance",
+  average: Str? = none,
+  round_to_nm: Str? = none,
+) -> Text {
+  id = created_id(@draft(band, terms, quantity, average, round_to_nm))
   expect @publish(id).status() == 200
   id
 }
