@@ -7,11 +7,11 @@ import server/request_search
 import server/scenarios { Reply, anonymous, kill, move_clock, start, wait }
 import server/two_worlds
 import ./outline { Step }
-import ./samples { band, coarse_terms, usual_terms, visible_band }
+import ./samples { band, coarse_terms, flat, usual_terms, visible_band }
 import ./shop as shops {
   admin_settings, created_id, hire, ids_in, log_in, open_shop, person, run_json, Shop,
 }
-import ./spectrum { Band, Level, Wavelength }
+import ./spectrum { Band, Level }
 import ./story
 import ./support { Terms }
 
@@ -135,7 +135,7 @@ test "each proposed limit gets its widest bands, from its own series' accepted r
     _ = shop.load("400:99.5 410:99.2 420:98", "transmittance")
     _ = shop.load("400:0.8 410:0.3 420:0.1 430:0.2 440:0.6")
     dusty = created_id(shop.load("400:0.1 410:0.1 420:0.1 430:5 440:0.1"))
-    expect shop.bands().json_at("limits.0.bands") == json.encode([band(410, 420)])
+    expect shop.offered() == [band(410, 420)]
 
     _ = shop.exclude(dusty)
     found = shop.bands("at_most=0.5&at_most=1&at_most=0.1")
@@ -144,8 +144,8 @@ test "each proposed limit gets its widest bands, from its own series' accepted r
     expect found.json_at("limits.0.bands") == json.encode([band(410, 430)])
     expect found.json_at("limits.1.bands") == json.encode([band(400, 440)])
     expect found.json_at("limits.2.bands") == "[]"
-    expect shop.bands("at_least=99", "transmittance").json_at("limits.0.bands")
-      == json.encode([band(400, 410)])
+    clear = Terms { ..usual_terms, limit: :at_least(99) }
+    expect shop.offered(clear, "transmittance") == [band(400, 410)]
 
     for limits in ["", "at_most=101", "at_most=1&".repeat(21)] {
       expect shop.bands(limits).status() == 400
@@ -318,14 +318,9 @@ test "a curve tightens only when its claim is published again" with scenarios {
   })
 }
 
-// A run that reads 0.2 every 2 nm.
-fn flat(from_nm: Int, to_nm: Int) -> Text {
-  List.filled_by((to_nm - from_nm) / 2 + 1, i => "{from_nm + 2 * i}:0.2").join(" ")
-}
-
 // Publishes 400 to 700 nm from a flat run, and returns the claim's id.
 fn Shop.usual_start(self) -> Text {
-  _ = created_id(@load(flat(400, 700)))
+  _ = created_id(@load(flat(400, 700, every_nm: 2)))
   id = @advertise(band(400, 700))
   expect @heights(id) == List.filled(12, Level(0.3))
   id
@@ -334,10 +329,6 @@ fn Shop.usual_start(self) -> Text {
 fn Shop.heights(self, id: Str) -> List<Level> {
   curve = json.parse(@manager.get("/claims/{id}").body).at("curve").decode<List<Step>>()
   curve.map(step => step.percent)
-}
-
-fn Shop.offered(self, spacing_nm: Wavelength = 10) -> List<Band> {
-  json.decode<List<Band>>(@bands(spacing_nm: spacing_nm).json_at("limits.0.bands"))
 }
 
 // Checks that a published claim was suspended and replaced, and returns the cause as JSON.
@@ -389,10 +380,12 @@ test "a failing point that's close to its neighbor counts all the way to it" wit
 test "runs whose ends are close join, and the steps between them are at the limit" with scenarios {
   with_server(() => {
     shop = open_shop()
-    _ = (shop.load(flat(400, 700)), shop.load(flat(705, 1_105)))
-    expect shop.offered(spacing_nm: 5) == [band(400, 1_105)]
-    expect shop.offered(spacing_nm: 4.999) == [band(705, 1_105), band(400, 700)]
-    id = created_id(shop.draft(band(700, 705), Terms { ..usual_terms, max_spacing_nm: 5 }))
+    _ = (shop.load(flat(400, 700, every_nm: 2)), shop.load(flat(705, 1_105, every_nm: 2)))
+    terms = Terms { ..usual_terms, max_spacing_nm: 5 }
+    expect shop.offered(terms) == [band(400, 1_105)]
+    expect shop.offered(Terms { ..terms, max_spacing_nm: 4.999 })
+      == [band(705, 1_105), band(400, 700)]
+    id = created_id(shop.draft(band(700, 705), terms))
     expect shop.heights(id) == [0.3, 0.5, 0.5, 0.5, 0.3]
   })
 }
@@ -438,7 +431,7 @@ test "a coating with over 1,000 accepted runs takes more, and a bad one suspends
   set_time_limit(120s)
   with_server(() => {
     shop = open_shop()
-    (id, points) = (shop.usual_start(), flat(400, 700))
+    (id, points) = (shop.usual_start(), flat(400, 700, every_nm: 2))
     runs = List.filled_by(1_000, _ => created_id(shop.load(points)))
     expect shop.exclude(runs[0]).status() == 200 and shop.accept(runs[0]).status() == 200
     _ = created_id(shop.load("550:0.7"))
@@ -837,14 +830,6 @@ fn Shop.cause_draft(self, origin: Origin, good: Str, bad: Str, hour: Int) -> Rep
 
 const run_a = "400:0.8 500:0.2 600:0.2 700:0.4"  // Its average is a third.
 
-fn Shop.figures(
-  self,
-  ends: Str = "from_nm=400&to_nm=700",
-  series: Str = "quantity=reflectance&side=at_most",
-) -> Reply {
-  @engineer.get("/coatings/{@coating}/figures?{series}&{ends}&margin=0.1&max_spacing_nm=100")
-}
-
 test "a draft may have any average from the tightest that's supported to its limit" with scenarios {
   with_server(() => {
     shop = open_shop()
@@ -1111,27 +1096,15 @@ test "figures need a signed-in caller, every parameter, and a band that's suppor
   })
 }
 
-// Round ends. Bands and claims are for reflectance of at most 0.5%, with a margin of 0.1 and a
-// spacing of 10 nm.
-
-// Loads a run with the same reading at every whole nanometer, and returns its id.
-fn Shop.load_range(self, from_nm: Int, to_nm: Int, percent: Str = "0.2") -> Text {
-  created_id(@load(List.filled_by(to_nm - from_nm + 1, i => "{from_nm + i}:{percent}").join(" ")))
-}
-
-fn Shop.offered_at(self, round_to_nm: Str) -> List<Band> {
-  json.decode<List<Band>>(@bands("at_most=0.5&round_to_nm={round_to_nm}").json_at("limits.0.bands"))
-}
-
 test "an offered band's ends move inward to the nearest multiples" with scenarios {
   with_server(() => {
     shop = open_shop()
-    _ = shop.load_range(438, 662)
+    _ = created_id(shop.load(flat(438, 662)))
     expect shop.offered() == [band(438, 662)]
-    for same in ["1", ""] { expect shop.offered_at(same) == [band(438, 662)] }
-    for step in ["5", "10", "20"] { expect shop.offered_at(step) == [band(440, 660)] }
-    expect shop.offered_at("50") == [band(450, 650)]
-    expect shop.offered_at("1000").is_empty()
+    for same in ["1", ""] { expect shop.offered(round_to_nm: same) == [band(438, 662)] }
+    for nm in ["5", "10", "20"] { expect shop.offered(round_to_nm: nm) == [band(440, 660)] }
+    expect shop.offered(round_to_nm: "50") == [band(450, 650)]
+    expect shop.offered(round_to_nm: "1000").is_empty()
     for bad in ["0", "2.5", "1001", "-10"] {
       expect is_refused_for("round_to_nm", shop.bands("at_most=0.5&round_to_nm={bad}"))
     }
@@ -1141,14 +1114,14 @@ test "an offered band's ends move inward to the nearest multiples" with scenario
 test "bands go by their width after rounding, and need room for two round ends" with scenarios {
   with_server(() => {
     shop = open_shop()
-    _ = shop.load_range(498, 503)
-    expect shop.offered_at("10").is_empty()
+    _ = created_id(shop.load(flat(498, 503)))
+    expect shop.offered(round_to_nm: "10").is_empty()
     refused = shop.draft(round_to_nm: "10")
     expect (refused.status(), refused.text_at("error")) == (409, "unsupported")
 
-    _ = (shop.load_range(360, 391), shop.load_range(406, 444))
+    _ = (created_id(shop.load(flat(360, 391))), created_id(shop.load(flat(406, 444))))
     expect shop.offered() == [band(406, 444), band(360, 391), band(498, 503)]
-    expect shop.offered_at("10") == [band(360, 390), band(410, 440)]
+    expect shop.offered(round_to_nm: "10") == [band(360, 390), band(410, 440)]
     expect shop.draft(round_to_nm: "10").json_at("band") == json.encode(band(360, 390))
   })
 }
@@ -1156,7 +1129,7 @@ test "bands go by their width after rounding, and need room for two round ends" 
 test "a draft gets round ends, and only staff see its rounding" with scenarios {
   with_server(() => {
     shop = open_shop()
-    _ = shop.load_range(438, 662)
+    _ = created_id(shop.load(flat(438, 662)))
     draft = shop.draft(round_to_nm: "50")
     expect draft.json_at("band") == json.encode(band(450, 650))
       and draft.int_at("round_to_nm") == 50
@@ -1178,7 +1151,7 @@ test "a draft gets round ends, and only staff see its rounding" with scenarios {
 test "a draft that names its band has to give multiples" with scenarios {
   with_server(() => {
     shop = open_shop()
-    _ = shop.load_range(438, 662)
+    _ = created_id(shop.load(flat(438, 662)))
     expect shop.draft(band(450, 600), round_to_nm: "10").status() == 201
     expect shop.draft(band(430, 600), round_to_nm: "10").status() == 409
     for named in [band(445, 600), band(450, 605), band(441, 449), band(435, 600)] {
@@ -1204,7 +1177,7 @@ test "a buyer can't tell a rounded band from one that was typed" with scenarios 
   set_time_limit(120s)
   two_worlds.run(with_server, worlds => {
     shop = open_shop()
-    _ = shop.load_range(438, 662)
+    _ = created_id(shop.load(flat(438, 662)))
     draft = worlds.secretly_either(
       owner: shop.engineer,
       outsiders: [anonymous()],
@@ -1236,7 +1209,7 @@ fn Shop.round_replacement(self, id: Str, wanted: Band) -> Text {
 test "a claim's rounding outlasts a restart, and each replacement inherits it" with scenarios {
   with_server(() => {
     shop = open_shop()
-    _ = shop.load_range(438, 662)
+    _ = created_id(shop.load(flat(438, 662)))
     id = shop.advertise_round()
 
     kill()
@@ -1255,7 +1228,7 @@ test "a claim's rounding outlasts a restart, and each replacement inherits it" w
 test "what an exclusion leaves is rounded too" with scenarios {
   with_server(() => {
     shop = open_shop()
-    (_, red) = (shop.load_range(438, 552), shop.load_range(552, 662))
+    (_, red) = (created_id(shop.load(flat(438, 552))), created_id(shop.load(flat(552, 662))))
     id = shop.advertise_round()
     _ = shop.exclude(red)
     expect shop.cause_of_narrowing(id, to: band(440, 550))
@@ -1267,9 +1240,9 @@ test "what an exclusion leaves is rounded too" with scenarios {
 test "a replacement for a failed average keeps its round band" with scenarios {
   with_server(() => {
     shop = open_shop()
-    _ = shop.load_range(438, 662)
+    _ = created_id(shop.load(flat(438, 662)))
     id = shop.advertise_round(average: "0.3")
-    run = shop.load_range(438, 662, "0.24")
+    run = created_id(shop.load(flat(438, 662, "0.24")))
     expect shop.cause_of_narrowing(id, to: band(440, 660))
       == contradiction(run, `{"fails_average":0.240000}`)
     _ = shop.round_replacement(id, band(440, 660))
@@ -1280,9 +1253,9 @@ test "a replacement for a failed average keeps its round band" with scenarios {
 test "a replacement's average answers to a run that spans only its rounded band" with scenarios {
   with_server(() => {
     shop = open_shop()
-    _ = shop.load_range(438, 662)
+    _ = created_id(shop.load(flat(438, 662)))
     id = shop.advertise_round(average: "0.3")
-    _ = (shop.load_range(440, 630, "0.24"), shop.load("633:0.7"))
+    _ = (created_id(shop.load(flat(440, 630, "0.24"))), shop.load("633:0.7"))
     expect shop.average_after(id) == "0.350000"
     expect shop.publish(shop.round_replacement(id, band(440, 630))).status() == 200
   })
@@ -1291,16 +1264,16 @@ test "a replacement's average answers to a run that spans only its rounded band"
 test "a claim is still replaced if what's left has no room for two round ends" with scenarios {
   with_server(() => {
     shop = open_shop()
-    _ = shop.load_range(438, 662)
+    _ = created_id(shop.load(flat(438, 662)))
     id = shop.advertise_round()
-    red = List.filled_by(22, i => "{458 + 10 * i}:0.7").join(" ")
+    red = flat(458, 668, "0.7", every_nm: 10)
     _ = created_id(shop.load("440:0.7 442:0.7 {red}"))
     narrow = shop.round_replacement(id, band(443, 457))
     expect shop.publish(narrow).status() == 200
 
     kill()
     start([])
-    _ = shop.load_range(438, 457)
+    _ = created_id(shop.load(flat(438, 457)))
     expect shop.status_of(narrow) == "published"
     _ = shop.load("452:0.7")
     _ = shop.round_replacement(narrow, band(443, 451))
@@ -1312,7 +1285,7 @@ test "a claim is still replaced if what's left has no room for two round ends" w
 test "a band that's sent with a publication or a withdrawal is refused" with scenarios {
   with_server(() => {
     shop = open_shop()
-    _ = shop.load_range(400, 700)
+    _ = created_id(shop.load(flat(400, 700)))
     id = created_id(shop.draft(band(400, 700)))
     (publish, withdraw) = ("/claims/{id}/publish", "/claims/{id}/withdraw")
     narrower = `{"band":{"from_nm":450,"to_nm":600}}`
@@ -1411,7 +1384,7 @@ test "a publication or a withdrawal that comes with anything changes nothing" (
 test "a wavelength that's sent as `from` is refused" with scenarios {
   with_server(() => {
     shop = open_shop()
-    _ = shop.load_range(400, 700)
+    _ = created_id(shop.load(flat(400, 700)))
     _ = shop.advertise(band(400, 700))
     for from in ["1064", "632.8", "zzz"] {
       reply = anonymous().get("/catalog?quantity=reflectance&from={from}")
@@ -1429,7 +1402,7 @@ test "a wavelength that's sent as `from` is refused" with scenarios {
 test "a cursor outlasts its claim and a restart, but not being cut short" with scenarios {
   with_server(() => {
     shop = open_shop()
-    _ = shop.load_range(400, 700)
+    _ = created_id(shop.load(flat(400, 700)))
     ids = List.filled_by(3, _ => shop.advertise())
     first = anonymous().get("/catalog?limit=1")
     (gone, next) = (first.text_at("items.0.id"), first.text_at("next"))
@@ -1490,7 +1463,7 @@ fn drafted_ms(listed: Reply, item: Int) -> Int {
 test "claims that are drafted in one millisecond are listed in that order" with scenarios {
   with_server(() => {
     shop = open_shop()
-    _ = shop.load_range(400, 700)
+    _ = created_id(shop.load(flat(400, 700)))
     stop_time()
     ids = List.filled_by(20, i => created_id(shop.draft(band(400 + i, 700))))
     listed = shop.manager.get("/claims")
@@ -1509,7 +1482,7 @@ test "claims that are drafted in one millisecond are listed in that order" with 
 test "a replacement is listed after the draft that it replaces" with scenarios {
   with_server(() => {
     shop = open_shop()
-    _ = shop.load_range(400, 700)
+    _ = created_id(shop.load(flat(400, 700)))
     stop_time()
     id = created_id(shop.draft(band(400, 700)))
     _ = created_id(shop.load("550:0.7"))

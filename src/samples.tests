@@ -13,6 +13,12 @@ pub const visible_band = Band { from_nm: 400, to_nm: 700 }
 
 pub fn band(from_nm: Edge, to_nm: Edge) -> Band { Band { from_nm, to_nm } }
 
+// Writes the points of a run that has the same reading throughout.
+pub fn flat(from_nm: Int, to_nm: Int, percent: Str = "0.2", every_nm: Int = 1) -> Text {
+  count = (to_nm - from_nm) / every_nm + 1
+  List.filled_by(count, i => "{from_nm + i * every_nm}:{percent}").join(" ")
+}
+
 // Reads points that are written as in "400:0.2 410:0.3".
 pub fn curve(points: Str) -> Frozen<Curve> {
   scan = points.words().map(word => {

@@ -63,15 +63,40 @@ pub fn Shop.accept(self, run: Str) -> Reply {
   @engineer.post("/runs/{run}/accept", `{"reason":"the witness was clean"}`)
 }
 
-// Asks for the bands of these limits, with a margin of 0.1.
+// Asks for the bands of these limits.
 pub fn Shop.bands(
   self,
   limits: Str = "at_most=0.5",
   quantity: Str = "reflectance",
+  margin: Level = 0.1,
   spacing_nm: Wavelength = 10,
 ) -> Reply {
-  query = "quantity={quantity}&{limits}&margin=0.1&max_spacing_nm={spacing_nm}"
+  query = "quantity={quantity}&{limits}&margin={margin}&max_spacing_nm={spacing_nm}"
   @engineer.get("/coatings/{@coating}/bands?{query}")
+}
+
+// The bands that are offered for one limit.
+pub fn Shop.offered(
+  self,
+  terms: Terms = usual_terms,
+  quantity: Str = "reflectance",
+  round_to_nm: Str? = none,
+) -> List<Band> {
+  rounding = round_to_nm.map(nm => "&round_to_nm={nm}") else ""
+  limit = "{side_of(terms)}={terms.limit.level()}{rounding}"
+  found = @bands(limit, quantity, terms.margin, terms.max_spacing_nm)
+  json.decode_strict<List<Band>>(found.json_at("limits.0.bands"))
+}
+
+pub fn Shop.figures(
+  self,
+  ends: Str = "from_nm=400&to_nm=700",
+  series: Str = "quantity=reflectance&side=at_most",
+  margin: Level = 0.1,
+  spacing_nm: Wavelength = 100,
+) -> Reply {
+  query = "{series}&{ends}&margin={margin}&max_spacing_nm={spacing_nm}"
+  @engineer.get("/coatings/{@coating}/figures?{query}")
 }
 
 fn side_of(terms: Terms) -> Str {
