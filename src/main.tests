@@ -9,7 +9,8 @@ import server/two_worlds
 import ./outline { Step }
 import ./samples { band, coarse_terms, flat, usual_terms, visible_band }
 import ./shop as shops {
-  admin_settings, created_id, hire, ids_in, log_in, open_shop, person, run_json, Shop,
+  admin_settings, contradiction, created_id, hire, ids_in, log_in, open_shop, person, run_json,
+  Shop, unmeasured_without,
 }
 import ./spectrum { Band, Level }
 import ./story
@@ -223,10 +224,7 @@ test "a contradicting run outdates a draft, and a narrower one replaces it" with
     expect outdated.text_at("history.1.cause.contradicted_by.run") == bad
     expect outdated.json_at("history.1.cause.contradicted_by.objection")
       == `{"breaks_limit":{"nm":410.000,"percent":0.700000}}`
-
-    replacement = shop.manager.get("/claims/{outdated.text_at("history.1.replacement")}")
-    expect replacement.text_at("status") == "draft" and replacement.text_at("replaces") == whole
-    expect replacement.json_at("band") == json.encode(band(420, 450))
+    expect shop.replacement_of(whole).band == band(420, 450)
   })
 }
 
@@ -331,15 +329,6 @@ fn Shop.heights(self, id: Str) -> List<Level> {
   curve.map(step => step.percent)
 }
 
-// Checks that a published claim was suspended and replaced, and returns the cause as JSON.
-fn Shop.cause_of_narrowing(self, id: Str, to: Band) -> Text {
-  suspended = @manager.get("/claims/{id}")
-  expect suspended.text_at("status") == "suspended"
-  replacement = @manager.get("/claims/{suspended.text_at("history.2.replacement")}")
-  expect replacement.json_at("band") == json.encode(to)
-  suspended.json_at("history.2.cause")
-}
-
 test "a spot check that passes leaves a claim standing, and moves only the steps that it's in"
     with scenarios {
   with_server(() => {
@@ -362,8 +351,9 @@ test "a failing point that's far from its neighbor counts only at its own wavele
     expect shop.manager.get("/claims/{id}").body == before
 
     _ = created_id(shop.load("450:0.2 650:0.7"))
-    expect shop.cause_of_narrowing(id, to: band(400, 649))
+    expect shop.cause_of_suspension(id)
       .contains(`{"breaks_limit":{"nm":650.000,"percent":0.700000}}`)
+    expect shop.replacement_of(id).band == band(400, 649)
   })
 }
 
@@ -372,8 +362,9 @@ test "a failing point that's close to its neighbor counts all the way to it" wit
     shop = open_shop()
     id = shop.usual_start()
     _ = created_id(shop.load("696:0.2 704:0.9"))
-    expect shop.cause_of_narrowing(id, to: band(400, 696))
+    expect shop.cause_of_suspension(id)
       .contains(`{"breaks_limit":{"nm":704.000,"percent":0.900000}}`)
+    expect shop.replacement_of(id).band == band(400, 696)
   })
 }
 
@@ -407,8 +398,8 @@ test "excluding a run suspends a claim only if the others together leave a gap" 
     id = shop.advertise(band(630, 636))
     expect shop.exclude(whole).status() == 200 and shop.status_of(id) == "published"
     expect shop.exclude(red).status() == 200
-    expect shop.cause_of_narrowing(id, to: band(630, 632))
-      == json.object().put("unmeasured_without", red).finish()
+    expect shop.cause_of_suspension(id) == unmeasured_without(red)
+    expect shop.replacement_of(id).band == band(630, 632)
   })
 }
 
@@ -435,7 +426,8 @@ test "a coating with over 1,000 accepted runs takes more, and a bad one suspends
     runs = List.filled_by(1_000, _ => created_id(shop.load(points)))
     expect shop.exclude(runs[0]).status() == 200 and shop.accept(runs[0]).status() == 200
     _ = created_id(shop.load("550:0.7"))
-    expect shop.cause_of_narrowing(id, to: band(400, 549)).contains("breaks_limit")
+    expect shop.cause_of_suspension(id).contains("breaks_limit")
+    expect shop.replacement_of(id).band == band(400, 549)
     expect count_found("") == 0
   })
 }
@@ -784,7 +776,7 @@ test "a replacement's id doesn't tell a buyer when the run behind it was loaded"
     _ = shop.load(good_run)
     suspended = shop.advertise()
     run = created_id(shop.load(bad_run))
-    _ = shop.publish(shop.manager.get("/claims/{suspended}").text_at("history.2.replacement"))
+    _ = shop.publish(shop.replacement_of(suspended).id)
     expect not anonymous().get("/catalog").text_at("items.0.id").starts_with(run.first_bytes(10))
   })
 }
@@ -873,18 +865,6 @@ fn quote_run_a() -> Quote {
   Quote { shop, run, id: shop.advertise(visible_band, coarse_terms, average: "0.45") }
 }
 
-// The average of the draft that replaced this claim, as JSON.
-fn Shop.average_after(self, id: Str) -> Text? {
-  ended = @manager.get("/claims/{id}")
-  next = ended.text_at("history.{ended.int_at("history.size") - 1}.replacement")
-  replacement = @manager.get("/claims/{next}")
-  if replacement.body.contains("average") { some(replacement.json_at("average")) } else { none }
-}
-
-fn contradiction(run: Str, objection: Str) -> Text {
-  `{"contradicted_by":{"run":"` + run + `","objection":` + objection + "}}"
-}
-
 const uneven_run = "400:0.8 410:0.8 420:0.8 500:0.2 600:0.2 700:0.2"  // It averages 0.32.
 const spot_check = "400:0.9 550:0.9 700:0.9"
 
@@ -912,9 +892,9 @@ test "a run whose points pass but whose average fails suspends a claim, each tim
     draft = created_id(shop.draft(visible_band, coarse_terms, average: "0.46"))
     loose = created_id(shop.draft(visible_band, coarse_terms, average: "0.5"))
     run_b = created_id(shop.load("400:0.8 500:0.3 600:0.3 700:0.4"))
-    expect shop.cause_of_narrowing(id, to: band(400, 700))
-      == contradiction(run_b, `{"fails_average":0.400000}`)
-    expect shop.average_after(id) == "0.500000" and count_found("") == 0
+    expect shop.cause_of_suspension(id) == contradiction(run_b, `{"fails_average":0.400000}`)
+    expect shop.replacement_of(id).band == band(400, 700)
+    expect shop.replacement_of(id).average == "0.500000" and count_found("") == 0
     expect shop.status_of(draft) == "outdated" and shop.status_of(loose) == "draft"
     expect shop.publish(id).status() == 409
 
@@ -931,9 +911,10 @@ test "a failing point is the cause, and the narrower part keeps the average if i
   with_server(() => {
     Quote { shop, id, .. } = quote_run_a()
     run = created_id(shop.load("400:0.8 500:{at_500} 600:0.2 700:1.2"))
-    expect shop.cause_of_narrowing(id, to: band(400, 600))
+    expect shop.cause_of_suspension(id)
       == contradiction(run, `{"breaks_limit":{"nm":700.000,"percent":1.200000}}`)
-    expect shop.average_after(id) == average
+    expect shop.replacement_of(id).band == band(400, 600)
+    expect shop.replacement_of(id).average == average
   })
 }
 
@@ -941,8 +922,9 @@ test "a replacement's average answers to a run that spans only its part" with sc
   with_server(() => {
     Quote { shop, id, .. } = quote_run_a()
     _ = (shop.load("400:0.61 500:0.61 600:0.61"), shop.load("600:0.2 700:1.2"))
-    expect shop.cause_of_narrowing(id, to: band(400, 600)).contains("breaks_limit")
-    expect shop.average_after(id) == "0.750000"
+    expect shop.cause_of_suspension(id).contains("breaks_limit")
+    expect shop.replacement_of(id).band == band(400, 600)
+    expect shop.replacement_of(id).average == "0.750000"
   })
 }
 
@@ -953,7 +935,7 @@ test "a replacement's average isn't rounded past the limit" with scenarios {
     terms = Terms { ..coarse_terms, limit: :at_most(0.92) }
     id = created_id(shop.draft(visible_band, terms, average: "0.45"))
     _ = shop.load("400:0.81 500:0.81 600:0.81 700:0.81")
-    expect shop.average_after(id) == "0.920000"
+    expect shop.replacement_of(id).average == "0.920000"
   })
 }
 
@@ -962,9 +944,9 @@ test "excluding the last run that spans the band ends an average" with scenarios
     Quote { shop, run, id } = quote_run_a()
     _ = (shop.load("400:0.2 500:0.2"), shop.load("500:0.2 600:0.2 700:0.2"))
     _ = shop.exclude(run)
-    expect shop.cause_of_narrowing(id, to: band(400, 700))
-      == json.object().put("unmeasured_without", run).finish()
-    expect shop.average_after(id) is none
+    expect shop.cause_of_suspension(id) == unmeasured_without(run)
+    expect shop.replacement_of(id).band == band(400, 700)
+    expect shop.replacement_of(id).average is none
     expect shop.publish(id).text_at("error") == "unsupported"
 
     found = shop.figures()
@@ -989,9 +971,9 @@ test "an average that's a lower bound outlasts a restart, and is rounded down" w
     kill()
     start([])
     run = created_id(shop.load("400:98.2 500:99.5 600:99.6 700:99.2", "transmittance"))
-    expect shop.cause_of_narrowing(id, to: band(400, 700))
-      == contradiction(run, `{"fails_average":99.266666}`)
-    expect shop.average_after(id) == "99.150000"
+    expect shop.cause_of_suspension(id) == contradiction(run, `{"fails_average":99.266666}`)
+    expect shop.replacement_of(id).band == band(400, 700)
+    expect shop.replacement_of(id).average == "99.150000"
   })
 }
 
@@ -1043,8 +1025,7 @@ test "a buyer can't tell apart runs that give the same replacement average" with
       () => shop.load("400:0.8 500:0.3 600:0.3 700:0.4"),
       () => shop.load("400:0.79 500:0.26 600:0.27 700:0.37"),
     )
-    replacement = shop.manager.get("/claims/{id}").text_at("history.2.replacement")
-    expect shop.publish(replacement).status() == 200
+    expect shop.publish(shop.replacement_of(id).id).status() == 200
     worlds.also_get(searches + ["/catalog?quantity=reflectance&average_at_most=0.49"])
   })
 }
@@ -1196,16 +1177,6 @@ fn Shop.advertise_round(self, average: Str? = none) -> Text {
   id
 }
 
-// Checks that the claim's replacement is a draft of this band and inherits the 10. Returns its id.
-fn Shop.round_replacement(self, id: Str, wanted: Band) -> Text {
-  ended = @manager.get("/claims/{id}")
-  next = ended.text_at("history.{ended.int_at("history.size") - 1}.replacement")
-  replacement = @manager.get("/claims/{next}")
-  expect replacement.text_at("status") == "draft" and replacement.int_at("round_to_nm") == 10
-  expect replacement.json_at("band") == json.encode(wanted)
-  next
-}
-
 test "a claim's rounding outlasts a restart, and each replacement inherits it" with scenarios {
   with_server(() => {
     shop = open_shop()
@@ -1218,10 +1189,13 @@ test "a claim's rounding outlasts a restart, and each replacement inherits it" w
     expect shop.status_of(id) == "published"
     _ = created_id(shop.load("633:0.7"))
     expect shop.status_of(id) == "suspended"
-    first = shop.round_replacement(id, band(440, 630))
+    first = shop.replacement_of(id)
+    expect (first.band, first.round_to_nm) == (band(440, 630), 10)
     _ = created_id(shop.load("457:0.7"))
-    expect shop.status_of(first) == "outdated"
-    expect shop.publish(shop.round_replacement(first, band(460, 630))).status() == 200
+    expect shop.status_of(first.id) == "outdated"
+    second = shop.replacement_of(first.id)
+    expect (second.band, second.round_to_nm) == (band(460, 630), 10)
+    expect shop.publish(second.id).status() == 200
   })
 }
 
@@ -1231,9 +1205,9 @@ test "what an exclusion leaves is rounded too" with scenarios {
     (_, red) = (created_id(shop.load(flat(438, 552))), created_id(shop.load(flat(552, 662))))
     id = shop.advertise_round()
     _ = shop.exclude(red)
-    expect shop.cause_of_narrowing(id, to: band(440, 550))
-      == json.object().put("unmeasured_without", red).finish()
-    _ = shop.round_replacement(id, band(440, 550))
+    expect shop.cause_of_suspension(id) == unmeasured_without(red)
+    replacement = shop.replacement_of(id)
+    expect (replacement.band, replacement.round_to_nm) == (band(440, 550), 10)
   })
 }
 
@@ -1243,10 +1217,10 @@ test "a replacement for a failed average keeps its round band" with scenarios {
     _ = created_id(shop.load(flat(438, 662)))
     id = shop.advertise_round(average: "0.3")
     run = created_id(shop.load(flat(438, 662, "0.24")))
-    expect shop.cause_of_narrowing(id, to: band(440, 660))
-      == contradiction(run, `{"fails_average":0.240000}`)
-    _ = shop.round_replacement(id, band(440, 660))
-    expect shop.average_after(id) == "0.350000"
+    expect shop.cause_of_suspension(id) == contradiction(run, `{"fails_average":0.240000}`)
+    replacement = shop.replacement_of(id)
+    expect (replacement.band, replacement.round_to_nm) == (band(440, 660), 10)
+    expect replacement.average == "0.350000"
   })
 }
 
@@ -1256,8 +1230,10 @@ test "a replacement's average answers to a run that spans only its rounded band"
     _ = created_id(shop.load(flat(438, 662)))
     id = shop.advertise_round(average: "0.3")
     _ = (created_id(shop.load(flat(440, 630, "0.24"))), shop.load("633:0.7"))
-    expect shop.average_after(id) == "0.350000"
-    expect shop.publish(shop.round_replacement(id, band(440, 630))).status() == 200
+    replacement = shop.replacement_of(id)
+    expect (replacement.band, replacement.round_to_nm) == (band(440, 630), 10)
+    expect replacement.average == "0.350000"
+    expect shop.publish(replacement.id).status() == 200
   })
 }
 
@@ -1268,15 +1244,17 @@ test "a claim is still replaced if what's left has no room for two round ends" w
     id = shop.advertise_round()
     red = flat(458, 668, "0.7", every_nm: 10)
     _ = created_id(shop.load("440:0.7 442:0.7 {red}"))
-    narrow = shop.round_replacement(id, band(443, 457))
-    expect shop.publish(narrow).status() == 200
+    narrow = shop.replacement_of(id)
+    expect (narrow.band, narrow.round_to_nm) == (band(443, 457), 10)
+    expect shop.publish(narrow.id).status() == 200
 
     kill()
     start([])
     _ = created_id(shop.load(flat(438, 457)))
-    expect shop.status_of(narrow) == "published"
+    expect shop.status_of(narrow.id) == "published"
     _ = shop.load("452:0.7")
-    _ = shop.round_replacement(narrow, band(443, 451))
+    narrower = shop.replacement_of(narrow.id)
+    expect (narrower.band, narrower.round_to_nm) == (band(443, 451), 10)
   })
 }
 

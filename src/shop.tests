@@ -142,6 +142,37 @@ pub fn Shop.advertise(
   id
 }
 
+// Checks that a published claim was suspended, and returns the cause as JSON.
+pub fn Shop.cause_of_suspension(self, id: Str) -> Text {
+  suspended = @manager.get("/claims/{id}")
+  expect suspended.text_at("status") == "suspended"
+  suspended.json_at("history.2.cause")
+}
+
+// The two kinds of cause, as JSON.
+pub fn contradiction(run: Str, objection: Str) -> Text {
+  `{"contradicted_by":{"run":"` + run + `","objection":` + objection + "}}"
+}
+
+pub fn unmeasured_without(run: Str) -> Text { `{"unmeasured_without":"` + run + `"}` }
+
+// `average` is as it's written in JSON.
+pub data Replacement { id: Text, band: Band, average: Text?, round_to_nm: Int? }
+
+// Checks that the claim's last event drafted a replacement for it, which is still a draft.
+pub fn Shop.replacement_of(self, id: Str) -> Replacement {
+  ended = @manager.get("/claims/{id}")
+  next = ended.text_at("history.{ended.int_at("history.size") - 1}.replacement")
+  draft = @manager.get("/claims/{next}")
+  expect draft.text_at("status") == "draft" and draft.text_at("replaces") == id
+  Replacement {
+    id: next,
+    band: json.decode_strict<Band>(draft.json_at("band")),
+    average: if draft.body.contains("average") { some(draft.json_at("average")) } else { none },
+    round_to_nm: json.parse(draft.body).at("round_to_nm").opt_int(),
+  }
+}
+
 pub fn ids_in(page: Reply) -> List<Text> {
   List.filled_by(page.int_at("items.size"), i => page.text_at("items.{i}.id"))
 }
