@@ -1,24 +1,22 @@
 import random
 import ./model { Batch, Rule, Sample }
-import ./samples { band, curve }
+import ./samples { band, coarse_terms, curve, valley_run, visible_band }
 import ./spectrum { Nanometers }
 
-const at_most = Terms { limit: :at_most(1), margin: 0.1, max_spacing_nm: 100 }
-const at_least = Terms { ..at_most, limit: :at_least(0) }
-const run_a = "400:0.8 500:0.2 600:0.2 700:0.4"
+const at_least = Terms { ..coarse_terms, limit: :at_least(0) }
 
-fn average_of(points: Str, over: Band = band(400, 700), terms: Terms = at_most) -> Reading? {
+fn average_of(points: Str, over: Band = visible_band, terms: Terms = coarse_terms) -> Reading? {
   worst([curve(points)], terms, over)?.percent
 }
 
 test "each stretch counts by its length in the band, and not by how many points it has" {
-  expect average_of(run_a, band(450, 700)) == 0.3
-  expect average_of(run_a, band(410, 411)) == 0.5
+  expect average_of(valley_run, band(450, 700)) == 0.3
+  expect average_of(valley_run, band(410, 411)) == 0.5
   expect average_of("400:0.8 410:0.8 420:0.8 500:0.2 600:0.2 700:0.2") == 0.32
 }
 
 test "an average is rounded outward, below zero too" {
-  expect average_of(run_a) == 0.333334 and average_of(run_a, terms: at_least) == 0.333333
+  expect average_of(valley_run) == 0.333334 and average_of(valley_run, terms: at_least) == 0.333333
   noise = "400:-0.8 500:-0.2 600:-0.2 700:-0.4"
   expect average_of(noise) == -0.333333 and average_of(noise, terms: at_least) == -0.333334
 }
@@ -32,14 +30,14 @@ test "a run spans a band only if its own close neighbors cover all of it" {
 }
 
 test "the largest total doesn't overflow" {
-  terms = Terms { ..at_most, max_spacing_nm: 100_000 }
+  terms = Terms { ..coarse_terms, max_spacing_nm: 100_000 }
   expect average_of("0.001:110 100000:110", band(1, 100_000), terms) == 110
 }
 
 test "the worst run is chosen before rounding, and of equals the first" {
   nearly = "400:0.800001 500:0.2 600:0.2 700:0.4"
-  curves = ["550:9", run_a, nearly, nearly].map(points => curve(points))
-  expect worst(curves, at_most, band(400, 700))
+  curves = ["550:9", valley_run, nearly, nearly].map(points => curve(points))
+  expect worst(curves, coarse_terms, visible_band)
     == Worst { run: 2, percent: 0.333334, spanning_runs: 3 }
 }
 

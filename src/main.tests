@@ -6,17 +6,17 @@ import server/access_test { Customer }
 import server/request_search
 import server/scenarios { Reply, anonymous, kill, move_clock, start, wait }
 import server/two_worlds
-import ./outline { Step }
-import ./samples { band, coarse_terms, flat, usual_terms, visible_band }
-import ./shop as shops {
-  admin_settings, contradiction, created_id, hire, ids_in, log_in, open_shop, person, run_json,
-  Shop, unmeasured_without,
+import ./samples {
+  band, bad_run, coarse_terms, flat, good_run, usual_terms, valley_run, visible_band,
 }
-import ./spectrum { Band, Level }
+import ./shop as shops {
+  admin_settings, contradiction, count_found, created_id, hire, ids_in, is_refused_for, log_in,
+  open_shop, open_with_average, Quote, person, run_json, Shop, unmeasured_without,
+}
 import ./story
 import ./support { Terms }
 
-fn with_server(scenario: fn()) { scenarios.run(main, settings: admin_settings, scenario) }
+pub fn with_server(scenario: fn()) { scenarios.run(main, settings: admin_settings, scenario) }
 
 test "only an admin adds and disables staff" with scenarios {
   with_server(() => {
@@ -203,9 +203,6 @@ test "staff list claims from the oldest, in pages" with scenarios {
   })
 }
 
-const good_run = "400:0.1 410:0.1 420:0.1 430:0.1 440:0.1 450:0.1"
-const bad_run = "400:0.1 410:0.7 420:0.1 430:0.1 440:0.1 450:0.1"  // It leaves 420 to 450 nm.
-
 test "a contradicting run outdates a draft, and a narrower one replaces it" with scenarios {
   with_server(() => {
     shop = open_shop()
@@ -316,24 +313,11 @@ test "a curve tightens only when its claim is published again" with scenarios {
   })
 }
 
-// Publishes 400 to 700 nm from a flat run, and returns the claim's id.
-fn Shop.usual_start(self) -> Text {
-  _ = created_id(@load(flat(400, 700, every_nm: 2)))
-  id = @advertise(band(400, 700))
-  expect @heights(id) == List.filled(12, Level(0.3))
-  id
-}
-
-fn Shop.heights(self, id: Str) -> List<Level> {
-  curve = json.parse(@manager.get("/claims/{id}").body).at("curve").decode<List<Step>>()
-  curve.map(step => step.percent)
-}
-
 test "a spot check that passes leaves a claim standing, and moves only the steps that it's in"
     with scenarios {
   with_server(() => {
     shop = open_shop()
-    id = shop.usual_start()
+    id = shop.advertise_flat()
     _ = created_id(shop.load("450:0.1 550:0.31 650:0.1"))
     expect shop.status_of(id) == "published"
     expect shop.manager.get("/claims").int_at("items.size") == 1
@@ -345,7 +329,7 @@ test "a failing point that's far from its neighbor counts only at its own wavele
     with scenarios {
   with_server(() => {
     shop = open_shop()
-    id = shop.usual_start()
+    id = shop.advertise_flat()
     before = shop.manager.get("/claims/{id}").body
     _ = created_id(shop.load("550:0.2 1064:4"))
     expect shop.manager.get("/claims/{id}").body == before
@@ -360,7 +344,7 @@ test "a failing point that's far from its neighbor counts only at its own wavele
 test "a failing point that's close to its neighbor counts all the way to it" with scenarios {
   with_server(() => {
     shop = open_shop()
-    id = shop.usual_start()
+    id = shop.advertise_flat()
     _ = created_id(shop.load("696:0.2 704:0.9"))
     expect shop.cause_of_suspension(id)
       .contains(`{"breaks_limit":{"nm":704.000,"percent":0.900000}}`)
@@ -422,7 +406,7 @@ test "a coating with over 1,000 accepted runs takes more, and a bad one suspends
   set_time_limit(120s)
   with_server(() => {
     shop = open_shop()
-    (id, points) = (shop.usual_start(), flat(400, 700, every_nm: 2))
+    (id, points) = (shop.advertise_flat(), flat(400, 700, every_nm: 2))
     runs = List.filled_by(1_000, _ => created_id(shop.load(points)))
     expect shop.exclude(runs[0]).status() == 200 and shop.accept(runs[0]).status() == 200
     _ = created_id(shop.load("550:0.7"))
@@ -431,8 +415,6 @@ test "a coating with over 1,000 accepted runs takes more, and a bad one suspends
     expect count_found("") == 0
   })
 }
-
-fn count_found(query: Str) -> Int { anonymous().get("/catalog?{query}").int_at("items.size") }
 
 test "a buyer finds the published claims that meet their need" with scenarios {
   with_server(() => {
@@ -458,17 +440,11 @@ test "a buyer finds the published claims that meet their need" with scenarios {
   })
 }
 
-fn is_refused_for(name: Str, reply: Reply) -> Bool {
-  reply.status() == 400
-    and reply.text_at("error") == "bad_request"
-    and reply.text_at("message").contains(name)
-}
-
 test "a misspelled search is refused, and an empty value or an entry's query is ignored"
     with scenarios {
   with_server(() => {
     shop = open_shop()
-    id = shop.usual_start()
+    id = shop.advertise_flat()
     expect count_found("quantity=reflectance&at_most=") == 1
     expect anonymous().get("/catalog/{id}?utm_source=mail").text_at("id") == id
     expect is_refused_for("atmost", anonymous().get("/catalog?quantity=reflectance&atmost=0.1"))
@@ -820,12 +796,10 @@ fn Shop.cause_draft(self, origin: Origin, good: Str, bad: Str, hour: Int) -> Rep
   reply
 }
 
-const run_a = "400:0.8 500:0.2 600:0.2 700:0.4"  // Its average is a third.
-
 test "a draft may have any average from the tightest that's supported to its limit" with scenarios {
   with_server(() => {
     shop = open_shop()
-    _ = created_id(shop.load(run_a))
+    _ = created_id(shop.load(valley_run))
     id = created_id(shop.draft(visible_band, coarse_terms, average: "0.433334"))
     expect shop.publish(id).json_at("average") == "0.433334"
     expect shop.draft(visible_band, coarse_terms, average: "1").status() == 201
@@ -850,19 +824,10 @@ test "the limit alone chooses the band, and one run has to span it for an averag
     shop = open_shop()
     _ = (shop.load("400:0.2 500:0.2"), shop.load("500:0.2 600:0.2 700:0.2"))
     expect shop.draft(terms: coarse_terms, average: "1").text_at("error") == "unsupported"
-    _ = shop.load(run_a)
+    _ = shop.load(valley_run)
     expect shop.draft(terms: coarse_terms, average: "1").json_at("band")
       == json.encode(band(400, 700))
   })
-}
-
-// A published claim with an average of 0.45, and the one run behind it.
-data Quote { shop: Shop, run: Text, id: Text }
-
-fn quote_run_a() -> Quote {
-  shop = open_shop()
-  run = created_id(shop.load(run_a))
-  Quote { shop, run, id: shop.advertise(visible_band, coarse_terms, average: "0.45") }
 }
 
 const uneven_run = "400:0.8 410:0.8 420:0.8 500:0.2 600:0.2 700:0.2"  // It averages 0.32.
@@ -871,7 +836,7 @@ const spot_check = "400:0.9 550:0.9 700:0.9"
 test "an average stands up to a run that's dense where it's high, and to a spot check"
     with scenarios {
   with_server(() => {
-    Quote { shop, run, id } = quote_run_a()
+    Quote { shop, run, id } = open_with_average()
     (_, spot) = (created_id(shop.load(uneven_run)), created_id(shop.load(spot_check)))
     expect shop.status_of(id) == "published"
 
@@ -888,7 +853,7 @@ test "an average stands up to a run that's dense where it's high, and to a spot 
 test "a run whose points pass but whose average fails suspends a claim, each time it's accepted"
     with scenarios {
   with_server(() => {
-    Quote { shop, id, .. } = quote_run_a()
+    Quote { shop, id, .. } = open_with_average()
     draft = created_id(shop.draft(visible_band, coarse_terms, average: "0.46"))
     loose = created_id(shop.draft(visible_band, coarse_terms, average: "0.5"))
     run_b = created_id(shop.load("400:0.8 500:0.3 600:0.3 700:0.4"))
@@ -909,7 +874,7 @@ test "a failing point is the cause, and the narrower part keeps the average if i
     with scenarios {
   (at_500, average) = each(("0.2", "0.450000"), ("0.24", "0.500000"))
   with_server(() => {
-    Quote { shop, id, .. } = quote_run_a()
+    Quote { shop, id, .. } = open_with_average()
     run = created_id(shop.load("400:0.8 500:{at_500} 600:0.2 700:1.2"))
     expect shop.cause_of_suspension(id)
       == contradiction(run, `{"breaks_limit":{"nm":700.000,"percent":1.200000}}`)
@@ -920,7 +885,7 @@ test "a failing point is the cause, and the narrower part keeps the average if i
 
 test "a replacement's average answers to a run that spans only its part" with scenarios {
   with_server(() => {
-    Quote { shop, id, .. } = quote_run_a()
+    Quote { shop, id, .. } = open_with_average()
     _ = (shop.load("400:0.61 500:0.61 600:0.61"), shop.load("600:0.2 700:1.2"))
     expect shop.cause_of_suspension(id).contains("breaks_limit")
     expect shop.replacement_of(id).band == band(400, 600)
@@ -931,7 +896,7 @@ test "a replacement's average answers to a run that spans only its part" with sc
 test "a replacement's average isn't rounded past the limit" with scenarios {
   with_server(() => {
     shop = open_shop()
-    _ = shop.load(run_a)
+    _ = shop.load(valley_run)
     terms = Terms { ..coarse_terms, limit: :at_most(0.92) }
     id = created_id(shop.draft(visible_band, terms, average: "0.45"))
     _ = shop.load("400:0.81 500:0.81 600:0.81 700:0.81")
@@ -941,7 +906,7 @@ test "a replacement's average isn't rounded past the limit" with scenarios {
 
 test "excluding the last run that spans the band ends an average" with scenarios {
   with_server(() => {
-    Quote { shop, run, id } = quote_run_a()
+    Quote { shop, run, id } = open_with_average()
     _ = (shop.load("400:0.2 500:0.2"), shop.load("500:0.2 600:0.2 700:0.2"))
     _ = shop.exclude(run)
     expect shop.cause_of_suspension(id) == unmeasured_without(run)
@@ -980,7 +945,7 @@ test "an average that's a lower bound outlasts a restart, and is rounded down" w
 test "an average that's published as a run fails it doesn't reach buyers" with scenarios {
   with_server(() => {
     shop = open_shop()
-    _ = shop.load(run_a)
+    _ = shop.load(valley_run)
     id = created_id(shop.draft(visible_band, coarse_terms, average: "0.45"))
     statuses = simulate(only: [], () => tasks.map_index(3, i => match i {
       0 => shop.publish(id).status()
@@ -996,7 +961,7 @@ test "an average that's published as a run fails it doesn't reach buyers" with s
 
 test "a buyer finds an average for its whole band, and only the limit for a part" with scenarios {
   with_server(() => {
-    id = quote_run_a().id
+    id = open_with_average().id
     query = "quantity=reflectance&average_at_most=0.45"
     for more in ["", "&from_nm=400&to_nm=700", "&at_most=1"] {
       expect anonymous().get("/catalog?{query}{more}").json_at("items.0.average") == "0.450000"
@@ -1018,7 +983,7 @@ test "a buyer finds an average for its whole band, and only the limit for a part
 
 test "a buyer can't tell apart runs that give the same replacement average" with scenarios {
   two_worlds.run(with_server, worlds => {
-    Quote { shop, id, .. } = quote_run_a()
+    Quote { shop, id, .. } = open_with_average()
     _ = worlds.secretly_either(
       owner: shop.engineer,
       outsiders: [anonymous()],
@@ -1034,7 +999,7 @@ test "staff get the tightest figures for a band, and what sets them" with scenar
   with_server(() => {
     shop = open_shop()
     _ = shop.exclude(created_id(shop.load("400:9 500:9", batch: "dusty")))
-    run = created_id(shop.load(run_a, batch: "A"))
+    run = created_id(shop.load(valley_run, batch: "A"))
     source = `{"run":"` + run + `","batch":"A"`
     for (from_nm, average) in [(400, "0.433334"), (450, "0.400000")] {
       expect shop.figures("from_nm={from_nm}&to_nm=700").body
@@ -1047,7 +1012,7 @@ test "staff get the tightest figures for a band, and what sets them" with scenar
           + `},"accepted_runs":1,"spanning_runs":1}`
     }
 
-    _ = shop.load(run_a, batch: "the same again")
+    _ = shop.load(valley_run, batch: "the same again")
     expect shop.figures().text_at("limit_set_by.run") == run
     expect shop.figures().text_at("average_set_by.run") == run
     expect shop.manager.get("/claims").int_at("items.size") == 0
@@ -1058,7 +1023,7 @@ test "figures need a signed-in caller, every parameter, and a band that's suppor
     with scenarios {
   with_server(() => {
     shop = open_shop()
-    _ = shop.load(run_a)
+    _ = shop.load(valley_run)
     unmeasured = shop.figures("from_nm=350&to_nm=700")
     expect (unmeasured.status(), unmeasured.text_at("error")) == (409, "unsupported")
     expect shop.sent_by(anonymous()).figures().status() == 401
@@ -1400,7 +1365,7 @@ test "each list takes only a `next` of its own as `from`" (drawn: Text, place: u
   set_time_limit(120s)
   with_server(() => {
     shop = open_shop()
-    other = Shop { ..shop, coating: created_id(shop.engineer.post("/coatings", `{"name":"NIR"}`)) }
+    other = shop.with_new_coating()
     for one in [shop, other] {
       _ = (one.load(good_run), one.load(good_run), one.advertise())
     }

@@ -11,6 +11,10 @@ pub const coarse_terms = Terms { limit: :at_most(1), margin: 0.1, max_spacing_nm
 
 pub const visible_band = Band { from_nm: 400, to_nm: 700 }
 
+pub const good_run = "400:0.1 410:0.1 420:0.1 430:0.1 440:0.1 450:0.1"
+pub const bad_run = "400:0.1 410:0.7 420:0.1 430:0.1 440:0.1 450:0.1"  // It leaves 420 to 450 nm.
+pub const valley_run = "400:0.8 500:0.2 600:0.2 700:0.4"               // Its average is a third.
+
 pub fn band(from_nm: Edge, to_nm: Edge) -> Band { Band { from_nm, to_nm } }
 
 // Writes the points of a run that has the same reading throughout.

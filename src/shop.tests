@@ -1,7 +1,8 @@
 // What the scenes share: a server, and a shop with its staff.
 import json
 import server/scenarios { Reply, TestClient, anonymous, as_user }
-import ./samples { usual_terms }
+import ./outline { Step }
+import ./samples { coarse_terms, flat, usual_terms, valley_run, visible_band }
 import ./spectrum { Band, Level, Wavelength }
 import ./support { Terms }
 
@@ -26,6 +27,13 @@ pub fn created_id(reply: Reply) -> Text {
   reply.text_at("id")
 }
 
+// Whether it's a 400 whose message has this name.
+pub fn is_refused_for(name: Str, reply: Reply) -> Bool {
+  reply.status() == 400
+    and reply.text_at("error") == "bad_request"
+    and reply.text_at("message").contains(name)
+}
+
 // A shop with one coating.
 pub data Shop { admin: TestClient, engineer: TestClient, manager: TestClient, coating: Text }
 
@@ -35,6 +43,11 @@ pub fn open_shop(name: Str = "acme") -> Shop {
   manager = hire(admin, "{name}-max", "manager")
   coating = created_id(engineer.post("/coatings", json.object().put("name", "{name} VIS").finish()))
   Shop { admin, engineer, manager, coating }
+}
+
+// The same staff, working on a second coating.
+pub fn Shop.with_new_coating(self) -> Shop {
+  Shop { ..self, coating: created_id(@engineer.post("/coatings", `{"name":"NIR"}`)) }
 }
 
 // The same shop, with this client sending whatever the engineer usually does.
@@ -142,6 +155,29 @@ pub fn Shop.advertise(
   id
 }
 
+// Publishes 400 to 700 nm from a flat run, and returns the claim's id.
+pub fn Shop.advertise_flat(self) -> Text {
+  _ = created_id(@load(flat(400, 700, every_nm: 2)))
+  id = @advertise(visible_band)
+  expect @heights(id) == List.filled(12, Level(0.3))
+  id
+}
+
+// A published claim with an average of 0.45, and the one run behind it.
+pub data Quote { shop: Shop, run: Text, id: Text }
+
+pub fn open_with_average() -> Quote {
+  shop = open_shop()
+  run = created_id(shop.load(valley_run))
+  Quote { shop, run, id: shop.advertise(visible_band, coarse_terms, average: "0.45") }
+}
+
+// The heights of the steps in a claim's curve.
+pub fn Shop.heights(self, id: Str) -> List<Level> {
+  curve = json.parse(@manager.get("/claims/{id}").body).at("curve").decode<List<Step>>()
+  curve.map(step => step.percent)
+}
+
 // Checks that a published claim was suspended, and returns the cause as JSON.
 pub fn Shop.cause_of_suspension(self, id: Str) -> Text {
   suspended = @manager.get("/claims/{id}")
@@ -172,6 +208,9 @@ pub fn Shop.replacement_of(self, id: Str) -> Replacement {
     round_to_nm: json.parse(draft.body).at("round_to_nm").opt_int(),
   }
 }
+
+// How many claims a buyer finds.
+pub fn count_found(query: Str) -> Int { anonymous().get("/catalog?{query}").int_at("items.size") }
 
 pub fn ids_in(page: Reply) -> List<Text> {
   List.filled_by(page.int_at("items.size"), i => page.text_at("items.{i}.id"))

@@ -41,7 +41,7 @@ type Story {
 
 // The shop gets a second coating, and both have runs of both quantities.
 pub fn play(shop: Shop, seed: u32, steps: Int) {
-  other = Shop { ..shop, coating: created_id(shop.engineer.post("/coatings", `{"name":"NIR"}`)) }
+  other = shop.with_new_coating()
   series = [shop, other].flat_map(one => quantities.map(quantity => Series { shop: one, quantity }))
   var story = Story { shop, rng: random.new(seed), series }
   for at in 0..series.size { story.load(at) }
