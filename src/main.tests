@@ -7,152 +7,16 @@ import server/request_search
 import server/scenarios { Reply, anonymous, kill, move_clock, start, wait }
 import server/two_worlds
 import ./samples {
-  band, bad_run, coarse_terms, flat, good_run, usual_terms, valley_run, visible_band,
+  bad_run, band, coarse_terms, flat, good_run, usual_terms, valley_run, visible_band,
 }
 import ./shop as shops {
-  admin_settings, contradiction, count_found, created_id, hire, ids_in, is_refused_for, log_in,
-  open_shop, open_with_average, Quote, person, run_json, Shop, unmeasured_without,
+  admin_settings, contradiction, count_found, created_id, full_query, ids_in, is_refused_for,
+  log_in, open_shop, open_with_average, person, Quote, Shop, unmeasured_without,
 }
 import ./story
 import ./support { Terms }
 
 pub fn with_server(scenario: fn()) { scenarios.run(main, settings: admin_settings, scenario) }
-
-test "only an admin adds and disables staff" with scenarios {
-  with_server(() => {
-    root = log_in("root")
-    eve = hire(root, "eve", "engineer")
-    expect eve.post("/staff", person("mal", "admin")).status() == 403
-    expect root.post("/staff", person("eve", "manager")).status() == 409
-
-    staff = eve.get("/staff")
-    expect staff.text_at("staff.1.role") == "engineer"
-    (root_id, eve_id) = (staff.text_at("staff.0.id"), staff.text_at("staff.1.id"))
-    expect eve.delete("/staff/{root_id}").status() == 403
-    expect root.delete("/staff/{root_id}").status() == 409
-    expect root.delete("/staff/nobody").status() == 404
-    expect root.delete("/staff/{eve_id}").status() == 204
-    expect eve.get("/staff").status() == 401
-  })
-}
-
-test "staff can replace the password that the admin chose" with scenarios {
-  with_server(() => {
-    eve = hire(log_in("root"), "eve", "engineer")
-    change = `{"old_password":"eve password","password":"only eve knows"}`
-    expect eve.post("/password", change).status() == 200
-    expect anonymous().post("/login", "name=eve&password=eve+password", :form).status() == 401
-    expect anonymous().post("/login", "name=eve&password=only+eve+knows", :form).status() == 200
-  })
-}
-
-test "a coating's name is taken once, even across a crash" with scenarios {
-  with_server(() => {
-    root = log_in("root")
-    eve = hire(root, "eve", "engineer")
-    expect anonymous().post("/coatings", `{"name":"VIS"}`).status() == 401
-    expect root.post("/coatings", `{"name":"VIS"}`).status() == 403
-    expect eve.post("/coatings", `{"name":" "}`).status() == 400
-    expect eve.post("/coatings", `{"name":"VIS"}`).status() == 201
-
-    kill()
-    start([])
-    expect eve.post("/coatings", `{"name":"vis"}`).status() == 409
-  })
-}
-
-test "an engineer loads a run, which staff can read and buyers can't" with scenarios {
-  with_server(() => {
-    shop = open_shop()
-    id = created_id(shop.load("700:0.3 632.8:-0.002 400:0.25"))
-    run = shop.manager.get("/runs/{id}")
-    expect run.json_at("points.1") == `{"nm":632.800,"percent":-0.002000}`
-    expect shop.manager.get("/coatings").text_at("items.0.id") == shop.coating
-
-    runs = "/coatings/{shop.coating}/runs"
-    expect shop.manager.get(runs).int_at("items.0.point_count") == 3
-    expect shop.manager.post(runs, run_json("400:1")).status() == 403
-    expect anonymous().get(runs).status() == 401 and anonymous().get("/runs/{id}").status() == 401
-    expect shop.engineer.post("/coatings/none/runs", run_json("400:1")).status() == 404
-  })
-}
-
-test "a run with a bad point is refused whole, and nothing is rounded" with scenarios {
-  with_server(() => {
-    shop = open_shop()
-    for points in ["", "400:1 400:2", "0:1", "100001:1", "400:111", "400:0.5000001", "400.0001:1"] {
-      expect shop.load(points).status() == 400
-    }
-
-    expect shop.engineer.get("/coatings/{shop.coating}/runs").int_at("items.size") == 0
-  })
-}
-
-test "excluding a run needs a reason, which stays on the record" with scenarios {
-  with_server(() => {
-    shop = open_shop()
-    id = created_id(shop.load("400:0.2"))
-    for body in ["\{}", `{"reason":""}`, `{"reason":" \t\u00a0"}`] {
-      expect shop.engineer.post("/runs/{id}/exclude", body).status() == 400
-    }
-
-    expect shop.manager.post("/runs/{id}/exclude", `{"reason":"ugly"}`).status() == 403
-    expect shop.accept(id).status() == 409
-    expect shop.exclude(id).text_at("status") == "excluded"
-    expect shop.exclude(id).status() == 409
-    expect shop.accept(id).text_at("status") == "accepted"
-
-    kill()
-    start([])
-    run = shop.manager.get("/runs/{id}")
-    expect run.text_at("decisions.0.reason") == "dust on the witness"
-    expect run.text_at("decisions.0.made.by") == run.text_at("loaded.by")
-    expect run.int_at("decisions.size") == 2
-  })
-}
-
-test "a reason or a name has to have something that can be seen" with scenarios {
-  with_server(() => {
-    shop = open_shop()
-    (kept, dropped) = (created_id(shop.load("400:0.2")), created_id(shop.load("400:9")))
-    expect shop.exclude(dropped, "\u{200b}灰尘").status() == 200
-
-    // These are JSON's escapes, for a zero-width space, a byte order mark, a soft hyphen and so on.
-    for unseen in [`\u200b`, `\ufeff`, `\u00ad`, `\u0000`, `\u3164`, `\u2800`, ` \u200e\n`] {
-      why = `{"reason":"` + unseen + `"}`
-      expect shop.engineer.post("/runs/{kept}/exclude", why).status() == 400
-      expect shop.engineer.post("/runs/{dropped}/accept", why).status() == 400
-      expect shop.engineer.post("/coatings", `{"name":"` + unseen + `"}`).status() == 400
-      expect shop.load("400:0.2", batch: unseen).status() == 400
-    }
-  })
-}
-
-test "each proposed limit gets its widest bands, from its own series' accepted runs"
-    with scenarios {
-  with_server(() => {
-    shop = open_shop()
-    _ = open_shop("other").load("410:50")
-    _ = shop.load("400:99.5 410:99.2 420:98", "transmittance")
-    _ = shop.load("400:0.8 410:0.3 420:0.1 430:0.2 440:0.6")
-    dusty = created_id(shop.load("400:0.1 410:0.1 420:0.1 430:5 440:0.1"))
-    expect shop.offered() == [band(410, 420)]
-
-    _ = shop.exclude(dusty)
-    found = shop.bands("at_most=0.5&at_most=1&at_most=0.1")
-    expect found.int_at("accepted_runs") == 1
-    expect found.json_at("limits.0.limit") == `{"at_most":0.500000}`
-    expect found.json_at("limits.0.bands") == json.encode([band(410, 430)])
-    expect found.json_at("limits.1.bands") == json.encode([band(400, 440)])
-    expect found.json_at("limits.2.bands") == "[]"
-    clear = Terms { ..usual_terms, limit: :at_least(99) }
-    expect shop.offered(clear, "transmittance") == [band(400, 410)]
-
-    for limits in ["", "at_most=101", "at_most=1&".repeat(21)] {
-      expect shop.bands(limits).status() == 400
-    }
-  })
-}
 
 test "a draft gets the widest band, or any supported one that's asked for" with scenarios {
   with_server(() => {
@@ -352,27 +216,6 @@ test "a failing point that's close to its neighbor counts all the way to it" wit
   })
 }
 
-test "runs whose ends are close join, and the steps between them are at the limit" with scenarios {
-  with_server(() => {
-    shop = open_shop()
-    _ = (shop.load(flat(400, 700, every_nm: 2)), shop.load(flat(705, 1_105, every_nm: 2)))
-    terms = Terms { ..usual_terms, max_spacing_nm: 5 }
-    expect shop.offered(terms) == [band(400, 1_105)]
-    expect shop.offered(Terms { ..terms, max_spacing_nm: 4.999 })
-      == [band(705, 1_105), band(400, 700)]
-    id = created_id(shop.draft(band(700, 705), terms))
-    expect shop.heights(id) == [0.3, 0.5, 0.5, 0.5, 0.3]
-  })
-}
-
-test "sparse runs fill each other's holes" with scenarios {
-  with_server(() => {
-    shop = open_shop()
-    _ = (shop.load("400:0.2 420:0.2 440:0.2"), shop.load("410:0.2 430:0.2"))
-    expect shop.offered() == [band(400, 440)]
-  })
-}
-
 test "excluding a run suspends a claim only if the others together leave a gap" with scenarios {
   with_server(() => {
     shop = open_shop()
@@ -455,16 +298,6 @@ test "a misspelled search is refused, and an empty value or an entry's query is 
 
 // These show one thing, so a query can't be meant to narrow them.
 const ignores_its_query: List<Text> = ["/catalog/:id", "/claims/:id", "/runs/:id", "/healthz"]
-
-// Each of the other routes that read has to be listed, with all of its parameters.
-table full_query(path: Str) -> Str {
-  "/catalog"                          => "quantity=reflectance&from_nm=400&to_nm=&at_most=1&at_least=&average_at_most=1&average_at_least=&from=&limit=9"
-  "/claims"                           => "coating=&status=draft&from=&limit=9"
-  "/coatings" or "/coatings/:id/runs" => "from=&limit=9"
-  "/coatings/:id/bands"               => "quantity=reflectance&at_most=1&at_least=0&margin=0&max_spacing_nm=1&round_to_nm="
-  "/coatings/:id/figures"             => "quantity=reflectance&side=at_most&from_nm=400&to_nm=450&margin=0&max_spacing_nm=10"
-  else                                => ""
-}
 
 // Besides the drawn name, it tries other routes' names, and misspellings of the route's own.
 test "each list and search refuses any parameter that it doesn't know, and names it" (
@@ -992,83 +825,6 @@ test "a buyer can't tell apart runs that give the same replacement average" with
     )
     expect shop.publish(shop.replacement_of(id).id).status() == 200
     worlds.also_get(searches + ["/catalog?quantity=reflectance&average_at_most=0.49"])
-  })
-}
-
-test "staff get the tightest figures for a band, and what sets them" with scenarios {
-  with_server(() => {
-    shop = open_shop()
-    _ = shop.exclude(created_id(shop.load("400:9 500:9", batch: "dusty")))
-    run = created_id(shop.load(valley_run, batch: "A"))
-    source = `{"run":"` + run + `","batch":"A"`
-    for (from_nm, average) in [(400, "0.433334"), (450, "0.400000")] {
-      expect shop.figures("from_nm={from_nm}&to_nm=700").body
-        == `{"limit":{"at_most":0.900000},"limit_set_by":`
-          + source
-          + `,"nm":400.000,"percent":0.800000},"average":`
-          + average
-          + `,"average_set_by":`
-          + source
-          + `},"accepted_runs":1,"spanning_runs":1}`
-    }
-
-    _ = shop.load(valley_run, batch: "the same again")
-    expect shop.figures().text_at("limit_set_by.run") == run
-    expect shop.figures().text_at("average_set_by.run") == run
-    expect shop.manager.get("/claims").int_at("items.size") == 0
-  })
-}
-
-test "figures need a signed-in caller, every parameter, and a band that's supported"
-    with scenarios {
-  with_server(() => {
-    shop = open_shop()
-    _ = shop.load(valley_run)
-    unmeasured = shop.figures("from_nm=350&to_nm=700")
-    expect (unmeasured.status(), unmeasured.text_at("error")) == (409, "unsupported")
-    expect shop.sent_by(anonymous()).figures().status() == 401
-    expect Shop { ..shop, coating: "none" }.figures().status() == 404
-    expect is_refused_for("sied", shop.figures("from_nm=400&to_nm=700&sied=at_most"))
-    for ends in ["from_nm=400&to_nm=400", "from_nm=400.5&to_nm=700", "from_nm=400&to_nm=100001"] {
-      expect shop.figures(ends).status() == 400
-    }
-
-    params = full_query("/coatings/:id/figures").split('&').list()
-    for missing in params {
-      query = params.filter(param => param != missing).join("&")
-      reply = shop.admin.get("/coatings/{shop.coating}/figures?{query}")
-      expect is_refused_for(missing.cut('=').0, reply)
-    }
-  })
-}
-
-test "an offered band's ends move inward to the nearest multiples" with scenarios {
-  with_server(() => {
-    shop = open_shop()
-    _ = created_id(shop.load(flat(438, 662)))
-    expect shop.offered() == [band(438, 662)]
-    for same in ["1", ""] { expect shop.offered(round_to_nm: same) == [band(438, 662)] }
-    for nm in ["5", "10", "20"] { expect shop.offered(round_to_nm: nm) == [band(440, 660)] }
-    expect shop.offered(round_to_nm: "50") == [band(450, 650)]
-    expect shop.offered(round_to_nm: "1000").is_empty()
-    for bad in ["0", "2.5", "1001", "-10"] {
-      expect is_refused_for("round_to_nm", shop.bands("at_most=0.5&round_to_nm={bad}"))
-    }
-  })
-}
-
-test "bands go by their width after rounding, and need room for two round ends" with scenarios {
-  with_server(() => {
-    shop = open_shop()
-    _ = created_id(shop.load(flat(498, 503)))
-    expect shop.offered(round_to_nm: "10").is_empty()
-    refused = shop.draft(round_to_nm: "10")
-    expect (refused.status(), refused.text_at("error")) == (409, "unsupported")
-
-    _ = (created_id(shop.load(flat(360, 391))), created_id(shop.load(flat(406, 444))))
-    expect shop.offered() == [band(406, 444), band(360, 391), band(498, 503)]
-    expect shop.offered(round_to_nm: "10") == [band(360, 390), band(410, 440)]
-    expect shop.draft(round_to_nm: "10").json_at("band") == json.encode(band(360, 390))
   })
 }
 

@@ -225,3 +225,13 @@ pub fn Shop.claim_ids(self, query: Str = "") -> List<Text> {
     cursor = json.parse(page.body).at("next").opt_text() else return ids
   }
 }
+
+// All of the parameters of each list and search. A new one has to be listed here.
+pub table full_query(path: Str) -> Str {
+  "/catalog"                          => "quantity=reflectance&from_nm=400&to_nm=&at_most=1&at_least=&average_at_most=1&average_at_least=&from=&limit=9"
+  "/claims"                           => "coating=&status=draft&from=&limit=9"
+  "/coatings" or "/coatings/:id/runs" => "from=&limit=9"
+  "/coatings/:id/bands"               => "quantity=reflectance&at_most=1&at_least=0&margin=0&max_spacing_nm=1&round_to_nm="
+  "/coatings/:id/figures"             => "quantity=reflectance&side=at_most&from_nm=400&to_nm=450&margin=0&max_spacing_nm=10"
+  else                                => ""
+}
