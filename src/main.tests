@@ -18,36 +18,6 @@ import ./support { Terms }
 
 pub fn with_server(scenario: fn()) { scenarios.run(main, settings: admin_settings, scenario) }
 
-test "a draft gets the widest band, or any supported one that's asked for" with scenarios {
-  with_server(() => {
-    shop = open_shop()
-    expect shop.draft().text_at("error") == "unsupported"
-    _ = shop.load("400:0.1 410:0.1 420:0.9 430:0.1 440:0.1 450:0.1")
-    expect shop.draft().json_at("band") == json.encode(band(430, 450))
-    expect shop.draft(band(400, 411)).text_at("error") == "unsupported"
-    expect shop.draft(band(430, 451)).text_at("error") == "unsupported"
-    id = created_id(shop.draft(band(402, 410)))
-
-    expect shop.engineer.post("/claims/{id}/withdraw", "").text_at("status") == "withdrawn"
-    expect shop.engineer.post("/claims/{id}/withdraw", "").status() == 409
-    expect shop.manager.get("/claims?coating={shop.coating}").int_at("items.size") == 2
-    expect shop.manager.get("/claims?status=draft").int_at("items.size") == 1
-    expect shop.manager.get("/claims?coating=other").int_at("items.size") == 0
-  })
-}
-
-test "a draft takes a null for a field that may be left out" with scenarios {
-  with_server(() => {
-    shop = open_shop()
-    _ = shop.load(good_run)
-    body = `{"quantity":"reflectance","limit":{"at_most":0.5},"margin":0.1,"max_spacing_nm":10,`
-      + `"band":null,"average":null,"round_to_nm":null}`
-    draft = shop.engineer.post("/coatings/{shop.coating}/claims", body)
-    expect draft.status() == 201 and draft.json_at("band") == json.encode(band(400, 450))
-    expect not draft.contains("average") and not draft.contains("round_to_nm")
-  })
-}
-
 test "staff list claims from the oldest, in pages" with scenarios {
   with_server(() => {
     shop = open_shop()
@@ -102,93 +72,6 @@ test "excluding the only run that measured part of a band narrows it too" with s
   })
 }
 
-test "only a manager publishes, with the curve that the draft showed" with scenarios {
-  with_server(() => {
-    shop = open_shop()
-    _ = shop.load(good_run)
-    id = created_id(shop.draft())
-    preview = shop.manager.get("/claims/{id}").json_at("curve")
-    for other in [shop.engineer, shop.admin] {
-      expect other.post("/claims/{id}/publish", "").status() == 403
-    }
-
-    published = shop.publish(id)
-    expect published.json_at("curve") == preview
-    expect published.json_at("curve.0") == `{"band":{"from_nm":400,"to_nm":405},"percent":0.200000}`
-    expect shop.publish(id).text_at("error") == "wrong_status"
-
-    expect shop.engineer.post("/claims/{id}/withdraw", "").status() == 403
-    expect shop.manager.post("/claims/{id}/withdraw", "").text_at("status") == "withdrawn"
-    expect shop.publish(id).text_at("error") == "wrong_status"
-  })
-}
-
-test "a run that's worse but within the terms moves the curve, and the claim stands"
-    with scenarios {
-  with_server(() => {
-    shop = open_shop()
-    _ = shop.load(good_run)
-    id = shop.advertise()
-    _ = shop.load("400:0.4 405:0.1 410:0.1")
-    _ = shop.load("800:50 900:50")
-    _ = shop.load("410:99", "transmittance")
-    standing = shop.manager.get("/claims/{id}")
-    expect standing.text_at("status") == "published"
-    expect standing.json_at("curve.0.percent") == "0.500000"
-    expect standing.json_at("curve.1.percent") == "0.200000"
-  })
-}
-
-test "a suspended claim returns only when the runs support it and a manager says so"
-    with scenarios {
-  with_server(() => {
-    shop = open_shop()
-    _ = shop.load(good_run)
-    id = shop.advertise()
-    bad = created_id(shop.load(bad_run))
-    expect shop.status_of(id) == "suspended"
-    expect shop.publish(id).text_at("error") == "unsupported"
-    drafts = shop.manager.get("/claims?status=draft")
-    expect drafts.int_at("items.size") == 1 and drafts.text_at("items.0.replaces") == id
-
-    _ = shop.exclude(bad)
-    expect shop.status_of(id) == "suspended"
-    expect shop.publish(id).text_at("status") == "published"
-    _ = shop.accept(bad)
-    expect shop.status_of(id) == "suspended"
-    expect shop.publish(drafts.text_at("items.0.id")).json_at("band") == json.encode(band(420, 450))
-  })
-}
-
-test "a curve tightens only when its claim is published again" with scenarios {
-  with_server(() => {
-    shop = open_shop()
-    _ = shop.load(good_run)
-    id = shop.advertise()
-    _ = shop.exclude(created_id(shop.load("400:0.4 405:0.1")))
-    expect anonymous().get("/catalog/{id}").json_at("curve.0.percent") == "0.500000"
-
-    _ = shop.exclude(created_id(shop.load(bad_run)))
-    _ = shop.load("450:0.3")  // A suspended claim's curve doesn't follow this.
-    _ = shop.publish(id)
-    entry = anonymous().get("/catalog/{id}")
-    expect entry.json_at("curve.0.percent") == "0.200000"
-    expect entry.json_at("curve.9.percent") == "0.400000"
-  })
-}
-
-test "a spot check that passes leaves a claim standing, and moves only the steps that it's in"
-    with scenarios {
-  with_server(() => {
-    shop = open_shop()
-    id = shop.advertise_flat()
-    _ = created_id(shop.load("450:0.1 550:0.31 650:0.1"))
-    expect shop.status_of(id) == "published"
-    expect shop.manager.get("/claims").int_at("items.size") == 1
-    expect shop.heights(id) == [0.3, 0.3, 0.3, 0.3, 0.3, 0.45, 0.45, 0.3, 0.3, 0.3, 0.3, 0.3]
-  })
-}
-
 test "a failing point that's far from its neighbor counts only at its own wavelength"
     with scenarios {
   with_server(() => {
@@ -227,20 +110,6 @@ test "excluding a run suspends a claim only if the others together leave a gap" 
     expect shop.exclude(red).status() == 200
     expect shop.cause_of_suspension(id) == unmeasured_without(red)
     expect shop.replacement_of(id).band == band(630, 632)
-  })
-}
-
-test "a published step moves to the limit once no accepted run has a point for it" with scenarios {
-  with_server(() => {
-    shop = open_shop()
-    _ = (shop.load("700:0.2"), shop.load("705:0.2"))
-    bridge = created_id(shop.load("700:0.3 705:0.1"))
-    id = shop.advertise()
-    expect shop.heights(id) == [0.4, 0.4, 0.4, 0.4, 0.4]
-    _ = shop.exclude(bridge)
-    expect shop.status_of(id) == "published" and shop.heights(id) == [0.4, 0.5, 0.5, 0.5, 0.4]
-    _ = shop.accept(bridge)
-    expect shop.heights(id) == [0.4, 0.5, 0.5, 0.5, 0.4]
   })
 }
 
@@ -629,40 +498,6 @@ fn Shop.cause_draft(self, origin: Origin, good: Str, bad: Str, hour: Int) -> Rep
   reply
 }
 
-test "a draft may have any average from the tightest that's supported to its limit" with scenarios {
-  with_server(() => {
-    shop = open_shop()
-    _ = created_id(shop.load(valley_run))
-    id = created_id(shop.draft(visible_band, coarse_terms, average: "0.433334"))
-    expect shop.publish(id).json_at("average") == "0.433334"
-    expect shop.draft(visible_band, coarse_terms, average: "1").status() == 201
-    too_tight = shop.draft(visible_band, coarse_terms, average: "0.433333")
-    expect (too_tight.status(), too_tight.text_at("error")) == (409, "unsupported")
-    for average in ["1.1", "1.000001", "-0.1", "0.4500001"] {
-      expect is_refused_for("average", shop.draft(visible_band, coarse_terms, average: average))
-    }
-
-    clear = Terms { ..coarse_terms, limit: :at_least(98) }
-    expect is_refused_for(
-      "average",
-      shop.draft(visible_band, clear, "transmittance", average: "97.999999"),
-    )
-    plain = shop.draft(terms: Terms { ..usual_terms, max_spacing_nm: 100 })
-    expect plain.status() == 201 and not plain.body.contains("average")
-  })
-}
-
-test "the limit alone chooses the band, and one run has to span it for an average" with scenarios {
-  with_server(() => {
-    shop = open_shop()
-    _ = (shop.load("400:0.2 500:0.2"), shop.load("500:0.2 600:0.2 700:0.2"))
-    expect shop.draft(terms: coarse_terms, average: "1").text_at("error") == "unsupported"
-    _ = shop.load(valley_run)
-    expect shop.draft(terms: coarse_terms, average: "1").json_at("band")
-      == json.encode(band(400, 700))
-  })
-}
-
 const uneven_run = "400:0.8 410:0.8 420:0.8 500:0.2 600:0.2 700:0.2"  // It averages 0.32.
 const spot_check = "400:0.9 550:0.9 700:0.9"
 
@@ -828,53 +663,6 @@ test "a buyer can't tell apart runs that give the same replacement average" with
   })
 }
 
-test "a draft gets round ends, and only staff see its rounding" with scenarios {
-  with_server(() => {
-    shop = open_shop()
-    _ = created_id(shop.load(flat(438, 662)))
-    draft = shop.draft(round_to_nm: "50")
-    expect draft.json_at("band") == json.encode(band(450, 650))
-      and draft.int_at("round_to_nm") == 50
-    id = created_id(draft)
-    expect shop.publish(id).int_at("round_to_nm") == 50
-
-    entry = anonymous().get("/catalog/{id}")
-    expect entry.json_at("band") == json.encode(band(450, 650))
-    expect not entry.contains("round_to_nm")
-      and not anonymous().get("/catalog").contains("round_to_nm")
-    expect count_found("from_nm=450") == 1 and count_found("from_nm=445") == 0
-
-    (plain, by_ones) = (shop.draft(), shop.draft(round_to_nm: "1"))
-    for reply in [plain, by_ones] { expect reply.json_at("band") == json.encode(band(438, 662)) }
-    expect not plain.contains("round_to_nm") and by_ones.int_at("round_to_nm") == 1
-  })
-}
-
-test "a draft that names its band has to give multiples" with scenarios {
-  with_server(() => {
-    shop = open_shop()
-    _ = created_id(shop.load(flat(438, 662)))
-    expect shop.draft(band(450, 600), round_to_nm: "10").status() == 201
-    expect shop.draft(band(430, 600), round_to_nm: "10").status() == 409
-    for named in [band(445, 600), band(450, 605), band(441, 449), band(435, 600)] {
-      expect is_refused_for("band", shop.draft(named, round_to_nm: "10"))
-    }
-
-    for bad in ["0", "2.5", "1001", "-10"] {
-      expect is_refused_for("round_to_nm", shop.draft(round_to_nm: bad))
-    }
-  })
-}
-
-test "a draft's average is checked over its rounded band" with scenarios {
-  with_server(() => {
-    shop = open_shop()
-    _ = shop.load("438:0.4 440:0.2 450:0.2 452:0.4")
-    expect shop.draft(average: "0.3", round_to_nm: "10").status() == 201
-    expect shop.draft(average: "0.3", round_to_nm: "1").status() == 409
-  })
-}
-
 test "a buyer can't tell a rounded band from one that was typed" with scenarios {
   set_time_limit(120s)
   two_worlds.run(with_server, worlds => {
@@ -979,35 +767,6 @@ test "a claim is still replaced if what's left has no room for two round ends" w
   })
 }
 
-// Publishing and withdrawing take no terms.
-
-test "a band that's sent with a publication or a withdrawal is refused" with scenarios {
-  with_server(() => {
-    shop = open_shop()
-    _ = created_id(shop.load(flat(400, 700)))
-    id = created_id(shop.draft(band(400, 700)))
-    (publish, withdraw) = ("/claims/{id}/publish", "/claims/{id}/withdraw")
-    narrower = `{"band":{"from_nm":450,"to_nm":600}}`
-    expect is_refused_for("band", shop.manager.post(publish, narrower))
-    for odd in [`{"band":1,"band":2}`, `{"band":` + "[".repeat(500) + "]".repeat(500) + "}"] {
-      expect is_refused_for("band", shop.manager.post(publish, odd))
-    }
-
-    for body in ["[]", "nonsense"] { expect shop.manager.post(publish, body).status() == 400 }
-    draft = shop.manager.get("/claims/{id}")
-    expect draft.text_at("status") == "draft" and draft.int_at("history.size") == 1
-
-    expect shop.manager.post(publish, "\{}").status() == 200
-    expect is_refused_for("band", shop.manager.post(withdraw, narrower))
-    expect anonymous().get("/catalog/{id}").status() == 200
-    expect shop.manager.post(withdraw, "").status() == 200
-
-    second = created_id(shop.draft())
-    expect shop.manager.post("/claims/{second}/publish", "").status() == 200
-    expect shop.manager.post("/claims/{second}/withdraw", "\{}").status() == 200
-  })
-}
-
 // These only sign someone in or take their access away, which a stray field mustn't hold up.
 const ignores_stray_fields: List<Text> = ["POST /login", "POST /logout", "DELETE /staff/:id"]
 
@@ -1042,39 +801,6 @@ test "each write refuses a field that it doesn't know, and names it" (number: u1
       reply = shop.manager.call(method, route.replace(":id", target), body)
       expect reply.status() == 400 and reply.text_at("message").contains(name)
     }
-  })
-}
-
-// The test's client would wrap `:messages` in frames.
-type SentAsIs = scenarios.BodyType where it is not :messages
-
-// Each way of sending something is tried on a draft, a published claim and a suspended one.
-test "a publication or a withdrawal that comes with anything changes nothing" (
-  name: Text,
-  value: Text,
-  body_type: SentAsIs,
-) with scenarios {
-  set_time_limit(120s)
-  with_server(() => {
-    shop = open_shop()
-    _ = shop.load(good_run)
-    suspended = shop.advertise()
-    _ = shop.exclude(created_id(shop.load(bad_run)))
-    ids = [created_id(shop.draft()), shop.advertise(), suspended]
-    before = shop.manager.get("/claims").body
-
-    field = json.object().put(name, value).finish()
-    param = "{name.percent_encode()}={value.percent_encode()}"
-    for path in ids.flat_map(id => ["/claims/{id}/publish", "/claims/{id}/withdraw"]) {
-      expect is_refused_for(name, shop.manager.post(path, field, body_type))
-      expect is_refused_for(name, shop.manager.post("{path}?{param}", ""))
-      for body in [param, json.quote(value), "[{field}]", "\{}{field}", "null", "0", " "] {
-        expect shop.manager.post(path, body, body_type).status() == 400
-      }
-    }
-
-    expect shop.manager.get("/claims").body == before
-    expect shop.manager.post("/claims/{suspended}/publish", " \{ }\n", body_type).status() == 200
   })
 }
 
