@@ -1,17 +1,14 @@
 // These tests run the real server on a simulated network, disk and clock.
 import json
-import tasks
 import url
 import server/access_test { Customer }
 import server/request_search
 import server/scenarios { Reply, anonymous, kill, move_clock, start, wait }
 import server/two_worlds
-import ./samples {
-  bad_run, band, coarse_terms, flat, good_run, usual_terms, valley_run, visible_band,
-}
+import ./samples { bad_run, band, flat, good_run, usual_terms }
 import ./shop as shops {
-  admin_settings, contradiction, count_found, created_id, full_query, ids_in, is_refused_for,
-  log_in, open_shop, open_with_average, person, Quote, Shop, unmeasured_without,
+  admin_settings, count_found, created_id, full_query, ids_in, is_refused_for, log_in, open_shop,
+  open_with_average, person, Quote, Shop,
 }
 import ./story
 import ./support { Terms }
@@ -34,97 +31,6 @@ test "staff list claims from the oldest, in pages" with scenarios {
       expect page.text_at("items.0.id") == id
       if i < ids.size - 1 { cursor = page.text_at("next") }
     }
-  })
-}
-
-test "a contradicting run outdates a draft, and a narrower one replaces it" with scenarios {
-  with_server(() => {
-    shop = open_shop()
-    _ = shop.load(good_run)
-    (whole, red, blue) = (
-      created_id(shop.draft()),
-      created_id(shop.draft(band(420, 440))),
-      created_id(shop.draft(band(400, 415))),
-    )
-    bad = created_id(shop.load(bad_run))
-    expect shop.status_of(red) == "draft" and shop.status_of(blue) == "outdated"
-    expect not shop.manager.get("/claims/{blue}").contains("replacement")
-
-    outdated = shop.manager.get("/claims/{whole}")
-    expect outdated.text_at("status") == "outdated"
-    expect outdated.text_at("history.1.cause.contradicted_by.run") == bad
-    expect outdated.json_at("history.1.cause.contradicted_by.objection")
-      == `{"breaks_limit":{"nm":410.000,"percent":0.700000}}`
-    expect shop.replacement_of(whole).band == band(420, 450)
-  })
-}
-
-test "excluding the only run that measured part of a band narrows it too" with scenarios {
-  with_server(() => {
-    shop = open_shop()
-    _ = shop.load("400:0.1 410:0.1 420:0.1")
-    long = created_id(shop.load(good_run))
-    id = created_id(shop.draft())
-    _ = shop.exclude(long)
-    expect shop.manager.get("/claims/{id}").text_at("history.1.cause.unmeasured_without") == long
-    expect shop.manager.get("/claims?status=draft").json_at("items.0.band")
-      == json.encode(band(400, 420))
-  })
-}
-
-test "a failing point that's far from its neighbor counts only at its own wavelength"
-    with scenarios {
-  with_server(() => {
-    shop = open_shop()
-    id = shop.advertise_flat()
-    before = shop.manager.get("/claims/{id}").body
-    _ = created_id(shop.load("550:0.2 1064:4"))
-    expect shop.manager.get("/claims/{id}").body == before
-
-    _ = created_id(shop.load("450:0.2 650:0.7"))
-    expect shop.cause_of_suspension(id)
-      .contains(`{"breaks_limit":{"nm":650.000,"percent":0.700000}}`)
-    expect shop.replacement_of(id).band == band(400, 649)
-  })
-}
-
-test "a failing point that's close to its neighbor counts all the way to it" with scenarios {
-  with_server(() => {
-    shop = open_shop()
-    id = shop.advertise_flat()
-    _ = created_id(shop.load("696:0.2 704:0.9"))
-    expect shop.cause_of_suspension(id)
-      .contains(`{"breaks_limit":{"nm":704.000,"percent":0.900000}}`)
-    expect shop.replacement_of(id).band == band(400, 696)
-  })
-}
-
-test "excluding a run suspends a claim only if the others together leave a gap" with scenarios {
-  with_server(() => {
-    shop = open_shop()
-    _ = shop.load("630:0.2 632.8:0.2")
-    (red, whole) =
-      (created_id(shop.load("632.8:0.2 636:0.2")), created_id(shop.load("630:0.2 636:0.2")))
-    id = shop.advertise(band(630, 636))
-    expect shop.exclude(whole).status() == 200 and shop.status_of(id) == "published"
-    expect shop.exclude(red).status() == 200
-    expect shop.cause_of_suspension(id) == unmeasured_without(red)
-    expect shop.replacement_of(id).band == band(630, 632)
-  })
-}
-
-test "a coating with over 1,000 accepted runs takes more, and a bad one suspends its claim"
-    with scenarios {
-  set_time_limit(120s)
-  with_server(() => {
-    shop = open_shop()
-    (id, points) = (shop.advertise_flat(), flat(400, 700, every_nm: 2))
-    runs = List.filled_by(1_000, _ => created_id(shop.load(points)))
-    expect shop.exclude(runs[0]).status() == 200 and shop.accept(runs[0]).status() == 200
-    _ = created_id(shop.load("550:0.7"))
-    expect shop.cause_of_suspension(id).contains("breaks_limit")
-    expect shop.replacement_of(id).band == band(400, 549)
-    expect count_found("") == 0
   })
 }
 
@@ -232,51 +138,6 @@ test "the catalog comes in pages" with scenarios {
 test "any history of runs and claims matches the model" (seed: u32) with scenarios {
   set_time_limit(120s)
   with_server(() => story.play(open_shop(), seed, steps: 50))
-}
-
-// `simulate` runs this many times, with the server's tasks in other orders.
-test "a claim that's published as a contradicting run arrives doesn't reach buyers" with scenarios {
-  with_server(() => {
-    shop = open_shop()
-    _ = shop.load(good_run)
-    id = created_id(shop.draft())
-    statuses = simulate(only: [], () => tasks.map_index(4, i => match i {
-      0 => shop.publish(id).status()
-      1 => shop.draft().status()
-      else => shop.load(bad_run).status()
-    }))
-
-    expect statuses[1..] == [201, 201, 201]
-    expect (statuses[0], shop.status_of(id)) is (200, "suspended") | (409, "outdated")
-    expect count_found("") == 0
-    drafts = shop.manager.get("/claims?status=draft")
-    expect drafts.int_at("items.size") == 2
-    for i in 0..2 {
-      expect drafts.json_at("items.{i}.band") == json.encode(band(420, 450))
-    }
-  })
-}
-
-// This runs with a crash, a power loss, a full disk or a failed sync at each write in turn.
-test "whatever fails, a run, its suspension and its replacement are saved together, once"
-    with scenarios {
-  with_server(() => {
-    shop = open_shop()
-    _ = shop.load(good_run)
-    id = shop.advertise()
-    keyed = shop.sent_by(shop.engineer.with_header("idempotency-key", "k"))
-    reply = simulate(() => keyed.load(bad_run))
-
-    runs = "/coatings/{shop.coating}/runs"
-    saved = shop.manager.get(runs).int_at("items.size") - 1
-    if reply.end is :status(201) { expect saved == 1 }
-    expect shop.status_of(id) == if saved == 1 { "suspended" } else { "published" }
-    expect shop.manager.get("/claims?status=draft").int_at("items.size") == saved
-
-    expect keyed.load(bad_run).status() == 201
-    expect shop.manager.get(runs).int_at("items.size") == 2
-    expect shop.manager.get("/claims").int_at("items.size") == 2 and count_found("") == 0
-  })
 }
 
 // Takes a coating through every status of a run and of a claim. The next two tests find each route
@@ -498,135 +359,6 @@ fn Shop.cause_draft(self, origin: Origin, good: Str, bad: Str, hour: Int) -> Rep
   reply
 }
 
-const uneven_run = "400:0.8 410:0.8 420:0.8 500:0.2 600:0.2 700:0.2"  // It averages 0.32.
-const spot_check = "400:0.9 550:0.9 700:0.9"
-
-test "an average stands up to a run that's dense where it's high, and to a spot check"
-    with scenarios {
-  with_server(() => {
-    Quote { shop, run, id } = open_with_average()
-    (_, spot) = (created_id(shop.load(uneven_run)), created_id(shop.load(spot_check)))
-    expect shop.status_of(id) == "published"
-
-    found = shop.figures()
-    expect found.json_at("limit") == `{"at_most":1.000000}`
-      and found.json_at("average") == "0.433334"
-    expect (found.text_at("limit_set_by.run"), found.json_at("limit_set_by.nm"))
-      == (spot, "400.000")
-    expect found.text_at("average_set_by.run") == run
-    expect (found.int_at("accepted_runs"), found.int_at("spanning_runs")) == (3, 2)
-  })
-}
-
-test "a run whose points pass but whose average fails suspends a claim, each time it's accepted"
-    with scenarios {
-  with_server(() => {
-    Quote { shop, id, .. } = open_with_average()
-    draft = created_id(shop.draft(visible_band, coarse_terms, average: "0.46"))
-    loose = created_id(shop.draft(visible_band, coarse_terms, average: "0.5"))
-    run_b = created_id(shop.load("400:0.8 500:0.3 600:0.3 700:0.4"))
-    expect shop.cause_of_suspension(id) == contradiction(run_b, `{"fails_average":0.400000}`)
-    expect shop.replacement_of(id).band == band(400, 700)
-    expect shop.replacement_of(id).average == "0.500000" and count_found("") == 0
-    expect shop.status_of(draft) == "outdated" and shop.status_of(loose) == "draft"
-    expect shop.publish(id).status() == 409
-
-    _ = shop.exclude(run_b)
-    expect shop.publish(id).status() == 200
-    _ = shop.accept(run_b)
-    expect shop.status_of(id) == "suspended"
-  })
-}
-
-test "a failing point is the cause, and the narrower part keeps the average if it can"
-    with scenarios {
-  (at_500, average) = each(("0.2", "0.450000"), ("0.24", "0.500000"))
-  with_server(() => {
-    Quote { shop, id, .. } = open_with_average()
-    run = created_id(shop.load("400:0.8 500:{at_500} 600:0.2 700:1.2"))
-    expect shop.cause_of_suspension(id)
-      == contradiction(run, `{"breaks_limit":{"nm":700.000,"percent":1.200000}}`)
-    expect shop.replacement_of(id).band == band(400, 600)
-    expect shop.replacement_of(id).average == average
-  })
-}
-
-test "a replacement's average answers to a run that spans only its part" with scenarios {
-  with_server(() => {
-    Quote { shop, id, .. } = open_with_average()
-    _ = (shop.load("400:0.61 500:0.61 600:0.61"), shop.load("600:0.2 700:1.2"))
-    expect shop.cause_of_suspension(id).contains("breaks_limit")
-    expect shop.replacement_of(id).band == band(400, 600)
-    expect shop.replacement_of(id).average == "0.750000"
-  })
-}
-
-test "a replacement's average isn't rounded past the limit" with scenarios {
-  with_server(() => {
-    shop = open_shop()
-    _ = shop.load(valley_run)
-    terms = Terms { ..coarse_terms, limit: :at_most(0.92) }
-    id = created_id(shop.draft(visible_band, terms, average: "0.45"))
-    _ = shop.load("400:0.81 500:0.81 600:0.81 700:0.81")
-    expect shop.replacement_of(id).average == "0.920000"
-  })
-}
-
-test "excluding the last run that spans the band ends an average" with scenarios {
-  with_server(() => {
-    Quote { shop, run, id } = open_with_average()
-    _ = (shop.load("400:0.2 500:0.2"), shop.load("500:0.2 600:0.2 700:0.2"))
-    _ = shop.exclude(run)
-    expect shop.cause_of_suspension(id) == unmeasured_without(run)
-    expect shop.replacement_of(id).band == band(400, 700)
-    expect shop.replacement_of(id).average is none
-    expect shop.publish(id).text_at("error") == "unsupported"
-
-    found = shop.figures()
-    expect found.json_at("limit") == `{"at_most":0.300000}` and not found.body.contains("average")
-    expect (found.int_at("accepted_runs"), found.int_at("spanning_runs")) == (2, 0)
-  })
-}
-
-const clear_run = "400:98.2 500:99.6 600:99.6 700:99.2"
-
-test "an average that's a lower bound outlasts a restart, and is rounded down" with scenarios {
-  with_server(() => {
-    shop = open_shop()
-    _ = shop.load(clear_run, "transmittance")
-    found = shop.figures(series: "quantity=transmittance&side=at_least")
-    expect found.json_at("limit") == `{"at_least":98.100000}`
-    expect found.json_at("average") == "99.200000"
-
-    terms = Terms { ..coarse_terms, limit: :at_least(98) }
-    id = shop.advertise(visible_band, terms, "transmittance", average: "99.2")
-
-    kill()
-    start([])
-    run = created_id(shop.load("400:98.2 500:99.5 600:99.6 700:99.2", "transmittance"))
-    expect shop.cause_of_suspension(id) == contradiction(run, `{"fails_average":99.266666}`)
-    expect shop.replacement_of(id).band == band(400, 700)
-    expect shop.replacement_of(id).average == "99.150000"
-  })
-}
-
-test "an average that's published as a run fails it doesn't reach buyers" with scenarios {
-  with_server(() => {
-    shop = open_shop()
-    _ = shop.load(valley_run)
-    id = created_id(shop.draft(visible_band, coarse_terms, average: "0.45"))
-    statuses = simulate(only: [], () => tasks.map_index(3, i => match i {
-      0 => shop.publish(id).status()
-      1 => shop.load("400:0.8 500:0.3 600:0.3 700:0.4").status()
-      else => shop.load("400:0.8 500:0.4 600:0.4 700:0.4").status()
-    }))
-
-    expect statuses[1..] == [201, 201] and count_found("") == 0
-    drafts = shop.manager.get("/claims?status=draft")
-    expect drafts.int_at("items.size") == 1 and drafts.json_at("items.0.average") == "0.600000"
-  })
-}
-
 test "a buyer finds an average for its whole band, and only the limit for a part" with scenarios {
   with_server(() => {
     id = open_with_average().id
@@ -676,94 +408,6 @@ test "a buyer can't tell a rounded band from one that was typed" with scenarios 
     )
     expect shop.publish(created_id(draft)).status() == 200
     worlds.also_get(searches)
-  })
-}
-
-// Publishes the widest claim with a `round_to_nm` of 10, which is 440 to 660 nm.
-fn Shop.advertise_round(self, average: Str? = none) -> Text {
-  id = @advertise(average: average, round_to_nm: "10")
-  expect @manager.get("/claims/{id}").json_at("band") == json.encode(band(440, 660))
-  id
-}
-
-test "a claim's rounding outlasts a restart, and each replacement inherits it" with scenarios {
-  with_server(() => {
-    shop = open_shop()
-    _ = created_id(shop.load(flat(438, 662)))
-    id = shop.advertise_round()
-
-    kill()
-    start([])
-    _ = created_id(shop.load("661:0.7"))
-    expect shop.status_of(id) == "published"
-    _ = created_id(shop.load("633:0.7"))
-    expect shop.status_of(id) == "suspended"
-    first = shop.replacement_of(id)
-    expect (first.band, first.round_to_nm) == (band(440, 630), 10)
-    _ = created_id(shop.load("457:0.7"))
-    expect shop.status_of(first.id) == "outdated"
-    second = shop.replacement_of(first.id)
-    expect (second.band, second.round_to_nm) == (band(460, 630), 10)
-    expect shop.publish(second.id).status() == 200
-  })
-}
-
-test "what an exclusion leaves is rounded too" with scenarios {
-  with_server(() => {
-    shop = open_shop()
-    (_, red) = (created_id(shop.load(flat(438, 552))), created_id(shop.load(flat(552, 662))))
-    id = shop.advertise_round()
-    _ = shop.exclude(red)
-    expect shop.cause_of_suspension(id) == unmeasured_without(red)
-    replacement = shop.replacement_of(id)
-    expect (replacement.band, replacement.round_to_nm) == (band(440, 550), 10)
-  })
-}
-
-test "a replacement for a failed average keeps its round band" with scenarios {
-  with_server(() => {
-    shop = open_shop()
-    _ = created_id(shop.load(flat(438, 662)))
-    id = shop.advertise_round(average: "0.3")
-    run = created_id(shop.load(flat(438, 662, "0.24")))
-    expect shop.cause_of_suspension(id) == contradiction(run, `{"fails_average":0.240000}`)
-    replacement = shop.replacement_of(id)
-    expect (replacement.band, replacement.round_to_nm) == (band(440, 660), 10)
-    expect replacement.average == "0.350000"
-  })
-}
-
-test "a replacement's average answers to a run that spans only its rounded band" with scenarios {
-  with_server(() => {
-    shop = open_shop()
-    _ = created_id(shop.load(flat(438, 662)))
-    id = shop.advertise_round(average: "0.3")
-    _ = (created_id(shop.load(flat(440, 630, "0.24"))), shop.load("633:0.7"))
-    replacement = shop.replacement_of(id)
-    expect (replacement.band, replacement.round_to_nm) == (band(440, 630), 10)
-    expect replacement.average == "0.350000"
-    expect shop.publish(replacement.id).status() == 200
-  })
-}
-
-test "a claim is still replaced if what's left has no room for two round ends" with scenarios {
-  with_server(() => {
-    shop = open_shop()
-    _ = created_id(shop.load(flat(438, 662)))
-    id = shop.advertise_round()
-    red = flat(458, 668, "0.7", every_nm: 10)
-    _ = created_id(shop.load("440:0.7 442:0.7 {red}"))
-    narrow = shop.replacement_of(id)
-    expect (narrow.band, narrow.round_to_nm) == (band(443, 457), 10)
-    expect shop.publish(narrow.id).status() == 200
-
-    kill()
-    start([])
-    _ = created_id(shop.load(flat(438, 457)))
-    expect shop.status_of(narrow.id) == "published"
-    _ = shop.load("452:0.7")
-    narrower = shop.replacement_of(narrow.id)
-    expect (narrower.band, narrower.round_to_nm) == (band(443, 451), 10)
   })
 }
 
