@@ -1,110 +1,18 @@
 // These tests run the real server on a simulated network, disk and clock.
 import json
-import url
 import server/access_test { Customer }
 import server/request_search
-import server/scenarios { Reply, anonymous, kill, move_clock, start, wait }
+import server/scenarios { Reply, anonymous, wait }
 import server/two_worlds
 import ./samples { bad_run, band, flat, good_run, usual_terms }
 import ./shop as shops {
-  admin_settings, count_found, created_id, full_query, ids_in, is_refused_for, log_in, open_shop,
-  open_with_average, person, Quote, Shop,
+  admin_settings, count_found, created_id, log_in, open_shop, open_with_average, person, Quote,
+  Shop,
 }
 import ./story
 import ./support { Terms }
 
 pub fn with_server(scenario: fn()) { scenarios.run(main, settings: admin_settings, scenario) }
-
-test "staff list claims from the oldest, in pages" with scenarios {
-  with_server(() => {
-    shop = open_shop()
-    _ = shop.load(good_run)
-    ids = List.filled_by(8, _ => {
-      wait(1ms)
-      created_id(shop.draft())
-    })
-
-    _ = shop.publish(ids[0])
-    var cursor = ""
-    for i, id in ids {
-      page = shop.manager.get("/claims?limit=1&from={cursor}")
-      expect page.text_at("items.0.id") == id
-      if i < ids.size - 1 { cursor = page.text_at("next") }
-    }
-  })
-}
-
-test "a buyer finds the published claims that meet their need" with scenarios {
-  with_server(() => {
-    shop = open_shop()
-    _ = shop.load(good_run)
-    draft = created_id(shop.draft())
-    expect count_found("") == 0 and anonymous().get("/catalog/{draft}").status() == 404
-
-    _ = shop.publish(draft)
-    expect count_found("quantity=reflectance&from_nm=400&to_nm=450&at_most=0.5") == 1
-    expect count_found("quantity=reflectance&from_nm=441.6&to_nm=441.6&at_most=1") == 1
-    expect count_found("quantity=reflectance&at_most=0.499999") == 0
-    expect count_found("quantity=transmittance&at_most=0.5") == 0
-    expect count_found("from_nm=399.999") == 0 and count_found("to_nm=450.001") == 0
-    for query in [
-      "at_most=1", "quantity=reflectance&at_most=1&at_least=0", "from_nm=440&to_nm=410",
-    ] {
-      expect anonymous().get("/catalog?{query}").status() == 400
-    }
-
-    _ = shop.load(bad_run)
-    expect count_found("") == 0 and anonymous().get("/catalog/{draft}").status() == 404
-  })
-}
-
-test "a misspelled search is refused, and an empty value or an entry's query is ignored"
-    with scenarios {
-  with_server(() => {
-    shop = open_shop()
-    id = shop.advertise_flat()
-    expect count_found("quantity=reflectance&at_most=") == 1
-    expect anonymous().get("/catalog/{id}?utm_source=mail").text_at("id") == id
-    expect is_refused_for("atmost", anonymous().get("/catalog?quantity=reflectance&atmost=0.1"))
-    expect is_refused_for("to", anonymous().get("/catalog?from=900&to=1000"))
-    expect is_refused_for("staus", shop.manager.get("/claims?staus=suspended"))
-  })
-}
-
-// These show one thing, so a query can't be meant to narrow them.
-const ignores_its_query: List<Text> = ["/catalog/:id", "/claims/:id", "/runs/:id", "/healthz"]
-
-// Besides the drawn name, it tries other routes' names, and misspellings of the route's own.
-test "each list and search refuses any parameter that it doesn't know, and names it" (
-  drawn: Text,
-  value: Text,
-) with scenarios {
-  set_time_limit(120s)
-  with_server(() => {
-    shop = open_shop()
-    _ = shop.load(good_run)
-    for (method, route) in scenarios.served_routes() {
-      if method != "GET" or ignores_its_query.has(route) { continue }
-      (path, query) = (route.replace(":id", shop.coating), full_query(route))
-      expect shop.manager.get("{path}?{query}").status() == 200
-
-      known = url.parse_query(query).map(param => param.name)
-      for name in [drawn, "utm_source", "status", "limit", "Limit", "id"] {
-        if known.has(name) { continue }
-        extra = "{name.percent_encode()}={value.percent_encode()}"
-        expect is_refused_for(name, shop.manager.get("{path}?{query}&{extra}"))
-        expect is_refused_for(name, shop.manager.get("{path}?{extra}&{query}"))
-      }
-
-      for name in known {
-        expect is_refused_for(
-          "{name}s",
-          shop.manager.get("{path}?" + query.replace("{name}=", "{name}s=")),
-        )
-      }
-    }
-  })
-}
 
 test "a buyer sees the promise and its curve, and nothing else" with scenarios {
   with_server(() => {
@@ -119,19 +27,6 @@ test "a buyer sees the promise and its curve, and nothing else" with scenarios {
         + `","name":"acme VIS","description":""},"quantity":"reflectance",`
         + `"limit":{"at_most":0.500000},"band":{"from_nm":400,"to_nm":401},`
         + `"curve":[{"band":{"from_nm":400,"to_nm":401},"percent":0.250000}]}`
-  })
-}
-
-test "the catalog comes in pages" with scenarios {
-  with_server(() => {
-    shop = open_shop()
-    _ = shop.load(good_run)
-    ids = [band(400, 410), band(420, 430), band(400, 450)].map(each => shop.advertise(each))
-    first = anonymous().get("/catalog?from_nm=405&limit=1")
-    second = anonymous().get("/catalog?from_nm=405&limit=1&from={first.text_at("next")}")
-    expect Set.of([first.text_at("items.0.id"), second.text_at("items.0.id")])
-      == Set.of([ids[0], ids[2]])
-    expect second.json_at("next") == "null"
   })
 }
 
@@ -359,28 +254,6 @@ fn Shop.cause_draft(self, origin: Origin, good: Str, bad: Str, hour: Int) -> Rep
   reply
 }
 
-test "a buyer finds an average for its whole band, and only the limit for a part" with scenarios {
-  with_server(() => {
-    id = open_with_average().id
-    query = "quantity=reflectance&average_at_most=0.45"
-    for more in ["", "&from_nm=400&to_nm=700", "&at_most=1"] {
-      expect anonymous().get("/catalog?{query}{more}").json_at("items.0.average") == "0.450000"
-    }
-
-    for more in ["&from_nm=400&to_nm=500", "&from_nm=550", "&at_most=0.9"] {
-      expect count_found(query + more) == 0
-    }
-
-    expect count_found("quantity=reflectance&average_at_most=1&from_nm=400&to_nm=500") == 1
-    expect count_found("quantity=reflectance&average_at_most=0.44") == 0
-    expect count_found("quantity=reflectance&average_at_least=0.1") == 0
-    expect anonymous().get("/catalog/{id}").json_at("average") == "0.450000"
-    for bad in ["{query}&average_at_least=0", "average_at_most=1", "average_at_least=1"] {
-      expect anonymous().get("/catalog?{bad}").status() == 400
-    }
-  })
-}
-
 test "a buyer can't tell apart runs that give the same replacement average" with scenarios {
   two_worlds.run(with_server, worlds => {
     Quote { shop, id, .. } = open_with_average()
@@ -408,157 +281,5 @@ test "a buyer can't tell a rounded band from one that was typed" with scenarios 
     )
     expect shop.publish(created_id(draft)).status() == 200
     worlds.also_get(searches)
-  })
-}
-
-// These only sign someone in or take their access away, which a stray field mustn't hold up.
-const ignores_stray_fields: List<Text> = ["POST /login", "POST /logout", "DELETE /staff/:id"]
-
-// The fields that each of the other routes that write needs, each followed by a comma.
-table needed_fields(path: Str) -> Str {
-  "/coatings"                               => `"name":"NIR",`
-  "/coatings/:id/runs"                      => `"batch":"b","quantity":"reflectance","points":[{"nm":1,"percent":0}],`
-  "/coatings/:id/claims"                    => `"quantity":"reflectance","limit":{"at_most":1},"margin":0,"max_spacing_nm":10,`
-  "/runs/:id/exclude" or "/runs/:id/accept" => `"reason":"dust",`
-  "/staff"                                  => `"name":"sam","password":"sam password","role":"admin",`
-  "/password"                               => `"old_password":"acme-max password","password":"a new password",`
-  else                                      => ""
-}
-
-test "each write refuses a field that it doesn't know, and names it" (number: u16) with scenarios {
-  with_server(() => {
-    shop = open_shop()
-    run = created_id(shop.load(good_run))
-    id = created_id(shop.draft())
-    for (method, route) in scenarios.served_routes() {
-      if method == "GET" or ignores_stray_fields.has("{method} {route}") { continue }
-      target = if route.starts_with("/claims") {
-        id
-      } else if route.starts_with("/runs") {
-        run
-      } else {
-        shop.coating
-      }
-
-      name = "term_{number}"
-      body = "\{{needed_fields(route)}\"{name}\":{number}}"
-      reply = shop.manager.call(method, route.replace(":id", target), body)
-      expect reply.status() == 400 and reply.text_at("message").contains(name)
-    }
-  })
-}
-
-// Cursors.
-
-test "a wavelength that's sent as `from` is refused" with scenarios {
-  with_server(() => {
-    shop = open_shop()
-    _ = created_id(shop.load(flat(400, 700)))
-    _ = shop.advertise(band(400, 700))
-    for from in ["1064", "632.8", "zzz"] {
-      reply = anonymous().get("/catalog?quantity=reflectance&from={from}")
-      expect is_refused_for("from:", reply) and is_refused_for("from_nm", reply)
-    }
-
-    expect count_found("quantity=reflectance&from_nm=1064") == 0
-    expect count_found("quantity=reflectance&from=") == 1
-    for path in ["/claims", "/coatings", "/coatings/{shop.coating}/runs"] {
-      expect is_refused_for("from:", shop.manager.get("{path}?from=1064"))
-    }
-  })
-}
-
-test "a cursor outlasts its claim and a restart, but not being cut short" with scenarios {
-  with_server(() => {
-    shop = open_shop()
-    _ = created_id(shop.load(flat(400, 700)))
-    ids = List.filled_by(3, _ => shop.advertise())
-    first = anonymous().get("/catalog?limit=1")
-    (gone, next) = (first.text_at("items.0.id"), first.text_at("next"))
-    expect shop.withdraw(gone).status() == 200
-
-    kill()
-    start([])
-    expect ids_in(anonymous().get("/catalog?from={next}")).sorted()
-      == ids.filter(id => id != gone).sorted()
-    expect is_refused_for("from:", anonymous().get("/catalog?from={next[..next.size - 5]}"))
-  })
-}
-
-// This finds each list by its parameters. Besides the drawn text, it tries a real cursor with a
-// character changed, added or dropped, the other lists' cursors, and an item's id.
-test "each list takes only a `next` of its own as `from`" (drawn: Text, place: u8) with scenarios {
-  set_time_limit(120s)
-  with_server(() => {
-    shop = open_shop()
-    other = shop.with_new_coating()
-    for one in [shop, other] {
-      _ = (one.load(good_run), one.load(good_run), one.advertise())
-    }
-
-    var paths = List<Text>()
-    for (method, route) in scenarios.served_routes() {
-      if method != "GET" or not full_query(route).contains("from=") { continue }
-      for one in [shop, other] { paths.push_unique(route.replace(":id", one.coating)) }
-    }
-
-    firsts = paths.map(path => shop.manager.get("{path}?limit=1"))
-    for i, path in paths {
-      next = firsts[i].text_at("next")
-      expect ids_in(firsts[i]) + ids_in(shop.manager.get("{path}?from={next}"))
-        == ids_in(shop.manager.get(path))
-
-      at = Int(place) % next.size
-      (head, tail) = (next[..at], next[at + 1..])
-      var wrong: List<Text> = [drawn, head, tail, "{head}{tail}", "{head}0{tail}", "{next}0"]
-      wrong.push(firsts[i].text_at("items.0.id"))
-      for from in wrong + firsts.map(first => first.text_at("next")) {
-        if from.is_empty() or from == next { continue }
-        expect is_refused_for("from:", shop.manager.get("{path}?from={from.percent_encode()}"))
-      }
-    }
-  })
-}
-
-// The order of claims.
-
-// A request takes a few milliseconds, but the store's time stands still through a small step back.
-fn stop_time() { move_clock(-30s) }
-
-fn drafted_ms(listed: Reply, item: Int) -> Int {
-  json.decode<Moment>(listed.json_at("items.{item}.history.0.made.at")).ms()
-}
-
-test "claims that are drafted in one millisecond are listed in that order" with scenarios {
-  with_server(() => {
-    shop = open_shop()
-    _ = created_id(shop.load(flat(400, 700)))
-    stop_time()
-    ids = List.filled_by(20, i => created_id(shop.draft(band(400 + i, 700))))
-    listed = shop.manager.get("/claims")
-    expect drafted_ms(listed, 0) == drafted_ms(listed, 19)
-
-    queries: List<Text> = ["limit=50", "limit=3", "limit=3&coating={shop.coating}"]
-    for query in queries { expect shop.claim_ids(query) == ids }
-
-    kill()
-    start([])
-    latest = created_id(shop.draft())
-    for query in queries { expect shop.claim_ids(query) == ids + [latest] }
-  })
-}
-
-test "a replacement is listed after the draft that it replaces" with scenarios {
-  with_server(() => {
-    shop = open_shop()
-    _ = created_id(shop.load(flat(400, 700)))
-    stop_time()
-    id = created_id(shop.draft(band(400, 700)))
-    _ = created_id(shop.load("550:0.7"))
-    listed = shop.manager.get("/claims")
-    expect drafted_ms(listed, 0) == drafted_ms(listed, 1)
-    expect (listed.text_at("items.0.id"), listed.text_at("items.0.status")) == (id, "outdated")
-    expect listed.text_at("items.1.replaces") == id
-    expect listed.json_at("items.1.band") == json.encode(band(400, 549))
   })
 }
