@@ -1,7 +1,7 @@
 // Requests that race with each other, and writes that meet a crash or a bad disk.
 import json
 import tasks
-import server/scenarios
+import server/scenarios { anonymous, set_disk_fault }
 import /src/main { with_server }
 import /src/samples { bad_run, band, coarse_terms, good_run, valley_run, visible_band }
 import /src/shop as shops { count_found, created_id, open_shop }
@@ -66,5 +66,17 @@ test "whatever fails, a run, its suspension and its replacement are saved togeth
     expect keyed.load(bad_run).status() == 201
     expect shop.manager.get(runs).int_at("items.size") == 2
     expect shop.manager.get("/claims").int_at("items.size") == 2 and count_found("") == 0
+  })
+}
+
+test "a run that's refused for a full disk suspends nothing, and the service still looks healthy" {
+  with_server(() => {
+    shop = open_shop()
+    _ = shop.load(good_run)
+    id = shop.advertise()
+    set_disk_fault(:full)
+    expect shop.load(bad_run).status() == 507
+    expect shop.status_of(id) == "published" and count_found("") == 1
+    expect anonymous().get("/healthz").status() == 200
   })
 }

@@ -1,8 +1,9 @@
 // The tightest limit and average that staff are given for a band.
 import server/scenarios { anonymous }
 import /src/main { with_server }
-import /src/samples { valley_run }
+import /src/samples { flat, usual_terms, valley_run, visible_band }
 import /src/shop as shops { created_id, full_query, is_refused_for, open_shop, Shop }
+import /src/support { Terms }
 
 with scenarios
 
@@ -27,6 +28,20 @@ test "staff get the tightest figures for a band, and what sets them" {
     expect shop.figures().text_at("limit_set_by.run") == run
     expect shop.figures().text_at("average_set_by.run") == run
     expect shop.manager.get("/claims").int_at("items.size") == 0
+  })
+}
+
+test "a limit that's copied from the figures is published to all six places" {
+  with_server(() => {
+    shop = open_shop()
+    _ = (created_id(shop.load(flat(400, 700))), created_id(shop.load("550:0.213457")))
+    limit = `{"at_most":0.213457}`
+    expect shop.figures(margin: 0, spacing_nm: 10).json_at("limit") == limit
+
+    id = shop.advertise(visible_band, Terms { ..usual_terms, limit: :at_most(0.213457), margin: 0 })
+    expect anonymous().get("/catalog/{id}").json_at("limit") == limit
+    expect shop.heights(id)
+      == [0.2, 0.2, 0.2, 0.2, 0.2, 0.213457, 0.213457, 0.2, 0.2, 0.2, 0.2, 0.2]
   })
 }
 

@@ -2,7 +2,7 @@
 import json
 import server/scenarios { Reply, anonymous, kill, move_clock, start, wait }
 import /src/main { with_server }
-import /src/samples { band, flat, good_run }
+import /src/samples { band, flat, good_run, visible_band }
 import /src/shop as shops { count_found, created_id, full_query, ids_in, is_refused_for, open_shop }
 
 with scenarios
@@ -95,6 +95,18 @@ test "a wavelength that's sent as `from` is refused" {
     for path in ["/claims", "/coatings", "/coatings/{shop.coating}/runs"] {
       expect is_refused_for("from:", shop.manager.get("{path}?from=1064"))
     }
+  })
+}
+
+test "a cursor keeps its place under another filter" {
+  with_server(() => {
+    shop = open_shop()
+    _ = created_id(shop.load(flat(400, 700)))
+    ids = List.filled_by(4, _ => created_id(shop.draft(visible_band)))
+    for id in [ids[0], ids[2]] { expect shop.publish(id).status() == 200 }
+    next = shop.manager.get("/claims?limit=1").text_at("next")
+    expect ids_in(shop.manager.get("/claims?status=published&from={next}")) == [ids[2]]
+    expect ids_in(shop.manager.get("/claims?status=draft&from={next}")) == [ids[1], ids[3]]
   })
 }
 

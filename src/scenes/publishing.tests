@@ -2,7 +2,7 @@
 import json
 import server/scenarios { anonymous }
 import /src/main { with_server }
-import /src/samples { bad_run, band, flat, good_run }
+import /src/samples { bad_run, band, flat, good_run, visible_band }
 import /src/shop as shops { created_id, is_refused_for, open_shop }
 
 with scenarios
@@ -72,6 +72,19 @@ test "a band that's sent with a publication or a withdrawal is refused" {
     second = created_id(shop.draft())
     expect shop.manager.post("/claims/{second}/publish", "").status() == 200
     expect shop.manager.post("/claims/{second}/withdraw", "\{}").status() == 200
+  })
+}
+
+test "a role that may never publish or withdraw gets 403 before its terms are refused" {
+  with_server(() => {
+    shop = open_shop()
+    _ = created_id(shop.load(flat(400, 700)))
+    id = created_id(shop.draft(visible_band))
+    narrower = `{"band":{"from_nm":450,"to_nm":600}}`
+    expect shop.engineer.post("/claims/{id}/publish", narrower).status() == 403
+    expect shop.admin.post("/claims/{id}/withdraw", narrower).status() == 403
+    expect shop.engineer.post("/claims/{id}/withdraw", narrower).status() == 400
+    expect shop.status_of(id) == "draft"
   })
 }
 

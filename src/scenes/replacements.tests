@@ -1,10 +1,10 @@
 // The draft that replaces a claim: its band, its average and its round ends.
 import json
-import server/scenarios { kill, start }
+import server/scenarios { anonymous, kill, start }
 import /src/main { with_server }
 import /src/samples { bad_run, band, coarse_terms, flat, good_run, valley_run, visible_band }
 import /src/shop as shops {
-  contradiction, created_id, open_shop, open_with_average, Quote, Shop, unmeasured_without,
+  contradiction, created_id, ids_in, open_shop, open_with_average, Quote, Shop, unmeasured_without,
 }
 import /src/support { Terms }
 
@@ -45,6 +45,39 @@ test "excluding the only run that measured part of a band narrows it too" {
   })
 }
 
+test "publishing a replacement leaves the old claim suspended until a manager withdraws it" {
+  with_server(() => {
+    shop = open_shop()
+    _ = created_id(shop.load(flat(400, 700)))
+    id = shop.advertise(visible_band)
+    run = created_id(shop.load("550:0.45"))
+    expect shop.cause_of_suspension(id)
+      == contradiction(run, `{"inside_margin":{"nm":550.000,"percent":0.450000}}`)
+    replacement = shop.replacement_of(id)
+    expect replacement.band == band(400, 549)
+
+    expect shop.publish(replacement.id).status() == 200 and shop.status_of(id) == "suspended"
+    expect shop.engineer.post("/claims/{id}/withdraw", "").status() == 403
+    expect shop.withdraw(id).status() == 200
+    expect ids_in(anonymous().get("/catalog")) == [replacement.id]
+  })
+}
+
+test "replacements count toward the quota, until they're withdrawn" {
+  set_time_limit(120s)
+  with_server(() => {
+    shop = open_shop()
+    _ = created_id(shop.load(flat(400, 700)))
+    ids = List.filled_by(60, _ => shop.advertise(visible_band))
+    expect shop.exclude(created_id(shop.load("550:0.7"))).status() == 200
+    for id in ids[..40] { expect shop.publish(id).status() == 200 }
+    expect shop.publish(ids[40]).status() == 409
+
+    expect shop.withdraw(shop.replacement_of(ids[40]).id).status() == 200
+    expect shop.publish(ids[40]).status() == 200 and shop.publish(ids[41]).status() == 409
+  })
+}
+
 test "a failing point is the cause, and the narrower part keeps the average if it can" {
   (at_500, average) = each(("0.2", "0.450000"), ("0.24", "0.500000"))
   with_server(() => {
@@ -64,6 +97,20 @@ test "a replacement's average answers to a run that spans only its part" {
     expect shop.cause_of_suspension(id).contains("breaks_limit")
     expect shop.replacement_of(id).band == band(400, 600)
     expect shop.replacement_of(id).average == "0.750000"
+  })
+}
+
+test "a run that's 1 nm short of a band escapes its average, but not its replacement's" {
+  with_server(() => {
+    shop = open_shop()
+    _ = created_id(shop.load(flat(400, 700)))
+    id = shop.advertise(visible_band, average: "0.3")
+    _ = created_id(shop.load(flat(401, 700, "0.39")))
+    expect shop.status_of(id) == "published"
+
+    _ = created_id(shop.load("400:0.7"))
+    replacement = shop.replacement_of(id)
+    expect replacement.band == band(401, 700) and replacement.average == "0.500000"
   })
 }
 

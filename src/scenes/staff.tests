@@ -1,5 +1,5 @@
 // Accounts, passwords and sessions.
-import server/scenarios { anonymous }
+import server/scenarios { anonymous, kill, start }
 import /src/main { with_server }
 import /src/shop as shops { hire, log_in, person }
 
@@ -30,5 +30,18 @@ test "staff can replace the password that the admin chose" {
     expect eve.post("/password", change).status() == 200
     expect anonymous().post("/login", "name=eve&password=eve+password", :form).status() == 401
     expect anonymous().post("/login", "name=eve&password=only+eve+knows", :form).status() == 200
+  })
+}
+
+test "signing out ends just that session, even across a restart" {
+  with_server(() => {
+    first = hire(log_in("root"), "eve", "engineer")
+    second = log_in("eve")
+    expect second.post("/logout", "").status() == 204
+    expect second.get("/claims").status() == 401 and first.get("/claims").status() == 200
+
+    kill()
+    start([])
+    expect second.get("/claims").status() == 401 and first.get("/claims").status() == 200
   })
 }

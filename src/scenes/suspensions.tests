@@ -35,6 +35,19 @@ test "a failing point that's close to its neighbor counts all the way to it" {
   })
 }
 
+test "a coarse run that fails all around a band leaves its claim published" {
+  with_server(() => {
+    shop = open_shop()
+    _ = created_id(shop.load(flat(400, 700)))
+    id = shop.advertise(band(510, 540))
+    _ = created_id(shop.load(flat(400, 700, "4", every_nm: 50)))
+    expect shop.status_of(id) == "published"
+
+    _ = created_id(shop.load("525:4"))
+    expect shop.status_of(id) == "suspended" and shop.replacement_of(id).band == band(510, 524)
+  })
+}
+
 test "a coating with over 1,000 accepted runs takes more, and a bad one suspends its claim" {
   set_time_limit(120s)
   with_server(() => {
