@@ -15,6 +15,20 @@ import ./stored {
 }
 import ./support { agrees, clears, objection }
 
+// What happened to the run that was just saved. A series may have very many runs, so a case only
+// has the accepted ones if it needs them.
+type Change =
+  | accepted(Frozen<Curve>)
+  | narrows_an_average(Frozen<Curve>, Evidence)  // It was accepted, and cuts such a claim's band.
+  | excluded(Evidence)
+
+// What a change does to one live claim. One that stands gets this curve, which a draft doesn't
+// have.
+type Verdict = stands(List<Step>) | falls(Loss)
+
+// `left` and `average` are for the replacement, and there's none if nothing is left.
+data Loss { cause: Cause, left: Band?, average: Level? }
+
 pub fn save_run(edit state: State, tx: Tx, viewer: Viewer, run_id: Str, run: Run) {
   proved require if run_at(state.runs, run_id) is some(was) {
     was.series == run.series and was.curve == run.curve
@@ -54,8 +68,14 @@ pub fn save_run(edit state: State, tx: Tx, viewer: Viewer, run_id: Str, run: Run
   spec saved = state
   proof saving_a_run(old state.runs, state.runs, run_id, run)
   live = viewer.live_promises(state, run.series)
-  needs_rest = run.status() is :excluded or live.any(((_, was)) => narrows_average(run, was))
-  rest = if needs_rest { some(viewer.evidence(state, run.series)) } else { none }
+  change: Change = if run.status() is :excluded {
+    :excluded(viewer.evidence(state, run.series))
+  } else if live.any(((_, was)) => narrows_average(run, was)) {
+    :narrows_an_average(run.curve, viewer.evidence(state, run.series))
+  } else {
+    :accepted(run.curve)
+  }
+
   for done, (id, was) in live {
     // The claims that are still to be reviewed are as they were fetched.
     invariant every i in done..live.size { promise_at(state.promises, live[i].0) == live[i].1 }
@@ -79,7 +99,7 @@ pub fn save_run(edit state: State, tx: Tx, viewer: Viewer, run_id: Str, run: Run
       }
     }
 
-    review_claim(edit state, tx, id, was, rest, run_id, run)
+    review_claim(edit state, tx, id, was, run_id, change)
   }
 }
 
@@ -91,18 +111,9 @@ fn narrows_average(run: Run, promise: Promise) -> Bool {
 
 // Moves a live claim's curve for the run that was just saved, or else ends the claim and drafts its
 // replacement. No other claim is touched.
-fn review_claim(
-  edit state: State,
-  tx: Tx,
-  id: Str,
-  was: Promise,
-  rest: Evidence?,
-  run_id: Str,
-  run: Run,
-) {
+fn review_claim(edit state: State, tx: Tx, id: Str, was: Promise, run_id: Str, change: Change) {
   proved require promise_at(state.promises, id) == was and was.status.is_live
-  proved require run_at(state.runs, run_id) == run and run.series == was.series
-  proved require is_rest_for(run, was, rest, state.runs)
+  proved require change.is_true_of(run_id, was, state.runs)
   claim identical(state.runs, old state.runs)
   claim every other: Text {
     if other != id and promise_at(old state.promises, other) is some(promise) {
@@ -132,139 +143,89 @@ fn review_claim(
   }
 
   var promise = copy was
-  left = what_is_left(was, rest, run, proof_only(run_id), proof_only(state.runs))
-  if left == was.band
-      and average_stands(was, rest, run, proof_only(run_id), proof_only(state.runs)) {
-    promise.curve = followed_curve(was, rest, run, proof_only(run_id), proof_only(state.runs))
-    prove curve_follows_runs(was, promise, state.runs)
-    prove if is_sound_but_for(run_id, was, state.runs) { is_sound(promise, state.runs) }
-  } else {
-    average = average_left(was, left, rest, run, proof_only(run_id), proof_only(state.runs))
-    cause = cause_of_loss(was, run_id, run, proof_only(state.runs))
-    prove if is_sound_but_for(run_id, was, state.runs) and left is some(part) {
-      is_average_left(average, part, was, state.runs)
-    }
-
-    promise.record(Event {
+  match change.verdict_on(was, run_id, proof_only(state.runs)) {
+    :stands(curve) => promise.curve = curve
+    :falls(loss) => promise.record(Event {
       status: if was.status is :published { :suspended } else { :outdated },
       made: Stamp.of(tx),
-      cause,
-      replacement: draft_replacement(edit state, tx, id, was, left, average),
+      cause: loss.cause,
+      replacement: draft_replacement(edit state, tx, id, was, loss),
     })
   }
 
   if promise != was { state.promises.put(id, access.for_staff(promise)) }
 }
 
-// The other runs already agree with every live claim. So a new run can only spoil part of a band,
-// and an exclusion can only leave part of it unmeasured.
-fn what_is_left(
-  was: Promise,
-  rest: Evidence?,
-  run: Run,
-  run_id: ProofOnly<Text>,
-  runs: ProofOnly<Runs>,
-) -> Band? {
-  proved require run_at(runs, run_id) == run and run.series == was.series
-  proved require is_rest_for(run, was, rest, runs)
-  claim if is_sound_but_for(run_id, was, runs) {
-    is_what_is_left(result, was, runs)
-      and (result == was.band) == supports(runs, was.series, was.terms, was.band)
-  }
+fn Change.verdict_on(self, was: Promise, run_id: Str, runs: ProofOnly<Runs>) -> Verdict {
+  proved require @is_true_of(run_id, was, runs)
+  claim result.is_right_for(was, run_id, runs)
 
-  step = was.round_to_nm else 1
-  if run.status() is :excluded and rest is some(evidence) {
-    proof support_carries_over(evidence.curves, runs, was.series)
-    return evidence.widest_measured(was.terms, was.band, step)
+  match self {
+    // An average that falls here keeps its band, over which no other run fails it.
+    :accepted(curve) => after_acceptance(was, run_id, curve, [curve], runs)
+    :narrows_an_average(curve, all) => after_acceptance(was, run_id, curve, all.curves, runs)
+    :excluded(others) => after_exclusion(was, run_id, others, runs)
   }
-
-  prove accepted_curve(runs, was.series, run_id) == run.curve
-  bands.widest_agreed(run.curve.value, was.terms, was.band, step)
 }
 
-// Likewise, only a new run can fail an average, and an exclusion can only leave no run spanning.
-fn average_stands(
+// The other runs already agree with the claim, so only this one can spoil part of its band or fail
+// its average. A replacement's average is worked out from `averaged`.
+fn after_acceptance(
   was: Promise,
-  rest: Evidence?,
-  run: Run,
-  run_id: ProofOnly<Text>,
+  run_id: Str,
+  curve: Frozen<Curve>,
+  averaged: [Frozen<Curve>],
   runs: ProofOnly<Runs>,
-) -> Bool {
-  proved require run_at(runs, run_id) == run and run.series == was.series
-  proved require is_rest_for(run, was, rest, runs)
-  claim if is_sound_but_for(run_id, was, runs) { result == average_holds(was, runs) }
+) -> Verdict {
+  proved require accepted_curve(runs, was.series, run_id) == curve
+  proved require are_accepted(averaged, runs, was.series)
+    or (averaged == [curve] and narrows_no_average(curve.value, was))
+  claim result.is_right_for(was, run_id, runs)
 
-  if run.status() is :excluded and rest is some(evidence) {
-    return was.average is none or averages.any_spans(evidence.curves, was.terms, was.band)
-  }
-
-  averages.failure(run.curve.value, was.terms, was.band, was.average) is none
+  found = was.objection_from(curve.value)
+    else return :stands(outline.loosen(was.curve, curve.value, was.terms))
+  left = bands.widest_agreed(curve.value, was.terms, was.band, was.round_to_nm else 1)
+  cause: Cause = :contradicted_by(Contradiction { run: run_id, objection: found })
+  :falls(Loss { cause, left, average: average_left(was, left, averaged, runs) })
 }
 
-// The replacement's average. Without `rest`, the band is whole, and the new run is the only one
-// that fails the old average, so it's the worst.
+// An exclusion can only leave part of the band unmeasured, or leave no run that spans it.
+fn after_exclusion(was: Promise, run_id: Str, others: Evidence, runs: ProofOnly<Runs>) -> Verdict {
+  proved require is_excluded(run_id, was.series, runs)
+  proved require are_accepted(others.curves, runs, was.series)
+  claim result.is_right_for(was, run_id, runs)
+
+  proof support_carries_over(others.curves, runs, was.series)
+  left = others.widest_measured(was.terms, was.band, was.round_to_nm else 1)
+  if left == was.band
+      and (was.average is none or averages.any_spans(others.curves, was.terms, was.band)) {
+    return :stands(outline.loosen_unmeasured(was.curve, others.curves, was.terms))
+  }
+
+  average = average_left(was, left, others.curves, runs)
+  :falls(Loss { cause: :unmeasured_without(run_id), left, average })
+}
+
 fn average_left(
   was: Promise,
   left: Band?,
-  rest: Evidence?,
-  run: Run,
-  run_id: ProofOnly<Text>,
+  curves: [Frozen<Curve>],
   runs: ProofOnly<Runs>,
 ) -> Level? {
-  proved require run_at(runs, run_id) == run and run.series == was.series
-  proved require is_rest_for(run, was, rest, runs)
   claim if result is some(level) { was.terms.limit.headroom(level) >= 0 }
   claim if left is some(part)
-      and is_sound_but_for(run_id, was, runs)
       and supports(runs, was.series, was.terms, part)
-      and (rest is not none or (part == was.band and not average_holds(was, runs))) {
+      and decide_the_average(curves, was, part, runs) {
     is_average_left(result, part, was, runs)
   }
 
-  (part, average) = (try left, try was.average)
-  match rest {
-    some(evidence) => averages.for_replacement(evidence.curves, was.terms, part, average)
-    none => averages.for_replacement([run.curve], was.terms, part, average)
-  }
-}
-
-// The curve of a claim that still stands. A draft has none.
-fn followed_curve(
-  was: Promise,
-  rest: Evidence?,
-  run: Run,
-  run_id: ProofOnly<Text>,
-  runs: ProofOnly<Runs>,
-) -> List<Step> {
-  proved require run_at(runs, run_id) == run and run.series == was.series
-  proved require is_rest_for(run, was, rest, runs)
-  spec now = Promise { ..was, curve: result }
-  claim curve_follows_runs(was, now, runs)
-  claim if is_sound_but_for(run_id, was, runs)
-      and supports(runs, was.series, was.terms, was.band)
-      and average_holds(was, runs) {
-    is_sound(now, runs)
-  }
-
-  if run.status() is :excluded and rest is some(evidence) {
-    return outline.loosen_unmeasured(was.curve, evidence.curves, was.terms)
-  }
-
-  prove accepted_curve(runs, was.series, run_id) == run.curve
-  outline.loosen(was.curve, run.curve.value, was.terms)
+  averages.for_replacement(curves, was.terms, try left, try was.average)
 }
 
 // Returns the new draft's id, or none if nothing is left of the band.
-fn draft_replacement(
-  edit state: State,
-  tx: Tx,
-  id: Str,
-  was: Promise,
-  left: Band?,
-  average: Level?,
-) -> Text? {
+fn draft_replacement(edit state: State, tx: Tx, id: Str, was: Promise, loss: Loss) -> Text? {
   number = state.next_promise_number()
-  draft = Promise.draft(number, was.series, was.terms, try left, Stamp.of(tx), average)
+  draft = Promise.draft(number, was.series, was.terms, try loss.left, Stamp.of(tx), loss.average)
   new_id = random_promise_id()
   state.promises.insert(new_id, access.for_staff(Promise {
     ..draft,
@@ -275,29 +236,62 @@ fn draft_replacement(
   new_id
 }
 
-fn cause_of_loss(promise: Promise, run_id: Str, run: Run, runs: ProofOnly<Runs>) -> Cause {
-  proved require run_at(runs, run_id) == run and run.series == promise.series
-  claim if is_sound_but_for(run_id, promise, runs)
-      and not (supports(runs, promise.series, promise.terms, promise.band)
-        and average_holds(promise, runs)) {
-    is_cause(result, promise, runs)
-  }
+// The definitions that the proofs use. `runs` is the table, with the changed run already saved.
 
-  if run.status() is :excluded { return :unmeasured_without(run_id) }
-  found = promise.objection_from(run.curve.value)
-    else panic("a claim that was supported can only lose that to the new run")
-  :contradicted_by(Contradiction { run: run_id, objection: found })
+spec fn Change.is_true_of(self, run_id: Text, was: Promise, runs: Runs) -> Bool {
+  match self {
+    :accepted(curve) =>
+      accepted_curve(runs, was.series, run_id) == curve and narrows_no_average(curve.value, was)
+    :narrows_an_average(curve, all) => accepted_curve(runs, was.series, run_id) == curve
+      and are_accepted(all.curves, runs, was.series)
+    :excluded(others) =>
+      is_excluded(run_id, was.series, runs) and are_accepted(others.curves, runs, was.series)
+  }
 }
 
-// `rest` has the series' accepted runs. They aren't needed if this one was accepted, unless it
-// narrows a claim with an average.
-spec fn is_rest_for(run: Run, was: Promise, rest: Evidence?, runs: Runs) -> Bool {
-  match rest {
-    none => run.status() is :accepted
-      and (was.average is none
-        or agrees(run.curve.value, was.terms, was.band.from_nm, was.band.to_nm))
-    some(evidence) => are_accepted(evidence.curves, runs, run.series)
+spec fn narrows_no_average(curve: Curve, was: Promise) -> Bool {
+  was.average is none or agrees(curve, was.terms, was.band.from_nm, was.band.to_nm)
+}
+
+// The curves are all of the accepted ones, or just the only one that fails the average over this
+// part.
+spec fn decide_the_average(curves: [Frozen<Curve>], was: Promise, part: Band, runs: Runs) -> Bool {
+  average = was.average else return true
+  are_accepted(curves, runs, was.series)
+    or (curves.size == 1
+      and not keeps_average(curves[0].value, was.terms, part, average)
+      and (any id: Text { accepted_curve(runs, was.series, id) == curves[0] })
+      and every id: Text {
+        if accepted_curve(runs, was.series, id) is some(curve) and curve != curves[0] {
+          keeps_average(curve.value, was.terms, part, average)
+        }
+      })
+}
+
+spec fn is_excluded(run_id: Text, series: Series, runs: Runs) -> Bool {
+  run_at(runs, run_id) is some(run) and run.series == series and run.status() is :excluded
+}
+
+// A claim stands exactly if it's still supported. One that falls has a true cause, and the band and
+// the average that its replacement should get.
+spec fn Verdict.is_right_for(self, was: Promise, run_id: Text, runs: Runs) -> Bool {
+  match self {
+    :stands(curve) => curve_follows_runs(was, Promise { ..was, curve }, runs)
+      and if is_sound_but_for(run_id, was, runs) {
+        is_still_supported(was, runs) and is_sound(Promise { ..was, curve }, runs)
+      }
+    :falls(loss) => (if loss.average is some(level) { was.terms.limit.headroom(level) >= 0 })
+      and if is_sound_but_for(run_id, was, runs) {
+        not is_still_supported(was, runs)
+          and is_cause(loss.cause, was, runs)
+          and is_what_is_left(loss.left, was, runs)
+          and if loss.left is some(part) { is_average_left(loss.average, part, was, runs) }
+      }
   }
+}
+
+spec fn is_still_supported(was: Promise, runs: Runs) -> Bool {
+  supports(runs, was.series, was.terms, was.band) and average_holds(was, runs)
 }
 
 // What's still known of a live claim when one run has just changed.
