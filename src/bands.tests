@@ -67,9 +67,9 @@ test "any runs give the model's bands" (seed: u32) {
   expect Evidence { curves }.widest_bands(terms)
     == model.widest(batches, rule, 400, 430).map(((from, to)) => band(from, to))
 
-  step = 1 + rng.below(10)
-  expect Evidence { curves }.widest_bands(terms, step)
-    == model.widest(batches, rule, 400, 430, step).map(((from, to)) => band(from, to))
+  round_to_nm = 1 + rng.below(10)
+  expect Evidence { curves }.widest_bands(terms, round_to_nm)
+    == model.widest(batches, rule, 400, 430, round_to_nm).map(((from, to)) => band(from, to))
 }
 
 fn left_of(claimed: Band, added: Str, round_to_nm: Rounding = 1) -> Band? {
@@ -95,17 +95,17 @@ test "parts are compared after rounding, and as they stand only if none can be r
 
 test "any failing points leave the model's part" (seed: u32) {
   var rng = random.new(seed)
-  step = 1 + rng.below(12)
-  from = 400.round_up(step)
-  to = from + step * (1 + rng.below(4))
+  round_to_nm = 1 + rng.below(12)
+  from = 400.round_up(round_to_nm)
+  to = from + round_to_nm * (1 + rng.below(4))
   halves = Set.of(List.filled_by(1 + rng.below(4), _ => 2 * from + rng.below(2 * (to - from) + 1)))
   added = halves.keys().sorted().map(half_nm => Sample { half_nm, value: 70 })
   dense = List.filled_by(to - from + 1, i => Sample { half_nm: 2 * (from + i), value: 20 })
   batches = [Batch { id: "", samples: dense }, Batch { id: "", samples: added }]
 
   rule = Rule { is_upper: true, limit: 50, margin: 10, spacing_nm: 10 }
-  parts = model.widest(batches, rule, from, to, step) + model.widest(batches, rule, from, to)
+  parts = model.widest(batches, rule, from, to, round_to_nm) + model.widest(batches, rule, from, to)
   points = added.map(it => "{it.half_nm / 2}.{it.half_nm % 2 * 5}:0.7").join(" ")
-  expect left_of(band(from, to), points, step)
+  expect left_of(band(from, to), points, round_to_nm)
     == parts.first().map(((low, high)) => band(low, high))
 }

@@ -122,8 +122,8 @@ fn draft(caller: Staff<Text>, request: Request, id: Str, new: NewClaim) -> Respo
     fail error.with_field(error.bad_request("can't be looser than the limit"), "average")
   }
 
-  step = new.round_to_nm else 1
-  if new.band is some(chosen) and chosen.rounded(step) != chosen {
+  round_to_nm = new.round_to_nm else 1
+  if new.band is some(chosen) and chosen.rounded(round_to_nm) != chosen {
     fail error.with_field(
       error.bad_request("must have ends that are multiples of round_to_nm"),
       "band",
@@ -136,7 +136,7 @@ fn draft(caller: Staff<Text>, request: Request, id: Str, new: NewClaim) -> Respo
     _ = error.found(state.coatings.get(id))
     evidence = access.viewer_for(caller).evidence(state, series)
     band = match new.band {
-      none => evidence.widest_bands(terms, step).first() else fail unsupported()
+      none => evidence.widest_bands(terms, round_to_nm).first() else fail unsupported()
       some(chosen) => if evidence.supports(terms, chosen) { chosen } else { fail unsupported() }
     }
 
@@ -152,7 +152,7 @@ fn draft(caller: Staff<Text>, request: Request, id: Str, new: NewClaim) -> Respo
   })
 }
 
-fn check_step(promise: Promise, to: Status) {
+fn check_may_become(promise: Promise, to: Status) {
   if not may_become(promise.status, to) {
     fail error.conflict("The claim is {promise.status}.", code: "wrong_status")
   }
@@ -187,7 +187,7 @@ fn publish(caller: Staff<Text>, request: Request, id: Str, body: Body) -> Respon
   database.write(request, caller, (state, tx) => {
     viewer = access.viewer_for(caller)
     var promise = viewer.promise(state, id)
-    check_step(promise, :published)
+    check_may_become(promise, :published)
     evidence = viewer.evidence(state, promise.series)
     if not promise.is_supported_by(evidence) { fail unsupported() }
     proof averages_carry_over(
@@ -205,7 +205,7 @@ fn withdraw(caller: Staff<Text>, request: Request, id: Str, body: Body) -> Respo
   refuse_terms(request, body)
   database.write(request, caller, (state, tx) => {
     var promise = access.viewer_for(caller).promise(state, id)
-    check_step(promise, :withdrawn)
+    check_may_become(promise, :withdrawn)
     if needs_manager(promise.status, :withdrawn) { access.permit(caller, :publish) }
     promise.record(Event { status: :withdrawn, made: Stamp.of(tx) })
     put(edit state, id, promise)

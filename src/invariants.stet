@@ -57,11 +57,11 @@ pub inline fn enforce(before: State, after: State, edit tx: Tx) {
     (_, old_row, new_row) => match (old_row, new_row) {
       (_, none) => false
       (none, some(now)) => viewer.open(now).status is :draft
-      (some(was), some(now)) => took_a_step(viewer.open(was), viewer.open(now))
+      (some(was), some(now)) => changed_on_the_record(viewer.open(was), viewer.open(now))
     },
   )
 
-  tx.guard_rule("a claim starts as a draft, and then only takes recorded steps", in_order)
+  tx.guard_rule("a claim starts as a draft, and each change of its status is recorded", in_order)
 
   by_manager = promises.all_changes(before.promises, (_, old_row, new_row) => {
     was = viewer.open(old_row else return true).status
@@ -140,7 +140,7 @@ fn gained_a_decision(was: Run, now: Run, stamp: Stamp) -> Bool {
 }
 
 // The simplified curve isn't compared, since it follows the runs.
-fn took_a_step(was: Promise, now: Promise) -> Bool {
+fn changed_on_the_record(was: Promise, now: Promise) -> Bool {
   redrawn = Promise { ..was, curve: now.curve }
   if now == redrawn { return true }
   last = now.history.last() else return false

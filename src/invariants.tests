@@ -116,8 +116,8 @@ test "only an engineer or a manager changes claims" {
     == "only an engineer or a manager changes claims"
 }
 
-test "a claim starts as a draft, and then only takes recorded steps" {
-  rule = "a claim starts as a draft, and then only takes recorded steps"
+test "a claim starts as a draft, and each change of its status is recorded" {
+  rule = "a claim starts as a draft, and each change of its status is recorded"
   (draft, withdrawn) = (draft_to(410), moved_to(draft_to(410), :withdrawn))
   expect rule_against(shop_with(draft), :manager, withdrawn) == ""
   expect rule_against(shop(), :manager, withdrawn) == rule
@@ -241,13 +241,13 @@ test "only a manager publishes a claim or withdraws a published one" {
   published = moved_to(draft_to(410), :published)
   suspended = moved_to(published, :suspended)
   expect rule_against(shop_with(published), :engineer, suspended) == ""
-  steps = [
+  changes = [
     (draft_to(410), published),
     (suspended, moved_to(suspended, :published)),
     (published, moved_to(published, :withdrawn)),
   ]
 
-  for (was, now) in steps {
+  for (was, now) in changes {
     expect rule_against(shop_with(was), :manager, now) == ""
     expect rule_against(shop_with(was), :engineer, now) == rule
   }

@@ -13,7 +13,7 @@ pub fn with_server(scenario: fn()) { scenarios.run(main, settings: admin_setting
 
 test "any history of runs and claims matches the model" (seed: u32) with scenarios {
   set_time_limit(120s)
-  with_server(() => story.play(open_shop(), seed, steps: 50))
+  with_server(() => story.play(open_shop(), seed, turns: 50))
 }
 
 // Takes a coating through every status of a run and of a claim. The next two tests find each route

@@ -49,19 +49,21 @@ pub fn holds(batches: [Batch], rule: Rule, from_nm: Int, to_nm: Int) -> Bool {
 }
 
 // The bands between these wavelengths that hold and can't be widened, with the widest first. Only
-// multiples of `step` are tried as ends.
+// multiples of `round_to_nm` are tried as ends.
 pub fn widest(
   batches: [Batch],
   rule: Rule,
   low_nm: Int,
   high_nm: Int,
-  step: Int = 1,
+  round_to_nm: Int = 1,
 ) -> List<(Int, Int)> {
   var found = List<(Int, Int)>(), from = low_nm
   while from < high_nm {
     var to = from
-    while from % step == 0 and to + step <= high_nm and holds(batches, rule, from, to + step) {
-      to += step
+    while from % round_to_nm == 0
+        and to + round_to_nm <= high_nm
+        and holds(batches, rule, from, to + round_to_nm) {
+      to += round_to_nm
     }
 
     if to > from { found.push((from, to)) }

@@ -58,8 +58,8 @@ pub data Promise {
   number: Int = 0,  // Promises count from 1 as they're drafted. Those of earlier versions have 0.
 }
   where (average is not some(level) or terms.limit.headroom(level) >= 0)
-    and (round_to_nm is not some(step)
-      or has_right_ends(band, step, is_replacement: replaces is not none))
+    and (round_to_nm is not some(rounding)
+      or has_right_ends(band, rounding, is_replacement: replaces is not none))
 
 // Only a replacement may have ends that aren't round, and only if it has no room for two that are.
 fn has_right_ends(band: Band, round_to_nm: Rounding, is_replacement: Bool) -> Bool {

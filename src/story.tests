@@ -1,4 +1,4 @@
-// Plays a random history of a shop, and compares the server with the model after each step.
+// Plays a random history of a shop, and compares the server with the model after each turn.
 import json
 import random
 import server/scenarios { Reply, anonymous, move_clock }
@@ -36,22 +36,22 @@ type Story {
   rng: random.Rng,
   series: List<Series>,
   claims: List<Expected> = [],
-  counts: List<Int> = [],  // How many claims there were after each step.
+  counts: List<Int> = [],  // How many claims there were after each turn.
 }
 
 // The shop gets a second coating, and both have runs of both quantities.
-pub fn play(shop: Shop, seed: u32, steps: Int) {
+pub fn play(shop: Shop, seed: u32, turns: Int) {
   other = shop.with_new_coating()
   series = [shop, other].flat_map(one => quantities.map(quantity => Series { shop: one, quantity }))
   var story = Story { shop, rng: random.new(seed), series }
   for at in 0..series.size { story.load(at) }
 
-  // One series gets most of the steps, so that it has a long history.
+  // One series gets most of the turns, so that it has a long history.
   favorite = story.rng.below(series.size)
-  for _ in 0..steps {
+  for _ in 0..turns {
     at = if story.rng.below(2) == 0 { favorite } else { story.rng.below(series.size) }
 
-    // The store's time stands still through the small step back, and follows the large one.
+    // The store's time stands still through the small move back, and follows the large one.
     move_clock([0s, 0s, -1s, -1h, 1h][story.rng.below(5)])
     match story.rng.below(12) {
       0 | 1 => story.load(at)
@@ -129,12 +129,12 @@ fn Story.draft(edit self, at: Int) {
 
   // The coarser ones can leave a replacement no room for two round ends.
   round_to_nm = if @rng.below(2) == 0 { none } else { some([1, 2, 3, 5, 7, 10][@rng.below(6)]) }
-  step = round_to_nm else 1
-  bands = widest(batches, rule, low_nm, high_nm, step)
+  multiple = round_to_nm else 1
+  bands = widest(batches, rule, low_nm, high_nm, multiple)
 
   path = "/coatings/{shop.coating}"
   query = "quantity={quantity}&{side(is_upper)}={level}&margin={margin}&max_spacing_nm={spacing}"
-  rounding = if round_to_nm is none { "" } else { "&round_to_nm={step}" }
+  rounding = if round_to_nm is none { "" } else { "&round_to_nm={multiple}" }
   found = shop.engineer.get("{path}/bands?{query}{rounding}")
   expect List.filled_by(
     found.int_at("limits.0.bands.size"),
@@ -144,11 +144,11 @@ fn Story.draft(edit self, at: Int) {
   var wanted = bands.first(), has_odd_end = false
   var fields = "\"quantity\":\"{quantity}\",\"limit\":\{\"{side(is_upper)}\":{level}},"
     + "\"margin\":{margin},\"max_spacing_nm\":{spacing}"
-  if round_to_nm is not none { fields += ",\"round_to_nm\":{step}" }
+  if round_to_nm is not none { fields += ",\"round_to_nm\":{multiple}" }
   if @rng.below(4) == 0 {
     var from = low_nm + @rng.below(15), to = from + 1 + @rng.below(5)
-    if @rng.below(2) == 0 { (from, to) = (from - from % step, to.round_up(step)) }
-    has_odd_end = from % step != 0 or to % step != 0
+    if @rng.below(2) == 0 { (from, to) = (from - from % multiple, to.round_up(multiple)) }
+    has_odd_end = from % multiple != 0 or to % multiple != 0
     fields += ",\"band\":\{\"from_nm\":{from},\"to_nm\":{to}}"
     wanted = if holds(batches, rule, from, to) { some((from, to)) } else { none }
   }
@@ -327,7 +327,7 @@ fn Story.compare(self) {
   }
 }
 
-// Each claim is listed once, after those of earlier steps. One step's may come in any order.
+// Each claim is listed once, after those of earlier turns. One turn's may come in any order.
 fn Story.check_order(self) {
   listed = @shop.claim_ids("limit=3")
   expect listed.size == @claims.size

@@ -39,7 +39,7 @@ test "staff list claims from the oldest, in pages" {
   })
 }
 
-// A request takes a few milliseconds, but the store's time stands still through a small step back.
+// A request takes a few milliseconds, but the store's time stands still through a small move back.
 fn stop_time() { move_clock(-30s) }
 
 fn drafted_ms(listed: Reply, item: Int) -> Int {
