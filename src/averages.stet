@@ -199,7 +199,7 @@ fn rounded_outward(sum: Int, terms: Terms, band: Band) -> Reading {
   )
 }
 
-fn clears(terms: Terms, measured: Reading, average: Level) -> Bool {
+fn clears_average(terms: Terms, measured: Reading, average: Level) -> Bool {
   terms.limit.with_level(average).headroom(measured) >= terms.margin
 }
 
@@ -266,7 +266,7 @@ pub fn supports(curves: [Frozen<Curve>], terms: Terms, band: Band, average: Leve
   claim result == if average is some(level) { is_supported(curves, terms, band, level) }
 
   level = average else return true
-  worst(curves, terms, band) is some(found) and clears(terms, found.percent, level)
+  worst(curves, terms, band) is some(found) and clears_average(terms, found.percent, level)
 }
 
 pub fn any_spans(curves: [Frozen<Curve>], terms: Terms, band: Band) -> Bool {
@@ -282,7 +282,7 @@ pub fn failure(curve: Curve, terms: Terms, band: Band, average: Level?) -> Readi
 
   level = try average
   measured = rounded_outward(try total_over(curve, terms, band), terms, band)
-  if clears(terms, measured, level) { none } else { some(measured) }
+  if clears_average(terms, measured, level) { none } else { some(measured) }
 }
 
 // The average for a replacement over this part, whose original had `was`.
@@ -308,6 +308,6 @@ pub fn for_replacement(curves: [Frozen<Curve>], terms: Terms, part: Band, was: L
   }
 
   found = try worst(curves, terms, part)
-  if clears(terms, found.percent, was) { return was }
+  if clears_average(terms, found.percent, was) { return was }
   outline.quote(terms, found.percent)
 }

@@ -1,7 +1,7 @@
 // Finds the tightest limit and average that the runs support over a named band.
 import ./averages
 import ./bands { Evidence }
-import ./outline { is_no_worse, points_around }
+import ./outline { is_no_worse }
 import ./spectrum { Band, Curve, Level, Percent, Point, Reading, Wavelength }
 import ./support { is_supported, Limit, looser_terms_keep_a_band, Terms }
 
@@ -38,6 +38,12 @@ fn Question.terms(self, level: Level) -> Terms {
 // Terms that just the readings with at most this shortfall pass.
 fn Question.passing(self, shortfall: Int) -> Terms {
   Terms { ..@terms(@level_for(shortfall, margin: 0)), margin: Percent.units(max(-shortfall, 0)) }
+}
+
+// The points that the band answers to. Of all the terms, only the spacing decides which those are,
+// so any level will do.
+fn Question.points_around(self, curve: Curve) -> [Point] {
+  outline.points_around(curve, @terms(0), @band)
 }
 
 spec fn Question.holds_at(self, curves: [Frozen<Curve>], level: Level) -> Bool {
@@ -155,8 +161,7 @@ fn Question.worst_around(self, curves: [Frozen<Curve>]) -> Int {
 
   var worst = least_shortfall
   for curve in curves {
-    point = points_around(curve.value, @terms(0), @band).max_by(it => @shortfall(it.percent))
-      else continue
+    point = @points_around(curve.value).max_by(it => @shortfall(it.percent)) else continue
     worst = max(worst, @shortfall(point.percent))
   }
 
@@ -168,7 +173,7 @@ fn Question.setter(self, curves: [Frozen<Curve>], shortfall: Int) -> Measured {
   ends = [@band.from_nm * 1000, @band.to_nm * 1000 - 1]
   bridges = ends.filter_map(end => @bridge(curves, shortfall, end))
   for run, curve in curves {
-    around = points_around(curve.value, @terms(0), @band)
+    around = @points_around(curve.value)
     for point in curve.points {
       if @shortfall(point.percent) != shortfall { continue }
       if is_among(around, point) or bridges.any(it => it.from <= point.nm.units <= it.to) {
@@ -195,7 +200,7 @@ fn Question.bridge(self, curves: [Frozen<Curve>], shortfall: Int, end: Int) -> S
   var passing = Stretch { from: end - spacing, to: end + 1 + spacing }
   var without = copy passing
   for curve in curves {
-    around = points_around(curve.value, @terms(0), @band)
+    around = @points_around(curve.value)
     for point in curve.points {
       if @shortfall(point.percent) > shortfall { continue }
       passing.close_in(end, point)

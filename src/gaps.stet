@@ -1,6 +1,6 @@
 // Finds the stretches of a band that the curves, taken together, leave unmeasured.
 import ./spectrum { a_curve_is_in_order, Band, Curve, is_in_order, Point }
-import ./support { any_passes_at, clears, is_measured, Terms }
+import ./support { any_passes_at, is_measured, passes, Terms }
 
 // Thousandths of a nanometer, from one spacing below the spectrum to one above it.
 type Units = Int where -100_000_000 <= it <= 200_000_000
@@ -93,7 +93,7 @@ spec fn Search.is_open(self, gap: Gap) -> Bool {
 
 spec fn is_clear(gap: Gap, points: [Point], terms: Terms) -> Bool {
   every point in points {
-    not (gap.from < point.nm.units < gap.to and clears(terms, point))
+    not (gap.from < point.nm.units < gap.to and passes(terms, point))
   }
 }
 
@@ -108,7 +108,7 @@ spec fn Search.accounts_for(self, gaps: [Gap], units: Int) -> Bool {
 fn Search.split(self, gaps: [Gap], points: [Point]) -> List<Gap> {
   proved require is_in_order(points)
   proved require every point in points {
-    if clears(@terms, point) { any_passes_at(@curves, @terms, point.nm.units) }
+    if passes(@terms, point) { any_passes_at(@curves, @terms, point.nm.units) }
   }
 
   proved require every gap in gaps { @is_open(gap) }
@@ -137,7 +137,7 @@ fn Search.split(self, gaps: [Gap], points: [Point]) -> List<Gap> {
       invariant 0 <= at <= points.size
         and gap.from <= from < gap.to
         and @is_anchored(Gap { from, to: gap.to })
-      invariant every i in 0..at { points[i].nm.units <= from or not clears(@terms, points[i]) }
+      invariant every i in 0..at { points[i].nm.units <= from or not passes(@terms, points[i]) }
       invariant every units in gap.from..from { @accounts_for(parts, units) }
 
       if @terms.accepts(points[at]) {

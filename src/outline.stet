@@ -3,7 +3,7 @@
 // gives the shape of the worst case without giving any run's points.
 import json { Json }
 import ./spectrum { a_curve_is_in_order, Band, Curve, Level, Percent, Point, Reading }
-import ./support { bears_on, clears, Limit, Terms }
+import ./support { bears_on, Limit, passes, Terms }
 
 const max_steps = 12
 const resolution: Percent = 0.05
@@ -93,7 +93,7 @@ pub spec fn divides(steps: [Step], band: Band) -> Bool {
 pub proof fn a_step_keeps_the_margin(step: Step, curve: Curve, terms: Terms, at: Size) {
   require bounds(step, curve, terms) and at < curve.points.size
   require step.band.from_nm * 1000 <= curve.points[at].nm.units <= step.band.to_nm * 1000
-  require clears(terms, curve.points[at])
+  require passes(terms, curve.points[at])
   claim if terms.limit is :at_most(_) { curve.points[at].percent + terms.margin <= step.percent }
   claim if terms.limit is :at_least(_) { curve.points[at].percent - terms.margin >= step.percent }
 }

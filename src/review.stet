@@ -13,7 +13,7 @@ import ./stored {
   is_well_drawn, is_what_is_left, losses_are_dealt_with, promise_at, run_at, stands_up_to,
   support_carries_over, supports,
 }
-import ./support { agrees, clears, objection }
+import ./support { agrees, objection, passes }
 
 // What happened to the run that was just saved. A series may have very many runs, so a case only
 // has the accepted ones if it needs them.
@@ -46,7 +46,7 @@ pub fn save_run(edit state: State, tx: Tx, viewer: Viewer, run_id: Str, run: Run
           and (if was.average is some(average) {
             keeps_average(run.curve.value, was.terms, was.band, average)
           })
-          and every point in run.curve.points { clears(was.terms, point) } {
+          and every point in run.curve.points { passes(was.terms, point) } {
         promise_at(state.promises, id) is some(now) and now.status is not (:suspended | :outdated)
       }
     }
@@ -331,7 +331,7 @@ proof fn saving_a_run(before: Runs, after: Runs, run_id: Text, run: Run) {
     every promise: Promise {
       if is_sound(promise, before)
           and promise.status.is_live
-          and every point in run.curve.points { clears(promise.terms, point) } {
+          and every point in run.curve.points { passes(promise.terms, point) } {
         supports(after, promise.series, promise.terms, promise.band)
       }
     }

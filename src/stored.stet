@@ -7,9 +7,9 @@ import ./outline {
   answers_to, bounds, divides, is_at_limit, is_ideal, is_no_worse, is_rounded, is_set_by, Step,
 }
 import ./promises { Cause, Promise, Status }
-import ./spectrum { Band, Curve, Level, Point }
+import ./spectrum { Band, Curve, Level, Point, Wavelength }
 import ./state { Promises, Run, Runs, Series, State }
-import ./support { agrees, clears, Gap, is_supported, passes_at, Terms }
+import ./support { agrees, is_supported, passes, passes_at, Terms }
 
 pub spec fn run_at(runs: Runs, id: Text) -> Run? { access.contents(try runs.row(id)) }
 
@@ -201,27 +201,33 @@ pub proof fn a_live_claim_holds(state: State, id: Text, promise: Promise) {
   claim every run_id: Text {
     if accepted_curve(state.runs, promise.series, run_id) is some(curve) {
       every point in curve.points {
-        if promise.band.has(point.nm) { clears(promise.terms, point) }
+        if promise.band.has(point.nm) { passes(promise.terms, point) }
       }
     }
   }
 }
 
 // And any stretch of its band that no accepted run measured is within the spacing.
-pub proof fn a_live_claim_crosses_no_wide_gap(state: State, id: Text, promise: Promise, gap: Gap) {
+pub proof fn a_live_claim_crosses_no_wide_gap(
+  state: State,
+  id: Text,
+  promise: Promise,
+  gap_from: Wavelength,
+  gap_to: Wavelength,
+) {
   require is_valid(state) and promise_at(state.promises, id) == promise
   require promise.status is :draft | :published
-  require gap.from_nm < gap.to_nm and promise.band.overlaps(gap.from_nm, gap.to_nm)
+  require gap_from < gap_to and promise.band.overlaps(gap_from, gap_to)
   require every run_id: Text {
     if accepted_curve(state.runs, promise.series, run_id) is some(curve) {
-      every point in curve.points { point.nm <= gap.from_nm or gap.to_nm <= point.nm }
+      every point in curve.points { point.nm <= gap_from or gap_to <= point.nm }
     }
   }
 
-  claim gap.to_nm - gap.from_nm <= promise.terms.max_spacing_nm
+  claim gap_to - gap_from <= promise.terms.max_spacing_nm
 
   // The place where the gap meets the band has a close point on each side of it.
-  spec units = max(gap.from_nm.units, promise.band.from_nm * 1000)
+  spec units = max(gap_from.units, promise.band.from_nm * 1000)
   prove is_bracketed(state.runs, promise.series, promise.terms, units, extra: [])
 }
 

@@ -20,7 +20,8 @@ pub spec fn Limit.allows(self, reading: Reading) -> Bool {
   }
 }
 
-pub spec fn clears(terms: Terms, point: Point) -> Bool {
+// The point clears the limit by the margin.
+pub spec fn passes(terms: Terms, point: Point) -> Bool {
   match terms.limit {
     :at_most(level) => point.percent.units + terms.margin.units <= level.units
     :at_least(level) => point.percent.units - terms.margin.units >= level.units
@@ -50,9 +51,9 @@ pub spec fn bears_on(points: [Point], at: Int, terms: Terms, band: Band) -> Bool
 pub spec fn spoils(points: [Point], at: Int, terms: Terms, from_nm: Int, to_nm: Int) -> Bool {
   if not (0 <= at < points.size) { return false }
   point = points[at]
-  if from_nm * 1000 <= point.nm.units <= to_nm * 1000 and not clears(terms, point) { return true }
+  if from_nm * 1000 <= point.nm.units <= to_nm * 1000 and not passes(terms, point) { return true }
   reaches_in(points, at, terms, from_nm, to_nm)
-    and not (clears(terms, points[at - 1]) and clears(terms, point))
+    and not (passes(terms, points[at - 1]) and passes(terms, point))
 }
 
 pub spec fn agrees(curve: Curve, terms: Terms, from_nm: Int, to_nm: Int) -> Bool {
@@ -60,7 +61,7 @@ pub spec fn agrees(curve: Curve, terms: Terms, from_nm: Int, to_nm: Int) -> Bool
 }
 
 pub spec fn passes_at(points: [Point], terms: Terms, units: Int) -> Bool {
-  any point in points { point.nm.units == units and clears(terms, point) }
+  any point in points { point.nm.units == units and passes(terms, point) }
 }
 
 pub spec fn any_passes_at(curves: [Frozen<Curve>], terms: Terms, units: Int) -> Bool {
@@ -142,7 +143,7 @@ pub spec fn are_added_passing(
   terms: Terms,
 ) -> Bool {
   (every curve in curves { more.has(curve) }) and every curve in more {
-    curves.has(curve) or every point in curve.points { clears(terms, point) }
+    curves.has(curve) or every point in curve.points { passes(terms, point) }
   }
 }
 
@@ -155,7 +156,7 @@ pub proof fn looser_terms_keep_a_band(
 ) {
   require strict.max_spacing_nm == loose.max_spacing_nm
   require every point: Point {
-    if clears(strict, point) { clears(loose, point) }
+    if passes(strict, point) { passes(loose, point) }
   }
 
   claim if is_supported(curves, strict, band.from_nm, band.to_nm) {
@@ -183,7 +184,7 @@ pub fn Limit.headroom(self, reading: Reading) -> Percent {
 }
 
 pub fn Terms.accepts(self, point: Point) -> Bool {
-  claim result == clears(self, point)
+  claim result == passes(self, point)
 
   @limit.headroom(point.percent) >= @margin
 }
@@ -192,10 +193,16 @@ pub fn Terms.are_close(self, previous: Point, point: Point) -> Bool {
   point.nm - previous.nm <= @max_spacing_nm
 }
 
-pub data Gap is Json { from_nm: Wavelength, to_nm: Wavelength }
+// Only causes that an earlier version saved have one of these. Nothing makes a new one.
+pub data OldGap is Json { from_nm: Wavelength, to_nm: Wavelength }
 
-// What a curve has against a band. Only causes that an earlier version saved have a `gap`.
-pub type Objection = breaks_limit(Point) | inside_margin(Point) | gap(Gap) | fails_average(Reading)
+// What a curve has against a band.
+pub type Objection =
+  | breaks_limit(Point)
+  | inside_margin(Point)
+  | gap(OldGap)
+  | fails_average(Reading)
+
 pub Objection is Json
 
 spec fn is_worst(point: Point, curve: Curve, terms: Terms, band: Band) -> Bool {
@@ -218,7 +225,7 @@ pub spec fn Objection.is_true_of(self, curve: Curve, terms: Terms, band: Band) -
       is_worst(point, curve, terms, band) and not terms.limit.allows(point.percent)
     :inside_margin(point) => is_worst(point, curve, terms, band)
       and terms.limit.allows(point.percent)
-      and not clears(terms, point)
+      and not passes(terms, point)
     :gap(_) => false
     :fails_average(percent) => agrees(curve, terms, band.from_nm, band.to_nm)
       and spans(curve, terms, band)
@@ -235,7 +242,7 @@ pub fn objection(curve: Curve, terms: Terms, band: Band) -> Objection? {
   var worst: Point? = none
   for at, point in points {
     invariant if worst is some(found) {
-      not clears(terms, found)
+      not passes(terms, found)
         and any i in 0..at { bears_on(points, i, terms, band) and points[i] == found }
     }
 
@@ -243,7 +250,7 @@ pub fn objection(curve: Curve, terms: Terms, band: Band) -> Objection? {
     invariant every i in 0..at {
       if bears_on(points, i, terms, band)
           and (i + 1 < at or band.from_nm * 1000 <= points[i].nm.units)
-          and not clears(terms, points[i]) {
+          and not passes(terms, points[i]) {
         worst is some(found)
           and terms.limit.headroom(found.percent) <= terms.limit.headroom(points[i].percent)
       }
