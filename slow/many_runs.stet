@@ -1,4 +1,6 @@
-// Tries the built server with 10,000 runs of one series. Run it as you would largest.stet.
-import /test/shared/trial
+// A run suspends a full set of claims, in a series of 10,000 runs.
+import /test/shared/trials
 
-fn main() { trial.run(run_count: 10_000, point_count: 1_000) }
+fn main() {
+  trials.suspend_every_claim(run_count: 10_000, point_count: 1_000)
+}

@@ -1,6 +1,6 @@
-// Tries the built server with the largest runs, and claims that have an average.
-import ./shared/trial
+// As largest_runs.stet, with claims that have an average.
+import ./shared/trials
 
 fn main() {
-  trial.run(run_count: 50, point_count: 10_000, average: "0.35")
+  trials.suspend_every_claim(run_count: 50, point_count: 10_000, average: "0.35")
 }

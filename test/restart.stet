@@ -1,6 +1,6 @@
 // A contradicting run is taken after a restart, with the memory half full.
-import ./shared/bulk
+import ./shared/trials
 
 fn main() {
-  bulk.contradict_after_a_restart(memory: "256M", run_count: 3_000, point_count: 2_201)
+  trials.contradict_after_a_restart(memory: "256M", run_count: 3_000, point_count: 2_201)
 }
