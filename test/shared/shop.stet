@@ -116,14 +116,16 @@ pub fn Shop.load_many(self, run: Text, times: Int) {
 }
 
 // Loads the run until the server has no room for it, and returns how many times it was taken. A
-// large body can run out of room while it's being read, which is a 503.
+// large body can run out of room while it's being read, which is a 503. The first refusal isn't
+// always the end: at 128 MB, about 7% more may fit a moment later. So this keeps trying for a
+// while.
 pub fn Shop.fill(self, run: Text) -> Int {
-  var taken = 0
+  var taken = 0, last_taken = Clock.monotonic()
   loop {
     call = web.Request { method: "POST", body: :json(run) }
     match @engineer.send("/coatings/{@coating}/runs", call).status() {
-      some(201) => taken += 1
-      some(503 | 507) => return taken
+      some(201) => (taken, last_taken) = (taken + 1, Clock.monotonic())
+      some(503 | 507) => if Clock.monotonic() - last_taken > 1.5s { return taken }
       else => panic("a run was refused, and not for want of room")
     }
   }
