@@ -1,7 +1,7 @@
 import random
-import ./model { Batch, Rule, Sample }
+import ./batches as drawn { curves_of, draw_samples, percent, terms_of }
+import ./model { Batch, Rule }
 import ./samples { band, coarse_terms, curve, valley_run, visible_band }
-import ./spectrum { Nanometers }
 
 const at_least = Terms { ..coarse_terms, limit: :at_least(0) }
 
@@ -44,35 +44,22 @@ test "the worst run is chosen before rounding, and of equals the first" {
 test "any runs support the model's averages" (seed: u32, is_upper: Bool) {
   var rng = random.new(seed)
   batches = List.filled_by(rng.below(4), _ => {
-    var samples = List<Sample>(), half_nm = 796 + rng.below(8)
-    while half_nm <= 840 {
-      samples.push(Sample { half_nm, value: 30 + rng.below(20) })
-      half_nm += 1 + rng.below(7)
-    }
-
+    first = 2 * 398 + rng.below(8)
+    samples =
+      draw_samples(edit rng, first, last: 2 * 420, longest_stride: 7, it => 30 + it.below(20))
     Batch { id: "", samples }
-  })
-
-  curves = batches.map(batch => {
-    points = batch.samples.map(it => "{it.half_nm / 2}.{it.half_nm % 2 * 5}:0.{it.value}")
-    curve(points.join(" "))
   })
 
   // Every reading passes these limits, which aren't a multiple of a replacement's rounding.
   limit = if is_upper { 59 } else { 19 }
   rule = Rule { is_upper, limit, margin: 10, spacing_nm: 3 + rng.below(2) }
-  terms = Terms {
-    limit: if is_upper { :at_most(0.59) } else { :at_least(0.19) },
-    margin: 0.1,
-    max_spacing_nm: Nanometers(rule.spacing_nm),
-  }
-
+  (curves, terms) = (curves_of(batches), terms_of(rule))
   from = 400 + rng.below(10)
   to = from + 1 + rng.below(10)
   for average in 15..65 {
-    expect supports(curves, terms, band(from, to), Percent.units(average * 10_000))
+    expect supports(curves, terms, band(from, to), percent(average))
       == model.average_holds(batches, rule, average, from, to)
-    expect for_replacement(curves, terms, band(from, to), Percent.units(average * 10_000))?.units
-      == model.next_average(batches, rule, average, from, to).map(next => next * 10_000)
+    expect for_replacement(curves, terms, band(from, to), percent(average))
+      == model.next_average(batches, rule, average, from, to).map(next => percent(next))
   }
 }

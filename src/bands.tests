@@ -1,7 +1,7 @@
 import random
+import ./batches as drawn { curves_of, draw_samples, points_of, terms_of }
 import ./model { Batch, Rule, Sample }
 import ./samples { band, curve, usual_terms }
-import ./spectrum { Nanometers }
 
 fn offered(runs: [Str], round_to_nm: Rounding = 1) -> List<Band> {
   Evidence { curves: runs.map(run => curve(run)) }.widest_bands(usual_terms, round_to_nm)
@@ -48,22 +48,16 @@ test "any runs give the model's bands" (seed: u32) {
   var rng = random.new(seed)
   (run_count, longest_stride) = (1 + rng.below(12), 2 + rng.below(40))
   batches = List.filled_by(run_count, _ => {
-    var samples = List<Sample>(), half_nm = 800 + rng.below(longest_stride)
-    while half_nm <= 860 {
-      samples.push(Sample { half_nm, value: if rng.below(10) == 0 { 41 } else { 40 } })
-      half_nm += 1 + rng.below(longest_stride)
-    }
+    first = 2 * 400 + rng.below(longest_stride)
+    samples = draw_samples(edit rng, first, last: 2 * 430, longest_stride, it => {
+      if it.below(10) == 0 { 41 } else { 40 }  // The first fails, and the second only just passes.
+    })
 
     Batch { id: "", samples }
   })
 
-  curves = batches.map(batch => {
-    points = batch.samples.map(it => "{it.half_nm / 2}.{it.half_nm % 2 * 5}:0.{it.value}")
-    curve(points.join(" "))
-  })
-
   rule = Rule { is_upper: true, limit: 50, margin: 10, spacing_nm: 1 + rng.below(6) }
-  terms = Terms { ..usual_terms, max_spacing_nm: Nanometers(rule.spacing_nm) }
+  (curves, terms) = (curves_of(batches), terms_of(rule))
   expect Evidence { curves }.widest_bands(terms)
     == model.widest(batches, rule, 400, 430).map(((from, to)) => band(from, to))
 
@@ -105,7 +99,6 @@ test "any failing points leave the model's part" (seed: u32) {
 
   rule = Rule { is_upper: true, limit: 50, margin: 10, spacing_nm: 10 }
   parts = model.widest(batches, rule, from, to, round_to_nm) + model.widest(batches, rule, from, to)
-  points = added.map(it => "{it.half_nm / 2}.{it.half_nm % 2 * 5}:0.7").join(" ")
-  expect left_of(band(from, to), points, round_to_nm)
+  expect left_of(band(from, to), points_of(added), round_to_nm)
     == parts.first().map(((low, high)) => band(low, high))
 }

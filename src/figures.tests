@@ -1,5 +1,6 @@
 import random
-import ./model { Batch, Rule, Sample }
+import ./batches as drawn { curves_of, draw_samples, nanometers, percent }
+import ./model { Batch, Rule }
 import ./samples { band, curve }
 import ./spectrum { Nanometers }
 
@@ -44,18 +45,9 @@ test "any runs give the model's figures" (seed: u32, is_upper: Bool) {
   for _ in 0..20 {
     batches = List.filled_by(1 + rng.below(8), i => {
       longest_stride = 2 + rng.below(30)
-      var samples = List<Sample>(), half_nm = 800 + rng.below(longest_stride)
-      while half_nm <= 832 {
-        samples.push(Sample { half_nm, value: 40 + rng.below(4) })
-        half_nm += 1 + rng.below(longest_stride)
-      }
-
+      first = 2 * 400 + rng.below(longest_stride)
+      samples = draw_samples(edit rng, first, last: 2 * 416, longest_stride, it => 40 + it.below(4))
       Batch { id: "{i}", samples }
-    })
-
-    curves = batches.map(batch => {
-      points = batch.samples.map(it => "{it.half_nm / 2}.{it.half_nm % 2 * 5}:0.{it.value}")
-      curve(points.join(" "))
     })
 
     (from, spacing_nm) = (402 + rng.below(8), 2 + rng.below(5))
@@ -67,12 +59,13 @@ test "any runs give the model's figures" (seed: u32, is_upper: Bool) {
       band: band(from, to),
     }
 
-    found = find(Evidence { curves }, question)
+    found = find(Evidence { curves: curves_of(batches) }, question)
     rule = model.tightest(batches, Rule { is_upper, limit: 0, margin: 10, spacing_nm }, from, to)
-    expect found?.limit.level().units == rule.map(it => it.limit * 10_000)
+    expect found?.limit.level() == rule.map(it => percent(it.limit))
     (some(figures), some(tight)) = (found, rule) else continue
     Measured { run, point } = figures.limit_set_by
-    expect ("{run}", point.nm.units / 500) == model.setter(batches, tight, from, to)
+    expect ("{run}", point.nm)
+      == model.setter(batches, tight, from, to).map(((id, half_nm)) => (id, nanometers(half_nm)))
     expect figures.average.map(it => ("{it.run}", it.level.units))
       == model.tightest_average(batches, tight, from, to)
   }
