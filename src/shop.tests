@@ -93,7 +93,7 @@ pub fn Shop.offered(
   self,
   terms: Terms = usual_terms,
   quantity: Str = "reflectance",
-  round_to_nm: Str? = none,
+  round_to_nm: Text? = none,
 ) -> List<Band> {
   rounding = round_to_nm.map(nm => "&round_to_nm={nm}") else ""
   limit = "{side_of(terms)}={terms.limit.level()}{rounding}"
@@ -123,8 +123,8 @@ pub fn Shop.draft(
   band: Band? = none,
   terms: Terms = usual_terms,
   quantity: Str = "reflectance",
-  average: Str? = none,
-  round_to_nm: Str? = none,
+  average: Text? = none,
+  round_to_nm: Text? = none,
 ) -> Reply {
   var fields =
     "\"quantity\":\"{quantity}\",\"limit\":\{\"{side_of(terms)}\":{terms.limit.level()}},"
@@ -147,8 +147,8 @@ pub fn Shop.advertise(
   band: Band? = none,
   terms: Terms = usual_terms,
   quantity: Str = "reflectance",
-  average: Str? = none,
-  round_to_nm: Str? = none,
+  average: Text? = none,
+  round_to_nm: Text? = none,
 ) -> Text {
   id = created_id(@draft(band, terms, quantity, average, round_to_nm))
   expect @publish(id).status() == 200

@@ -1,8 +1,10 @@
 // Plays a random history of a shop, and compares the server with the model after each turn.
 import json
 import random
-import server/scenarios { Reply, anonymous, move_clock }
-import ./model { average_holds, Batch, holds, Rule, Sample, Stair, stairs, widest }
+import server/scenarios { anonymous, move_clock }
+import ./batches as drawn { draw_samples, nanometers, percent, points_of, terms_of }
+import ./model { average_holds, Batch, holds, Rule, Stair, stairs, widest }
+import ./samples
 import ./shop as shops { created_id, Shop }
 import ./spectrum
 
@@ -69,33 +71,30 @@ pub fn play(shop: Shop, seed: u32, turns: Int) {
   story.check_order()
 }
 
-fn percent(hundredths: Int) -> Text { "{hundredths / 100}.{(hundredths % 100).zero_pad(2)}" }
-fn nanometers(halves: Int) -> Text { "{halves / 2}.{halves % 2 * 5}" }
-
 fn side(is_upper: Bool) -> Str {
   if is_upper { "at_most" } else { "at_least" }
 }
 
-fn band_in(reply: Reply, path: Str) -> (Int, Int) {
-  (reply.int_at("{path}.from_nm"), reply.int_at("{path}.to_nm"))
+fn hundredths_in(value: json.Node) -> Int {
+  (value.float() * 100).round().to_int() else panic("that isn't a percent")
 }
+
+fn millionths_in(value: json.Node) -> Int { value.decode<spectrum.Percent>().units }
 
 // Most readings pass every rule, so that bands are wide enough to be narrowed several times. Half
 // of the runs are too sparse to support much by themselves.
 fn Story.load(edit self, at: Int) {
-  var samples = List<Sample>(), half_nm = 2 * low_nm + @rng.below(12)
-  end = half_nm + @rng.below(2 * high_nm - half_nm + 1)
+  first = 2 * low_nm + @rng.below(12)
+  end = first + @rng.below(2 * high_nm - first + 1)
   last = if @rng.below(3) == 0 { end } else { 2 * high_nm }
   longest_stride = if @rng.below(2) == 0 { 5 } else { 14 }
-  while half_nm <= last {
-    value = if @rng.below(8) == 0 { 5 * @rng.below(21) } else { 40 + @rng.below(21) }
-    samples.push(Sample { half_nm, value })
-    half_nm += 1 + @rng.below(longest_stride)
-  }
+  loaded = draw_samples(edit @rng, first, last, longest_stride, rng => {
+    if rng.below(8) == 0 { 5 * rng.below(21) } else { 40 + rng.below(21) }
+  })
 
-  points = samples.map(sample => "{nanometers(sample.half_nm)}:{percent(sample.value)}")
   edit series = @series[at]
-  batch = Batch { id: created_id(series.shop.load(points.join(" "), series.quantity)), samples }
+  id = created_id(series.shop.load(points_of(loaded), series.quantity))
+  batch = Batch { id, samples: loaded }
   series.batches.push(batch)
   @review(batch)
 }
@@ -109,62 +108,85 @@ fn Story.reconsider(edit self, at: Int) {
   @review(copy batch)
 }
 
-// Some limits aren't a multiple of a curve's rounding.
-fn Story.any_limit(edit self, is_upper: Bool) -> Int {
-  slack = 2 * @rng.below(2)
-  if is_upper { 80 + slack } else { 20 - slack }
+// What a draft asks for. With no `band`, that's the widest.
+data Ask { rule: Rule, round_to_nm: Int?, band: (Int, Int)?, average: Int? }
+
+// As an engineer would, this looks at the offered bands and at the figures before it drafts.
+fn Story.draft(edit self, at: Int) {
+  series = @series[at]
+  rule = @any_rule()
+  round_to_nm = @any_rounding()
+  offered = series.check_offer(rule, round_to_nm)
+  named = @any_named_band(round_to_nm else 1)
+  band = match named {
+    none => offered.first()
+    some((from, to)) => if holds(series.batches, rule, from, to) { named } else { none }
+  }
+
+  (low, high) = band else (405, 410)
+  series.check_figures(rule, low, high)
+  average = @any_average(series.batches, rule, low, high)
+  @check_draft(at, Ask { rule, round_to_nm, band: named, average }, band)
 }
 
-fn Story.draft(edit self, at: Int) {
+fn Story.any_rule(edit self) -> Rule {
   is_upper = @rng.below(2) == 0
-  rule = Rule {
+  slack = 2 * @rng.below(2)  // So some limits aren't a multiple of a curve's rounding.
+  Rule {
     is_upper,
-    limit: @any_limit(is_upper),
+    limit: if is_upper { 80 + slack } else { 20 - slack },
     margin: 10 * @rng.below(3),
     spacing_nm: 2 + @rng.below(3),
   }
+}
 
-  Series { shop, quantity, batches } = @series[at]
-  (level, margin, spacing) = (percent(rule.limit), percent(rule.margin), rule.spacing_nm)
+// The coarser ones can leave a replacement no room for two round ends.
+fn Story.any_rounding(edit self) -> Int? {
+  if @rng.below(2) == 0 { none } else { some([1, 2, 3, 5, 7, 10][@rng.below(6)]) }
+}
 
-  // The coarser ones can leave a replacement no room for two round ends.
-  round_to_nm = if @rng.below(2) == 0 { none } else { some([1, 2, 3, 5, 7, 10][@rng.below(6)]) }
-  multiple = round_to_nm else 1
-  bands = widest(batches, rule, low_nm, high_nm, multiple)
-
-  path = "/coatings/{shop.coating}"
-  query = "quantity={quantity}&{side(is_upper)}={level}&margin={margin}&max_spacing_nm={spacing}"
-  rounding = if round_to_nm is none { "" } else { "&round_to_nm={multiple}" }
-  found = shop.engineer.get("{path}/bands?{query}{rounding}")
-  expect List.filled_by(
-    found.int_at("limits.0.bands.size"),
-    i => band_in(found, "limits.0.bands.{i}"),
-  ) == bands
-
-  var wanted = bands.first(), has_odd_end = false
-  var fields = "\"quantity\":\"{quantity}\",\"limit\":\{\"{side(is_upper)}\":{level}},"
-    + "\"margin\":{margin},\"max_spacing_nm\":{spacing}"
-  if round_to_nm is not none { fields += ",\"round_to_nm\":{multiple}" }
-  if @rng.below(4) == 0 {
-    var from = low_nm + @rng.below(15), to = from + 1 + @rng.below(5)
-    if @rng.below(2) == 0 { (from, to) = (from - from % multiple, to.round_up(multiple)) }
-    has_odd_end = from % multiple != 0 or to % multiple != 0
-    fields += ",\"band\":\{\"from_nm\":{from},\"to_nm\":{to}}"
-    wanted = if holds(batches, rule, from, to) { some((from, to)) } else { none }
+// One draft in four names its band, and half of those take care to give round ends.
+fn Story.any_named_band(edit self, round_to_nm: Int) -> (Int, Int)? {
+  if @rng.below(4) != 0 { return none }
+  from = low_nm + @rng.below(15)
+  to = from + 1 + @rng.below(5)
+  if @rng.below(2) == 0 {
+    (from - from % round_to_nm, to.round_up(round_to_nm))
+  } else {
+    (from, to)
   }
+}
 
-  // Most averages are just about the tightest, so that later runs fail them.
-  (low, high) = wanted else (405, 410)
-  check_figures(@series[at], rule, low, high)
-  tightest = model.tightest_average(batches, rule, low, high).map(it => it.1 / 10_000) else 50
-  offset = if is_upper { @rng.below(4) } else { 1 - @rng.below(4) }
-  average = if @rng.below(3) == 0 { none } else { some(max(tightest + offset, 0)) }
-  if average is some(hundredths) { fields += ",\"average\":{percent(hundredths)}" }
+// Most averages are just about the tightest, so that later runs fail them.
+fn Story.any_average(edit self, batches: [Batch], rule: Rule, from: Int, to: Int) -> Int? {
+  tightest = model.tightest_average(batches, rule, from, to).map(it => it.1 / 10_000) else 50
+  offset = if rule.is_upper { @rng.below(4) } else { 1 - @rng.below(4) }
+  if @rng.below(3) == 0 { none } else { some(max(tightest + offset, 0)) }
+}
 
-  reply = shop.engineer.post("{path}/claims", "\{{fields}}")
-  drafted = wanted.map(band => Expected { id: "", series: at, rule, band, average, round_to_nm })
-  if has_odd_end
-      or (average is some(hundredths) and rule.worse(hundredths, rule.limit) != rule.limit) {
+// It names a band whose ends aren't round, or has an average that's looser than its limit.
+fn Ask.is_malformed(self) -> Bool {
+  round_to_nm = @round_to_nm else 1
+  (@band is some((from, to)) and (from % round_to_nm != 0 or to % round_to_nm != 0))
+    or (@average is some(average) and @rule.worse(average, @rule.limit) != @rule.limit)
+}
+
+// Sends the draft, which should get `band`. That's none if the limit doesn't hold as it's asked
+// for.
+fn Story.check_draft(edit self, at: Int, ask: Ask, band: (Int, Int)?) {
+  Series { shop, quantity, batches } = @series[at]
+  Ask { rule, round_to_nm, average, .. } = ask
+  reply = shop.draft(
+    ask.band.map(((from, to)) => samples.band(from, to)),
+    terms_of(rule),
+    quantity,
+    average.map(level => "{percent(level)}"),
+    round_to_nm.map(nm => "{nm}"),
+  )
+
+  drafted =
+    band.map(ends => Expected { id: "", series: at, rule, band: ends, average, round_to_nm })
+  if ask.is_malformed() {
     expect reply.status() == 400
   } else if drafted is some(expected) and expected.is_supported(batches) {
     @claims.push(Expected { ..expected, id: created_id(reply) })
@@ -173,29 +195,40 @@ fn Story.draft(edit self, at: Int) {
   }
 }
 
-fn millionths(value: json.Node) -> Int { value.decode<spectrum.Percent>().units }
+// Returns the bands that are offered.
+fn Series.check_offer(self, rule: Rule, round_to_nm: Int?) -> List<(Int, Int)> {
+  bands = widest(@batches, rule, low_nm, high_nm, round_to_nm else 1)
+  expect @shop.offered(terms_of(rule), @quantity, round_to_nm.map(nm => "{nm}"))
+    == bands.map(((from, to)) => samples.band(from, to))
+  bands
+}
 
-fn check_figures(series: Series, rule: Rule, from: Int, to: Int) {
-  Series { shop, quantity, batches } = series
-  query = "quantity={quantity}&side={side(rule.is_upper)}&from_nm={from}&to_nm={to}"
-    + "&margin={percent(rule.margin)}&max_spacing_nm={rule.spacing_nm}"
-  reply = shop.manager.get("/coatings/{shop.coating}/figures?{query}")
+fn Series.check_figures(self, rule: Rule, from: Int, to: Int) {
+  Series { shop, quantity, batches } = self
+  terms = terms_of(rule)
+  reply = shop.sent_by(shop.manager).figures(
+    "from_nm={from}&to_nm={to}",
+    "quantity={quantity}&side={side(rule.is_upper)}",
+    terms.margin,
+    terms.max_spacing_nm,
+  )
+
   tightest = model.tightest(batches, rule, from, to)
   expect reply.status() == if tightest is some(it) and it.limit >= 0 { 200 } else { 409 }
   if reply.status() == 409 { return }
 
   tight = tightest else panic("that was just checked")
   sent = json.parse(reply.body)
-  expect hundredths(sent.at("limit").at(side(rule.is_upper))) == tight.limit
+  expect hundredths_in(sent.at("limit").at(side(rule.is_upper))) == tight.limit
   point = sent.at("limit_set_by")
-  expect (point.at("run").text(), hundredths(point.at("nm")) / 50)
-    == model.setter(batches, tight, from, to)
+  expect (point.at("run").text(), point.at("nm").decode<spectrum.Nanometers>())
+    == model.setter(batches, tight, from, to).map(((id, half_nm)) => (id, nanometers(half_nm)))
   expect sent.at("accepted_runs").int() == batches.count(batch => batch.is_accepted)
   expect sent.at("spanning_runs").int()
     == batches.count(batch => batch.sum_over(rule, from, to) is not none)
   match model.tightest_average(batches, rule, from, to) {
     some(worst) =>
-      expect (reply.text_at("average_set_by.run"), millionths(sent.at("average"))) == worst
+      expect (reply.text_at("average_set_by.run"), millionths_in(sent.at("average"))) == worst
     none => expect not reply.body.contains("average")
   }
 }
@@ -282,15 +315,11 @@ fn Story.claim_with(self, id: Str) -> Expected {
   @claims.first_where(each => each.id == id) else panic("an unknown claim")
 }
 
-fn hundredths(value: json.Node) -> Int {
-  (value.float() * 100).round().to_int() else panic("that isn't a percent")
-}
-
 fn curve_in(sent: json.Node) -> List<Stair> {
   var curve = List<Stair>()
   for step in sent.at("curve").items() {
     (from_nm, to_nm) = (step.at("band").at("from_nm").int(), step.at("band").at("to_nm").int())
-    curve.push(Stair { from_nm, to_nm, height: hundredths(step.at("percent")) })
+    curve.push(Stair { from_nm, to_nm, height: hundredths_in(step.at("percent")) })
   }
 
   curve
@@ -300,10 +329,11 @@ fn curve_in(sent: json.Node) -> List<Stair> {
 fn Story.check_claim(self, expected: Expected, sent: json.Node) {
   (rule, band) = (expected.rule, sent.at("band"))
   expect sent.at("quantity").text() == @series[expected.series].quantity
-  expect hundredths(sent.at("limit").at(side(rule.is_upper))) == rule.limit
+  expect hundredths_in(sent.at("limit").at(side(rule.is_upper))) == rule.limit
   expect (band.at("from_nm").int(), band.at("to_nm").int()) == expected.band
   expect curve_in(sent) == expected.curve
-  expect sent.at("average").opt_float().map(_ => hundredths(sent.at("average"))) == expected.average
+  expect sent.at("average").opt_float().map(_ => hundredths_in(sent.at("average")))
+    == expected.average
 }
 
 fn Story.compare(self) {
@@ -313,8 +343,8 @@ fn Story.compare(self) {
     expected = @claim_with(sent.at("id").text())
     expect sent.at("status").text() == expected.status
     expect sent.at("coating").text() == @series[expected.series].shop.coating
-    expect hundredths(sent.at("margin")) == expected.rule.margin
-    expect hundredths(sent.at("max_spacing_nm")) == 100 * expected.rule.spacing_nm
+    expect hundredths_in(sent.at("margin")) == expected.rule.margin
+    expect hundredths_in(sent.at("max_spacing_nm")) == 100 * expected.rule.spacing_nm
     expect sent.at("round_to_nm").opt_int() == expected.round_to_nm
     @check_claim(expected, sent)
   }

@@ -126,7 +126,7 @@ test "a replacement's average isn't rounded past the limit" {
 }
 
 // Publishes the widest claim with a `round_to_nm` of 10, which is 440 to 660 nm.
-fn Shop.advertise_round(self, average: Str? = none) -> Text {
+fn Shop.advertise_round(self, average: Text? = none) -> Text {
   id = @advertise(average: average, round_to_nm: "10")
   expect @manager.get("/claims/{id}").json_at("band") == json.encode(band(440, 660))
   id
