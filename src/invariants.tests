@@ -1,4 +1,4 @@
-// These tests break each rule in `enforce` on purpose. The routes never do, so nothing else
+// These tests break each rule on purpose. The routes never do, so nothing else
 // would notice if a rule were weakened or removed.
 import server/private_rows { Private }
 import server/saved_state

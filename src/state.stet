@@ -116,6 +116,13 @@ pub State is saved_state.Stored {
       proved require if is_valid(before) { losses_are_dealt_with(before, after) }
     }
 
-    invariants.enforce(before, after, edit tx)
+    // A new table won't compile until it's listed here. Give it a guard too.
+    State { coatings: _, runs: _, promises: _ } = after
+
+    // The first rule that's broken decides the refusal. The claims' quota comes last, so that its
+    // 409 never hides a bug.
+    invariants.guard_coatings(before, after, edit tx)
+    invariants.guard_runs(before, after, edit tx)
+    invariants.guard_claims(before, after, edit tx)
   }
 }
