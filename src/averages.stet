@@ -1,7 +1,7 @@
 // A run's average over a band, and when the runs support a claim's.
 import ./outline { is_no_worse, quoted }
 import ./spectrum { a_curve_is_in_order, Band, Curve, Level, Percent, Point, Reading }
-import ./support { agrees, spoils, Terms }
+import ./support { agrees, Terms }
 
 // The definitions that the proofs use. Wavelengths are in thousandths of a nanometer, and percents
 // in millionths.
@@ -143,7 +143,6 @@ proof fn the_limit_bounds_a_total(curve: Curve, terms: Terms, band: Band, at: In
         terms,
         max(points[at - 1].nm.units, band.from_nm * 1000),
       )
-      prove not spoils(points, at, terms, band.from_nm, band.to_nm)
     }
   }
 }

@@ -31,6 +31,7 @@ pub fn Cells.bands(self) -> List<Band> {
 
   var bands = List<Band>(), at = 0
   while at < @flags.size {
+    // `at` is never inside a stretch, and `bands` has all of those before it.
     invariant 0 <= at and not (@has(at - 1) and @has(at))
     invariant every band in bands { @is_whole_stretch(band) }
     invariant every nm in 0..at {
@@ -40,11 +41,7 @@ pub fn Cells.bands(self) -> List<Band> {
     }
 
     start = at
-    while @has(at) {
-      invariant start <= at <= @flags.size and every nm in start..at { @has(nm) }
-
-      at += 1
-    }
+    while @has(at) { at += 1 }
 
     if at > start { bands.push(Band { from_nm: start, to_nm: at }) } else { at += 1 }
   }

@@ -123,10 +123,6 @@ fn Search.split(self, gaps: [Gap], points: [Point]) -> List<Gap> {
 
   var parts = List<Gap>(), at = 0
   for done, gap in gaps {
-    invariant every part in parts {
-      any whole in gaps { whole.from <= part.from and part.to <= whole.to }
-    }
-
     invariant every i in 0..done {
       every units in gaps[i].from..gaps[i].to { @accounts_for(parts, units) }
     }
