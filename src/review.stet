@@ -182,9 +182,13 @@ fn after_acceptance(
     or (averaged == [curve] and narrows_no_average(curve.value, was))
   claim result.is_right_for(was, run_id, runs)
 
-  found = was.objection_from(curve.value)
-    else return :stands(outline.loosen(was.curve, curve.value, was.terms))
   left = bands.widest_agreed(curve.value, was.terms, was.band, was.round_to_nm else 1)
+  if left == was.band and averages.failure(curve.value, was.terms, was.band, was.average) is none {
+    return :stands(outline.loosen(was.curve, curve.value, was.terms))
+  }
+
+  // Finding the worst point is a little slower than that test, and most claims stand.
+  found = was.objection_from(curve.value) else panic("a run that ends a claim objects to it")
   cause: Cause = :contradicted_by(Contradiction { run: run_id, objection: found })
   :falls(Loss { cause, left, average: average_left(was, left, averaged, runs) })
 }
